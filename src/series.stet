@@ -1,0 +1,147 @@
+// Evenly spaced airings, and the first minute that two such series share. Times are instants:
+// minutes since the start of 1970 in UTC.
+import ./modular { Walk }
+
+// The minutes from `from` up to `until`, which isn't one of them.
+pub data Span { from: Int, until: Int }
+
+pub fn Span.has(self, minute: Int) -> Bool { @from <= minute < @until }
+
+// Airings of `length` minutes that start every `step` minutes, one of them at `start`. Only the
+// minutes from `from` up to `until` count, so the first and last airings may be cut short.
+pub data Series { from: Int, until: Int, start: Int, step: Int, length: Int }
+  where step > 0, length > 0
+
+// How long before `minute` the latest airing started.
+pub spec fn Series.age(self, minute: Int) -> Int { (minute - @start).floor_mod(@step) }
+
+pub spec fn Series.covers(self, minute: Int) -> Bool {
+  @from <= minute < @until and @age(minute) < @length
+}
+
+// Whether `found` is a minute that's no later than `minute`.
+pub spec fn is_by(found: Int?, minute: Int) -> Bool { found is some(first) and first <= minute }
+
+pub fn earlier(a: Int?, b: Int?) -> Int? {
+  claim result == a or result == b
+  claim if a is some(minute) { is_by(result, minute) }
+  claim if b is some(minute) { is_by(result, minute) }
+
+  if a is some(first) and b is some(second) { min(first, second) } else { a else b }
+}
+
+pub fn Series.is_on(self, minute: Int) -> Bool {
+  claim result == @covers(minute)
+
+  @from <= minute < @until and (minute - @start).floor_mod(@step) < @length
+}
+
+// The first start at or after `minute`, which may be outside the series' range.
+fn Series.next_start(self, minute: Int) -> Int {
+  claim minute <= result < minute + @step and @age(result) == 0
+
+  minute + (@start - minute).floor_mod(@step)
+}
+
+// Returns the first minute that both series cover.
+pub fn Series.first_overlap(self, other: Series) -> Int? {
+  claim if result is some(first) { @covers(first) and other.covers(first) }
+  claim every minute: Int {
+    if @covers(minute) and other.covers(minute) { is_by(result, minute) }
+  }
+
+  shared = Span { from: max(@from, other.from), until: min(@until, other.until) }
+  if shared.from >= shared.until { return none }
+  if @is_on(shared.from) and other.is_on(shared.from) { return shared.from }
+
+  // Any later overlap begins when one of them starts while the other is on.
+  first = earlier(@first_start_during(other, shared), other.first_start_during(self, shared))
+  prove every minute: Int {
+    if @covers(minute) and other.covers(minute) { is_by(first, minute) }
+  } by {
+    back = min(min(@age(minute), other.age(minute)), minute - shared.from)
+    age_before(self, minute, back)
+    age_before(other, minute, back)
+    prove is_by(first, minute - back)
+  }
+
+  first
+}
+
+fn Series.first_start_during(self, other: Series, span: Span) -> Int? {
+  claim if result is some(first) {
+    span.has(first) and @age(first) == 0 and other.age(first) < other.length
+  }
+
+  claim every minute: Int {
+    if span.has(minute) and @age(minute) == 0 and other.age(minute) < other.length {
+      is_by(result, minute)
+    }
+  }
+
+  start = @next_start(span.from)
+  walk = Walk {
+    start: (start - other.start).floor_mod(other.step),
+    stride: @step % other.step,
+    size: other.step,
+    width: other.length,
+  }
+
+  prove every minute: Int {
+    if span.has(minute) and @age(minute) == 0 and other.age(minute) < other.length {
+      strides = (minute - start) / @step
+      strides >= 0 and minute == start + strides * @step and walk.lands_after(strides)
+    }
+  } by {
+    starts_are_steps_apart(self, start, minute)
+    walk_follows_starts(self, other, walk, start, (minute - start) / @step)
+  }
+
+  strides = try walk.first_landing()
+  first = start + strides * @step
+  proof walk_follows_starts(self, other, walk, start, strides)
+
+  // Each start that's during `other` is a landing, so it's no earlier than the first.
+  prove every minute: Int {
+    if span.has(minute) and @age(minute) == 0 and other.age(minute) < other.length {
+      first <= minute
+    }
+  } by {
+    prove strides <= (minute - start) / @step
+  }
+
+  if first < span.until { first } else { none }
+}
+
+proof fn age_before(series: Series, minute: Int, back: Int) {
+  require 0 <= back <= series.age(minute)
+  claim series.age(minute - back) == series.age(minute) - back
+
+  steps = (minute - series.start).floor_div(series.step)
+  modular.whole_laps_change_nothing(series.age(minute) - back, steps, series.step)
+}
+
+proof fn starts_are_steps_apart(series: Series, start: Int, later: Int) {
+  require series.age(start) == 0, series.age(later) == 0, start < later + series.step
+  claim later >= start and later == start + (later - start) / series.step * series.step
+
+  steps =
+    (later - series.start).floor_div(series.step) - (start - series.start).floor_div(series.step)
+  prove later - start == steps * series.step
+  prove steps >= 0
+}
+
+proof fn walk_follows_starts(series: Series, other: Series, walk: Walk, start: Int, strides: Int) {
+  require series.age(start) == 0, walk.start == other.age(start)
+  require walk.stride == series.step % other.step,
+    walk.size == other.step,
+    walk.width == other.length
+  claim series.age(start + strides * series.step) == 0
+  claim walk.lands_after(strides) == (other.age(start + strides * series.step) < other.length)
+
+  modular.whole_laps_change_nothing(start - series.start, strides, series.step)
+  laps = (start - other.start).floor_div(other.step) + strides * (series.step / other.step)
+  prove start + strides * series.step - other.start
+    == walk.start + strides * walk.stride + laps * other.step
+  modular.whole_laps_change_nothing(walk.start + strides * walk.stride, laps, other.step)
+}
