@@ -1,0 +1,98 @@
+// Dates and times as schedulers write them. A day is counted from 1970-01-01, and a local time in
+// minutes from that day's midnight on the clock in question.
+import time
+
+pub const hour = 60
+pub const day = 24 * hour
+
+// The calendar repeats every 400 years.
+const days_in_400_years = 146_097
+
+pub table Weekday | title: Str {
+  mon             | "Mon"
+  tue             | "Tue"
+  wed             | "Wed"
+  thu             | "Thu"
+  fri             | "Fri"
+  sat             | "Sat"
+  sun             | "Sun"
+}
+
+// How many days after a Monday this day is.
+pub fn days_since_monday(date: Int) -> Int { (date + 3).floor_mod(7) }
+
+pub data Month { first: Int, last: Int }
+
+// A show can run into the period from a day before the year 0, which a time.Date can't hold. So
+// this returns the same date in a year from 1970 to 2369, with the years that it was moved by.
+fn equivalent_date(date: Int) -> (time.Date, Int) {
+  (
+    time.Date.from_day_number(date.floor_mod(days_in_400_years)),
+    400 * date.floor_div(days_in_400_years),
+  )
+}
+
+pub fn month_of(date: Int) -> Month {
+  (same, _) = equivalent_date(date)
+  first = date - (same.day - 1)
+  Month { first, last: first + time.days_in_month(same.year, same.month) - 1 }
+}
+
+// Reads YYYY-MM-DD.
+pub fn parse_date(text: Str) -> Int? { (try time.Date.parse(text)).day_number() }
+
+// Reads HH:MM, from 00:00 to 23:59.
+pub fn parse_time(text: Str) -> Int? {
+  if text.size != 5 { return none }
+  parsed = try time.TimeOfDay.parse(text)
+  parsed.hour * hour + parsed.minute
+}
+
+// Reads +HH:MM or -HH:MM.
+pub fn parse_offset(text: Str) -> Int? {
+  if text.strip_prefix("-") is some(west) { return -(try parse_time(west)) }
+  parse_time(try text.strip_prefix("+"))
+}
+
+// Reads a number from 1 to 9999. That keeps every product of two periods far inside an Int.
+pub fn parse_count(text: Str) -> Int? {
+  if text.size > 4 { return none }
+  count = Int(try text.parse_digits(10))
+  if count > 0 { count } else { none }
+}
+
+// Reads a length such as 45m, 2h or 1h30m.
+pub fn parse_length(text: Str) -> Int? {
+  (hours, after_hours) = text.cut('h')
+  minutes = after_hours else return parse_count(try text.strip_suffix("m"))
+  whole_hours = hour * (try parse_count(hours))
+  if minutes.is_empty() { return whole_hours }
+  rest = try (try minutes.strip_suffix("m")).parse_digits(10)
+  if rest < hour { whole_hours + Int(rest) } else { none }
+}
+
+pub fn date_text(date: Int) -> Text {
+  (same, years) = equivalent_date(date)
+  "{(same.year + years).zero_pad(4)}-{same.month.zero_pad(2)}-{same.day.zero_pad(2)}"
+}
+
+fn time_text(minutes: Int) -> Text {
+  "{(minutes / hour).zero_pad(2)}:{(minutes % hour).zero_pad(2)}"
+}
+
+pub fn local_text(local: Int) -> Text {
+  "{date_text(local.floor_div(day))} {time_text(local.floor_mod(day))}"
+}
+
+// Writes an instant as a clock with this offset shows it, as in "Sun 2027-04-04 02:00 +10:00".
+pub fn instant_text(instant: Int, offset: Int) -> Text {
+  local = instant + offset
+  weekday = Weekday.all[days_since_monday(local.floor_div(day))]
+  sign = if offset < 0 { "-" } else { "+" }
+  "{weekday.title} {local_text(local)} {sign}{time_text(offset.abs())}"
+}
+
+pub fn length_text(minutes: Int) -> Text {
+  if minutes < hour { return "{minutes}m" }
+  if minutes % hour == 0 { "{minutes / hour}h" } else { "{minutes / hour}h{minutes % hour}m" }
+}
