@@ -1,0 +1,99 @@
+// A region's table of clock changes, and what a local time means under it.
+
+// At the instant `at`, the clock's offset from UTC goes from `before` to `after`.
+data Change { at: Int, before: Int, after: Int }
+
+// The local times that a change skips or shows twice run from `doubt_from` up to `doubt_until`.
+fn Change.doubt_from(self) -> Int { @at + min(@before, @after) }
+fn Change.doubt_until(self) -> Int { @at + max(@before, @after) }
+
+// The changes divide time into stretches of constant offset. Stretch i ends at change i.
+pub type ClockTable { changes: List<Change>, last_offset: Int }
+  claim every i, change in @changes {
+    change.before != change.after
+      and change.after == if i + 1 < @changes.size { @changes[i + 1].before } else { @last_offset }
+  }
+  claim every j in 0..@changes.size {
+    every i in 0..j { is_before(@changes[i], @changes[j]) }
+  }
+
+spec fn is_before(a: Change, b: Change) -> Bool {
+  a.at < b.at and a.at + max(a.before, a.after) <= b.at + min(b.before, b.after)
+}
+
+pub type BadChange = same_offset | out_of_order
+
+pub fn ClockTable.new(offset: Int) -> ClockTable { ClockTable { changes: [], last_offset: offset } }
+
+// Adds a change that comes when the clock would have shown `local`.
+pub fn ClockTable.add_change(edit self, local: Int, offset: Int) {
+  if offset == @last_offset { fail BadChange.same_offset }
+  change = Change { at: local - @last_offset, before: @last_offset, after: offset }
+  if @changes.last() is some(last)
+      and (change.at <= last.at or change.doubt_from() < last.doubt_until()) {
+    fail BadChange.out_of_order
+  }
+
+  @changes.push(change)
+  @last_offset = offset
+}
+
+fn ClockTable.offset_in(self, stretch: Int) -> Int {
+  if stretch < @changes.size { @changes[stretch].before } else { @last_offset }
+}
+
+spec fn ClockTable.is_in(self, stretch: Int, instant: Int) -> Bool {
+  0 <= stretch <= @changes.size
+    and (stretch == 0 or @changes[stretch - 1].at <= instant)
+    and (stretch == @changes.size or instant < @changes[stretch].at)
+}
+
+// Whether the clock shows `local` at some time in this stretch.
+spec fn ClockTable.shows(self, stretch: Int, local: Int) -> Bool {
+  0 <= stretch <= @changes.size and @is_in(stretch, local - @offset_in(stretch))
+}
+
+pub fn ClockTable.offset_at(self, instant: Int) -> Int {
+  claim any stretch in 0..=@changes.size {
+    @is_in(stretch, instant) and result == @offset_in(stretch)
+  }
+
+  @offset_in(@changes.partition_point(change => change.at <= instant))
+}
+
+pub type Doubt = skipped | doubled
+
+pub data Resolved {
+  instant: Int,  // when the clock first shows the local time, or jumps past it
+  doubt: Doubt?,
+  steady_until: Int,  // later local times before this one have the same offset, and no doubt
+}
+
+pub fn ClockTable.resolve(self, local: Int) -> Resolved {
+  // A time is flagged exactly when the clock never shows it, or shows it more than once.
+  claim (result.doubt is some(:skipped))
+    == every stretch in 0..=@changes.size { not @shows(stretch, local) }
+  claim (result.doubt is some(:doubled)) == any second in 0..=@changes.size {
+    any first in 0..second { @shows(first, local) and @shows(second, local) }
+  }
+
+  // Any other has the one instant at which the clock shows it.
+  claim every stretch in 0..=@changes.size {
+    if result.doubt is none and @shows(stretch, local) {
+      result.instant == local - @offset_in(stretch)
+    }
+  }
+
+  stretch = @changes.partition_point(change => change.doubt_until() <= local)
+  instant = local - @offset_in(stretch)
+  change = @changes.get(stretch)
+    else return Resolved { instant, doubt: none, steady_until: Int.max_value() }
+
+  if local < change.doubt_from() {
+    Resolved { instant, doubt: none, steady_until: change.doubt_from() }
+  } else if change.after > change.before {
+    Resolved { instant: change.at, doubt: :skipped, steady_until: local + 1 }
+  } else {
+    Resolved { instant, doubt: :doubled, steady_until: local + 1 }
+  }
+}
