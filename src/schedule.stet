@@ -1,0 +1,26 @@
+// What a schedule file says.
+import ./calendar { Calendar, Dates }
+import ./clocks { ClockTable }
+
+pub data Schedule { period: Dates, regions: Map<Text, ClockTable>, rules: Map<Text, Rule> }
+
+pub data Rule {
+  name: Text,
+  calendar: Calendar,
+  start: Int,  // minutes after midnight
+  end: End,
+  live_from: Text? = none,      // the region whose clock it follows, if not each feed's own
+  regions: List<Text>? = none,  // none for all of them
+  priority: Int? = none,
+}
+
+// An airing lasts a number of real minutes, or until the clock shows a time. That's counted from
+// the midnight before its start, so it's above 24 hours for one that ends on the next day.
+pub type End = after(Int) | at(Int)
+
+pub fn Rule.airs_in(self, region: Str) -> Bool {
+  if @regions is some(names) { names.any(name => name == region) } else { true }
+}
+
+// The region whose clock the rule's dates and times are read on, in this region's feed.
+pub fn Rule.clock_in(self, region: Str) -> Text { @live_from else region }
