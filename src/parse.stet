@@ -1,0 +1,71 @@
+// Reads a schedule file. README.md describes the format.
+import ./calendar { Dates }
+import ./civil { day }
+import ./clocks { ClockTable }
+import ./lines { Block, Mistake }
+import ./schedule { Schedule }
+
+// Fails with the first mistake that it finds. Blocks may come in any order.
+pub fn parse(text: Str) -> Schedule {
+  blocks = lines.blocks(text, ["period", "region"])
+  period = read_period(headed(blocks, ["period"]))
+  regions = read_regions(headed(blocks, ["region"]))
+  Schedule { period, regions, rules: Map() }
+}
+
+fn headed(blocks: [Block], keywords: [Str]) -> List<Block> {
+  blocks.filter(block => keywords.has(block.heading.keyword()))
+}
+
+fn read_period(blocks: [Block]) -> Dates {
+  block = blocks.first() else fail Mistake { line: none, message: "there's no `period` to check" }
+  if blocks.get(1) is some(second) { fail second.heading.mistake("there's already a period") }
+  if block.body.first() is some(line) { fail line.mistake("a period has no lines of its own") }
+  [_, first, "to", last] =
+    block.heading.words else fail block.heading.expected("`period DATE to DATE`")
+
+  block.heading.dates(first, last)
+}
+
+fn read_regions(blocks: [Block]) -> Map<Text, ClockTable> {
+  if blocks.is_empty() {
+    fail Mistake { line: none, message: "there's no `region` to check" }
+  }
+
+  var regions = Map<Text, ClockTable>()
+  for block in blocks {
+    if block.heading.words.size == 1 { fail block.heading.expected("`region NAME...`") }
+    clock = read_clock(block)
+    for name in block.heading.words[1..] {
+      if regions.has(name) {
+        fail block.heading.mistake("there's already a region `{name}`")
+      }
+
+      regions[name] = clock
+    }
+  }
+
+  regions
+}
+
+fn read_clock(block: Block) -> ClockTable {
+  first = block.body.first() else fail block.heading.mistake("the region has no `offset`")
+  ["offset", offset] = first.words else fail first.expected("`offset +HH:MM`")
+
+  var clock = ClockTable(first.offset(offset))
+  for line in block.body[1..] {
+    ["change", date, time, "to", new_offset] =
+      line.words else fail line.expected("`change DATE HH:MM to +HH:MM`")
+
+    local = line.date(date) * day + line.time(time)
+    after = line.offset(new_offset)
+    clock.add_change(local, after) catch problem {
+      fail line.mistake(match problem {
+        :same_offset => "the offset is already {new_offset}"
+        :out_of_order => "this change isn't clear of the one above it, and has to come later"
+      })
+    }
+  }
+
+  clock
+}

@@ -1,0 +1,45 @@
+const year = "period 2027-01-01 to 2027-12-31\n"
+
+fn refusal(text: Str) -> Text {
+  _ = parse(text) catch mistake {
+    return if mistake.line is some(line) { "{line}: {mistake.message}" } else { mistake.message }
+  }
+
+  "accepted"
+}
+
+test "regions can share a table, and comments, commas and a byte-order mark are ignored" {
+  schedule = parse(
+    "\u{feff}region NSW, VIC # east\r\n\toffset +11:00\r\n\r\nchange 1970-01-02 03:00 to +10:00\n{year}"
+  )
+
+  expect schedule.period == Dates { first: 20_819, last: 21_183 }
+  expect schedule.regions.keys() == ["NSW", "VIC"]
+  clock = schedule.regions.get(each("NSW", "VIC")) else panic("it's declared")
+  expect (clock.offset_at(959), clock.offset_at(960)) == (660, 600)
+}
+
+test "a wrong period is refused" {
+  expect refusal("") == "there's no `period` to check"
+  expect refusal("period 2027") == "1: expected `period DATE to DATE`"
+  expect refusal("period 2027-02-29 to 2027-03-01")
+    == "1: `2027-02-29` isn't a date such as 2027-03-31"
+  expect refusal("period 2027-03-02 to 2027-03-01") == "1: 2027-03-01 is before 2027-03-02"
+  expect refusal("{year}{year}") == "2: there's already a period"
+  expect refusal("{year}regoin WA") == "2: a period has no lines of its own"
+  expect refusal("{year}# a\rregion WA") == "2: the line has a control character"
+  expect refusal("\noffset +08:00").starts_with("2: expected `period` or `region`")
+}
+
+test "a wrong region is refused" {
+  west = "{year}region WA\noffset +08:00\n"
+  expect refusal(year) == "there's no `region` to check"
+  expect refusal("{year}region") == "2: expected `region NAME...`"
+  expect refusal("{year}region WA") == "2: the region has no `offset`"
+  expect refusal("{year}region WA\noffset 8") == "3: `8` isn't an offset such as +09:30"
+  expect refusal("{west}region WA\noffset +08:00") == "4: there's already a region `WA`"
+  expect refusal("{west}offset +09:00") == "4: expected `change DATE HH:MM to +HH:MM`"
+  expect refusal("{west}change 2027-10-03 02:00 to +08:00") == "4: the offset is already +08:00"
+  expect refusal("{west}change 2027-10-03 02:00 to +09:00\nchange 2027-04-04 03:00 to +08:00")
+    == "5: this change isn't clear of the one above it, and has to come later"
+}
