@@ -65,3 +65,14 @@ pub fn Line.time(self, word: Str) -> Int {
 pub fn Line.offset(self, word: Str) -> Int {
   civil.parse_offset(word) else fail @bad_word(word, "an offset such as +09:30")
 }
+
+// Returns the line that begins with one of these keywords, and fails if there's a second.
+pub fn Block.only_line(self, keywords: [Str]) -> Line? {
+  found = @body.filter(line => keywords.has(line.keyword()))
+  if found is [first, second, ..] { fail second.mistake("line {first.number} already sets this") }
+  found.first()
+}
+
+pub fn Block.lacks(self, what: Str) -> Mistake {
+  @heading.mistake("the {@heading.keyword()} has no {what}")
+}

@@ -49,7 +49,7 @@ fn read_regions(blocks: [Block]) -> Map<Text, ClockTable> {
 }
 
 fn read_clock(block: Block) -> ClockTable {
-  first = block.body.first() else fail block.heading.mistake("the region has no `offset`")
+  first = block.body.first() else fail block.lacks("`offset`")
   ["offset", offset] = first.words else fail first.expected("`offset +HH:MM`")
 
   var clock = ClockTable(first.offset(offset))

@@ -1,0 +1,60 @@
+// The lines are separated by semicolons, and the first is line 2.
+fn read(body: Str) -> Calendar {
+  read_calendar(lines.blocks("show news\n{body.replace(";", "\n")}", ["show"])[0])
+}
+
+fn refusal(body: Str) -> Text {
+  _ = read(body) catch mistake { return "{mistake.line else 0}: {mistake.message}" }
+  "accepted"
+}
+
+expect read("daily").pattern == :weekly(1, [:mon, :tue, :wed, :thu, :fri, :sat, :sun])
+expect read("weekly on wed, sat-mon, sun").pattern == :weekly(1, [:wed, :sat, :sun, :mon])
+
+expect read("monthly on 15, last day, second tue, last fri").pattern
+  == :monthly([:numbered(15), :last_day, :nth(2, :tue), :last(:fri)])
+
+test "a range of dates, and exceptions on several lines" {
+  expect read(
+    "except 1970-01-09;every 3 weeks on tue;from 1970-01-02;through 1970-02-01;except 1970-01-03 to 1970-01-05, 1970-01-07"
+  )
+    == Calendar {
+      pattern: :weekly(3, [:tue]),
+      from: 1,
+      through: 31,
+      exceptions: [
+        Dates { first: 8, last: 8 },
+        Dates { first: 2, last: 4 },
+        Dates { first: 6, last: 6 },
+      ],
+    }
+
+  once = read("once on 1970-01-06")
+  expect once.from == 5 and once.through == 5
+}
+
+test "a wrong pattern is refused" {
+  expect refusal("") == "1: the show has no `daily`, `weekly`, `every`, `monthly` or `once`"
+  expect refusal("daily;weekly on mon") == "3: line 2 already sets this"
+  expect refusal("daily on mon") == "2: expected `daily` by itself"
+  expect refusal("weekly on") == "2: expected `weekly on WEEKDAY...`"
+  expect refusal("every 2 days") == "2: expected `every N weeks on WEEKDAY...`"
+  expect refusal("monthly") == "2: expected `monthly on DAY...`"
+  expect refusal("once") == "2: expected `once on DATE`"
+  expect refusal("every 0 weeks on mon") == "2: `0` isn't a number from 1 to 9999"
+  expect refusal("every 2 weeks on mon") == "2: this needs a `from` date, to say which weeks are on"
+  weekday = each("monday", "mon-", "mon-tue-wed")
+  expect refusal("weekly on {weekday}").starts_with("2: `{weekday}` isn't a weekday")
+  day = each("0", "32", "last", "sixth mon", "first day")
+  expect refusal("monthly on 1, {day}").starts_with("2: `{day}` isn't a day")
+}
+
+test "wrong dates are refused" {
+  expect refusal("daily;from") == "3: expected `from DATE`"
+  expect refusal("daily;from 2027-01-02;through 2027-01-01") == "4: `through` is before `from`"
+  expect refusal("once on 2027-01-02;from 2027-01-01")
+    == "3: a rule that airs once has no `from` or `through`"
+  expect refusal("daily;except") == "3: expected `except DATE...`"
+  expect refusal("daily;except 2027-01-02 to") == "3: `to` isn't a date such as 2027-03-31"
+  expect refusal("daily;except 2027-01-02 to 2027-01-01") == "3: 2027-01-01 is before 2027-01-02"
+}
