@@ -3,14 +3,16 @@ import ./calendar { Dates }
 import ./civil { day }
 import ./clocks { ClockTable }
 import ./lines { Block, Mistake }
-import ./schedule { Schedule }
+import ./parse_rule
+import ./schedule { Rule, Schedule }
 
 // Fails with the first mistake that it finds. Blocks may come in any order.
 pub fn parse(text: Str) -> Schedule {
-  blocks = lines.blocks(text, ["period", "region"])
+  blocks = lines.blocks(text, ["period", "region", "show"])
   period = read_period(headed(blocks, ["period"]))
   regions = read_regions(headed(blocks, ["region"]))
-  Schedule { period, regions, rules: Map() }
+  rules = read_rules(headed(blocks, ["show"]), regions.keys())
+  Schedule { period, regions, rules }
 }
 
 fn headed(blocks: [Block], keywords: [Str]) -> List<Block> {
@@ -68,4 +70,18 @@ fn read_clock(block: Block) -> ClockTable {
   }
 
   clock
+}
+
+fn read_rules(blocks: [Block], region_names: [Text]) -> Map<Text, Rule> {
+  var rules = Map<Text, Rule>()
+  for block in blocks {
+    rule = parse_rule.read_rule(block, region_names)
+    if rules.has(rule.name) {
+      fail block.heading.mistake("there's already a rule `{rule.name}`")
+    }
+
+    rules[rule.name] = rule
+  }
+
+  rules
 }

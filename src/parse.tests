@@ -43,3 +43,10 @@ test "a wrong region is refused" {
   expect refusal("{west}change 2027-10-03 02:00 to +09:00\nchange 2027-04-04 03:00 to +08:00")
     == "5: this change isn't clear of the one above it, and has to come later"
 }
+
+test "a rule may come before its region, and has a name of its own" {
+  news = "show news\ndaily\nat 19:00 for 30m\nin WA\n"
+  text = "{news}{year}region WA\noffset +08:00\n"
+  expect parse(text).rules.keys() == ["news"]
+  expect refusal("{text}{news}") == "8: there's already a rule `news`"
+}

@@ -1,0 +1,69 @@
+// Reads one rule's block.
+import ./civil { day }
+import ./lines { Block, Line }
+import ./parse_calendar
+import ./schedule { End, Rule }
+
+const keywords: [Str] = ["at", "live", "in", "priority"]
+
+pub fn read_rule(block: Block, region_names: [Text]) -> Rule {
+  [heading, name] = block.heading.words
+    else fail block.heading.expected("`{block.heading.keyword()} NAME`, with a name of one word")
+
+  for line in block.body {
+    if not keywords.has(line.keyword()) and not parse_calendar.is_calendar_line(line) {
+      fail line.bad_word(line.keyword(), "a line that a {heading} can have")
+    }
+  }
+
+  calendar = parse_calendar.read_calendar(block)
+  (start, end) = read_times(block.only_line(["at"]) else fail block.lacks("`at`"))
+  var rule = Rule { name, calendar, start, end }
+
+  if block.only_line(["live"]) is some(line) {
+    [_, "from", region] = line.words else fail line.expected("`live from REGION`")
+    check_regions(line, [region], region_names)
+    rule.live_from = region
+  }
+
+  if block.only_line(["in"]) is some(line) {
+    if line.words.size == 1 { fail line.expected("`in REGION...`") }
+    check_regions(line, line.words[1..], region_names)
+    rule.regions = copy line.words[1..]
+  }
+
+  if block.only_line(["priority"]) is some(line) { rule.priority = read_priority(line) }
+
+  rule
+}
+
+fn read_times(line: Line) -> (Int, End) {
+  match line.words {
+    [_, time, "for", length] => {
+      start = line.time(time)
+      minutes = civil.parse_length(length)
+        else fail line.bad_word(length, "a length such as 45m, 2h or 1h30m")
+
+      (start, :after(minutes))
+    }
+    [_, time, "to", end_time] => {
+      start = line.time(time)
+      end = if end_time == "24:00" { day } else { line.time(end_time) }
+      (start, :at(if end > start { end } else { end + day }))
+    }
+    else => fail line.expected("`at HH:MM for LENGTH` or `at HH:MM to HH:MM`")
+  }
+}
+
+fn check_regions(line: Line, names: [Text], region_names: [Text]) {
+  for name in names {
+    if not region_names.has(name) { fail line.bad_word(name, "a region") }
+  }
+}
+
+// There's no 0 or below, which would read as lower than a show that declares none.
+fn read_priority(line: Line) -> Int {
+  [_, word] = line.words else fail line.expected("`priority N`")
+  if word.to_int() is some(priority) and priority >= 1 { return priority }
+  fail line.bad_word(word, "a priority of 1 or more")
+}

@@ -1,0 +1,44 @@
+// The lines are separated by semicolons.
+fn read(text: Str) -> Rule {
+  read_rule(lines.blocks(text.replace(";", "\n"), ["show"])[0], ["NSW", "SA", "WA"])
+}
+
+fn refusal(text: Str) -> Text {
+  _ = read(text) catch mistake { return "{mistake.line else 0}: {mistake.message}" }
+  "accepted"
+}
+
+const news = "show news;daily;at 19:00 for 30m"
+
+test "a show is local and in every region unless it says otherwise" {
+  rule = read(news)
+  expect rule.name == "news" and rule.start == 19 * 60 and rule.end == :after(30)
+  expect rule.airs_in("SA") and rule.clock_in("SA") == "SA" and rule.priority is none
+
+  live = read("{news};live from NSW;in NSW, WA;priority 2")
+  expect live.airs_in("WA") and not live.airs_in("SA")
+  expect live.clock_in("WA") == "NSW" and live.priority == 2
+}
+
+test "an end that's no later than the start is on the next day" {
+  expect read("show a;daily;at 06:00 to 06:01").end == :at(361)
+  expect read("show a;daily;at 06:00 to 06:00").end == :at(day + 360)
+  expect read("show a;daily;at 00:00 to {each("00:00", "24:00")}").end == :at(day)
+}
+
+test "a wrong show is refused" {
+  expect refusal("show late news") == "1: expected `show NAME`, with a name of one word"
+  expect refusal("show a;daily") == "1: the show has no `at`"
+  expect refusal("show a;daily;at 19:00")
+    == "3: expected `at HH:MM for LENGTH` or `at HH:MM to HH:MM`"
+  expect refusal("show a;daily;at 24:00 for 1h") == "3: `24:00` isn't a time from 00:00 to 23:59"
+  expect refusal("show a;daily;at 19:00 for 0m")
+    == "3: `0m` isn't a length such as 45m, 2h or 1h30m"
+  expect refusal("{news};at 20:00 for 1h") == "4: line 3 already sets this"
+  expect refusal("{news};exept 2027-01-01") == "4: `exept` isn't a line that a show can have"
+  expect refusal("{news};live") == "4: expected `live from REGION`"
+  expect refusal("{news};{each("live from NT", "in SA NT")}") == "4: `NT` isn't a region"
+  expect refusal("{news};in") == "4: expected `in REGION...`"
+  expect refusal("{news};priority") == "4: expected `priority N`"
+  expect refusal("{news};priority 0") == "4: `0` isn't a priority of 1 or more"
+}
