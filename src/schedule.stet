@@ -24,3 +24,7 @@ pub fn Rule.airs_in(self, region: Str) -> Bool {
 
 // The region whose clock the rule's dates and times are read on, in this region's feed.
 pub fn Rule.clock_in(self, region: Str) -> Text { @live_from else region }
+
+pub fn Schedule.clock_of(self, region: Str) -> read ClockTable {
+  @regions.get(region) else panic("the parser refuses a region that isn't declared")
+}

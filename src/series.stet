@@ -43,6 +43,16 @@ fn Series.next_start(self, minute: Int) -> Int {
   minute + (@start - minute).floor_mod(@step)
 }
 
+// Returns the first minute that the series covers.
+pub fn Series.first_minute(self) -> Int? {
+  claim if result is some(first) { @covers(first) }
+  claim every minute: Int {
+    if @covers(minute) { is_by(result, minute) }
+  }
+
+  @first_overlap(self)
+}
+
 // Returns the first minute that both series cover.
 pub fn Series.first_overlap(self, other: Series) -> Int? {
   claim if result is some(first) { @covers(first) and other.covers(first) }

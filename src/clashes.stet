@@ -1,0 +1,87 @@
+// Shows that are on one feed at the same time.
+import ./airings { Airings }
+import ./feed { Entry }
+import ./series { Span, earlier }
+
+// Two entries by their positions, and the first minute in which both are on.
+pub data Clash { first: Int, second: Int, instant: Int }
+
+// Any declared priority is above none, so only equals are left unsettled.
+fn may_overlap(a: Entry, b: Entry) -> Bool { a.rule.priority != b.rule.priority }
+
+spec fn collide(entries: [Entry], first: Int, second: Int, minute: Int) -> Bool {
+  0 <= first < second < entries.size
+    and entries[first].lineup.covers(minute)
+    and entries[second].lineup.covers(minute)
+    and entries[first].rule.priority == entries[second].rule.priority
+}
+
+spec fn has_clash(clashes: [Clash], first: Int, second: Int, minute: Int) -> Bool {
+  any clash in clashes {
+    clash.first == first and clash.second == second and clash.instant <= minute
+  }
+}
+
+pub fn between_shows(entries: [Entry]) -> List<Clash> {
+  // Every clash is a real one, and no pair collides before the time that's given for it.
+  claim every clash in result { collide(entries, clash.first, clash.second, clash.instant) }
+  claim every first: Int {
+    every second: Int {
+      every minute: Int {
+        if collide(entries, first, second, minute) { has_clash(result, first, second, minute) }
+      }
+    }
+  }
+
+  var clashes = List<Clash>()
+  for first, a in entries {
+    invariant every clash in clashes { collide(entries, clash.first, clash.second, clash.instant) }
+    invariant are_listed_before(entries, clashes, first, 0)
+
+    for second in first + 1..entries.size {
+      invariant every clash in clashes {
+        collide(entries, clash.first, clash.second, clash.instant)
+      }
+
+      invariant are_listed_before(entries, clashes, first, second)
+
+      b = entries[second]
+      if not may_overlap(a, b) and a.lineup.first_overlap(b.lineup) is some(instant) {
+        clashes.push(Clash { first, second, instant })
+      }
+    }
+  }
+
+  clashes
+}
+
+spec fn are_listed_before(entries: [Entry], clashes: [Clash], row: Int, column: Int) -> Bool {
+  every first: Int {
+    every second: Int {
+      every minute: Int {
+        if (first < row or first == row and second < column)
+            and collide(entries, first, second, minute) {
+          has_clash(clashes, first, second, minute)
+        }
+      }
+    }
+  }
+}
+
+// Returns the first minute in which a show has begun again before it has ended.
+pub fn with_itself(entry: Entry, period: Span) -> Int? {
+  var found = entry.lineup.first_inner_overlap()
+  for each in entry.placement.airings {
+    if each.count == 1 or each.length <= each.step { continue }
+    overruns = Airings {
+      ..each,
+      start: each.start + each.step,
+      count: each.count - 1,
+      length: each.length - each.step,
+    }
+
+    if overruns.within(period) is some(series) { found = earlier(found, series.first_minute()) }
+  }
+
+  found
+}
