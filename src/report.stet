@@ -4,7 +4,7 @@ import ./clashes
 import ./feed { Feed }
 import ./schedule { Schedule }
 
-type Kind = | clash
+type Kind = clock | clash
 
 data Finding { instant: Int, kind: Kind, detail: Text }
 
@@ -22,7 +22,8 @@ pub fn check(schedule: Schedule) -> Report {
 
 // Earliest first. Those in the same minute keep the order that they're found in.
 fn findings_in(feed: Feed) -> List<Finding> {
-  clash_findings(feed).sorted_by(finding => finding.instant)
+  findings = clock_findings(feed) + clash_findings(feed)
+  findings.sorted_by(finding => finding.instant)
 }
 
 fn Report.add(edit self, feed: Feed, findings: [Finding]) {
@@ -37,6 +38,32 @@ fn Report.add(edit self, feed: Feed, findings: [Finding]) {
     when = civil.instant_text(finding.instant, feed.clock.offset_at(finding.instant))
     @text.add("  {when}  {finding.kind.name}: {finding.detail}\n")
   }
+}
+
+// Each one is listed, and not just the first, since each needs an exception of its own. The
+// period's very end is included, because a time in its last hour that's skipped falls there.
+fn clock_findings(feed: Feed) -> List<Finding> {
+  var findings = List<Finding>()
+  for entry in feed.entries {
+    for time in entry.placement.doubtful_times {
+      if time.instant < feed.period.from or time.instant > feed.period.until { continue }
+      edge = match time.edge {
+        :start => "starts"
+        :end => "ends"
+      }
+
+      doubt = match time.doubt {
+        :skipped => "is skipped"
+        :doubled => "occurs twice"
+      }
+
+      written = "{entry.rule.name} {edge} at {civil.local_text(time.local)}"
+      detail = "{written}, which {doubt} in {entry.rule.clock_in(feed.region)}"
+      findings.push(Finding { instant: time.instant, kind: :clock, detail })
+    }
+  }
+
+  findings
 }
 
 fn clash_findings(feed: Feed) -> List<Finding> {
