@@ -8,10 +8,10 @@ import ./schedule { Rule, Schedule }
 
 // Fails with the first mistake that it finds. Blocks may come in any order.
 pub fn parse(text: Str) -> Schedule {
-  blocks = lines.blocks(text, ["period", "region", "show"])
+  blocks = lines.blocks(text, ["period", "region", "show", "closedown"])
   period = read_period(headed(blocks, ["period"]))
   regions = read_regions(headed(blocks, ["region"]))
-  rules = read_rules(headed(blocks, ["show"]), regions.keys())
+  rules = read_rules(headed(blocks, ["show", "closedown"]), regions.keys())
   Schedule { period, regions, rules }
 }
 

@@ -2,23 +2,25 @@
 import ./civil { day }
 import ./lines { Block, Line }
 import ./parse_calendar
-import ./schedule { End, Rule }
+import ./schedule { End, Kind, Rule }
 
-const keywords: [Str] = ["at", "live", "in", "priority"]
+const common_keywords: [Str] = ["at", "live", "in"]
+const show_keywords: [Str] = ["priority"]
 
 pub fn read_rule(block: Block, region_names: [Text]) -> Rule {
   [heading, name] = block.heading.words
     else fail block.heading.expected("`{block.heading.keyword()} NAME`, with a name of one word")
 
+  kind = Kind.from_name(heading) else panic("only a rule's block is passed here")
   for line in block.body {
-    if not keywords.has(line.keyword()) and not parse_calendar.is_calendar_line(line) {
+    if not can_have(kind, line) {
       fail line.bad_word(line.keyword(), "a line that a {heading} can have")
     }
   }
 
   calendar = parse_calendar.read_calendar(block)
   (start, end) = read_times(block.only_line(["at"]) else fail block.lacks("`at`"))
-  var rule = Rule { name, calendar, start, end }
+  var rule = Rule { kind, name, calendar, start, end }
 
   if block.only_line(["live"]) is some(line) {
     [_, "from", region] = line.words else fail line.expected("`live from REGION`")
@@ -35,6 +37,12 @@ pub fn read_rule(block: Block, region_names: [Text]) -> Rule {
   if block.only_line(["priority"]) is some(line) { rule.priority = read_priority(line) }
 
   rule
+}
+
+fn can_have(kind: Kind, line: Line) -> Bool {
+  parse_calendar.is_calendar_line(line)
+    or common_keywords.has(line.keyword())
+    or kind == :show and show_keywords.has(line.keyword())
 }
 
 fn read_times(line: Line) -> (Int, End) {

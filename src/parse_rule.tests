@@ -1,6 +1,6 @@
 // The lines are separated by semicolons.
 fn read(text: Str) -> Rule {
-  read_rule(lines.blocks(text.replace(";", "\n"), ["show"])[0], ["NSW", "SA", "WA"])
+  read_rule(lines.blocks(text.replace(";", "\n"), ["show", "closedown"])[0], ["NSW", "SA", "WA"])
 }
 
 fn refusal(text: Str) -> Text {
@@ -41,4 +41,10 @@ test "a wrong show is refused" {
   expect refusal("{news};in") == "4: expected `in REGION...`"
   expect refusal("{news};priority") == "4: expected `priority N`"
   expect refusal("{news};priority 0") == "4: `0` isn't a priority of 1 or more"
+}
+
+test "a closedown has times as a show does, but no priority" {
+  night = "closedown night;daily;at 01:00 to 06:00;in WA"
+  expect read(night).kind == :closedown and read(news).kind == :show
+  expect refusal("{night};priority 1") == "5: `priority` isn't a line that a closedown can have"
 }

@@ -1,10 +1,11 @@
 // Runs every check on every feed, and words what they find.
 import ./civil
 import ./clashes
-import ./feed { Feed }
+import ./feed { Entry, Feed }
+import ./gaps
 import ./schedule { Schedule }
 
-type Kind = clock | clash
+type Kind = clock | clash | gap
 
 data Finding { instant: Int, kind: Kind, detail: Text }
 
@@ -22,7 +23,11 @@ pub fn check(schedule: Schedule) -> Report {
 
 // Earliest first. Those in the same minute keep the order that they're found in.
 fn findings_in(feed: Feed) -> List<Finding> {
-  findings = clock_findings(feed) + clash_findings(feed)
+  var findings = List<Finding>()
+  for show in feed.shows { findings.append(clock_findings(feed, show)) }
+  for closedown in feed.closedowns { findings.append(clock_findings(feed, closedown)) }
+  findings.append(clash_findings(feed))
+  if gap_finding(feed) is some(finding) { findings.push(finding) }
   findings.sorted_by(finding => finding.instant)
 }
 
@@ -42,42 +47,43 @@ fn Report.add(edit self, feed: Feed, findings: [Finding]) {
 
 // Each one is listed, and not just the first, since each needs an exception of its own. The
 // period's very end is included, because a time in its last hour that's skipped falls there.
-fn clock_findings(feed: Feed) -> List<Finding> {
+fn clock_findings(feed: Feed, entry: Entry) -> List<Finding> {
   var findings = List<Finding>()
-  for entry in feed.entries {
-    for time in entry.placement.doubtful_times {
-      if time.instant < feed.period.from or time.instant > feed.period.until { continue }
-      edge = match time.edge {
-        :start => "starts"
-        :end => "ends"
-      }
-
-      doubt = match time.doubt {
-        :skipped => "is skipped"
-        :doubled => "occurs twice"
-      }
-
-      written = "{entry.rule.name} {edge} at {civil.local_text(time.local)}"
-      detail = "{written}, which {doubt} in {entry.rule.clock_in(feed.region)}"
-      findings.push(Finding { instant: time.instant, kind: :clock, detail })
-    }
+  for time in entry.placement.doubtful_times {
+    if time.instant < feed.period.from or time.instant > feed.period.until { continue }
+    edge = if time.edge == :start { "starts" } else { "ends" }
+    doubt = if time.doubt == :skipped { "is skipped" } else { "occurs twice" }
+    written = "{entry.rule.name} {edge} at {civil.local_text(time.local)}"
+    detail = "{written}, which {doubt} in {entry.rule.clock_in(feed.region)}"
+    findings.push(Finding { instant: time.instant, kind: :clock, detail })
   }
 
   findings
 }
 
 fn clash_findings(feed: Feed) -> List<Finding> {
-  var findings = clashes.between_shows(feed.entries).map(clash => Finding {
+  var findings = clashes.between_shows(feed.shows).map(clash => Finding {
     instant: clash.instant,
     kind: :clash,
-    detail: "{feed.entries[clash.first].rule.name} overlaps {feed.entries[clash.second].rule.name}",
+    detail: "{feed.shows[clash.first].rule.name} overlaps {feed.shows[clash.second].rule.name}",
   })
 
-  for entry in feed.entries {
-    if clashes.with_itself(entry, feed.period) is some(instant) {
-      findings.push(Finding { instant, kind: :clash, detail: "{entry.rule.name} overlaps itself" })
+  for show in feed.shows {
+    if clashes.with_itself(show, feed.period) is some(instant) {
+      findings.push(Finding { instant, kind: :clash, detail: "{show.rule.name} overlaps itself" })
     }
   }
 
   findings
+}
+
+fn gap_finding(feed: Feed) -> Finding? {
+  gap = try gaps.first_gap(feed.accounted_for(), feed.period)
+  detail = if gap.until == feed.period.until {
+    "nothing is on for the rest of the period"
+  } else {
+    "nothing is on for {civil.length_text(gap.until - gap.from)}"
+  }
+
+  Finding { instant: gap.from, kind: :gap, detail }
 }

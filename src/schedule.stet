@@ -4,7 +4,11 @@ import ./clocks { ClockTable }
 
 pub data Schedule { period: Dates, regions: Map<Text, ClockTable>, rules: Map<Text, Rule> }
 
+// A closedown is time that needs no show, so it fills a gap and clashes with nothing.
+pub type Kind = show | closedown
+
 pub data Rule {
+  kind: Kind = :show,
   name: Text,
   calendar: Calendar,
   start: Int,  // minutes after midnight
