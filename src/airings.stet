@@ -7,6 +7,7 @@ import ./series { Series, Span }
 
 // `count` airings that start `step` minutes apart. The length is 0 if the clock skips all of one.
 pub data Airings { start: Int, step: Int, count: Int, length: Int, episode: Int, episode_step: Int }
+  where step > 0, count > 0, length >= 0, episode_step > 0
 
 pub type Edge = start | end
 
