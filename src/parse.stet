@@ -2,7 +2,7 @@
 import ./calendar { Dates }
 import ./civil { day }
 import ./clocks { ClockTable }
-import ./lines { Block, Mistake }
+import ./lines { Block, Line, Mistake }
 import ./parse_rule
 import ./schedule { Rule, Schedule }
 
@@ -83,5 +83,25 @@ fn read_rules(blocks: [Block], region_names: [Text]) -> Map<Text, Rule> {
     rules[rule.name] = rule
   }
 
+  for block in blocks {
+    if block.only_line(["repeat"]) is some(line) {
+      check_repeat(line, block.heading.words[1], rules)
+    }
+  }
+
   rules
+}
+
+fn check_repeat(line: Line, name: Str, rules: Map<Text, Rule>) {
+  premiere_name = line.words[2]
+  premiere = rules.get(premiere_name) else fail line.bad_word(premiere_name, "a show")
+  if premiere.kind != :show { fail line.bad_word(premiere_name, "a show") }
+  if premiere.repeat_of is not none { fail line.mistake("`{premiere_name}` is itself a repeat") }
+
+  // Counting from the period's start would pair other episodes whenever the period was changed.
+  for rule in [rules[name], premiere] {
+    if rule.calendar.from is none {
+      fail line.mistake("`{rule.name}` needs a `from` date, to count its episodes from")
+    }
+  }
 }

@@ -50,3 +50,19 @@ test "a rule may come before its region, and has a name of its own" {
   expect parse(text).rules.keys() == ["news"]
   expect refusal("{text}{news}") == "8: there's already a rule `news`"
 }
+
+test "a repeat is of a show that isn't one, and both say where their episodes begin" {
+  start = "{year}region WA\noffset +08:00\n"
+  undated = "daily\nat 19:00 for 30m\n"
+  dated = "{undated}from 2027-01-01\n"
+  repeat = "{start}show b\nrepeat of a\n"
+  expect refusal("{repeat}{dated}show a\n{dated}") == "accepted"
+  expect refusal("{repeat}{dated}") == "5: `a` isn't a show"
+  expect refusal("{repeat}{dated}closedown a\n{dated}") == "5: `a` isn't a show"
+  expect refusal("{start}show a\nrepeat of a\n{dated}") == "5: `a` is itself a repeat"
+  expect refusal("{start}show a\nrepeat\n{dated}") == "5: expected `repeat of SHOW`"
+  expect refusal("{repeat}{dated}show a\n{undated}")
+    == "5: `a` needs a `from` date, to count its episodes from"
+  expect refusal("{repeat}{undated}show a\n{dated}")
+    == "5: `b` needs a `from` date, to count its episodes from"
+}

@@ -5,7 +5,7 @@ import ./parse_calendar
 import ./schedule { End, Kind, Rule }
 
 const common_keywords: [Str] = ["at", "live", "in"]
-const show_keywords: [Str] = ["priority"]
+const show_keywords: [Str] = ["priority", "repeat"]
 
 pub fn read_rule(block: Block, region_names: [Text]) -> Rule {
   [heading, name] = block.heading.words
@@ -35,6 +35,10 @@ pub fn read_rule(block: Block, region_names: [Text]) -> Rule {
   }
 
   if block.only_line(["priority"]) is some(line) { rule.priority = read_priority(line) }
+  if block.only_line(["repeat"]) is some(line) {
+    [_, "of", premiere] = line.words else fail line.expected("`repeat of SHOW`")
+    rule.repeat_of = premiere
+  }
 
   rule
 }

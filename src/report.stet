@@ -3,9 +3,10 @@ import ./civil
 import ./clashes
 import ./feed { Entry, Feed }
 import ./gaps
+import ./repeats
 import ./schedule { Schedule }
 
-type Kind = clock | clash | gap
+type Kind = clock | clash | gap | repeat
 
 data Finding { instant: Int, kind: Kind, detail: Text }
 
@@ -28,6 +29,7 @@ fn findings_in(feed: Feed) -> List<Finding> {
   for closedown in feed.closedowns { findings.append(clock_findings(feed, closedown)) }
   findings.append(clash_findings(feed))
   if gap_finding(feed) is some(finding) { findings.push(finding) }
+  findings.append(feed.shows.filter_map(show => repeat_finding(feed, show)))
   findings.sorted_by(finding => finding.instant)
 }
 
@@ -86,4 +88,22 @@ fn gap_finding(feed: Feed) -> Finding? {
   }
 
   Finding { instant: gap.from, kind: :gap, detail }
+}
+
+fn repeat_finding(feed: Feed, show: Entry) -> Finding? {
+  name = try show.rule.repeat_of
+  premiere = feed.shows.first_where(each => each.rule.name == name)
+  premieres = if premiere is some(entry) { entry.placement.airings[..] } else { [] }
+  early = try repeats.first_early(show.placement.airings, premieres, feed.period)
+  problem = match early.premiere {
+    some(start) => "{civil.length_text(start - early.instant)} before {name} does"
+    none if premiere is none => "here, where {name} isn't on"
+    none => "before {name}, which doesn't reach it in the period"
+  }
+
+  Finding {
+    instant: early.instant,
+    kind: :repeat,
+    detail: "{show.rule.name} airs episode {early.episode} {problem}",
+  }
 }

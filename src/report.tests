@@ -58,3 +58,35 @@ test "an exception or an ending leaves a gap" {
   expect found("gap", [night, "{day}; through 2027-12-30"])[2]
     == "WA Fri 2027-12-31 06:00 +08:00 nothing is on for the rest of the period"
 }
+
+const drama = "show drama; weekly on tue; from 2027-01-05; at 21:30 for 1h; live from NSW"
+const encore = "show encore; repeat of drama; from 2027-01-05"
+
+test "a local repeat gets ahead of a live premiere when the clocks move apart" {
+  expect found("repeat", [drama, "{encore}; weekly on tue; at 19:00 for 1h; in WA"])
+    == ["WA Tue 2027-04-06 19:00 +08:00 encore airs episode 14 30m before drama does"]
+  expect found("repeat", [drama, "{encore}; weekly on sat; at 13:00 for 1h"]).is_empty()
+}
+
+test "a week off for the premiere puts the repeat ahead, unless it takes one too" {
+  weekend = "{encore}; weekly on sat; at 13:00 for 1h; in NSW"
+  expect found("repeat", ["{drama}; except 2027-01-26", weekend])
+    == ["NSW Sat 2027-01-30 13:00 +11:00 encore airs episode 4 80h30m before drama does"]
+  expect found("repeat", ["{drama}; except 2027-01-26", "{weekend}; except 2027-01-30"]).is_empty()
+}
+
+test "a month's first Friday can come before its first Monday" {
+  expect found("repeat", [
+    "show forum; monthly on first mon; from 2027-02-01; at 20:00 for 1h",
+    "show again; monthly on first fri; from 2027-02-01; at 20:00 for 1h; repeat of forum; in WA",
+  ]) == ["WA Fri 2027-04-02 20:00 +08:00 again airs episode 3 72h before forum does"]
+}
+
+test "a repeat of an episode that a region never gets is early" {
+  weekend = "{encore}; weekly on sat; at 13:00 for 1h; in WA"
+  expect found("repeat", ["{drama}; in NSW", weekend])
+    == ["WA Sat 2027-01-09 13:00 +08:00 encore airs episode 1 here, where drama isn't on"]
+  expect found("repeat", ["{drama}; through 2027-01-12", weekend]) == [
+    "WA Sat 2027-01-23 13:00 +08:00 encore airs episode 3 before drama, which doesn't reach it in the period",
+  ]
+}

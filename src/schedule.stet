@@ -16,6 +16,7 @@ pub data Rule {
   live_from: Text? = none,      // the region whose clock it follows, if not each feed's own
   regions: List<Text>? = none,  // none for all of them
   priority: Int? = none,
+  repeat_of: Text? = none,  // the show that premieres its episodes
 }
 
 // An airing lasts a number of real minutes, or until the clock shows a time. That's counted from
