@@ -7,6 +7,7 @@ pub const day = 24 * hour
 
 // The calendar repeats every 400 years.
 const days_in_400_years = 146_097
+const minutes_in_10_000_years = 25 * days_in_400_years * day
 
 pub table Weekday | title: Str {
   mon             | "Mon"
@@ -61,14 +62,24 @@ pub fn parse_count(text: Str) -> Int? {
   if count > 0 { count } else { none }
 }
 
-// Reads a length such as 45m, 2h or 1h30m.
+// Reads a length such as 45m, 2h or 1h30m, of at least a minute and at most the whole calendar.
 pub fn parse_length(text: Str) -> Int? {
-  (hours, after_hours) = text.cut('h')
-  minutes = after_hours else return parse_count(try text.strip_suffix("m"))
-  whole_hours = hour * (try parse_count(hours))
-  if minutes.is_empty() { return whole_hours }
-  rest = try (try minutes.strip_suffix("m")).parse_digits(10)
-  if rest < hour { whole_hours + Int(rest) } else { none }
+  length = match text.cut('h') {
+    (minutes, none) => try parse_amount(try minutes.strip_suffix("m"))
+    (hours, some("")) => hour * (try parse_amount(hours))
+    (hours, some(rest)) => {
+      minutes = try parse_amount(try rest.strip_suffix("m"))
+      if minutes >= hour { return none }
+      hour * (try parse_amount(hours)) + minutes
+    }
+  }
+
+  if 1 <= length <= minutes_in_10_000_years { length } else { none }
+}
+
+fn parse_amount(digits: Str) -> Int? {
+  amount = try digits.parse_digits(10)
+  if amount <= minutes_in_10_000_years { Int(amount) } else { none }
 }
 
 pub fn date_text(date: Int) -> Text {

@@ -8,9 +8,14 @@ expect parse_offset("+09:30") == 570
 expect parse_offset("-03:30") == -210
 expect parse_offset(each("10:00", "+10", "+-1:00")) is none
 expect parse_length("90m") == 90
+expect parse_length("10199m") == 10_199
+expect parse_length("0h30m") == 30
 expect parse_length("2h") == 120
 expect parse_length("1h05m") == 65
-expect parse_length(each("0m", "30", "h", "1hm", "1h60m", "1h5", "-5m", "10000h")) is none
+
+expect parse_length(
+  each("0m", "30", "h", "1hm", "1h60m", "1h5", "-5m", "87658201h", "18446744073709551615h")
+) is none
 
 expect instant_text(date("2027-04-03") * day + 16 * hour, 570) == "Sun 2027-04-04 01:30 +09:30"
 expect instant_text(0, -210) == "Wed 1969-12-31 20:30 -03:30"
