@@ -22,7 +22,7 @@ pub fn check(schedule: Schedule) -> Report {
   report
 }
 
-// Earliest first. Those in the same minute keep the order that they're found in.
+// Earliest first.
 fn findings_in(feed: Feed) -> List<Finding> {
   var findings = List<Finding>()
   for show in feed.shows { findings.append(clock_findings(feed, show)) }
@@ -30,7 +30,7 @@ fn findings_in(feed: Feed) -> List<Finding> {
   findings.append(clash_findings(feed))
   if gap_finding(feed) is some(finding) { findings.push(finding) }
   findings.append(feed.shows.filter_map(show => repeat_finding(feed, show)))
-  findings.sorted_by(finding => finding.instant)
+  findings.sorted_by(finding => (finding.instant, Int(finding.kind), finding.detail[..]))
 }
 
 fn Report.add(edit self, feed: Feed, findings: [Finding]) {

@@ -1,0 +1,193 @@
+// A slow and obvious checker, written from README.md and NOTES.md. It asks of each date whether a
+// rule falls on it, and of each moment what's on. It shares no code with the real one.
+import ./parse
+import ./report
+import ./samples { Region, Rule, Sample, date_of, day, ordinals, weekdays }
+
+fn offset_at(region: Region, instant: Int) -> Int {
+  var offset = region.offset
+  for (at, after) in region.changes {
+    if at <= instant { offset = after }
+  }
+
+  offset
+}
+
+// The first instant at which the clock has reached `local`, and how often it shows just that.
+fn look_up(region: Region, local: Int, tick: Int) -> (Int, Int) {
+  offsets = [region.offset] + region.changes.map(change => change.1)
+  var reached = local - (offsets.max() else panic("there's at least one"))
+  while reached + offset_at(region, reached) < local { reached += tick }
+  (reached, Set.of(offsets).count(offset => offset_at(region, local - offset) == offset))
+}
+
+fn falls_on(rule: Rule, number: Int) -> Bool {
+  if number < (rule.from else number) or number > (rule.through else number) { return false }
+  if rule.exceptions.any(((first, last)) => first <= number <= last) { return false }
+
+  date = date_of(number)
+  weekday = weekdays[date.weekday() - 1]
+  if rule.weeks > 0 {
+    first_monday = date_of(rule.from else number).monday().day_number()
+    return rule.days.has(weekday) and (number - first_monday) / 7 % rule.weeks == 0
+  }
+
+  rule.days.has("{date.day}")
+    or rule.days.has("{ordinals[(date.day - 1) / 7]} {weekday}")
+    or rule.days.has("last day") and date_of(number + 1).month != date.month
+    or rule.days.has("last {weekday}") and date_of(number + 7).month != date.month
+}
+
+// The rank orders the kinds of finding within one minute.
+data Finding { instant: Int, rank: Int, text: Text }
+
+// The start of each episode, and how many airings are on in each tick of the period.
+data Aired { starts: List<Int>, on: List<Int> }
+
+data Model { sample: Sample, region: Int, from: Int, until: Int, findings: List<Finding> = [] }
+
+fn Model.air(edit self, rule: Rule) -> Aired {
+  tick = @sample.tick
+  var aired = Aired { starts: [], on: List.filled((@until - @from) / tick, 0) }
+  if (rule.only_in else @region) != @region { return aired }
+
+  for date in @sample.first - 60..@sample.last + 10 {
+    if not falls_on(rule, date) { continue }
+    start = @instant(rule, "starts", date * day + rule.start)
+    end = if rule.length is some(length) {
+      start + length
+    } else {
+      @instant(rule, "ends", (if rule.end > rule.start { date } else { date + 1 }) * day + rule.end)
+    }
+
+    aired.starts.push(start)
+    for instant in max(start, @from)..min(end, @until) by tick {
+      aired.on[(instant - @from) / tick] += 1
+    }
+  }
+
+  aired
+}
+
+fn Model.instant(edit self, rule: Rule, verb: Str, local: Int) -> Int {
+  clock = @sample.regions[rule.live_from else @region]
+  (instant, times) = look_up(clock, local, @sample.tick)
+  if times != 1 and @from <= instant <= @until {
+    doubt = if times == 0 { "is skipped" } else { "occurs twice" }
+    text = "clock: {rule.name} {verb} at {samples.local_text(local)}, which {doubt} in {clock.name}"
+    @findings.push(Finding { instant, rank: 0, text })
+  }
+
+  instant
+}
+
+fn Model.note_first(edit self, tick: Int?, rank: Int, text: Str) {
+  if tick is some(at) {
+    @findings.push(Finding { instant: @from + at * @sample.tick, rank, text })
+  }
+}
+
+fn length_text(minutes: Int) -> Text {
+  hours = if minutes >= 60 { "{minutes / 60}h" } else { "" }
+  hours + if minutes % 60 > 0 { "{minutes % 60}m" } else { "" }
+}
+
+fn Model.check(edit self, rules: [Rule]) {
+  var aired = List<Aired>()
+  for rule in rules { aired.push(@air(rule)) }
+  ticks = List.filled_by((@until - @from) / @sample.tick, tick => tick)
+
+  for i, a in rules {
+    if a.is_closedown { continue }
+    @note_first(aired[i].on.find_where(count => count > 1), 1, "clash: {a.name} overlaps itself")
+    for j, b in rules {
+      if j <= i or b.is_closedown or (a.priority else 0) != (b.priority else 0) { continue }
+      both = ticks.find_where(tick => aired[i].on[tick] > 0 and aired[j].on[tick] > 0)
+      @note_first(both, 1, "clash: {a.name} overlaps {b.name}")
+    }
+
+    if a.repeat_of is some(j) { @check_repeat(a, aired[i].starts, rules[j], aired[j].starts) }
+  }
+
+  is_silent = ticks.map(tick => aired.all(each => each.on[tick] == 0))
+  if is_silent.find(true) is some(first) {
+    length = is_silent[first..].find(false).map(count => length_text(count * @sample.tick))
+    @note_first(first, 2, "gap: nothing is on for {length else "the rest of the period"}")
+  }
+}
+
+fn Model.check_repeat(edit self, repeat: Rule, starts: [Int], premiere: Rule, premieres: [Int]) {
+  for index, instant in starts {
+    first_aired = premieres.get(index) else @until
+    if instant < @from or instant >= @until or first_aired <= instant { continue }
+    problem = if (premiere.only_in else @region) != @region {
+      "here, where {premiere.name} isn't on"
+    } else if first_aired >= @until {
+      "before {premiere.name}, which doesn't reach it in the period"
+    } else {
+      "{length_text(first_aired - instant)} before {premiere.name} does"
+    }
+
+    text = "repeat: {repeat.name} airs episode {index + 1} {problem}"
+    @findings.push(Finding { instant, rank: 3, text })
+    return
+  }
+}
+
+fn expected_report(sample: Sample) -> Text {
+  var text = ""
+  for index, region in sample.regions {
+    (from, _) = look_up(region, sample.first * day, sample.tick)
+    (until, _) = look_up(region, (sample.last + 1) * day, sample.tick)
+    var model = Model { sample, region: index, from, until }
+    model.check(sample.rules)
+
+    count = model.findings.size
+    text.add(
+      "{region.name}: {if count == 0 { "ok" } else { count.with_noun("problem", "problems") }}\n"
+    )
+    for finding in model.findings.sorted_by(each => (each.instant, each.rank, each.text[..])) {
+      offset = offset_at(region, finding.instant)
+      local = finding.instant + offset
+      weekday = weekdays[date_of(local.floor_div(day)).weekday() - 1]
+      when = "{weekday[..1].upper_ascii()}{weekday[1..]} {samples.local_text(local)}"
+      text.add("  {when} {samples.offset_text(offset)}  {finding.text}\n")
+    }
+  }
+
+  text
+}
+
+fn compare(sample: Sample) {
+  text = sample.written()
+  expect text + report.check(parse.parse(text)).text == text + expected_report(sample)
+}
+
+test "the report is the model's, minute by minute over a few weeks" {
+  set_time_limit(120s)
+  for seed in 0..300 { compare(samples.sample(seed, 1, 25)) }
+}
+
+test "the report is the model's, half hour by half hour over a year" {
+  set_time_limit(120s)
+  for seed in 1000..2000 { compare(samples.sample(seed, 30, 400)) }
+}
+
+test "the samples reach every kind of finding, and feeds with none" {
+  var text = ""
+  for seed in 1000..1300 { text.add(expected_report(samples.sample(seed, 30, 400))) }
+  for phrase in [
+    ": ok",
+    "is skipped",
+    "occurs twice",
+    "overlaps itself",
+    "overlaps show",
+    "gap:",
+    "rest of the period",
+    " does\n",
+    "isn't on",
+    "doesn't reach",
+  ] {
+    expect text.contains(phrase)
+  }
+}

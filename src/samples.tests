@@ -1,0 +1,183 @@
+// Random schedules for the model, as plain values and as text. Days are counted from 1970-01-01.
+import random
+import time
+
+pub const day = 1440
+pub const ordinals: [Str] = ["first", "second", "third", "fourth", "fifth"]
+pub const weekdays: [Str] = ["mon", "tue", "wed", "thu", "fri", "sat", "sun"]
+
+pub data Region { name: Text, offset: Int, changes: List<(Int, Int)> }  // (instant, new offset)
+
+pub data Rule {
+  name: Text,
+  is_closedown: Bool = false,
+  weeks: Int = 1,         // 0 for a monthly rule
+  days: List<Text> = [],  // as they're written
+  from: Int? = none,
+  through: Int? = none,
+  exceptions: List<(Int, Int)> = [],
+  start: Int = 0,
+  length: Int? = none,
+  end: Int = 0,  // the time on the clock, if there's no length
+  live_from: Int? = none,
+  only_in: Int? = none,
+  priority: Int? = none,
+  repeat_of: Int? = none,
+}
+
+// Every time and length is a multiple of `tick` minutes.
+pub data Sample { tick: Int, first: Int, last: Int, regions: List<Region>, rules: List<Rule> }
+
+pub fn sample(seed: Int, tick: Int, most_days: Int) -> Sample {
+  var rng = random.new(seed)
+  first = rng.between(-400, 25_000)
+  var made = Sample { tick, first, last: first + rng.below(most_days), regions: [], rules: [] }
+  for name in ["A", "B"] { made.regions.push(made.new_region(edit rng, name)) }
+
+  // Most samples begin with rules that fill the day, so that the first gap is worth looking for.
+  cuts = [made.new_time(edit rng), made.new_time(edit rng)]
+  weeks = rng.between(1, 3)
+  through: Int? = if rng.below(6) == 0 { max(made.last - rng.below(4), first) } else { none }
+  for index, start in cuts {
+    for week in 0..weeks {
+      if rng.below(30) == 0 { continue }
+      made.rules.push(Rule {
+        name: "fill{made.rules.size}",
+        is_closedown: rng.below(4) == 0,
+        weeks,
+        days: weekdays.map(weekday => copy weekday),
+        from: first - 35 + 7 * week,
+        through,
+        exceptions: if rng.below(4) == 0 { [made.new_dates(edit rng)] } else { [] },
+        start,
+        end: cuts[1 - index],
+        live_from: if rng.below(8) == 0 { 0 } else { none },
+        priority: 1,
+      })
+    }
+  }
+
+  for _ in 0..rng.below(7) { made.rules.push(made.new_show(edit rng)) }
+  made
+}
+
+// Times gather near the whole hours at which clocks change, so that they often meet.
+fn Sample.new_time(self, edit rng: random.Rng) -> Int {
+  hour = if rng.below(2) == 0 { rng.below(4) } else { rng.below(24) }
+  (60 * hour + @tick * rng.between(-1, 1)).floor_mod(day)
+}
+
+fn Sample.new_dates(self, edit rng: random.Rng) -> (Int, Int) {
+  first = rng.between(@first - 10, @last + 3)
+  (first, first + if rng.below(2) == 0 { 0 } else { rng.below(12) })
+}
+
+fn Sample.new_region(self, edit rng: random.Rng, name: Str) -> Region {
+  anywhere = 30 * rng.between(-47, 43)
+  jumps = [30, 60, 60, 120, 1440]
+  base = if rng.below(3) == 0 { anywhere } else { 30 * rng.between(16, 22) }
+  summer = base + jumps[rng.below(if base < 0 { 5 } else { 4 })]
+  var region = Region { name, offset: if rng.below(2) == 0 { base } else { summer }, changes: [] }
+  var date = @first - rng.below(4), offset = region.offset
+  while date <= @last + 3 and rng.below(8) > 0 {
+    instant = date * day + 60 * rng.below(4) - offset
+    offset = base + summer - offset
+    region.changes.push((instant, offset))
+    date += 3 + rng.below((@last - @first) / 2 + 1)
+  }
+
+  region
+}
+
+fn Sample.new_show(self, edit rng: random.Rng) -> Rule {
+  var rule = Rule { name: "show{@rules.size}", weeks: [0, 1, 1, 2, 3, 5][rng.below(6)] }
+  for _ in 0..=rng.below(4) {
+    weekday = weekdays[rng.below(7)]
+    rule.days.push(match if rule.weeks > 0 { 4 } else { rng.below(4) } {
+      0 => "{rng.between(1, 31)}"
+      1 => "last day"
+      2 => "last {weekday}"
+      3 => "{ordinals[rng.below(5)]} {weekday}"
+      else => "{weekday}"
+    })
+  }
+
+  rule.start = @new_time(edit rng)
+  rule.end = @new_time(edit rng)
+  if rng.below(3) > 0 {
+    rule.length = 60 * [1, 1, 2, 3, 24, 170][rng.below(6)] + @tick * rng.between(-1, 1)
+  }
+
+  if rule.weeks > 1 or rng.below(3) > 0 { rule.from = @first + rng.between(-40, 10) }
+  if rng.below(4) == 0 { rule.through = rng.between(@first + 10, @last + 20) }
+  for _ in 0..rng.below(3) { rule.exceptions.push(@new_dates(edit rng)) }
+  if rng.below(3) == 0 { rule.live_from = rng.below(2) }
+  if rng.below(5) == 0 { rule.only_in = rng.below(2) }
+  if rng.below(2) == 0 { rule.priority = rng.between(1, 2) }
+
+  if @rules.size > 0 and rng.below(3) > 0 {
+    index = rng.below(@rules.size)
+    premiere = @rules[index]
+    if premiere.from is some(from) and premiere.repeat_of is none and not premiere.is_closedown {
+      rule.repeat_of = index
+      rule.from = from + rng.below(15)
+      rule.through = none
+      if rng.below(2) == 0 {
+        rule = Rule { ..rule, weeks: premiere.weeks, days: premiere.days }
+      }
+    }
+  }
+
+  rule
+}
+
+pub fn date_of(number: Int) -> time.Date { time.Date.from_day_number(number) }
+
+fn hh_mm(minutes: Int) -> Text { "{(minutes / 60).zero_pad(2)}:{(minutes % 60).zero_pad(2)}" }
+
+pub fn offset_text(offset: Int) -> Text {
+  "{if offset < 0 { "-" } else { "+" }}{hh_mm(offset.abs())}"
+}
+
+pub fn local_text(local: Int) -> Text {
+  "{date_of(local.floor_div(day))} {hh_mm(local.floor_mod(day))}"
+}
+
+pub fn Sample.written(self) -> Text {
+  var text = "period {date_of(@first)} to {date_of(@last)}\n"
+  for region in @regions {
+    text.add("region {region.name}\noffset {offset_text(region.offset)}\n")
+    var offset = region.offset
+    for (instant, after) in region.changes {
+      text.add("change {local_text(instant + offset)} to {offset_text(after)}\n")
+      offset = after
+    }
+  }
+
+  for rule in @rules {
+    text.add("{if rule.is_closedown { "closedown" } else { "show" }} {rule.name}\n")
+    pattern = match rule.weeks {
+      0 => "monthly"
+      1 => "weekly"
+      else => "every {rule.weeks} weeks"
+    }
+
+    text.add("{pattern} on {rule.days.join(", ")}\nat {hh_mm(rule.start)} ")
+    text.add(if rule.length is some(length) { "for {length}m\n" } else { "to {hh_mm(rule.end)}\n" })
+    if rule.from is some(date) { text.add("from {date_of(date)}\n") }
+    if rule.through is some(date) { text.add("through {date_of(date)}\n") }
+    for (first, last) in rule.exceptions {
+      text.add("except {date_of(first)} to {date_of(last)}\n")
+    }
+
+    if rule.live_from is some(index) { text.add("live from {@regions[index].name}\n") }
+    if rule.only_in is some(index) { text.add("in {@regions[index].name}\n") }
+    if rule.priority is some(priority) and not rule.is_closedown {
+      text.add("priority {priority}\n")
+    }
+
+    if rule.repeat_of is some(index) { text.add("repeat of {@rules[index].name}\n") }
+  }
+
+  text
+}
