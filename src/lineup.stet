@@ -75,6 +75,7 @@ pub fn Lineup.first_inner_overlap(self) -> Int? {
       }
     }
 
+    if found is some(first) and first <= each.from { break }
     found = earlier(found, @first_overlap_from(at + 1, each))
   }
 
@@ -85,7 +86,7 @@ spec fn Lineup.covers_from(self, index: Int, minute: Int) -> Bool {
   any j in max(index, 0)..@series.size { @series[j].covers(minute) }
 }
 
-// Compares `other` with the series from `index` on, as far as those that begin after it ends.
+// Compares `other` with the series from `index` on, until they begin too late to matter.
 fn Lineup.first_overlap_from(self, index: Int, other: Series) -> Int? {
   require 0 <= index <= @series.size
   claim if result is some(first) { other.covers(first) and @covers_from(index, first) }
@@ -102,7 +103,7 @@ fn Lineup.first_overlap_from(self, index: Int, other: Series) -> Int? {
       }
     }
 
-    if @series[at].from >= other.until { break }
+    if @series[at].from >= (found else other.until) { break }
     found = earlier(found, other.first_overlap(@series[at]))
   }
 

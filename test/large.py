@@ -1,0 +1,75 @@
+#!/usr/bin/env python3
+# Runs the built program on large schedules, each with a fault planted far from its start.
+import datetime
+import os
+import subprocess
+
+
+def check(lines):
+    done = subprocess.run(
+        [os.environ["PROGRAM"]], input="\n".join(lines), text=True, capture_output=True, timeout=120
+    )
+    assert done.returncode == 1 and done.stderr == "", done
+    return done.stdout.splitlines()
+
+
+def expect(actual, expected):
+    assert actual == expected, f"expected {expected}, but got {actual}"
+
+
+def first_sunday(year, month):
+    first = datetime.date(year, month, 1)
+    return first + datetime.timedelta((6 - first.weekday()) % 7)
+
+
+def sydney(first_year, last_year):
+    yield "region NSW\noffset +11:00"
+    for year in range(first_year, last_year + 1):
+        yield f"change {first_sunday(year, 4)} 03:00 to +10:00"
+        yield f"change {first_sunday(year, 10)} 02:00 to +11:00"
+
+
+# A century of a fortnightly grid of 504 half-hour shows, with one day off near its end.
+grid = ["period 2027-01-01 to 2126-12-31", *sydney(2027, 2126), "region WA\noffset +08:00"]
+grid.append("closedown night\ndaily\nat 00:00 to 06:00")
+for start in range(6 * 60, 24 * 60, 30):
+    for weekday in "mon tue wed thu fri sat sun".split():
+        for monday in ("2026-12-07", "2026-12-14"):
+            time = f"{start // 60:02}:{start % 60:02}"
+            grid.append(f"show {weekday}-{time}-{monday}\nevery 2 weeks on {weekday}")
+            grid.append(f"from {monday}\nat {time} for 30m\nexcept 2126-12-25")
+expect(check(grid), [
+    "NSW: 1 problem",
+    "  Wed 2126-12-25 06:00 +11:00  gap: nothing is on for 18h",
+    "WA: 1 problem",
+    "  Wed 2126-12-25 06:00 +08:00  gap: nothing is on for 18h",
+])
+
+# Every year of the calendar, with periods that take 4,791 years to meet.
+met = datetime.date(2027, 1, 4) + datetime.timedelta(weeks=500 * 500)
+expect(check([
+    "period 0000-01-01 to 9999-12-31",
+    *sydney(1, 9999),
+    "show music\ndaily\nat 00:00 to 24:00\nfrom 0000-01-01\nthrough 9999-12-30",
+    "show a\nevery 500 weeks on mon\nfrom 2027-01-04\nat 20:00 for 1h\npriority 1",
+    "show b\nevery 501 weeks on mon\nfrom 2027-01-11\nat 20:59 for 1h\npriority 1",
+    "show again\ndaily\nat 12:00 for 1h\nfrom 0000-01-01\npriority 2\nrepeat of music",
+]), [
+    "NSW: 3 problems",
+    f"  Mon {met} 20:59 {'+10:00' if 4 < met.month < 10 else '+11:00'}  clash: a overlaps b",
+    "  Fri 9999-12-31 00:00 +11:00  gap: nothing is on for 12h",
+    "  Fri 9999-12-31 12:00 +11:00  repeat: again airs episode 3652425 before music,"
+    " which doesn't reach it in the period",
+])
+
+# The longest shows that there can be, so that 120,000 airings of each are on at once.
+expect(check([
+    "period 0000-01-01 to 9999-12-31\nregion WA\noffset +08:00",
+    "show a\nmonthly on 1\nat 00:00 for 87658200h",
+    "show b\nmonthly on 2\nat 00:00 for 87658200h",
+]), [
+    "WA: 3 problems",
+    "  Sat 0000-01-01 00:00 +08:00  clash: a overlaps b",
+    "  Sat 0000-01-01 00:00 +08:00  clash: a overlaps itself",
+    "  Sat 0000-01-01 00:00 +08:00  clash: b overlaps itself",
+])
