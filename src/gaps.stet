@@ -42,7 +42,10 @@ pub fn first_silent_minute(lineup: Lineup, period: Span) -> Int? {
     }
 
     current.retain(each => each.until > now)
-    showing = current.first_where(each => each.is_on(now)) else return now
+
+    // Any that's on would do, but the one that goes on longest lets it skip the furthest.
+    on_now = current.filter(each => each.is_on(now))
+    showing = on_now.max_by(each => each.until) else return now
     rest = rest_of(showing, now)
     run = if followed is some(before) { joined(before, rest) } else { rest }
     prove is_part_of(rest, lineup) and is_part_of(run, lineup)
