@@ -78,6 +78,18 @@ pub fn Series.first_overlap(self, other: Series) -> Int? {
   first
 }
 
+// Two shows that take turns never clash, even if each begins in the very minute that the other
+// ends.
+pub proof fn back_to_back_is_no_overlap(a: Series, b: Series) {
+  require a.step == b.step, b.start == a.start + a.length, a.length + b.length <= a.step
+  claim a.first_overlap(b) is none
+
+  if a.first_overlap(b) is some(minute) {
+    laps = (minute - a.start).floor_div(a.step) - 1
+    modular.whole_laps_change_nothing(a.age(minute) - a.length + a.step, laps, a.step)
+  }
+}
+
 fn Series.first_start_during(self, other: Series, span: Span) -> Int? {
   claim if result is some(first) {
     span.has(first) and @age(first) == 0 and other.age(first) < other.length
