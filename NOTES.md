@@ -30,3 +30,20 @@ SPEC.md is a brief, so these were decided without the owner.
 6. A live show is on at the same instant everywhere, and any other at the same local time, on both
    sides of every clock change.
 7. A schedule with a line that can't be understood is refused, and never passed as clean.
+
+## Other rules
+- Only what happens inside the period is reported, but a show that begins before it counts from the
+  period's first minute, and episodes are counted from `from` however early that is.
+- The period runs from midnight to midnight on each region's own clock. A skipped or doubled time
+  that falls at its closing midnight is still flagged.
+- Only a region's first gap is reported. Findings are listed earliest first.
+- A show that begins again before it has ended clashes with itself, whatever its priority.
+- A show may be on during a closedown.
+- A repeat is early if its premiere isn't aired in that region, or has run out of episodes. One that
+  starts in the same minute as its premiere isn't early.
+- A repeat can't be of another repeat, or of a closedown.
+- A clock change has to alter the offset, and come after the local times that the one before it
+  skips or doubles.
+- Dates are in the years 0000 to 9999, a length is from a minute to 10,000 years, and a priority is
+  1 or more.
+- Only one mistake in a schedule is reported at a time, and then nothing is checked.

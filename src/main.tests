@@ -56,3 +56,26 @@ test "a reader that goes away ends the tool with 141" with scenarios {
     expect process.wait_for_exit(1m) == 141
   })
 }
+
+const network: [u8] = embed "../examples/network.txt"
+
+const network_report = """
+  NSW: 2 problems
+    Sun 2027-04-04 05:00 +10:00  gap: nothing is on for 1h
+    Sun 2027-10-03 06:00 +11:00  clash: overnight overlaps magazine
+  SA: 3 problems
+    Sat 2027-04-03 14:00 +10:30  repeat: forum-encore airs episode 3 104h before forum does
+    Sun 2027-04-04 02:30 +10:30  clock: night-sky starts at 2027-04-04 02:30, which occurs twice in SA
+    Sun 2027-10-03 03:00 +10:30  clock: night-sky starts at 2027-10-03 02:30, which is skipped in SA
+  QLD: ok
+  WA: 1 problem
+    Mon 2027-04-12 19:00 +08:00  clash: news overlaps question-time
+  """
+
+test "the example in README.md" with scenarios {
+  with_tool(() => {
+    write_file("network.txt", network)
+    expect run_command("network.txt")
+      == CommandResult { exit_code: 1, stdout: "{network_report}\n" }
+  })
+}
