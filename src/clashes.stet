@@ -35,14 +35,7 @@ pub fn between_shows(entries: [Entry]) -> List<Clash> {
 
   var clashes = List<Clash>()
   for first, a in entries {
-    invariant every clash in clashes { collide(entries, clash.first, clash.second, clash.instant) }
-    invariant are_listed_before(entries, clashes, first, 0)
-
     for second in first + 1..entries.size {
-      invariant every clash in clashes {
-        collide(entries, clash.first, clash.second, clash.instant)
-      }
-
       invariant are_listed_before(entries, clashes, first, second)
 
       b = entries[second]

@@ -21,7 +21,6 @@ pub fn first_silent_minute(lineup: Lineup, period: Span) -> Int? {
       if period.from <= minute < now { lineup.covers(minute) }
     }
 
-    invariant every each in current { lineup.series.has(each) }
     invariant every i in 0..begun {
       lineup.series[i].until <= now or current.has(lineup.series[i])
     }
@@ -88,12 +87,6 @@ fn rest_of(showing: Series, now: Int) -> Series {
   } by {
     steps = (now - showing.start).floor_div(showing.step) + (minute - now).floor_div(showing.step)
     prove minute - showing.start == showing.age(now) + rest.age(minute) + steps * showing.step
-    remainder_is_at_most(
-      minute - showing.start,
-      showing.age(now) + rest.age(minute),
-      steps,
-      showing.step,
-    )
   }
 
   rest
@@ -111,12 +104,10 @@ fn joined(a: Series, b: Series) -> Series {
   common = a.step.gcd(b.step)
   step = a.step / common * b.step
   both = Series { ..a, until: min(a.until, b.until), step, length: a.length + b.length }
-  prove step == b.step / common * a.step
   prove every minute: Int {
     if both.covers(minute) { a.covers(minute) or b.covers(minute) }
   } by {
     cycles = (minute - a.from).floor_div(step)
-    prove cycles >= 0 and minute - a.from == both.age(minute) + cycles * step
     remainder_is_at_most(minute - a.from, both.age(minute), cycles * (b.step / common), a.step)
     remainder_is_at_most(
       minute - b.from,
@@ -144,6 +135,4 @@ fn unbroken_until(run: Series) -> Int {
 proof fn remainder_is_at_most(total: Int, part: Int, steps: Int, step: Int) {
   require step > 0, total == part + steps * step
   claim if part >= 0 { total.floor_mod(step) <= part }
-
-  modular.whole_laps_change_nothing(part, steps, step)
 }

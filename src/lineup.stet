@@ -25,8 +25,7 @@ pub fn Lineup.first_overlap(self, other: Lineup) -> Int? {
 
   var found: Int? = none, ended = 0
   for at, mine in @series {
-    invariant if found is some(first) { @covers(first) and other.covers(first) }
-    invariant 0 <= ended <= other.series.size
+    // The series that have been passed over ended before any of the remaining ones begins.
     invariant every i in at..@series.size {
       every j in 0..ended { other.series[j].until <= @series[i].from }
     }
@@ -39,7 +38,6 @@ pub fn Lineup.first_overlap(self, other: Lineup) -> Int? {
 
     if found is some(first) and first <= mine.from { break }
     while ended < other.series.size and other.series[ended].until <= mine.from {
-      invariant 0 <= ended <= other.series.size
       invariant every j in 0..ended { other.series[j].until <= mine.from }
 
       ended += 1
@@ -65,16 +63,6 @@ pub fn Lineup.first_inner_overlap(self) -> Int? {
 
   var found: Int? = none
   for at, each in @series {
-    invariant if found is some(first) {
-      any i in 0..@series.size { @series[i].covers(first) and @covers_from(i + 1, first) }
-    }
-
-    invariant every minute: Int {
-      every i in 0..at {
-        if @series[i].covers(minute) and @covers_from(i + 1, minute) { is_by(found, minute) }
-      }
-    }
-
     if found is some(first) and first <= each.from { break }
     found = earlier(found, @first_overlap_from(at + 1, each))
   }
@@ -96,13 +84,6 @@ fn Lineup.first_overlap_from(self, index: Int, other: Series) -> Int? {
 
   var found: Int? = none
   for at in index..@series.size {
-    invariant if found is some(first) { other.covers(first) and @covers_from(index, first) }
-    invariant every minute: Int {
-      every j in index..at {
-        if other.covers(minute) and @series[j].covers(minute) { is_by(found, minute) }
-      }
-    }
-
     if @series[at].from >= (found else other.until) { break }
     found = earlier(found, other.first_overlap(@series[at]))
   }

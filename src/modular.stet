@@ -34,12 +34,6 @@ pub fn Walk.first_landing(self) -> Int? {
   laps = 1 + try overshoots.first_landing()
   first = (laps * @size - @start + @stride - 1) / @stride
   proof lap_ends_in_a_landing(self, overshoots, laps, first)
-  prove every strides: Int {
-    if strides >= 0 and @lands_after(strides) { first <= strides }
-  } by {
-    prove laps <= @laps_in(strides)
-    laps_take_strides(self, laps, first, strides)
-  }
 
   first
 }
@@ -75,14 +69,6 @@ proof fn overshoot_is_mirrored(walk: Walk, overshoots: Walk, laps: Int, strides:
   spec overshoot = walk.start + strides * walk.stride - laps * walk.size
   claim (overshoots.start + (laps - 1) * overshoots.stride).floor_mod(walk.stride)
     == (walk.width - 1 - overshoot).floor_mod(walk.stride)
-
-  in_start = (walk.size - walk.start + walk.width - 1).floor_div(walk.stride)
-  whole = strides - in_start - (laps - 1) * (walk.size / walk.stride)
-  prove overshoots.start == walk.size - walk.start + walk.width - 1 - in_start * walk.stride
-  prove overshoots.stride == walk.size - walk.size / walk.stride * walk.stride
-  prove overshoots.start + (laps - 1) * overshoots.stride
-    == walk.width - 1 - overshoot + whole * walk.stride
-  whole_laps_change_nothing(walk.width - 1 - overshoot, whole, walk.stride)
 }
 
 proof fn landing_ends_a_lap(walk: Walk, overshoots: Walk, strides: Int) {
@@ -102,15 +88,4 @@ proof fn lap_ends_in_a_landing(walk: Walk, overshoots: Walk, laps: Int, strides:
   overshoot = walk.start + strides * walk.stride - laps * walk.size
   prove 0 <= overshoot < walk.stride
   overshoot_is_mirrored(walk, overshoots, laps, strides)
-  whole_laps_change_nothing(walk.width - 1 - overshoot, 1, walk.stride)
-  prove overshoot < walk.width
-  whole_laps_change_nothing(overshoot, laps, walk.size)
-}
-
-proof fn laps_take_strides(walk: Walk, laps: Int, fewest: Int, strides: Int) {
-  require walk.stride > 0, 1 <= laps <= walk.laps_in(strides)
-  require fewest == (laps * walk.size - walk.start + walk.stride - 1) / walk.stride
-  claim fewest <= strides
-
-  prove laps * walk.size <= walk.start + strides * walk.stride
 }

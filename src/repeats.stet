@@ -96,7 +96,6 @@ fn first_early_episode(repeat: Airings, premiere: Airings) -> Int? {
   cycle = repeat.episode_step * premiere.episode_step
   var found: Int? = none
   for offset in 0..cycle {
-    invariant if found is some(episode) { is_early(repeat, premiere, episode) }
     invariant every episode: Int {
       if is_early(repeat, premiere, episode) and (episode - first) % cycle < offset {
         is_by(found, episode)
@@ -172,8 +171,6 @@ proof fn after_steps(all: Airings, base: Int, steps: Int, later: Int) {
   require base >= all.episode, steps >= 0, later == base + steps * all.episode_step
   claim position(all, later) == (base - all.episode) / all.episode_step + steps
   claim airs(all, later) == reaches(all, base, later)
-
-  modular.whole_laps_change_nothing(base - all.episode, steps, all.episode_step)
 }
 
 proof fn after_cycles(
@@ -197,10 +194,6 @@ proof fn after_cycles(
 
   after_steps(repeat, base, cycles * premiere.episode_step, later)
   after_steps(premiere, base, cycles * repeat.episode_step, later)
-  prove repeat.start
-      + position(repeat, later) * repeat.step
-      - (premiere.start + position(premiere, later) * premiere.step)
-    == lag - cycles * gain
 }
 
 proof fn fewest_cycles(lag: Int, gain: Int, needed: Int, cycles: Int, cycle: Int) {

@@ -71,8 +71,9 @@ pub fn Series.first_overlap(self, other: Series) -> Int? {
   } by {
     back = min(min(@age(minute), other.age(minute)), minute - shared.from)
     age_before(self, minute, back)
+
+    // Both are still on that far back, which is a start or the beginning of what they share.
     age_before(other, minute, back)
-    prove is_by(first, minute - back)
   }
 
   first
@@ -115,7 +116,6 @@ fn Series.first_start_during(self, other: Series, span: Span) -> Int? {
       strides >= 0 and minute == start + strides * @step and walk.lands_after(strides)
     }
   } by {
-    starts_are_steps_apart(self, start, minute)
     walk_follows_starts(self, other, walk, start, (minute - start) / @step)
   }
 
@@ -128,8 +128,6 @@ fn Series.first_start_during(self, other: Series, span: Span) -> Int? {
     if span.has(minute) and @age(minute) == 0 and other.age(minute) < other.length {
       first <= minute
     }
-  } by {
-    prove strides <= (minute - start) / @step
   }
 
   if first < span.until { first } else { none }
@@ -138,19 +136,6 @@ fn Series.first_start_during(self, other: Series, span: Span) -> Int? {
 proof fn age_before(series: Series, minute: Int, back: Int) {
   require 0 <= back <= series.age(minute)
   claim series.age(minute - back) == series.age(minute) - back
-
-  steps = (minute - series.start).floor_div(series.step)
-  modular.whole_laps_change_nothing(series.age(minute) - back, steps, series.step)
-}
-
-proof fn starts_are_steps_apart(series: Series, start: Int, later: Int) {
-  require series.age(start) == 0, series.age(later) == 0, start < later + series.step
-  claim later >= start and later == start + (later - start) / series.step * series.step
-
-  steps =
-    (later - series.start).floor_div(series.step) - (start - series.start).floor_div(series.step)
-  prove later - start == steps * series.step
-  prove steps >= 0
 }
 
 proof fn walk_follows_starts(series: Series, other: Series, walk: Walk, start: Int, strides: Int) {
@@ -161,9 +146,6 @@ proof fn walk_follows_starts(series: Series, other: Series, walk: Walk, start: I
   claim series.age(start + strides * series.step) == 0
   claim walk.lands_after(strides) == (other.age(start + strides * series.step) < other.length)
 
-  modular.whole_laps_change_nothing(start - series.start, strides, series.step)
   laps = (start - other.start).floor_div(other.step) + strides * (series.step / other.step)
-  prove start + strides * series.step - other.start
-    == walk.start + strides * walk.stride + laps * other.step
   modular.whole_laps_change_nothing(walk.start + strides * walk.stride, laps, other.step)
 }
