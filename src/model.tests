@@ -2,7 +2,8 @@
 // rule falls on it, and of each moment what's on. It shares no code with the real one.
 import ./parse
 import ./report
-import ./samples { Region, Rule, Sample, date_of, day, ordinals, weekdays }
+import ./samples { Region, Rule, Sample, date_of, day, length_text, ordinals, weekdays }
+import ./spelling
 
 fn offset_at(region: Region, instant: Int) -> Int {
   var offset = region.offset
@@ -46,10 +47,14 @@ data Aired { starts: List<Int>, on: List<Int> }
 
 data Model { sample: Sample, region: Int, from: Int, until: Int, findings: List<Finding> = [] }
 
+fn Model.carries(self, rule: Rule) -> Bool {
+  if rule.only_in is some(regions) { regions.has(@region) } else { true }
+}
+
 fn Model.air(edit self, rule: Rule) -> Aired {
   tick = @sample.tick
   var aired = Aired { starts: [], on: List.filled((@until - @from) / tick, 0) }
-  if (rule.only_in else @region) != @region { return aired }
+  if not @carries(rule) { return aired }
 
   for date in @sample.first - 60..@sample.last + 10 {
     if not falls_on(rule, date) { continue }
@@ -87,11 +92,6 @@ fn Model.note_first(edit self, tick: Int?, rank: Int, text: Str) {
   }
 }
 
-fn length_text(minutes: Int) -> Text {
-  hours = if minutes >= 60 { "{minutes / 60}h" } else { "" }
-  hours + if minutes % 60 > 0 { "{minutes % 60}m" } else { "" }
-}
-
 fn Model.check(edit self, rules: [Rule]) {
   var aired = List<Aired>()
   for rule in rules { aired.push(@air(rule)) }
@@ -106,7 +106,10 @@ fn Model.check(edit self, rules: [Rule]) {
       @note_first(both, 1, "clash: {a.name} overlaps {b.name}")
     }
 
-    if a.repeat_of is some(j) { @check_repeat(a, aired[i].starts, rules[j], aired[j].starts) }
+    if a.repeat_of is some(name) {
+      j = rules.find_where(each => each.name == name) else panic("a sample has its premieres")
+      @check_repeat(a, aired[i].starts, rules[j], aired[j].starts)
+    }
   }
 
   is_silent = ticks.map(tick => aired.all(each => each.on[tick] == 0))
@@ -120,7 +123,7 @@ fn Model.check_repeat(edit self, repeat: Rule, starts: [Int], premiere: Rule, pr
   for index, instant in starts {
     first_aired = premieres.get(index) else @until
     if instant < @from or instant >= @until or first_aired <= instant { continue }
-    problem = if (premiere.only_in else @region) != @region {
+    problem = if not @carries(premiere) {
       "here, where {premiere.name} isn't on"
     } else if first_aired >= @until {
       "before {premiere.name}, which doesn't reach it in the period"
@@ -158,19 +161,20 @@ fn expected_report(sample: Sample) -> Text {
   text
 }
 
-fn compare(sample: Sample) {
-  text = sample.written()
+fn compare(seed: Int, tick: Int, most_days: Int) {
+  sample = samples.sample(seed, tick, most_days)
+  text = spelling.written(sample, seed)
   expect text + report.check(parse.parse(text)).text == text + expected_report(sample)
 }
 
 test "the report is the model's, minute by minute over a few weeks" {
   set_time_limit(120s)
-  for seed in 0..300 { compare(samples.sample(seed, 1, 25)) }
+  for seed in 0..300 { compare(seed, 1, 25) }
 }
 
 test "the report is the model's, half hour by half hour over a year" {
   set_time_limit(120s)
-  for seed in 1000..2000 { compare(samples.sample(seed, 30, 400)) }
+  for seed in 1000..2000 { compare(seed, 30, 400) }
 }
 
 test "the samples reach every kind of finding, and feeds with none" {

@@ -1,4 +1,4 @@
-// Random schedules for the model, as plain values and as text. Days are counted from 1970-01-01.
+// Random schedules for the model, as plain values. Days are counted from 1970-01-01.
 import random
 import time
 
@@ -12,7 +12,7 @@ pub data Rule {
   name: Text,
   is_closedown: Bool = false,
   weeks: Int = 1,         // 0 for a monthly rule
-  days: List<Text> = [],  // as they're written
+  days: List<Text> = [],  // single weekdays, or days of the month as they're written
   from: Int? = none,
   through: Int? = none,
   exceptions: List<(Int, Int)> = [],
@@ -20,9 +20,9 @@ pub data Rule {
   length: Int? = none,
   end: Int = 0,  // the time on the clock, if there's no length
   live_from: Int? = none,
-  only_in: Int? = none,
+  only_in: List<Int>? = none,
   priority: Int? = none,
-  repeat_of: Int? = none,
+  repeat_of: Text? = none,
 }
 
 // Every time and length is a multiple of `tick` minutes.
@@ -32,7 +32,7 @@ pub fn sample(seed: Int, tick: Int, most_days: Int) -> Sample {
   var rng = random.new(seed)
   first = rng.between(-400, 25_000)
   var made = Sample { tick, first, last: first + rng.below(most_days), regions: [], rules: [] }
-  for name in ["A", "B"] { made.regions.push(made.new_region(edit rng, name)) }
+  for name in ["A", "B", "C"] { made.regions.push(made.new_region(edit rng, name)) }
 
   // Most samples begin with rules that fill the day, so that the first gap is worth looking for.
   cuts = [made.new_time(edit rng), made.new_time(edit rng)]
@@ -45,7 +45,7 @@ pub fn sample(seed: Int, tick: Int, most_days: Int) -> Sample {
         name: "fill{made.rules.size}",
         is_closedown: rng.below(4) == 0,
         weeks,
-        days: weekdays.map(weekday => copy weekday),
+        days: whole_week(),
         from: first - 35 + 7 * week,
         through,
         exceptions: if rng.below(4) == 0 { [made.new_dates(edit rng)] } else { [] },
@@ -58,6 +58,7 @@ pub fn sample(seed: Int, tick: Int, most_days: Int) -> Sample {
   }
 
   for _ in 0..rng.below(7) { made.rules.push(made.new_show(edit rng)) }
+  rng.shuffle(edit made.rules)
   made
 }
 
@@ -73,6 +74,8 @@ fn Sample.new_dates(self, edit rng: random.Rng) -> (Int, Int) {
 }
 
 fn Sample.new_region(self, edit rng: random.Rng, name: Str) -> Region {
+  if @regions.last() is some(neighbor) and rng.below(4) == 0 { return Region { ..neighbor, name } }
+
   anywhere = 30 * rng.between(-47, 43)
   jumps = [30, 60, 60, 120, 1440]
   base = if rng.below(3) == 0 { anywhere } else { 30 * rng.between(16, 22) }
@@ -92,14 +95,11 @@ fn Sample.new_region(self, edit rng: random.Rng, name: Str) -> Region {
 fn Sample.new_show(self, edit rng: random.Rng) -> Rule {
   var rule = Rule { name: "show{@rules.size}", weeks: [0, 1, 1, 2, 3, 5][rng.below(6)] }
   for _ in 0..=rng.below(4) {
-    weekday = weekdays[rng.below(7)]
-    rule.days.push(match if rule.weeks > 0 { 4 } else { rng.below(4) } {
-      0 => "{rng.between(1, 31)}"
-      1 => "last day"
-      2 => "last {weekday}"
-      3 => "{ordinals[rng.below(5)]} {weekday}"
-      else => "{weekday}"
-    })
+    if rule.weeks > 0 {
+      rule.days.append(new_weekdays(edit rng))
+    } else {
+      rule.days.push(new_month_day(edit rng))
+    }
   }
 
   rule.start = @new_time(edit rng)
@@ -110,30 +110,58 @@ fn Sample.new_show(self, edit rng: random.Rng) -> Rule {
 
   if rule.weeks > 1 or rng.below(3) > 0 { rule.from = @first + rng.between(-40, 10) }
   if rng.below(4) == 0 { rule.through = rng.between(@first + 10, @last + 20) }
+  if rng.below(8) == 0 {
+    date = rng.between(@first - 2, @last + 2)
+    rule = Rule { ..rule, weeks: 1, days: whole_week(), from: date, through: date }
+  }
+
   for _ in 0..rng.below(3) { rule.exceptions.push(@new_dates(edit rng)) }
-  if rng.below(3) == 0 { rule.live_from = rng.below(2) }
-  if rng.below(5) == 0 { rule.only_in = rng.below(2) }
+  if rng.below(3) == 0 { rule.live_from = rng.below(@regions.size) }
+  if rng.below(4) == 0 {
+    rule.only_in = List.filled_by(1 + rng.below(3), _ => rng.below(@regions.size))
+  }
+
   if rng.below(2) == 0 { rule.priority = rng.between(1, 2) }
 
   if @rules.size > 0 and rng.below(3) > 0 {
-    index = rng.below(@rules.size)
-    premiere = @rules[index]
+    premiere = @rules[rng.below(@rules.size)]
     if premiere.from is some(from) and premiere.repeat_of is none and not premiere.is_closedown {
-      rule.repeat_of = index
-      rule.from = from + rng.below(15)
-      rule.through = none
+      first = from + rng.below(15)
+      rule.repeat_of = premiere.name
+      rule.from = first
+      rule.through = rule.through.map(last => max(first, last))
       if rng.below(2) == 0 {
         rule = Rule { ..rule, weeks: premiere.weeks, days: premiere.days }
       }
     }
   }
 
+  rule.is_closedown = rule.repeat_of is none and rng.below(8) == 0
   rule
+}
+
+fn whole_week() -> List<Text> { weekdays.map(weekday => copy weekday) }
+
+// One weekday, or several in a row.
+fn new_weekdays(edit rng: random.Rng) -> List<Text> {
+  first = rng.below(7)
+  count = if rng.below(4) == 0 { 2 + rng.below(6) } else { 1 }
+  List.filled_by(count, later => copy weekdays[(first + later) % 7])
+}
+
+fn new_month_day(edit rng: random.Rng) -> Text {
+  weekday = weekdays[rng.below(7)]
+  match rng.below(4) {
+    0 => "{rng.between(1, 31)}"
+    1 => "last day"
+    2 => "last {weekday}"
+    else => "{ordinals[rng.below(5)]} {weekday}"
+  }
 }
 
 pub fn date_of(number: Int) -> time.Date { time.Date.from_day_number(number) }
 
-fn hh_mm(minutes: Int) -> Text { "{(minutes / 60).zero_pad(2)}:{(minutes % 60).zero_pad(2)}" }
+pub fn hh_mm(minutes: Int) -> Text { "{(minutes / 60).zero_pad(2)}:{(minutes % 60).zero_pad(2)}" }
 
 pub fn offset_text(offset: Int) -> Text {
   "{if offset < 0 { "-" } else { "+" }}{hh_mm(offset.abs())}"
@@ -143,41 +171,7 @@ pub fn local_text(local: Int) -> Text {
   "{date_of(local.floor_div(day))} {hh_mm(local.floor_mod(day))}"
 }
 
-pub fn Sample.written(self) -> Text {
-  var text = "period {date_of(@first)} to {date_of(@last)}\n"
-  for region in @regions {
-    text.add("region {region.name}\noffset {offset_text(region.offset)}\n")
-    var offset = region.offset
-    for (instant, after) in region.changes {
-      text.add("change {local_text(instant + offset)} to {offset_text(after)}\n")
-      offset = after
-    }
-  }
-
-  for rule in @rules {
-    text.add("{if rule.is_closedown { "closedown" } else { "show" }} {rule.name}\n")
-    pattern = match rule.weeks {
-      0 => "monthly"
-      1 => "weekly"
-      else => "every {rule.weeks} weeks"
-    }
-
-    text.add("{pattern} on {rule.days.join(", ")}\nat {hh_mm(rule.start)} ")
-    text.add(if rule.length is some(length) { "for {length}m\n" } else { "to {hh_mm(rule.end)}\n" })
-    if rule.from is some(date) { text.add("from {date_of(date)}\n") }
-    if rule.through is some(date) { text.add("through {date_of(date)}\n") }
-    for (first, last) in rule.exceptions {
-      text.add("except {date_of(first)} to {date_of(last)}\n")
-    }
-
-    if rule.live_from is some(index) { text.add("live from {@regions[index].name}\n") }
-    if rule.only_in is some(index) { text.add("in {@regions[index].name}\n") }
-    if rule.priority is some(priority) and not rule.is_closedown {
-      text.add("priority {priority}\n")
-    }
-
-    if rule.repeat_of is some(index) { text.add("repeat of {@rules[index].name}\n") }
-  }
-
-  text
+pub fn length_text(minutes: Int) -> Text {
+  hours = if minutes >= 60 { "{minutes / 60}h" } else { "" }
+  hours + if minutes % 60 > 0 { "{minutes % 60}m" } else { "" }
 }
