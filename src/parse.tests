@@ -1,3 +1,6 @@
+import ./samples
+import ./spelling
+
 const year = "period 2027-01-01 to 2027-12-31\n"
 
 fn refusal(text: Str) -> Text {
@@ -65,4 +68,40 @@ test "a repeat is of a show that isn't one, and both say where their episodes be
     == "5: `a` needs a `from` date, to count its episodes from"
   expect refusal("{repeat}{undated}show a\n{dated}")
     == "5: `b` needs a `from` date, to count its episodes from"
+}
+
+// Each way to spoil a line with a `?`, which can only be part of a name that's being declared.
+fn spoiled(line: Str) -> List<Text> {
+  words: List<Text> = line.words().map(word => copy word)
+  var versions = List<Text>()
+  for at, word in words {
+    if at > 0 and is_heading(line) and words[0] != "period" { break }
+    for wrong in ["?", "?{word}", "{word}?", "? {word}"] {
+      versions.push("{words[..at].join(" ")} {wrong} {words[at + 1..].join(" ")}")
+    }
+  }
+
+  if words[0] != "region" { versions.push("{line} ?") }
+  versions
+}
+
+fn is_heading(line: Str) -> Bool {
+  line.cut(' ').0 is "period" | "region" | "show" | "closedown"
+}
+
+test "a stray character anywhere in a schedule has it refused" {
+  set_time_limit(120s)
+  for seed in 0..30 {
+    good: List<Text> =
+      spelling.written(samples.sample(seed, 30, 400), seed).lines().map(line => copy line)
+    for index, line in good {
+      for wrong in spoiled(line) {
+        message = refusal((good[..index] + [wrong] + good[index + 1..]).join("\n"))
+        expect message != "accepted"
+
+        // A spoiled heading takes its block away, which another line may miss first.
+        if not is_heading(line) { expect message.starts_with("{index + 1}: ") }
+      }
+    }
+  }
 }
