@@ -22,6 +22,14 @@ spec fn has_clash(clashes: [Clash], first: Int, second: Int, minute: Int) -> Boo
   }
 }
 
+spec fn are_different_pairs(clashes: [Clash]) -> Bool {
+  every j in 0..clashes.size {
+    every i in 0..j {
+      clashes[i].first != clashes[j].first or clashes[i].second != clashes[j].second
+    }
+  }
+}
+
 pub fn between_shows(entries: [Entry]) -> List<Clash> {
   // Every clash is a real one, and no pair collides before the time that's given for it.
   claim every clash in result { collide(entries, clash.first, clash.second, clash.instant) }
@@ -33,10 +41,25 @@ pub fn between_shows(entries: [Entry]) -> List<Clash> {
     }
   }
 
+  // No pair is listed twice, so the one time that's given for it is its first.
+  claim are_different_pairs(result)
+  claim every clash in result {
+    every minute: Int {
+      if collide(entries, clash.first, clash.second, minute) { clash.instant <= minute }
+    }
+  }
+
   var clashes = List<Clash>()
   for first, a in entries {
+    invariant are_different_pairs(clashes)
+    invariant every clash in clashes { clash.first < first }
+
     for second in first + 1..entries.size {
       invariant are_listed_before(entries, clashes, first, second)
+      invariant are_different_pairs(clashes)
+      invariant every clash in clashes {
+        clash.first < first or clash.first == first and clash.second < second
+      }
 
       b = entries[second]
       if not may_overlap(a, b) and a.lineup.first_overlap(b.lineup) is some(instant) {
