@@ -61,6 +61,19 @@ pub fn first_silent_minute(lineup: Lineup, period: Span) -> Int? {
 
 // Returns the first gap, up to the next airing or the end of the period.
 pub fn first_gap(lineup: Lineup, period: Span) -> Span? {
+  claim every minute: Int {
+    if period.has(minute) and not lineup.covers(minute) {
+      result is some(gap) and gap.from <= minute
+    }
+  }
+
+  // Nothing is on in any minute of it, and it lasts until something is.
+  claim if result is some(gap) {
+    period.from <= gap.from < gap.until <= period.until
+      and (gap.until == period.until or lineup.covers(gap.until))
+      and every minute in gap.from..gap.until { not lineup.covers(minute) }
+  }
+
   from = try first_silent_minute(lineup, period)
   afterward = Series { from, until: period.until, start: from, step: 1, length: 1 }
   Span { from, until: lineup.first_overlap(Lineup([afterward])) else period.until }
