@@ -63,6 +63,31 @@ pub fn ClockTable.offset_at(self, instant: Int) -> Int {
 
 pub type Doubt = skipped | doubled
 
+// A time is in doubt if the clock never shows it, or shows it more than once.
+pub spec fn ClockTable.doubt_about(self, local: Int) -> Doubt? {
+  opaque
+  if every stretch in 0..=@changes.size { not @shows(stretch, local) } { return :skipped }
+  is_doubled = any second in 0..=@changes.size {
+    any first in 0..second { @shows(first, local) and @shows(second, local) }
+  }
+
+  if is_doubled { :doubled } else { none }
+}
+
+// When a local time happens. `happens_when_first_reached` says what that means.
+pub spec fn ClockTable.instant_of(self, local: Int) -> Int {
+  opaque
+  stretch = @changes.find_where(change => local < change.at + change.before) else @changes.size
+  instant = local - @offset_in(stretch)
+  if stretch == 0 { instant } else { max(instant, @changes[stretch - 1].at) }
+}
+
+// At that instant the clock shows the time or has jumped past it, and it never has before.
+pub proof fn happens_when_first_reached(clock: ClockTable, local: Int, stretch: Int, instant: Int) {
+  require clock.is_in(stretch, instant), instant <= clock.instant_of(local)
+  claim (instant + clock.offset_in(stretch) >= local) == (instant == clock.instant_of(local))
+}
+
 pub data Resolved {
   instant: Int,  // when the clock first shows the local time, or jumps past it
   doubt: Doubt?,
@@ -70,6 +95,8 @@ pub data Resolved {
 }
 
 pub fn ClockTable.resolve(self, local: Int) -> Resolved {
+  require local < Int.max_value()
+
   // A time is flagged exactly when the clock never shows it, or shows it more than once.
   claim (result.doubt is some(:skipped))
     == every stretch in 0..=@changes.size { not @shows(stretch, local) }
@@ -84,8 +111,28 @@ pub fn ClockTable.resolve(self, local: Int) -> Resolved {
     }
   }
 
+  claim result.instant == @instant_of(local) and result.doubt == @doubt_about(local)
+
+  // Until `steady_until`, the clock keeps pace with real time. A time in doubt stands alone.
+  claim local < result.steady_until and (result.doubt is none or result.steady_until == local + 1)
+  claim every later in local + 1..result.steady_until {
+    @instant_of(later) == result.instant + (later - local) and @doubt_about(later) is none
+  }
+
   stretch = @changes.partition_point(change => change.doubt_until() <= local)
   instant = local - @offset_in(stretch)
+  spec next_doubt = if stretch < @changes.size {
+    @changes[stretch].at + min(@changes[stretch].before, @changes[stretch].after)
+  } else {
+    Int.max_value()
+  }
+
+  prove every later in local..next_doubt {
+    @instant_of(later) == later - @offset_in(stretch) and @doubt_about(later) is none
+  } by {
+    clear_of_changes(self, stretch, later)
+  }
+
   change = @changes.get(stretch)
     else return Resolved { instant, doubt: none, steady_until: Int.max_value() }
 
@@ -96,4 +143,11 @@ pub fn ClockTable.resolve(self, local: Int) -> Resolved {
   } else {
     Resolved { instant, doubt: :doubled, steady_until: local + 1 }
   }
+}
+
+proof fn clear_of_changes(clock: ClockTable, stretch: Int, local: Int) {
+  require clock.shows(stretch, local)
+  require not clock.shows(stretch - 1, local), not clock.shows(stretch + 1, local)
+  claim clock.instant_of(local) == local - clock.offset_in(stretch)
+  claim clock.doubt_about(local) is none
 }
