@@ -1,12 +1,16 @@
 // The dates that a rule falls on, as arithmetic progressions.
+part proofs/calendar
+
 import ./civil { Month, Weekday }
 
 // The dates from `first` through `last`.
 pub data Dates { first: Int, last: Int }
 
-pub type MonthDay = numbered(Int) | last_day | nth(Int, Weekday) | last(Weekday)
+pub type Count = Int where it >= 1
 
-pub type Pattern = weekly(weeks: Int, weekdays: List<Weekday>) | monthly(List<MonthDay>)
+pub type MonthDay = numbered(Count) | last_day | nth(Count, Weekday) | last(Weekday)
+
+pub type Pattern = weekly(weeks: Count, weekdays: List<Weekday>) | monthly(List<MonthDay>)
 
 pub data Calendar {
   pattern: Pattern,
@@ -18,6 +22,73 @@ pub data Calendar {
 // `count` dates that are `step` days apart. Their episodes, which number all of a rule's dates in
 // order from 1, are `episode_step` apart.
 pub data Run { first: Int, step: Int, count: Int, episode: Int, episode_step: Int }
+  where step > 0, count > 0, episode_step > 0
+
+pub spec fn Run.date_at(self, index: Int) -> Int { @first + index * @step }
+
+pub spec fn Run.episode_at(self, index: Int) -> Int { @episode + index * @episode_step }
+
+pub spec fn Run.has(self, episode: Int) -> Bool {
+  any index in 0..@count { @episode_at(index) == episode }
+}
+
+// Whether each of its episodes is on the date that the list, which begins with `first`, gives it.
+pub spec fn Run.follows(self, dates: [Int], first: Int) -> Bool {
+  every index in 0..@count {
+    0 <= @episode_at(index) - first < dates.size
+      and dates[@episode_at(index) - first] == @date_at(index)
+  }
+}
+
+// Whether the runs have each of these dates once and no other, as episodes from `first` on.
+pub spec fn are_runs_of(runs: [Run], dates: [Int], first: Int) -> Bool {
+  runs.sum(run => run.count) == dates.size
+    and (every run in runs { run.follows(dates, first) })
+    and every episode in first..first + dates.size { runs.count(run => run.has(episode)) == 1 }
+}
+
+// Day 0 is a Thursday.
+spec fn is_a(date: Int, weekday: Weekday) -> Bool {
+  (date - Int(weekday) + Int(Weekday.thu)).floor_mod(7) == 0
+}
+
+spec fn MonthDay.names(self, date: Int) -> Bool {
+  day = civil.day_of_month(date)
+  match self {
+    :numbered(number) => day == number
+    :last_day => day == civil.length_of_month(date)
+    :nth(number, weekday) => is_a(date, weekday) and 7 * (number - 1) < day <= 7 * number
+    :last(weekday) => is_a(date, weekday) and day + 7 > civil.length_of_month(date)
+  }
+}
+
+spec fn is_monthly_date(days: [MonthDay], date: Int) -> Bool {
+  any day in days { day.names(date) }
+}
+
+spec fn is_rising(dates: [Int]) -> Bool {
+  every j in 0..dates.size {
+    every i in 0..j { dates[i] < dates[j] }
+  }
+}
+
+// The dates from `first` through `last` that pass a test, in order.
+spec fn dates_where(first: Int, last: Int, is_on: fn(Int) -> Bool) -> [Int] {
+  decreases last - first + 1
+  claim every date in result { first <= date <= last and is_on(date) }
+  claim every date in first..=last {
+    if is_on(date) { result.has(date) }
+  }
+
+  claim is_rising(result)
+
+  if last < first { return [] }
+  dates_where(first, last - 1, is_on) + if is_on(last) { [last] } else { [] }
+}
+
+spec fn monthly_dates(days: [MonthDay], first: Int, last: Int) -> [Int] {
+  dates_where(first, last, date => is_monthly_date(days, date))
+}
 
 // Returns the rule's dates to the end of `window`, each in exactly one run. They begin at the
 // rule's `from`, or if it has none, with the window.
@@ -77,20 +148,40 @@ fn weekly_runs(
 
 // Months have no short period, so each date is a run of its own.
 fn monthly_runs(days: [MonthDay], dates: Dates, episode: Int) -> List<Run> {
+  require dates.first <= dates.last
+  claim are_runs_of(result, monthly_dates(days, dates.first, dates.last), episode)
+
   var runs = List<Run>(), month = civil.month_of(dates.first)
   while month.first <= dates.last {
-    for first in in_order(days.filter_map(each => each.date_in(month)), dates) {
+    spec done = monthly_dates(days, dates.first, min(month.first - 1, dates.last))
+
+    invariant month.is_whole() and dates.first <= month.last
+    invariant are_single_runs(runs, done, episode)
+
+    firsts = in_order(days.filter_map(each => each.date_in(month)), dates)
+    proof one_more_month(days, dates, month, firsts)
+    for at, first in firsts {
+      invariant are_single_runs(runs, done + firsts[..at], episode)
+
       runs.push(Run { first, step: 7, count: 1, episode: episode + runs.size, episode_step: 1 })
     }
 
+    spec ended = month
     month = civil.month_of(month.last + 1)
+    proof months_are_adjacent(ended, month)
   }
 
+  proof single_runs_are_runs(runs, monthly_dates(days, dates.first, dates.last), episode)
   runs
 }
 
 // Returns none if the month has no such day, as with a 31st or a fifth Monday.
 fn MonthDay.date_in(self, month: Month) -> Int? {
+  claim if month.is_whole() and result is some(date) { month.first <= date <= month.last }
+  claim if month.is_whole() {
+    every date in month.first..=month.last { @names(date) == (result == date) }
+  }
+
   date = match self {
     :numbered(number) => month.first + number - 1
     :last_day => month.last
@@ -107,6 +198,12 @@ fn on_or_after(date: Int, weekday: Weekday) -> Int {
 
 // A date that a rule names in two ways, as the 31st and as the last day, is still one date.
 fn in_order(candidates: [Int], dates: Dates) -> List<Int> {
+  claim is_rising(result)
+  claim every date in result { dates.first <= date <= dates.last and candidates.has(date) }
+  claim every date in candidates {
+    if dates.first <= date <= dates.last { result.has(date) }
+  }
+
   var kept = candidates.filter(date => dates.first <= date <= dates.last).sorted()
   kept.dedup()
   kept
