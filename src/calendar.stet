@@ -1,5 +1,5 @@
 // The dates that a rule falls on, as arithmetic progressions.
-part proofs/calendar
+part proofs/calendar, proofs/weeks
 
 import ./civil { Month, Weekday }
 
@@ -50,6 +50,15 @@ pub spec fn are_runs_of(runs: [Run], dates: [Int], first: Int) -> Bool {
 // Day 0 is a Thursday.
 spec fn is_a(date: Int, weekday: Weekday) -> Bool {
   (date - Int(weekday) + Int(Weekday.thu)).floor_mod(7) == 0
+}
+
+// Weeks begin on Mondays.
+spec fn week_of(date: Int) -> Int { (date + Int(Weekday.thu)).floor_div(7) }
+
+spec fn is_weekly_date(weeks: Count, weekdays: [Weekday], anchor: Int, date: Int) -> Bool {
+  opaque
+  (week_of(date) - week_of(anchor)).floor_mod(weeks) == 0
+    and any weekday in weekdays { is_a(date, weekday) }
 }
 
 spec fn MonthDay.names(self, date: Int) -> Bool {
@@ -124,12 +133,16 @@ fn without(dates: Dates, exceptions: [Dates]) -> List<Dates> {
 
 // One run for each weekday. The Monday-to-Sunday week that holds `anchor` is one that's on.
 fn weekly_runs(
-  weeks: Int,
+  weeks: Count,
   weekdays: [Weekday],
   anchor: Int,
   dates: Dates,
   episode: Int,
 ) -> List<Run> {
+  spec listed =
+    dates_where(dates.first, dates.last, date => is_weekly_date(weeks, weekdays, anchor, date))
+  claim are_runs_of(result, listed, episode)
+
   step = 7 * weeks
   monday = anchor - civil.days_since_monday(anchor)
   firsts = in_order(
@@ -137,13 +150,22 @@ fn weekly_runs(
     dates,
   )
 
-  List.filled_by(firsts.size, rank => Run {
+  prove every date in dates.first..=dates.last {
+    listed.has(date) == firsts.has(in_first_cycle(dates, step, date))
+  } by {
+    weeks_recur(weeks, weekdays, anchor, monday, dates, firsts, date)
+  }
+
+  runs = List.filled_by(firsts.size, rank => Run {
     first: firsts[rank],
     step,
     count: (dates.last - firsts[rank]) / step + 1,
     episode: episode + rank,
     episode_step: firsts.size,
   })
+
+  proof cycles_are_runs(runs, Cycles { firsts, step, dates, listed }, episode)
+  runs
 }
 
 // Months have no short period, so each date is a run of its own.
