@@ -99,30 +99,104 @@ spec fn monthly_dates(days: [MonthDay], first: Int, last: Int) -> [Int] {
   dates_where(first, last, date => is_monthly_date(days, date))
 }
 
-// Returns the rule's dates to the end of `window`, each in exactly one run. They begin at the
-// rule's `from`, or if it has none, with the window.
+spec fn is_among(ranges: [Dates], date: Int) -> Bool {
+  any range in ranges { range.first <= date <= range.last }
+}
+
+// What a rule's lines say about one date.
+pub spec fn Calendar.falls_on(self, date: Int) -> Bool {
+  opaque
+  (@from else date) <= date <= (@through else date)
+    and not is_among(@exceptions, date)
+    and match @pattern {
+      :weekly(weeks, weekdays) => is_weekly_date(weeks, weekdays, @from else date, date)
+      :monthly(days) => is_monthly_date(days, date)
+    }
+}
+
+// The date of each episode to the end of `window`. They begin at the rule's `from`, or if it has
+// none, with the window.
+pub spec fn Calendar.dates(self, window: Dates) -> [Int] {
+  opaque
+
+  claim is_rising(result)
+  claim every date in result { @falls_on(date) and date <= window.last }
+  claim every date in (@from else window.first)..=window.last {
+    if @falls_on(date) { result.has(date) }
+  }
+
+  dates_where(@from else window.first, window.last, date => @falls_on(date))
+}
+
+// Returns those dates, each in exactly one run.
 pub fn Calendar.runs(self, window: Dates) -> List<Run> {
+  require if @pattern is :weekly(weeks, _) { weeks == 1 or @from is not none }
+  claim are_runs_of(result, @dates(window), 1)
+
   first = @from else window.first
   last = if @through is some(through) { min(through, window.last) } else { window.last }
+  left = without(Dates { first, last }, @exceptions)
 
   var runs = List<Run>(), episode = 1
-  for dates in without(Dates { first, last }, @exceptions) {
+  spec var listed: List<Int> = []
+  for at, dates in left {
+    invariant are_runs_of(runs, listed, 1) and episode == listed.size + 1
+    invariant @has_dates(left[..at], listed)
+
     more = match @pattern {
       :weekly(weeks, weekdays) => weekly_runs(weeks, weekdays, first, dates, episode)
       :monthly(days) => monthly_runs(days, dates, episode)
     }
 
+    spec added = @pattern.dates(first, dates)
+    proof one_more_range(self, Dates { first, last }, left, at, listed)
+    proof runs_are_joined(runs, more, listed, added)
+    spec listed = listed + added
+
     episode += more.sum(run => run.count)
     runs.append(more)
   }
 
+  proof all_are_listed(self, window, Dates { first, last }, left, listed)
   runs
+}
+
+spec fn is_left_of(left: [Dates], dates: Dates, exceptions: [Dates]) -> Bool {
+  (every each in left { dates.first <= each.first <= each.last <= dates.last })
+    and are_in_order(left)
+    and every date in dates.first..=dates.last {
+      is_among(left, date) != is_among(exceptions, date)
+    }
+}
+
+spec fn are_in_order(ranges: [Dates]) -> Bool {
+  every j in 0..ranges.size {
+    every i in 0..j { ranges[i].last < ranges[j].first }
+  }
 }
 
 // Returns what's left of `dates`, in order. The exceptions may overlap, and be in any order.
 fn without(dates: Dates, exceptions: [Dates]) -> List<Dates> {
+  require exceptions.all(each => each.first <= each.last)
+  claim is_left_of(result, dates, exceptions)
+
+  sorted = exceptions.sorted_by(each => each.first)
   var left = List<Dates>(), first = dates.first
-  for exception in exceptions.sorted_by(each => each.first) {
+  for at, exception in sorted {
+    invariant first >= dates.first and are_in_order(left)
+    invariant every each in left {
+      dates.first <= each.first and each.last <= dates.last and each.last < first
+    }
+
+    invariant every i in 0..at { sorted[i].last < first }
+    invariant every each in left {
+      every other in sorted { other.last < each.first or each.last < other.first }
+    }
+
+    invariant every date in dates.first..min(first, dates.last + 1) {
+      is_among(left, date) or is_among(sorted, date)
+    }
+
     left.push(Dates { first, last: min(exception.first - 1, dates.last) })
     first = max(first, exception.last + 1)
   }

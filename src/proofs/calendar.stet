@@ -50,3 +50,74 @@ proof fn months_are_adjacent(month: Month, next: Month) {
 
   prove civil.day_of_month(month.last) == civil.length_of_month(month.last)
 }
+
+spec fn Pattern.dates(self, anchor: Int, dates: Dates) -> [Int] {
+  match self {
+    :weekly(weeks, weekdays) =>
+      dates_where(dates.first, dates.last, date => is_weekly_date(weeks, weekdays, anchor, date))
+    :monthly(days) => monthly_dates(days, dates.first, dates.last)
+  }
+}
+
+// Whether `listed` is the rule's dates within these ranges.
+spec fn Calendar.has_dates(self, ranges: [Dates], listed: [Int]) -> Bool {
+  is_rising(listed)
+    and (every date in listed { @falls_on(date) and is_among(ranges, date) })
+    and every range in ranges {
+      every date in range.first..=range.last {
+        if @falls_on(date) { listed.has(date) }
+      }
+    }
+}
+
+proof fn one_more_range(calendar: Calendar, all: Dates, left: [Dates], at: Int, listed: [Int]) {
+  require is_left_of(left, all, calendar.exceptions), 0 <= at < left.size
+  require calendar.has_dates(left[..at], listed)
+  require all.first == (calendar.from else all.first), all.last <= (calendar.through else all.last)
+  require if calendar.pattern is :weekly(weeks, _) { weeks == 1 or calendar.from is not none }
+  claim calendar.has_dates(left[..at + 1], listed + calendar.pattern.dates(all.first, left[at]))
+
+  added = calendar.pattern.dates(all.first, left[at])
+  prove every date in left[at].first..=left[at].last {
+    calendar.falls_on(date) == added.has(date)
+  } by {
+    prove is_among(left, date)
+    unfold calendar.falls_on(date)
+  }
+
+  prove every date in listed { date < left[at].first }
+  prove every date in added { left[at].first <= date <= left[at].last }
+}
+
+proof fn all_are_listed(
+  calendar: Calendar,
+  window: Dates,
+  all: Dates,
+  left: [Dates],
+  listed: [Int],
+) {
+  require is_left_of(left, all, calendar.exceptions), calendar.has_dates(left, listed)
+  require all.first == (calendar.from else window.first),
+    all.last == min(calendar.through else window.last, window.last)
+  claim listed == calendar.dates(window)
+
+  unfold calendar.dates(window)
+  prove every date in calendar.dates(window) { listed.has(date) } by {
+    unfold calendar.falls_on(date)
+    prove is_among(left, date)
+  }
+
+  same_dates(listed, calendar.dates(window))
+}
+
+proof fn runs_are_joined(runs: [Run], more: [Run], listed: [Int], added: [Int]) {
+  require are_runs_of(runs, listed, 1), are_runs_of(more, added, listed.size + 1)
+  claim are_runs_of(runs + more, listed + added, 1)
+
+  prove every episode in 1..1 + listed.size + added.size {
+    (runs + more).count(run => run.has(episode)) == 1
+  } by {
+    count_range(runs, run => run.has(episode))
+    count_range(more, run => run.has(episode))
+  }
+}
