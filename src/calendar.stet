@@ -75,7 +75,7 @@ spec fn is_monthly_date(days: [MonthDay], date: Int) -> Bool {
   any day in days { day.names(date) }
 }
 
-spec fn is_rising(dates: [Int]) -> Bool {
+pub spec fn is_rising(dates: [Int]) -> Bool {
   every j in 0..dates.size {
     every i in 0..j { dates[i] < dates[j] }
   }
@@ -120,7 +120,10 @@ pub spec fn Calendar.dates(self, window: Dates) -> [Int] {
   opaque
 
   claim is_rising(result)
-  claim every date in result { @falls_on(date) and date <= window.last }
+  claim every date in result {
+    @falls_on(date) and (@from else window.first) <= date <= window.last
+  }
+
   claim every date in (@from else window.first)..=window.last {
     if @falls_on(date) { result.has(date) }
   }

@@ -151,3 +151,8 @@ proof fn clear_of_changes(clock: ClockTable, stretch: Int, local: Int) {
   claim clock.instant_of(local) == local - clock.offset_in(stretch)
   claim clock.doubt_about(local) is none
 }
+
+pub proof fn keeps_order(clock: ClockTable, local: Int, later: Int) {
+  require local <= later
+  claim clock.instant_of(local) <= clock.instant_of(later)
+}

@@ -1,5 +1,6 @@
 // What a schedule file says.
 import ./calendar { Calendar, Dates }
+import ./civil { day }
 import ./clocks { ClockTable }
 
 pub data Schedule { period: Dates, regions: Map<Text, ClockTable>, rules: Map<Text, Rule> }
@@ -22,6 +23,18 @@ pub data Rule {
 // An airing lasts a number of real minutes, or until the clock shows a time. That's counted from
 // the midnight before its start, so it's above 24 hours for one that ends on the next day.
 pub type End = after(Int) | at(Int)
+
+// When the airing of this date starts, if the rule is read on this clock.
+pub spec fn Rule.start_on(self, clock: ClockTable, date: Int) -> Int {
+  clock.instant_of(date * day + @start)
+}
+
+pub spec fn Rule.end_on(self, clock: ClockTable, date: Int) -> Int {
+  match @end {
+    :after(minutes) => @start_on(clock, date) + minutes
+    :at(minutes) => clock.instant_of(date * day + minutes)
+  }
+}
 
 pub fn Rule.airs_in(self, region: Str) -> Bool {
   if @regions is some(names) { names.any(name => name == region) } else { true }
