@@ -53,6 +53,52 @@ pub data Placement {
   doubtful_times: List<DoubtfulTime> = [],
 }
 
+// Whether this is all that the rule says about the period, when it's read on this clock.
+pub spec fn Placement.is_of(self, rule: Rule, clock: ClockTable, period: Span) -> Bool {
+  are_dates_for(@dates, rule, clock, period)
+    and are_airings_of(@airings, rule, clock, @dates)
+    and are_in_order(@airings)
+    and (every time in @doubtful_times { time.is_real(rule, clock, @dates) })
+    and every date in @dates { are_noted(@doubtful_times, rule, clock, date) }
+}
+
+// A rule that has a `from` also needs its dates before the period, since episodes count from there.
+pub spec fn is_needed(rule: Rule, clock: ClockTable, period: Span, date: Int) -> Bool {
+  rule.calendar.falls_on(date)
+    and rule.start_on(clock, date) <= period.until
+    and (rule.end_on(clock, date) >= period.from or rule.calendar.from is not none)
+}
+
+pub spec fn are_dates_for(dates: [Int], rule: Rule, clock: ClockTable, period: Span) -> Bool {
+  calendar.is_rising(dates)
+    and (every date in dates { rule.calendar.falls_on(date) })
+    and every date: Int {
+      if is_needed(rule, clock, period, date) { dates.has(date) }
+    }
+}
+
+// The local time that a rule writes for an airing's start or end. A length writes none.
+pub spec fn written_time(rule: Rule, edge: Edge, date: Int) -> Int? {
+  if edge == :start { return date * day + rule.start }
+  if rule.end is :at(minutes) { date * day + minutes } else { none }
+}
+
+pub spec fn DoubtfulTime.is_real(self, rule: Rule, clock: ClockTable, dates: [Int]) -> Bool {
+  clock.doubt_about(@local) == @doubt
+    and clock.instant_of(@local) == @instant
+    and any date in dates { written_time(rule, @edge, date) == @local }
+}
+
+pub spec fn is_noted(times: [DoubtfulTime], clock: ClockTable, edge: Edge, local: Int) -> Bool {
+  clock.doubt_about(local) is none
+    or any time in times { time.edge == edge and time.local == local }
+}
+
+pub spec fn are_noted(times: [DoubtfulTime], rule: Rule, clock: ClockTable, date: Int) -> Bool {
+  is_noted(times, clock, :start, date * day + rule.start)
+    and if rule.end is :at(minutes) { is_noted(times, clock, :end, date * day + minutes) }
+}
+
 // The instants that these dates take up on this clock.
 pub fn span_of(dates: Dates, clock: ClockTable) -> Span {
   Span {
@@ -62,7 +108,7 @@ pub fn span_of(dates: Dates, clock: ClockTable) -> Span {
 }
 
 // The dates whose airings could touch `period`.
-pub fn window_for(rule: Rule, period: Span) -> Dates {
+fn window_for(rule: Rule, period: Span) -> Dates {
   // A start is less than a day after its date's midnight, and an offset is less than a day.
   reach = match rule.end {
     :after(minutes) | :at(minutes) => minutes
@@ -73,8 +119,7 @@ pub fn window_for(rule: Rule, period: Span) -> Dates {
 
 // Places every airing that touches `period`. Some that are outside it may be included.
 pub fn place(rule: Rule, clock: ClockTable, period: Span) -> Placement {
-  claim result.dates == rule.calendar.dates(window_for(rule, period))
-  claim are_airings_of(result.airings, rule, clock, result.dates) and are_in_order(result.airings)
+  claim result.is_of(rule, clock, period)
 
   window = window_for(rule, period)
   runs = rule.calendar.runs(window)
@@ -82,6 +127,11 @@ pub fn place(rule: Rule, clock: ClockTable, period: Span) -> Placement {
   var placement = Placement { dates: proof_only(dates) }
   for at, run in runs {
     invariant placement.dates == dates
+    invariant every time in placement.doubtful_times { time.is_real(rule, clock, dates) }
+    invariant every i in 0..at {
+      is_run_noted(placement.doubtful_times, rule, clock, runs[i], runs[i].count)
+    }
+
     invariant every each in placement.airings { each.follows(rule, clock, dates) }
     invariant placement.airings.sum(each => each.count) == runs[..at].sum(each => each.count)
     invariant every episode in 1..=dates.size {
@@ -93,7 +143,18 @@ pub fn place(rule: Rule, clock: ClockTable, period: Span) -> Placement {
   }
 
   placement.airings.sort_by(airings => (airings.start, airings.episode))
-  proof starts_order_episodes(placement.airings, rule, clock, dates)
+  proof {
+    starts_order_episodes(placement.airings, rule, clock, dates)
+    all_are_noted(placement.doubtful_times, rule, clock, runs, dates)
+  }
+
+  prove every date: Int {
+    if is_needed(rule, clock, period, date) { dates.has(date) }
+  } by {
+    unfold rule.calendar.falls_on(date)
+    prove (rule.calendar.from else window.first) <= date <= window.last
+  }
+
   placement
 }
 
@@ -101,7 +162,11 @@ pub fn place(rule: Rule, clock: ClockTable, period: Span) -> Placement {
 fn Placement.add_run(edit self, run: Run, rule: Rule, clock: ClockTable) {
   proved require run.follows(@dates, 1)
   proved require every each in @airings { each.follows(rule, clock, @dates) }
+  proved require every time in @doubtful_times { time.is_real(rule, clock, @dates) }
   claim @dates == old @dates
+  claim every time in @doubtful_times { time.is_real(rule, clock, @dates) }
+  claim every time in old @doubtful_times { @doubtful_times.has(time) }
+  claim is_run_noted(@doubtful_times, rule, clock, run, run.count)
   claim every each in @airings { each.follows(rule, clock, @dates) }
   claim have_gained(@airings, old @airings, run, run.count, @dates)
 
@@ -110,7 +175,11 @@ fn Placement.add_run(edit self, run: Run, rule: Rule, clock: ClockTable) {
     invariant 0 <= done <= run.count and @dates == old @dates
     invariant every each in @airings { each.follows(rule, clock, @dates) }
     invariant have_gained(@airings, old @airings, run, done, @dates)
+    invariant every time in @doubtful_times { time.is_real(rule, clock, @dates) }
+    invariant every time in old @doubtful_times { @doubtful_times.has(time) }
+    invariant is_run_noted(@doubtful_times, rule, clock, run, done)
 
+    prove @dates.has(run.date_at(done))
     midnight = (run.first + done * run.step) * day
     step = run.step * day
     var count = run.count - done
@@ -124,6 +193,7 @@ fn Placement.add_run(edit self, run: Run, rule: Rule, clock: ClockTable) {
     piece = Airings { start, step, count, length, episode, episode_step: run.episode_step }
     proof piece_follows(piece, run, done, rule, clock, @dates)
     proof piece_is_gained(@airings, old @airings, piece, run, done, @dates)
+    proof piece_is_noted(@doubtful_times, piece, run, done, rule, clock)
     @airings.push(piece)
     done += count
   }
@@ -154,6 +224,10 @@ fn Placement.resolve(
   claim result == clock.instant_of(local)
   claim 0 < count <= old count and is_steady(clock, local, step, count)
   claim @airings == old @airings and @dates == old @dates
+  claim @doubtful_times == match clock.doubt_about(local) {
+    some(doubt) => old @doubtful_times + [DoubtfulTime { instant: result, local, edge, doubt }]
+    none => old @doubtful_times
+  }
 
   resolved = clock.resolve(local)
   if resolved.doubt is some(doubt) {

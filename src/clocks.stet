@@ -1,4 +1,5 @@
 // A region's table of clock changes, and what a local time means under it.
+import ./civil { day }
 
 // At the instant `at`, the clock's offset from UTC goes from `before` to `after`.
 data Change { at: Int, before: Int, after: Int }
@@ -16,17 +17,22 @@ pub type ClockTable { changes: List<Change>, last_offset: Int }
   claim every j in 0..@changes.size {
     every i in 0..j { is_before(@changes[i], @changes[j]) }
   }
+  claim -day < @last_offset < day and every change in @changes { -day < change.before < day }
 
 spec fn is_before(a: Change, b: Change) -> Bool {
   a.at < b.at and a.at + max(a.before, a.after) <= b.at + min(b.before, b.after)
 }
 
+pub type Offset = Int where -day < it < day
+
 pub type BadChange = same_offset | out_of_order
 
-pub fn ClockTable.new(offset: Int) -> ClockTable { ClockTable { changes: [], last_offset: offset } }
+pub fn ClockTable.new(offset: Offset) -> ClockTable {
+  ClockTable { changes: [], last_offset: offset }
+}
 
 // Adds a change that comes when the clock would have shown `local`.
-pub fn ClockTable.add_change(edit self, local: Int, offset: Int) {
+pub fn ClockTable.add_change(edit self, local: Int, offset: Offset) {
   if offset == @last_offset { fail BadChange.same_offset }
   change = Change { at: local - @last_offset, before: @last_offset, after: offset }
   if @changes.last() is some(last)
@@ -77,6 +83,9 @@ pub spec fn ClockTable.doubt_about(self, local: Int) -> Doubt? {
 // When a local time happens. `happens_when_first_reached` says what that means.
 pub spec fn ClockTable.instant_of(self, local: Int) -> Int {
   opaque
+
+  claim local - day < result < local + day
+
   stretch = @changes.find_where(change => local < change.at + change.before) else @changes.size
   instant = local - @offset_in(stretch)
   if stretch == 0 { instant } else { max(instant, @changes[stretch - 1].at) }
@@ -121,6 +130,11 @@ pub fn ClockTable.resolve(self, local: Int) -> Resolved {
 
   stretch = @changes.partition_point(change => change.doubt_until() <= local)
   instant = local - @offset_in(stretch)
+  prove stretch == 0
+    or @changes[stretch - 1].at + max(@changes[stretch - 1].before, @changes[stretch - 1].after)
+      <= local
+  prove stretch == 0 or @changes[stretch - 1].after == @offset_in(stretch)
+  prove stretch == @changes.size or @changes[stretch].after == @offset_in(stretch + 1)
   spec next_doubt = if stretch < @changes.size {
     @changes[stretch].at + min(@changes[stretch].before, @changes[stretch].after)
   } else {

@@ -19,6 +19,11 @@ pub data Rule {
   priority: Int? = none,
   repeat_of: Text? = none,  // the show that premieres its episodes
 }
+  where 0 <= start < day,
+    match end {
+      :after(minutes) => minutes > 0
+      :at(minutes) => minutes > start
+    }
 
 // An airing lasts a number of real minutes, or until the clock shows a time. That's counted from
 // the midnight before its start, so it's above 24 hours for one that ends on the next day.

@@ -147,3 +147,68 @@ proof fn starts_order_episodes(groups: [Airings], rule: Rule, clock: ClockTable,
     )
   }
 }
+
+spec fn is_run_noted(
+  times: [DoubtfulTime],
+  rule: Rule,
+  clock: ClockTable,
+  run: Run,
+  done: Int,
+) -> Bool {
+  every index in 0..done { are_noted(times, rule, clock, run.date_at(index)) }
+}
+
+// Only a piece's first airing can be in doubt.
+proof fn piece_is_noted(
+  times: [DoubtfulTime],
+  piece: Airings,
+  run: Run,
+  done: Int,
+  rule: Rule,
+  clock: ClockTable,
+) {
+  require is_piece(piece, run, done), has_steady_times(piece, rule, clock, run.date_at(done))
+  require is_run_noted(times, rule, clock, run, done),
+    are_noted(times, rule, clock, run.date_at(done))
+  claim is_run_noted(times, rule, clock, run, done + piece.count)
+
+  prove every index in done + 1..done + piece.count {
+    are_noted(times, rule, clock, run.date_at(index))
+  } by {
+    later_in_piece(piece, run, done, clock, rule.start, index - done)
+    if rule.end is :at(minutes) {
+      later_in_piece(piece, run, done, clock, minutes, index - done)
+    }
+  }
+}
+
+proof fn all_are_noted(
+  times: [DoubtfulTime],
+  rule: Rule,
+  clock: ClockTable,
+  runs: [Run],
+  dates: [Int],
+) {
+  require calendar.are_runs_of(runs, dates, 1)
+  require every run in runs { is_run_noted(times, rule, clock, run, run.count) }
+  claim every date in dates { are_noted(times, rule, clock, date) }
+
+  prove every at in 0..dates.size { are_noted(times, rule, clock, dates[at]) } by {
+    episode_is_noted(times, rule, clock, runs, dates, at + 1)
+  }
+}
+
+proof fn episode_is_noted(
+  times: [DoubtfulTime],
+  rule: Rule,
+  clock: ClockTable,
+  runs: [Run],
+  dates: [Int],
+  episode: Int,
+) {
+  require calendar.are_runs_of(runs, dates, 1), 1 <= episode <= dates.size
+  require every run in runs { is_run_noted(times, rule, clock, run, run.count) }
+  claim are_noted(times, rule, clock, dates[episode - 1])
+
+  count_range(runs, run => run.has(episode))
+}
