@@ -19,6 +19,14 @@ pub spec fn Airings.has(self, episode: Int) -> Bool {
   any index in 0..@count { @episode_at(index) == episode }
 }
 
+pub spec fn Airings.is_on_at(self, index: Int, minute: Int) -> Bool {
+  @start_at(index) <= minute < @start_at(index) + @length
+}
+
+pub spec fn Airings.is_on(self, minute: Int) -> Bool {
+  any index in 0..@count { @is_on_at(index, minute) }
+}
+
 // Whether each airing starts and ends when the rule says, on its episode's date.
 pub spec fn Airings.follows(self, rule: Rule, clock: ClockTable, dates: [Int]) -> Bool {
   every index in 0..@count {
@@ -101,6 +109,9 @@ pub spec fn are_noted(times: [DoubtfulTime], rule: Rule, clock: ClockTable, date
 
 // The instants that these dates take up on this clock.
 pub fn span_of(dates: Dates, clock: ClockTable) -> Span {
+  claim result.from == clock.instant_of(dates.first * day)
+  claim result.until == clock.instant_of(dates.last * day + day)
+
   Span {
     from: clock.resolve(dates.first * day).instant,
     until: clock.resolve((dates.last + 1) * day).instant,
@@ -248,6 +259,14 @@ fn Placement.resolve(
 
 // The minutes of `period` that these airings take up, if their range reaches it.
 pub fn Airings.within(self, period: Span) -> Series? {
+  claim every minute: Int {
+    (result is some(series) and series.covers(minute)) == (period.has(minute) and @is_on(minute))
+  }
+
+  prove every minute: Int { @is_on(minute) == is_in_series(self, minute) } by {
+    latest_is_on(self, minute)
+  }
+
   from = max(@start, period.from)
   until = min(@start + (@count - 1) * @step + @length, period.until)
   if @length == 0 or from >= until { return none }

@@ -41,6 +41,16 @@ pub spec fn Rule.end_on(self, clock: ClockTable, date: Int) -> Int {
   }
 }
 
+// Whether the rule has an airing on this date, and it's on in this minute.
+pub spec fn Rule.is_airing(self, clock: ClockTable, date: Int, minute: Int) -> Bool {
+  @calendar.falls_on(date) and @start_on(clock, date) <= minute < @end_on(clock, date)
+}
+
+pub spec fn Rule.is_on(self, clock: ClockTable, minute: Int) -> Bool {
+  opaque
+  any date: Int { @is_airing(clock, date, minute) }
+}
+
 pub fn Rule.airs_in(self, region: Str) -> Bool {
   if @regions is some(names) { names.any(name => name == region) } else { true }
 }

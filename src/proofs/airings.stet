@@ -212,3 +212,49 @@ proof fn episode_is_noted(
 
   count_range(runs, run => run.has(episode))
 }
+
+spec fn is_in_series(all: Airings, minute: Int) -> Bool {
+  all.start <= minute < all.start_at(all.count - 1) + all.length
+    and (minute - all.start).floor_mod(all.step) < all.length
+}
+
+// If any airing is on, so is the latest to have started.
+proof fn latest_is_on(all: Airings, minute: Int) {
+  claim all.is_on(minute) == is_in_series(all, minute)
+
+  latest = min((minute - all.start).floor_div(all.step), all.count - 1)
+  prove if is_in_series(all, minute) { latest >= 0 and all.is_on_at(latest, minute) }
+  prove every index in 0..all.count {
+    if all.is_on_at(index, minute) { is_in_series(all, minute) }
+  }
+}
+
+pub proof fn episode_is_on(
+  all: Airings,
+  rule: Rule,
+  clock: ClockTable,
+  dates: [Int],
+  episode: Int,
+  minute: Int,
+) {
+  require all.follows(rule, clock, dates), 1 <= episode <= dates.size
+  require rule.is_airing(clock, dates[episode - 1], minute), all.has(episode)
+  claim all.is_on(minute)
+
+  prove every index in 0..all.count {
+    if all.episode_at(index) == episode { all.is_on_at(index, minute) }
+  }
+}
+
+pub proof fn some_group_has(
+  groups: [Airings],
+  rule: Rule,
+  clock: ClockTable,
+  dates: [Int],
+  episode: Int,
+) {
+  require are_airings_of(groups, rule, clock, dates), 1 <= episode <= dates.size
+  claim any each in groups { each.has(episode) }
+
+  count_range(groups, each => each.has(episode))
+}
