@@ -2,9 +2,10 @@
 part proofs/feed
 
 import ./airings { Airings, Placement }
+import ./civil { day }
 import ./clocks { ClockTable }
 import ./lineup { Lineup }
-import ./schedule { Rule, Schedule }
+import ./schedule { Kind, Rule, Schedule }
 import ./series { Series, Span }
 
 // A rule as it goes out in one feed. The lineup is cut to the period, and the placement isn't.
@@ -79,11 +80,53 @@ pub data Feed {
   closedowns: List<Entry>,
 }
 
+// Whether the entries are this region's rules of one kind, in order, each on the right clock.
+pub spec fn are_entries_of(
+  entries: [Entry],
+  rules: [Rule],
+  kind: Kind,
+  schedule: Schedule,
+  region: Str,
+  period: Span,
+) -> Bool {
+  entries.map(entry => entry.rule)
+      == rules.filter(rule => rule.kind == kind and is_carried(rule, region))
+    and every entry in entries {
+      entry.period == period
+        and schedule.regions.get(entry.rule.live_from else region) is some(clock)
+        and clock == entry.clock
+    }
+}
+
+pub spec fn is_carried(rule: Rule, region: Str) -> Bool {
+  if rule.regions is some(names) {
+    any name in names { name == region }
+  }
+}
+
 pub fn Feed.new(schedule: Schedule, region: Str) -> Feed {
+  claim result.region == region
+    and schedule.regions.get(region) is some(own)
+    and own == result.clock
+  claim result.period.from == result.clock.instant_of(schedule.period.first * day)
+  claim result.period.until == result.clock.instant_of(schedule.period.last * day + day)
+
+  // A live rule is read on the clock that it names, and any other on the region's own.
+  spec rules = schedule.rules.entry_list().map(each => each.value)
+  claim are_entries_of(result.shows, rules, :show, schedule, region, result.period)
+  claim are_entries_of(result.closedowns, rules, :closedown, schedule, region, result.period)
+
   clock = schedule.clock_of(region)
   period = airings.span_of(schedule.period, clock)
   var shows = List<Entry>(), closedowns = List<Entry>()
+  spec var done = 0
   for _, rule in schedule.rules {
+    invariant 0 <= done <= rules.size and _rest.entry_list() == schedule.rules.entry_list()[done..]
+    invariant are_entries_of(shows, rules[..done], :show, schedule, region, period)
+    invariant are_entries_of(closedowns, rules[..done], :closedown, schedule, region, period)
+
+    prove rule == rules[done]
+    spec done += 1
     if not rule.airs_in(region) { continue }
     entry = Entry(rule, schedule.clock_of(rule.clock_in(region)), period)
     match rule.kind {
@@ -95,10 +138,39 @@ pub fn Feed.new(schedule: Schedule, region: Str) -> Feed {
   Feed { region, clock, period, shows, closedowns }
 }
 
+// No region gets a live show at a different instant from another.
+pub proof fn live_is_simultaneous(schedule: Schedule, here: Str, there: Str, minute: Int) {
+  claim if Feed(schedule, here) returns ours and Feed(schedule, there) returns theirs {
+    every a in ours.shows {
+      every b in theirs.shows {
+        if a.rule == b.rule
+            and a.rule.live_from is not none
+            and ours.period.has(minute)
+            and theirs.period.has(minute) {
+          a.lineup.covers(minute) == b.lineup.covers(minute)
+        }
+      }
+    }
+  }
+}
+
+pub spec fn Feed.accounts_for(self, minute: Int) -> Bool {
+  (any show in @shows { show.is_on(minute) })
+    or any closedown in @closedowns { closedown.is_on(minute) }
+}
+
 // All the time that has a show, or needs none.
 pub fn Feed.accounted_for(self) -> Lineup {
-  Lineup(
-    @shows.flat_map(show => show.lineup.series)
-      + @closedowns.flat_map(closedown => closedown.lineup.series)
-  )
+  claim every minute: Int { result.covers(minute) == @accounts_for(minute) }
+
+  Lineup(series_of(@shows) + series_of(@closedowns))
+}
+
+fn series_of(entries: [Entry]) -> List<Series> {
+  claim every minute: Int {
+    (any each in result { each.covers(minute) })
+      == any entry in entries { entry.lineup.covers(minute) }
+  }
+
+  entries.flat_map(entry => entry.lineup.series)
 }
