@@ -1,7 +1,11 @@
 // Shows that are on one feed at the same time.
+part proofs/clashes
+
 import ./airings { Airings }
+import ./clocks { ClockTable }
 import ./feed { Entry }
-import ./series { Span, earlier }
+import ./schedule { Rule }
+import ./series { Span, earlier, is_by }
 
 // Two entries by their positions, and the first minute in which both are on.
 pub data Clash { first: Int, second: Int, instant: Int }
@@ -9,10 +13,10 @@ pub data Clash { first: Int, second: Int, instant: Int }
 // Any declared priority is above none, so only equals are left unsettled.
 fn may_overlap(a: Entry, b: Entry) -> Bool { a.rule.priority != b.rule.priority }
 
-spec fn collide(entries: [Entry], first: Int, second: Int, minute: Int) -> Bool {
+pub spec fn collide(entries: [Entry], first: Int, second: Int, minute: Int) -> Bool {
   0 <= first < second < entries.size
-    and entries[first].lineup.covers(minute)
-    and entries[second].lineup.covers(minute)
+    and entries[first].is_on(minute)
+    and entries[second].is_on(minute)
     and entries[first].rule.priority == entries[second].rule.priority
 }
 
@@ -84,19 +88,65 @@ spec fn are_listed_before(entries: [Entry], clashes: [Clash], row: Int, column: 
   }
 }
 
+// Whether the airings of two different dates are both on in this minute of the period.
+pub spec fn is_on_twice(entry: Entry, minute: Int) -> Bool {
+  opaque
+  entry.period.from <= minute < entry.period.until and any first: Int {
+    any second: Int {
+      first != second
+        and entry.rule.is_airing(entry.clock, first, minute)
+        and entry.rule.is_airing(entry.clock, second, minute)
+    }
+  }
+}
+
 // Returns the first minute in which a show has begun again before it has ended.
-pub fn with_itself(entry: Entry, period: Span) -> Int? {
-  var found = entry.lineup.first_inner_overlap()
-  for each in entry.placement.airings {
+pub fn with_itself(entry: Entry) -> Int? {
+  claim if result is some(first) { is_on_twice(entry, first) }
+  claim every minute: Int {
+    if is_on_twice(entry, minute) { is_by(result, minute) }
+  }
+
+  prove every minute: Int {
+    is_on_twice(entry, minute)
+      == (entry.lineup.covers_twice(minute)
+        or has_overrun(entry.placement.airings, entry.period, minute))
+  } by {
+    ways_to_be_on_twice(entry, minute)
+  }
+
+  earlier(entry.lineup.first_inner_overlap(), first_overrun(entry.placement.airings, entry.period))
+}
+
+spec fn overruns(all: Airings, minute: Int) -> Bool {
+  any index in 0..all.count - 1 {
+    all.is_on_at(index, minute) and all.is_on_at(index + 1, minute)
+  }
+}
+
+spec fn has_overrun(groups: [Airings], period: Span, minute: Int) -> Bool {
+  period.from <= minute < period.until and any each in groups { overruns(each, minute) }
+}
+
+// Returns the first minute in which an airing runs into the next of its own group.
+fn first_overrun(groups: [Airings], period: Span) -> Int? {
+  claim if result is some(first) { has_overrun(groups, period, first) }
+  claim every minute: Int {
+    if has_overrun(groups, period, minute) { is_by(result, minute) }
+  }
+
+  var found: Int? = none
+  for each in groups {
     if each.count == 1 or each.length <= each.step { continue }
-    overruns = Airings {
+    extra = Airings {
       ..each,
       start: each.start + each.step,
       count: each.count - 1,
       length: each.length - each.step,
     }
 
-    if overruns.within(period) is some(series) { found = earlier(found, series.first_minute()) }
+    prove every minute: Int { extra.is_on(minute) == overruns(each, minute) }
+    if extra.within(period) is some(series) { found = earlier(found, series.first_minute()) }
   }
 
   found

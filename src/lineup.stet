@@ -49,16 +49,15 @@ pub fn Lineup.first_overlap(self, other: Lineup) -> Int? {
   found
 }
 
+pub spec fn Lineup.covers_twice(self, minute: Int) -> Bool {
+  any i in 0..@series.size { @series[i].covers(minute) and @covers_from(i + 1, minute) }
+}
+
 // Returns the first minute that two of the lineup's own series cover.
 pub fn Lineup.first_inner_overlap(self) -> Int? {
-  claim if result is some(first) {
-    any i in 0..@series.size { @series[i].covers(first) and @covers_from(i + 1, first) }
-  }
-
+  claim if result is some(first) { @covers_twice(first) }
   claim every minute: Int {
-    every i in 0..@series.size {
-      if @series[i].covers(minute) and @covers_from(i + 1, minute) { is_by(result, minute) }
-    }
+    if @covers_twice(minute) { is_by(result, minute) }
   }
 
   var found: Int? = none

@@ -71,7 +71,7 @@ fn clash_findings(feed: Feed) -> List<Finding> {
   })
 
   for show in feed.shows {
-    if clashes.with_itself(show, feed.period) is some(instant) {
+    if clashes.with_itself(show) is some(instant) {
       findings.push(Finding { instant, kind: :clash, detail: "{show.rule.name} overlaps itself" })
     }
   }
