@@ -1,32 +1,81 @@
 // Repeats that go out before their premieres. A rule's nth date is its nth episode.
+part proofs/repeats
+
 import ./airings { Airings }
-import ./modular
+import ./civil { day }
+import ./clocks
+import ./feed { Entry }
 import ./series { Span, earlier, is_by }
 
 // `premiere` is when the episode's premiere starts, and is none unless that's within the period.
 pub data EarlyRepeat { episode: Int, instant: Int, premiere: Int? }
 
-// Returns the first repeat that starts in the period, and before its premiere does. The premieres
-// are in order, and have every episode from the first to the end of the period.
+// Whether this airing of a repeat starts before any premiere of its episode has.
+spec fn is_ahead(repeat: Airings, premieres: [Airings], episode: Int) -> Bool {
+  airs(repeat, episode) and every premiere in premieres {
+    if airs(premiere, episode) { starts_at(repeat, episode) < starts_at(premiere, episode) }
+  }
+}
+
+spec fn starts_within(all: Airings, episode: Int, period: Span) -> Bool {
+  airs(all, episode) and period.from <= starts_at(all, episode) < period.until
+}
+
+spec fn has_start(groups: [Airings], episode: Int, instant: Int) -> Bool {
+  any each in groups { airs(each, episode) and starts_at(each, episode) == instant }
+}
+
+// Whether the groups are in order, and have every episode from the first up to their total.
+spec fn are_numbered(groups: [Airings]) -> Bool {
+  total = groups.sum(each => each.count)
+  airings.are_in_order(groups) and every episode: Int {
+    (any each in groups { airs(each, episode) }) == (1 <= episode <= total)
+  }
+}
+
+// Whether each episode has one start, which isn't after a later episode's.
+spec fn start_in_order(groups: [Airings]) -> Bool {
+  every a in groups {
+    every b in groups {
+      every episode: Int {
+        every later: Int {
+          if airs(a, episode) and airs(b, later) and episode <= later {
+            starts_at(a, episode) <= starts_at(b, later)
+          }
+        }
+      }
+    }
+  }
+}
+
+// Returns the first repeat that starts in the period, and before its premiere does.
 pub fn first_early(repeats: [Airings], premieres: [Airings], period: Span) -> EarlyRepeat? {
-  in_period = repeats.filter_map(each => starting_in(each, period)).sorted_by(each => each.episode)
-  premiered = premieres.sum(each => each.count)
-
-  var found: Int? = none, passed = 0
-  for repeat in in_period {
-    while passed < premieres.size and last_episode(premieres[passed]) < repeat.episode {
-      passed += 1
+  proved require are_numbered(repeats), start_in_order(repeats)
+  proved require are_numbered(premieres), start_in_order(premieres)
+  claim if result is some(early) {
+    period.has(early.instant) and any repeat in repeats {
+      is_ahead(repeat, premieres, early.episode)
+        and starts_at(repeat, early.episode) == early.instant
     }
-
-    for premiere in premieres[passed..] {
-      if premiere.episode > last_episode(repeat) { break }
-      found = earlier(found, first_early_episode(repeat, premiere))
-    }
-
-    found = earlier(found, first_episode_after(repeat, premiered))
   }
 
-  episode = try found
+  claim every repeat in repeats {
+    every episode: Int {
+      if starts_within(repeat, episode, period) and is_ahead(repeat, premieres, episode) {
+        result is some(early) and early.instant <= starts_at(repeat, episode)
+      }
+    }
+  }
+
+  claim if result is some(early) {
+    every start: Int {
+      (early.premiere == start)
+        == (period.has(start) and has_start(premieres, early.episode, start))
+    }
+  }
+
+  in_period = all_starting_in(repeats, period)
+  episode = try first_episode_ahead(in_period, premieres)
   instant = start_among(in_period, episode) else panic("the episode is one of the repeats")
   premiere = start_among(premieres, episode)
   EarlyRepeat {
@@ -36,34 +85,180 @@ pub fn first_early(repeats: [Airings], premieres: [Airings], period: Span) -> Ea
   }
 }
 
+fn first_episode_ahead(repeats: [Airings], premieres: [Airings]) -> Int? {
+  proved require airings.are_in_order(repeats), are_numbered(premieres), start_in_order(premieres)
+  proved require every repeat in repeats {
+    every episode: Int {
+      if airs(repeat, episode) { episode >= 1 }
+    }
+  }
+
+  claim if result is some(episode) {
+    any repeat in repeats { is_ahead(repeat, premieres, episode) }
+  }
+
+  claim every repeat in repeats {
+    every episode: Int {
+      if is_ahead(repeat, premieres, episode) { is_by(result, episode) }
+    }
+  }
+
+  premiered = premieres.sum(each => each.count)
+  var found: Int? = none, passed = 0
+  for at, repeat in repeats {
+    invariant 0 <= passed <= premieres.size
+    invariant every i in at..repeats.size { have_ended(premieres, passed, repeats[i].episode) }
+    invariant if found is some(episode) {
+      any each in repeats { is_ahead(each, premieres, episode) }
+    }
+
+    invariant every i in 0..at {
+      every episode: Int {
+        if is_ahead(repeats[i], premieres, episode) { is_by(found, episode) }
+      }
+    }
+
+    while passed < premieres.size and last_episode(premieres[passed]) < repeat.episode {
+      invariant have_ended(premieres, passed, repeat.episode)
+
+      passed += 1
+    }
+
+    found = earlier(found, first_in_group(repeat, premieres, passed, premiered))
+  }
+
+  found
+}
+
+// Whether the first `count` groups end before this episode.
+spec fn have_ended(groups: [Airings], count: Int, episode: Int) -> Bool {
+  0 <= count <= groups.size
+    and every i in 0..count { groups[i].episode_at(groups[i].count - 1) < episode }
+}
+
+// Returns the group's first episode that's ahead of its premiere, or has none.
+fn first_in_group(repeat: Airings, premieres: [Airings], passed: Int, premiered: Int) -> Int? {
+  proved require are_numbered(premieres), premiered == premieres.sum(each => each.count)
+  proved require have_ended(premieres, passed, repeat.episode), start_in_order(premieres)
+  proved require every episode: Int {
+    if airs(repeat, episode) { episode >= 1 }
+  }
+
+  claim if result is some(episode) { is_ahead(repeat, premieres, episode) }
+  claim every episode: Int {
+    if is_ahead(repeat, premieres, episode) { is_by(result, episode) }
+  }
+
+  var found: Int? = none
+  for at in passed..premieres.size {
+    invariant if found is some(episode) { is_ahead(repeat, premieres, episode) }
+    invariant every i in 0..at {
+      every episode: Int {
+        if is_early(repeat, premieres[i], episode) { is_by(found, episode) }
+      }
+    }
+
+    if premieres[at].episode > last_episode(repeat) { break }
+    found = earlier(found, first_early_episode(repeat, premieres[at]))
+  }
+
+  earlier(found, first_episode_after(repeat, premiered))
+}
+
+// Whether `part` is those of these airings that start in the period.
+spec fn is_part_in(part: Airings, all: Airings, period: Span) -> Bool {
+  every episode: Int {
+    airs(part, episode) == starts_within(all, episode, period)
+      and starts_at(part, episode) == starts_at(all, episode)
+  }
+}
+
+fn all_starting_in(groups: [Airings], period: Span) -> List<Airings> {
+  claim airings.are_in_order(result)
+  claim every part in result {
+    any all in groups { is_part_in(part, all, period) }
+  }
+
+  claim every all in groups {
+    every episode: Int {
+      if starts_within(all, episode, period) {
+        any part in result { is_part_in(part, all, period) }
+      }
+    }
+  }
+
+  groups.filter_map(each => starting_in(each, period)).sorted_by(each => each.episode)
+}
+
 fn starting_in(all: Airings, period: Span) -> Airings? {
+  claim if result is some(part) { is_part_in(part, all, period) }
+  claim every episode: Int {
+    if starts_within(all, episode, period) { result is not none }
+  }
+
   before = max((period.from - all.start).ceil_div(all.step), 0)
   count = min((period.until - all.start).ceil_div(all.step), all.count) - before
+  prove every index in 0..all.count {
+    (period.from <= all.start_at(index) < period.until) == (before <= index < before + count)
+  }
+
+  prove every episode: Int {
+    starts_within(all, episode, period)
+      == (airs(all, episode) and before <= position(all, episode) < before + count)
+  } by {
+    unfold airs(all, episode)
+    unfold starts_at(all, episode)
+  }
+
   if count <= 0 { return none }
-  Airings {
+  part = Airings {
     ..all,
     start: all.start + before * all.step,
     count,
     episode: all.episode + before * all.episode_step,
   }
+
+  prove every episode: Int {
+    airs(part, episode) == starts_within(all, episode, period)
+      and starts_at(part, episode) == starts_at(all, episode)
+  } by {
+    positions_shift(all, part, before, episode)
+  }
+
+  part
 }
 
 fn first_episode_after(all: Airings, episode: Int) -> Int? {
+  claim if result is some(first) { first > episode and airs(all, first) }
+  claim every later: Int {
+    if later > episode and airs(all, later) { is_by(result, later) }
+  }
+
   before = max((episode + 1 - all.episode).ceil_div(all.episode_step), 0)
   if before < all.count { all.episode + before * all.episode_step } else { none }
 }
 
 fn start_among(groups: [Airings], episode: Int) -> Int? {
+  claim if result is some(start) {
+    has_start(groups, episode, start)
+  } else {
+    every each in groups { not airs(each, episode) }
+  }
+
   start_of(try groups.first_where(each => has_episode(each, episode)), episode)
 }
 
 fn last_episode(all: Airings) -> Int { all.episode + (all.count - 1) * all.episode_step }
 
 fn has_episode(all: Airings, episode: Int) -> Bool {
+  claim result == airs(all, episode)
+
   all.episode <= episode <= last_episode(all) and (episode - all.episode) % all.episode_step == 0
 }
 
 fn start_of(all: Airings, episode: Int) -> Int {
+  claim if airs(all, episode) { result == starts_at(all, episode) }
+
   all.start + (episode - all.episode) / all.episode_step * all.step
 }
 
@@ -72,7 +267,16 @@ spec fn position(all: Airings, episode: Int) -> Int {
   (episode - all.episode).floor_div(all.episode_step)
 }
 
+spec fn starts_at(all: Airings, episode: Int) -> Int {
+  opaque
+  all.start_at(position(all, episode))
+}
+
 spec fn airs(all: Airings, episode: Int) -> Bool {
+  opaque
+
+  claim if result { all.episode <= episode <= all.episode_at(all.count - 1) }
+
   0 <= position(all, episode) < all.count
     and episode == all.episode + position(all, episode) * all.episode_step
 }
@@ -80,8 +284,7 @@ spec fn airs(all: Airings, episode: Int) -> Bool {
 spec fn is_early(repeat: Airings, premiere: Airings, episode: Int) -> Bool {
   airs(repeat, episode)
     and airs(premiere, episode)
-    and repeat.start + position(repeat, episode) * repeat.step
-      < premiere.start + position(premiere, episode) * premiere.step
+    and starts_at(repeat, episode) < starts_at(premiere, episode)
 }
 
 // Returns the first episode that both have, and that `repeat` starts sooner.
@@ -151,53 +354,4 @@ fn first_early_in_cycles(repeat: Airings, premiere: Airings, first: Int, offset:
   }
 
   if early <= min(last_episode(repeat), last_episode(premiere)) { early } else { none }
-}
-
-spec fn is_after_cycles(episode: Int, base: Int, cycle: Int, cycles: Int) -> Bool {
-  cycles >= 0 and episode == base + cycles * cycle
-}
-
-// Whether `base` is in step with these airings' episodes, and they go on as far as `later`.
-spec fn reaches(all: Airings, base: Int, later: Int) -> Bool {
-  (base - all.episode) % all.episode_step == 0
-    and base <= later <= all.episode + (all.count - 1) * all.episode_step
-}
-
-spec fn is_shared(repeat: Airings, premiere: Airings, base: Int, later: Int) -> Bool {
-  reaches(repeat, base, later) and reaches(premiere, base, later)
-}
-
-proof fn after_steps(all: Airings, base: Int, steps: Int, later: Int) {
-  require base >= all.episode, steps >= 0, later == base + steps * all.episode_step
-  claim position(all, later) == (base - all.episode) / all.episode_step + steps
-  claim airs(all, later) == reaches(all, base, later)
-}
-
-proof fn after_cycles(
-  repeat: Airings,
-  premiere: Airings,
-  base: Int,
-  cycles: Int,
-  later: Int,
-  lag: Int,
-  gain: Int,
-) {
-  require base >= max(repeat.episode, premiere.episode)
-  require is_after_cycles(later, base, repeat.episode_step * premiere.episode_step, cycles)
-  require gain == repeat.episode_step * premiere.step - premiere.episode_step * repeat.step
-  require lag
-    == repeat.start
-      + (base - repeat.episode) / repeat.episode_step * repeat.step
-      - (premiere.start + (base - premiere.episode) / premiere.episode_step * premiere.step)
-  claim is_early(repeat, premiere, later)
-    == (is_shared(repeat, premiere, base, later) and lag < cycles * gain)
-
-  after_steps(repeat, base, cycles * premiere.episode_step, later)
-  after_steps(premiere, base, cycles * repeat.episode_step, later)
-}
-
-proof fn fewest_cycles(lag: Int, gain: Int, needed: Int, cycles: Int, cycle: Int) {
-  require cycles >= 0, cycle > 0, lag < cycles * gain
-  require if lag < 0 { needed == 0 } else { gain > 0 and needed == lag / gain + 1 }
-  claim needed * cycle <= cycles * cycle
 }

@@ -94,6 +94,8 @@ fn repeat_finding(feed: Feed, show: Entry) -> Finding? {
   name = try show.rule.repeat_of
   premiere = feed.shows.first_where(each => each.rule.name == name)
   premieres = if premiere is some(entry) { entry.placement.airings[..] } else { [] }
+  proof repeats.entry_is_numbered(show)
+  proof if premiere is some(entry) { repeats.entry_is_numbered(entry) }
   early = try repeats.first_early(show.placement.airings, premieres, feed.period)
   problem = match early.premiere {
     some(start) => "{civil.length_text(start - early.instant)} before {name} does"

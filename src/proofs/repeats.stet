@@ -1,0 +1,146 @@
+part of repeats
+
+proof fn positions_shift(all: Airings, part: Airings, before: Int, episode: Int) {
+  require before >= 0,
+    before + part.count <= all.count,
+    part.step == all.step,
+    part.episode_step == all.episode_step
+  require part.start == all.start_at(before), part.episode == all.episode_at(before)
+  claim airs(part, episode)
+    == (airs(all, episode) and before <= position(all, episode) < before + part.count)
+  claim starts_at(part, episode) == starts_at(all, episode)
+
+  prove position(part, episode) == position(all, episode) - before
+}
+
+spec fn is_after_cycles(episode: Int, base: Int, cycle: Int, cycles: Int) -> Bool {
+  cycles >= 0 and episode == base + cycles * cycle
+}
+
+// Whether `base` is in step with these airings' episodes, and they go on as far as `later`.
+spec fn reaches(all: Airings, base: Int, later: Int) -> Bool {
+  (base - all.episode) % all.episode_step == 0
+    and base <= later <= all.episode + (all.count - 1) * all.episode_step
+}
+
+spec fn is_shared(repeat: Airings, premiere: Airings, base: Int, later: Int) -> Bool {
+  reaches(repeat, base, later) and reaches(premiere, base, later)
+}
+
+proof fn after_steps(all: Airings, base: Int, steps: Int, later: Int) {
+  require base >= all.episode, steps >= 0, later == base + steps * all.episode_step
+  claim position(all, later) == (base - all.episode) / all.episode_step + steps
+  claim airs(all, later) == reaches(all, base, later)
+}
+
+proof fn after_cycles(
+  repeat: Airings,
+  premiere: Airings,
+  base: Int,
+  cycles: Int,
+  later: Int,
+  lag: Int,
+  gain: Int,
+) {
+  require base >= max(repeat.episode, premiere.episode)
+  require is_after_cycles(later, base, repeat.episode_step * premiere.episode_step, cycles)
+  require gain == repeat.episode_step * premiere.step - premiere.episode_step * repeat.step
+  require lag
+    == repeat.start
+      + (base - repeat.episode) / repeat.episode_step * repeat.step
+      - (premiere.start + (base - premiere.episode) / premiere.episode_step * premiere.step)
+  claim is_early(repeat, premiere, later)
+    == (is_shared(repeat, premiere, base, later) and lag < cycles * gain)
+
+  after_steps(repeat, base, cycles * premiere.episode_step, later)
+  after_steps(premiere, base, cycles * repeat.episode_step, later)
+}
+
+proof fn fewest_cycles(lag: Int, gain: Int, needed: Int, cycles: Int, cycle: Int) {
+  require cycles >= 0, cycle > 0, lag < cycles * gain
+  require if lag < 0 { needed == 0 } else { gain > 0 and needed == lag / gain + 1 }
+  claim needed * cycle <= cycles * cycle
+}
+
+proof fn airs_on_its_date(all: Airings, entry: Entry, episode: Int) {
+  spec dates = entry.placement.dates
+
+  require all.follows(entry.rule, entry.clock, dates)
+
+  claim airs(all, episode) == all.has(episode)
+  claim if airs(all, episode) { is_start_of(entry, episode, starts_at(all, episode)) }
+
+  unfold airs(all, episode)
+  unfold starts_at(all, episode)
+  prove if airs(all, episode) { all.episode_at(position(all, episode)) == episode }
+}
+
+spec fn is_start_of(entry: Entry, episode: Int, instant: Int) -> Bool {
+  1 <= episode <= entry.placement.dates.size
+    and instant == entry.rule.start_on(entry.clock, entry.placement.dates[episode - 1])
+}
+
+proof fn episode_is_placed(entry: Entry, episode: Int) {
+  spec groups = entry.placement.airings
+  claim (any each in groups { airs(each, episode) }) == (1 <= episode <= entry.placement.dates.size)
+  claim every each in groups {
+    if airs(each, episode) { is_start_of(entry, episode, starts_at(each, episode)) }
+  }
+
+  unfold feed.is_placed(entry.rule, entry.clock, entry.period, entry.placement, entry.lineup)
+  prove every each in groups {
+    airs(each, episode) == each.has(episode)
+      and if airs(each, episode) { is_start_of(entry, episode, starts_at(each, episode)) }
+  } by {
+    airs_on_its_date(each, entry, episode)
+  }
+
+  if 1 <= episode <= entry.placement.dates.size {
+    airings.some_group_has(groups, entry.rule, entry.clock, entry.placement.dates, episode)
+  }
+}
+
+proof fn starts_keep_order(entry: Entry, episode: Int, start: Int, later: Int, later_start: Int) {
+  require is_start_of(entry, episode, start),
+    is_start_of(entry, later, later_start),
+    episode <= later
+  claim start <= later_start
+
+  unfold feed.is_placed(entry.rule, entry.clock, entry.period, entry.placement, entry.lineup)
+  dates = entry.placement.dates
+  clocks.keeps_order(
+    entry.clock,
+    dates[episode - 1] * day + entry.rule.start,
+    dates[later - 1] * day + entry.rule.start,
+  )
+}
+
+pub proof fn entry_is_numbered(entry: Entry) {
+  spec groups = entry.placement.airings
+  claim are_numbered(groups) by {
+    unfold feed.is_placed(entry.rule, entry.clock, entry.period, entry.placement, entry.lineup)
+    prove every episode: Int {
+      (any each in groups { airs(each, episode) }) == (1 <= episode <= entry.placement.dates.size)
+    } by {
+      episode_is_placed(entry, episode)
+    }
+  }
+
+  claim start_in_order(groups) by {
+    prove every a in groups {
+      every b in groups {
+        every episode: Int {
+          every later: Int {
+            if airs(a, episode) and airs(b, later) and episode <= later {
+              starts_at(a, episode) <= starts_at(b, later)
+            }
+          }
+        }
+      }
+    } by {
+      episode_is_placed(entry, episode)
+      episode_is_placed(entry, later)
+      starts_keep_order(entry, episode, starts_at(a, episode), later, starts_at(b, later))
+    }
+  }
+}
