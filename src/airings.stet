@@ -64,6 +64,7 @@ pub data Placement {
 // Whether this is all that the rule says about the period, when it's read on this clock.
 pub spec fn Placement.is_of(self, rule: Rule, clock: ClockTable, period: Span) -> Bool {
   are_dates_for(@dates, rule, clock, period)
+    and rule.calendar.numbers(@dates)
     and are_airings_of(@airings, rule, clock, @dates)
     and are_in_order(@airings)
     and (every time in @doubtful_times { time.is_real(rule, clock, @dates) })
@@ -155,6 +156,7 @@ pub fn place(rule: Rule, clock: ClockTable, period: Span) -> Placement {
 
   placement.airings.sort_by(airings => (airings.start, airings.episode))
   proof {
+    calendar.dates_are_numbered(rule.calendar, window)
     starts_order_episodes(placement.airings, rule, clock, dates)
     all_are_noted(placement.doubtful_times, rule, clock, runs, dates)
   }

@@ -114,6 +114,16 @@ pub spec fn Calendar.falls_on(self, date: Int) -> Bool {
     }
 }
 
+// A date's episode is the number of dates that the rule has fallen on by then, since its `from`.
+pub spec fn Calendar.episode_on(self, date: Int) -> Int {
+  opaque
+  dates_where(@from else date, date, each => @falls_on(each)).size
+}
+
+pub spec fn Calendar.numbers(self, dates: [Int]) -> Bool {
+  @from is none or every at, date in dates { @episode_on(date) == at + 1 }
+}
+
 // The date of each episode to the end of `window`. They begin at the rule's `from`, or if it has
 // none, with the window.
 pub spec fn Calendar.dates(self, window: Dates) -> [Int] {

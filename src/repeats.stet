@@ -10,6 +10,63 @@ import ./series { Span, earlier, is_by }
 // `premiere` is when the episode's premiere starts, and is none unless that's within the period.
 pub data EarlyRepeat { episode: Int, instant: Int, premiere: Int? }
 
+spec fn is_date_of(entry: Entry, episode: Int, date: Int) -> Bool {
+  entry.rule.calendar.falls_on(date) and entry.rule.calendar.episode_on(date) == episode
+}
+
+spec fn starts(entry: Entry, episode: Int, instant: Int) -> Bool {
+  opaque
+  any date: Int {
+    is_date_of(entry, episode, date) and entry.rule.start_on(entry.clock, date) == instant
+  }
+}
+
+spec fn has_started(entry: Entry, episode: Int, instant: Int) -> Bool {
+  opaque
+  any date: Int {
+    is_date_of(entry, episode, date) and entry.rule.start_on(entry.clock, date) <= instant
+  }
+}
+
+// Whether the repeat starts this episode at this instant of the period, when its premiere hasn't.
+pub spec fn is_too_soon(repeat: Entry, premiere: Entry?, episode: Int, instant: Int) -> Bool {
+  repeat.period.from <= instant < repeat.period.until
+    and starts(repeat, episode, instant)
+    and not (premiere is some(entry) and has_started(entry, episode, instant))
+}
+
+// Returns the first time that a repeat is too soon. `premiere` is none if the feed doesn't air it.
+pub fn first_too_soon(repeat: Entry, premiere: read Entry?) -> EarlyRepeat? {
+  require repeat.rule.calendar.from is not none
+  require if premiere is some(entry) {
+    entry.rule.calendar.from is not none and entry.period == repeat.period
+  }
+
+  claim if result is some(early) { is_too_soon(repeat, premiere, early.episode, early.instant) }
+  claim every episode: Int {
+    every instant: Int {
+      if is_too_soon(repeat, premiere, episode, instant) {
+        result is some(early) and early.instant <= instant
+      }
+    }
+  }
+
+  claim if result is some(early) {
+    every start: Int {
+      (early.premiere == start)
+        == (repeat.period.has(start)
+          and premiere is some(entry)
+          and starts(entry, early.episode, start))
+    }
+  }
+
+  proof entry_is_numbered(repeat)
+  proof if premiere is some(entry) { entry_is_numbered(entry) }
+
+  premieres = if premiere is some(entry) { entry.placement.airings[..] } else { [] }
+  first_early(repeat.placement.airings, premieres, repeat.period)
+}
+
 // Whether this airing of a repeat starts before any premiere of its episode has.
 spec fn is_ahead(repeat: Airings, premieres: [Airings], episode: Int) -> Bool {
   airs(repeat, episode) and every premiere in premieres {
@@ -49,7 +106,7 @@ spec fn start_in_order(groups: [Airings]) -> Bool {
 }
 
 // Returns the first repeat that starts in the period, and before its premiere does.
-pub fn first_early(repeats: [Airings], premieres: [Airings], period: Span) -> EarlyRepeat? {
+fn first_early(repeats: [Airings], premieres: [Airings], period: Span) -> EarlyRepeat? {
   proved require are_numbered(repeats), start_in_order(repeats)
   proved require are_numbered(premieres), start_in_order(premieres)
   claim if result is some(early) {

@@ -93,10 +93,7 @@ fn gap_finding(feed: Feed) -> Finding? {
 fn repeat_finding(feed: Feed, show: Entry) -> Finding? {
   name = try show.rule.repeat_of
   premiere = feed.shows.first_where(each => each.rule.name == name)
-  premieres = if premiere is some(entry) { entry.placement.airings[..] } else { [] }
-  proof repeats.entry_is_numbered(show)
-  proof if premiere is some(entry) { repeats.entry_is_numbered(entry) }
-  early = try repeats.first_early(show.placement.airings, premieres, feed.period)
+  early = try repeats.first_too_soon(show, premiere)
   problem = match early.premiere {
     some(start) => "{civil.length_text(start - early.instant)} before {name} does"
     none if premiere is none => "here, where {name} isn't on"

@@ -121,3 +121,19 @@ proof fn runs_are_joined(runs: [Run], more: [Run], listed: [Int], added: [Int]) 
     count_range(more, run => run.has(episode))
   }
 }
+
+proof fn dates_are_counted(first: Int, last: Int, is_on: fn(Int) -> Bool) {
+  decreases last - first + 1
+  claim every at, date in dates_where(first, last, is_on) {
+    dates_where(first, date, is_on).size == at + 1
+  }
+
+  if first <= last { dates_are_counted(first, last - 1, is_on) }
+}
+
+pub proof fn dates_are_numbered(calendar: Calendar, window: Dates) {
+  claim calendar.numbers(calendar.dates(window))
+
+  unfold calendar.dates(window)
+  dates_are_counted(calendar.from else window.first, window.last, date => calendar.falls_on(date))
+}

@@ -115,8 +115,43 @@ proof fn starts_keep_order(entry: Entry, episode: Int, start: Int, later: Int, l
   )
 }
 
-pub proof fn entry_is_numbered(entry: Entry) {
+spec fn starts_agree(entry: Entry, episode: Int, instant: Int) -> Bool {
+  groups = entry.placement.airings
+  if entry.rule.calendar.from is not none and instant <= entry.period.until {
+    starts(entry, episode, instant) == has_start(groups, episode, instant)
+      and has_started(entry, episode, instant)
+        == any each in groups { airs(each, episode) and starts_at(each, episode) <= instant }
+  } else {
+    true
+  }
+}
+
+proof fn starts_as_written(entry: Entry, episode: Int, instant: Int) {
+  claim starts_agree(entry, episode, instant)
+
+  unfold feed.is_placed(entry.rule, entry.clock, entry.period, entry.placement, entry.lineup)
+  unfold starts(entry, episode, instant)
+  unfold has_started(entry, episode, instant)
+  episode_is_placed(entry, episode)
+  dates = entry.placement.dates
+  if entry.rule.calendar.from is not none and instant <= entry.period.until {
+    prove if 1 <= episode <= dates.size { is_date_of(entry, episode, dates[episode - 1]) }
+    prove every date: Int {
+      if is_date_of(entry, episode, date) and entry.rule.start_on(entry.clock, date) <= instant {
+        1 <= episode <= dates.size and dates[episode - 1] == date
+      }
+    }
+  }
+}
+
+proof fn entry_is_numbered(entry: Entry) {
   spec groups = entry.placement.airings
+  claim every episode: Int {
+    every instant: Int { starts_agree(entry, episode, instant) }
+  } by {
+    starts_as_written(entry, episode, instant)
+  }
+
   claim are_numbered(groups) by {
     unfold feed.is_placed(entry.rule, entry.clock, entry.period, entry.placement, entry.lineup)
     prove every episode: Int {
