@@ -1,4 +1,7 @@
 // Runs every check on every feed, and words what they find.
+part problems, proofs/report
+
+import ./airings { Edge }
 import ./civil
 import ./clashes
 import ./feed { Entry, Feed }
@@ -13,6 +16,10 @@ data Finding { instant: Int, kind: Kind, detail: Text }
 pub data Report { text: Text = "", is_clean: Bool = true }
 
 pub fn check(schedule: Schedule) -> Report {
+  // A schedule passes exactly when no region's feed has anything wrong with it.
+  claim result.is_clean
+    == every region, _ in schedule.regions { is_faultless(Feed(schedule, region)) }
+
   var report = Report {}
   for region, _ in schedule.regions {
     feed = Feed(schedule, region)
@@ -22,14 +29,39 @@ pub fn check(schedule: Schedule) -> Report {
   report
 }
 
-// Earliest first.
 fn findings_in(feed: Feed) -> List<Finding> {
-  var findings = List<Finding>()
-  for show in feed.shows { findings.append(clock_findings(feed, show)) }
-  for closedown in feed.closedowns { findings.append(clock_findings(feed, closedown)) }
-  findings.append(clash_findings(feed))
+  // There are no false alarms.
+  claim every finding in result { has_problem(feed, finding.kind, finding.instant) }
+
+  claim misses_nothing(result, feed)
+  claim are_earliest_first(result)
+  claim result.is_empty() == is_faultless(feed)
+
+  var findings = all_clock_findings(feed.region, feed.shows)
+  findings.append(all_clock_findings(feed.region, feed.closedowns))
+  findings.append(pair_findings(feed))
+  findings.append(own_overlap_findings(feed))
   if gap_finding(feed) is some(finding) { findings.push(finding) }
-  findings.append(feed.shows.filter_map(show => repeat_finding(feed, show)))
+  findings.append(repeat_findings(feed))
+  sorted = earliest_first(findings)
+  prove every kind: Kind {
+    every instant: Int {
+      if has_problem(feed, kind, instant) { sorted.size > 0 }
+    }
+  } by {
+    some_finding_is_made(sorted, feed, kind, instant)
+  }
+
+  proof unfold is_faultless(feed)
+  prove sorted.is_empty() or has_problem(feed, sorted[0].kind, sorted[0].instant)
+  sorted
+}
+
+fn earliest_first(findings: [Finding]) -> List<Finding> {
+  claim every finding in result { findings.has(finding) }
+  claim every finding in findings { result.has(finding) }
+  claim are_earliest_first(result)
+
   findings.sorted_by(finding => (finding.instant, Int(finding.kind), finding.detail[..]))
 }
 
@@ -47,29 +79,63 @@ fn Report.add(edit self, feed: Feed, findings: [Finding]) {
   }
 }
 
+fn all_clock_findings(region: Str, entries: [Entry]) -> List<Finding> {
+  claim every finding in result {
+    finding.kind == :clock and any entry in entries { has_doubt(entry, finding.instant) }
+  }
+
+  claim every entry in entries { has_each_doubt(result, entry) }
+
+  entries.flat_map(entry => clock_findings(region, entry))
+}
+
 // Each one is listed, and not just the first, since each needs an exception of its own. The
 // period's very end is included, because a time in its last hour that's skipped falls there.
-fn clock_findings(feed: Feed, entry: Entry) -> List<Finding> {
+fn clock_findings(region: Str, entry: Entry) -> List<Finding> {
+  claim every finding in result { finding.kind == :clock and has_doubt(entry, finding.instant) }
+  claim has_each_doubt(result, entry)
+
+  prove entry.placement.is_of(entry.rule, entry.clock, entry.period)
   var findings = List<Finding>()
-  for time in entry.placement.doubtful_times {
-    if time.instant < feed.period.from or time.instant > feed.period.until { continue }
+  for at, time in entry.placement.doubtful_times {
+    invariant every finding in findings {
+      finding.kind == :clock and has_doubt(entry, finding.instant)
+    }
+
+    invariant every each in entry.placement.doubtful_times[..at] {
+      if entry.period.from <= each.instant <= entry.period.until {
+        is_flagged(findings, entry, each.edge, each.instant)
+      }
+    }
+
+    if time.instant < entry.period.from or time.instant > entry.period.until { continue }
     edge = if time.edge == :start { "starts" } else { "ends" }
     doubt = if time.doubt == :skipped { "is skipped" } else { "occurs twice" }
     written = "{entry.rule.name} {edge} at {civil.local_text(time.local)}"
-    detail = "{written}, which {doubt} in {entry.rule.clock_in(feed.region)}"
+    detail = "{written}, which {doubt} in {entry.rule.clock_in(region)}"
     findings.push(Finding { instant: time.instant, kind: :clock, detail })
   }
 
+  proof each_doubt_is_flagged(findings, entry)
   findings
 }
 
-fn clash_findings(feed: Feed) -> List<Finding> {
-  var findings = clashes.between_shows(feed.shows).map(clash => Finding {
+fn pair_findings(feed: Feed) -> List<Finding> {
+  claim every finding in result { finding.kind == :clash and has_clash(feed, finding.instant) }
+  claim has_each_pair(result, feed.shows)
+
+  clashes.between_shows(feed.shows).map(clash => Finding {
     instant: clash.instant,
     kind: :clash,
     detail: "{feed.shows[clash.first].rule.name} overlaps {feed.shows[clash.second].rule.name}",
   })
+}
 
+fn own_overlap_findings(feed: Feed) -> List<Finding> {
+  claim every finding in result { finding.kind == :clash and has_clash(feed, finding.instant) }
+  claim every show in feed.shows { has_own_overlap(result, show) }
+
+  var findings = List<Finding>()
   for show in feed.shows {
     if clashes.with_itself(show) is some(instant) {
       findings.push(Finding { instant, kind: :clash, detail: "{show.rule.name} overlaps itself" })
@@ -80,6 +146,14 @@ fn clash_findings(feed: Feed) -> List<Finding> {
 }
 
 fn gap_finding(feed: Feed) -> Finding? {
+  claim if result is some(finding) {
+    finding.says(:gap, "nothing is on") and is_silent(feed, finding.instant)
+  }
+
+  claim every minute: Int {
+    if is_silent(feed, minute) { result is some(finding) and finding.instant <= minute }
+  }
+
   gap = try gaps.first_gap(feed.accounted_for(), feed.period)
   detail = if gap.until == feed.period.until {
     "nothing is on for the rest of the period"
@@ -90,7 +164,30 @@ fn gap_finding(feed: Feed) -> Finding? {
   Finding { instant: gap.from, kind: :gap, detail }
 }
 
+fn repeat_findings(feed: Feed) -> List<Finding> {
+  claim every finding in result {
+    finding.kind == :repeat and has_problem(feed, :repeat, finding.instant)
+  }
+
+  claim every show in feed.shows { has_early_repeat(result, feed, show) }
+
+  feed.shows.filter_map(show => repeat_finding(feed, show))
+}
+
 fn repeat_finding(feed: Feed, show: Entry) -> Finding? {
+  claim if result is some(finding) {
+    finding.says(:repeat, "{show.rule.name} airs episode ")
+      and any episode: Int { is_early(feed, show, episode, finding.instant) }
+  }
+
+  claim every episode: Int {
+    every instant: Int {
+      if is_early(feed, show, episode, instant) {
+        result is some(finding) and finding.instant <= instant
+      }
+    }
+  }
+
   name = try show.rule.repeat_of
   premiere = feed.shows.first_where(each => each.rule.name == name)
   early = try repeats.first_too_soon(show, premiere)

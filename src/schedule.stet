@@ -41,6 +41,14 @@ pub spec fn Rule.end_on(self, clock: ClockTable, date: Int) -> Int {
   }
 }
 
+pub proof fn ends_after_starting(rule: Rule, clock: ClockTable, date: Int) {
+  claim rule.start_on(clock, date) <= rule.end_on(clock, date)
+
+  if rule.end is :at(minutes) {
+    clocks.keeps_order(clock, date * day + rule.start, date * day + minutes)
+  }
+}
+
 // Whether the rule has an airing on this date, and it's on in this minute.
 pub spec fn Rule.is_airing(self, clock: ClockTable, date: Int, minute: Int) -> Bool {
   @calendar.falls_on(date) and @start_on(clock, date) <= minute < @end_on(clock, date)

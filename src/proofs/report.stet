@@ -1,0 +1,35 @@
+part of report
+
+proof fn each_doubt_is_flagged(findings: [Finding], entry: Entry) {
+  require every each in entry.placement.doubtful_times {
+    if entry.period.from <= each.instant <= entry.period.until {
+      is_flagged(findings, entry, each.edge, each.instant)
+    }
+  }
+
+  claim has_each_doubt(findings, entry)
+
+  unfold feed.is_placed(entry.rule, entry.clock, entry.period, entry.placement, entry.lineup)
+  prove every edge: Edge {
+    every date: Int {
+      every instant: Int {
+        if is_in_doubt(entry, edge, date, instant) { is_flagged(findings, entry, edge, instant) }
+      }
+    }
+  } by {
+    schedule.ends_after_starting(entry.rule, entry.clock, date)
+    prove airings.is_needed(entry.rule, entry.clock, entry.period, date)
+    prove airings.are_noted(entry.placement.doubtful_times, entry.rule, entry.clock, date)
+    prove any each in entry.placement.doubtful_times {
+      each.edge == edge and each.instant == instant
+    }
+  }
+}
+
+proof fn some_finding_is_made(findings: [Finding], feed: Feed, kind: Kind, instant: Int) {
+  require misses_nothing(findings, feed), has_problem(feed, kind, instant)
+  claim findings.size > 0
+
+  unfold has_problem(feed, kind, instant)
+  cases kind
+}
