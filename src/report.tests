@@ -1,4 +1,5 @@
 import ./helpers { found }
+import ./parse
 
 test "every skipped or doubled start is flagged, whatever its priority" {
   expect found("clock", ["show owl; weekly on sun; at 02:30 for 10m; priority 9; in SA WA"]) == [
@@ -89,4 +90,44 @@ test "a repeat of an episode that a region never gets is early" {
   expect found("repeat", ["{drama}; through 2027-01-12", weekend]) == [
     "WA Sat 2027-01-23 13:00 +08:00 encore airs episode 3 before drama, which doesn't reach it in the period",
   ]
+}
+
+fn checked(lines: [Str]) -> Text { check(parse.parse(lines.join("\n").replace(";", "\n"))).text }
+
+// The proofs say nothing about a run that overflows, or trips a check.
+test "the most extreme schedules get a report, in which a repeat that ties isn't early" {
+  period = each("0000-01-01 to 0000-01-01", "0000-01-01 to 9999-12-31", "9999-12-31 to 9999-12-31")
+  (before, after) = each(("+23:59", "-23:59"), ("-23:59", "+23:59"))
+  change = each("0000-01-01 00:00", "9999-12-31 23:59")
+  dates = each(
+    "daily; from 0000-01-01",
+    "every 9999 weeks on mon-sun; from 0000-01-01",
+    "once on 9999-12-31",
+  )
+  times = each("00:00 for 1m", "23:59 for 87658200h", "23:59 to 23:59")
+  text = checked([
+    "period {period}",
+    "region A; offset {before}; change {change} to {after}",
+    "region B; offset {after}",
+    "show first; {dates}; at {times}; live from A; priority 9223372036854775807",
+    "show again; {dates}; at {times}; live from A; repeat of first",
+    "closedown rare; every 9998 weeks on mon-sun; from 0000-01-01; at {times}",
+    "closedown often; daily; at {times}",
+  ])
+
+  expect text.starts_with("A: ") and text.contains("\nB: ")
+  expect not text.contains("repeat:") and not text.contains("first overlaps again")
+}
+
+test "a time that's skipped at the period's closing midnight is flagged" {
+  expect checked([
+    "period 2027-10-02 to 2027-10-02",
+    "region A; offset +10:00; change 2027-10-02 23:00 to +11:00",
+    "closedown off; daily; at 12:00 to 12:00",
+    "show late; daily; at 23:30 for 10m",
+  ]).lines()
+    == [
+      "A: 1 problem",
+      "  Sun 2027-10-03 00:00 +11:00  clock: late starts at 2027-10-02 23:30, which is skipped in A",
+    ]
 }

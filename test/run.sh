@@ -38,3 +38,12 @@ expect_text err 'no such file or folder'
 
 expect_exit 0 "$PROGRAM" --help
 expect_text out usage
+
+expect_exit 2 "$PROGRAM" --unknown
+expect_exit 2 "$PROGRAM" schedule schedule
+
+# A report that's lost mustn't look like a verdict.
+if [ -e /dev/full ]; then
+  expect_exit 3 sh -c '"$PROGRAM" schedule > /dev/full'
+  expect_text err 'the report is incomplete'
+fi
