@@ -42,6 +42,7 @@ test "a wrong pattern is refused" {
   expect refusal("monthly") == "2: expected `monthly on DAY...`"
   expect refusal("once") == "2: expected `once on DATE`"
   expect refusal("every 0 weeks on mon") == "2: `0` isn't a number from 1 to 9999"
+  expect refusal("every 10000 weeks on mon") == "2: `10000` isn't a number from 1 to 9999"
   expect refusal("every 2 weeks on mon") == "2: this needs a `from` date, to say which weeks are on"
   weekday = each("monday", "mon-", "mon-tue-wed")
   expect refusal("weekly on {weekday}").starts_with("2: `{weekday}` isn't a weekday")
@@ -52,7 +53,7 @@ test "a wrong pattern is refused" {
 test "wrong dates are refused" {
   expect refusal("daily;from") == "3: expected `from DATE`"
   expect refusal("daily;from 2027-01-02;through 2027-01-01") == "4: `through` is before `from`"
-  expect refusal("once on 2027-01-02;from 2027-01-01")
+  expect refusal("once on 2027-01-02;{each("from 2027-01-01", "through 2027-01-03")}")
     == "3: a rule that airs once has no `from` or `through`"
   expect refusal("daily;except") == "3: expected `except DATE...`"
   expect refusal("daily;except 2027-01-02 to") == "3: `to` isn't a date such as 2027-03-31"

@@ -43,8 +43,9 @@ test "a wrong show is refused" {
   expect refusal("{news};priority 0") == "4: `0` isn't a priority of 1 or more"
 }
 
-test "a closedown has times as a show does, but no priority" {
+test "a closedown has times as a show does, but no priority or premiere" {
   night = "closedown night;daily;at 01:00 to 06:00;in WA"
   expect read(night).kind == :closedown and read(news).kind == :show
   expect refusal("{night};priority 1") == "5: `priority` isn't a line that a closedown can have"
+  expect refusal("{night};repeat of news") == "5: `repeat` isn't a line that a closedown can have"
 }
