@@ -33,6 +33,15 @@ pub fn ClockTable.new(offset: Offset) -> ClockTable {
 
 // Adds a change that comes when the clock would have shown `local`.
 pub fn ClockTable.add_change(edit self, local: Int, offset: Offset) {
+  claim if succeeds {
+    count = old @changes.size
+    @changes.size == count + 1
+      and (old @changes).is_prefix_of(@changes)
+      and @changes[count].before == old @last_offset
+      and @changes[count].at + @changes[count].before == local
+      and @last_offset == offset
+  }
+
   if offset == @last_offset { fail BadChange.same_offset }
   change = Change { at: local - @last_offset, before: @last_offset, after: offset }
   if @changes.last() is some(last)
@@ -45,6 +54,11 @@ pub fn ClockTable.add_change(edit self, local: Int, offset: Offset) {
 }
 
 fn ClockTable.offset_in(self, stretch: Int) -> Int {
+  // The other claims use this too, so it's tied to the changes at both ends of the stretch.
+  claim if 0 < stretch <= @changes.size { result == @changes[stretch - 1].after }
+  claim if 0 <= stretch < @changes.size { result == @changes[stretch].before }
+  claim if @changes.is_empty() and stretch == 0 { result == @last_offset }
+
   if stretch < @changes.size { @changes[stretch].before } else { @last_offset }
 }
 
