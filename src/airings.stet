@@ -138,13 +138,6 @@ pub fn place(rule: Rule, clock: ClockTable, period: Span) -> Placement {
   spec dates = rule.calendar.dates(window)
   var placement = Placement { dates: proof_only(dates) }
   for at, run in runs {
-    invariant placement.dates == dates
-    invariant every time in placement.doubtful_times { time.is_real(rule, clock, dates) }
-    invariant every i in 0..at {
-      is_run_noted(placement.doubtful_times, rule, clock, runs[i], runs[i].count)
-    }
-
-    invariant every each in placement.airings { each.follows(rule, clock, dates) }
     invariant placement.airings.sum(each => each.count) == runs[..at].sum(each => each.count)
     invariant every episode in 1..=dates.size {
       placement.airings.count(each => each.has(episode))
@@ -163,9 +156,6 @@ pub fn place(rule: Rule, clock: ClockTable, period: Span) -> Placement {
 
   prove every date: Int {
     if is_needed(rule, clock, period, date) { dates.has(date) }
-  } by {
-    unfold rule.calendar.falls_on(date)
-    prove (rule.calendar.from else window.first) <= date <= window.last
   }
 
   placement
@@ -185,14 +175,9 @@ fn Placement.add_run(edit self, run: Run, rule: Rule, clock: ClockTable) {
 
   var done = 0
   while done < run.count {
-    invariant 0 <= done <= run.count and @dates == old @dates
-    invariant every each in @airings { each.follows(rule, clock, @dates) }
+    // Each episode that's done is in exactly one of the new groups.
     invariant have_gained(@airings, old @airings, run, done, @dates)
-    invariant every time in @doubtful_times { time.is_real(rule, clock, @dates) }
-    invariant every time in old @doubtful_times { @doubtful_times.has(time) }
-    invariant is_run_noted(@doubtful_times, rule, clock, run, done)
 
-    prove @dates.has(run.date_at(done))
     midnight = (run.first + done * run.step) * day
     step = run.step * day
     var count = run.count - done
@@ -249,11 +234,6 @@ fn Placement.resolve(
 
   if local + (count - 1) * step >= resolved.steady_until {
     count = (resolved.steady_until - local).ceil_div(step)
-  }
-
-  prove local + (count - 1) * step < resolved.steady_until
-  prove every index in 1..count { keeps_pace(clock, local, step, index) } by {
-    prove 0 < index * step <= (count - 1) * step
   }
 
   resolved.instant

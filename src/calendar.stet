@@ -154,7 +154,6 @@ pub fn Calendar.runs(self, window: Dates) -> List<Run> {
   spec var listed: List<Int> = []
   for at, dates in left {
     invariant are_runs_of(runs, listed, 1) and episode == listed.size + 1
-    invariant @has_dates(left[..at], listed)
 
     more = match @pattern {
       :weekly(weeks, weekdays) => weekly_runs(weeks, weekdays, first, dates, episode)

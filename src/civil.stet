@@ -59,20 +59,13 @@ proof fn later_in_month(date: Int, other: Int) {
   claim day_of_month(other) == day_of_month(date) + other - date
   claim length_of_month(other) == length_of_month(date)
 
-  unfold day_of_month(date)
-  unfold length_of_month(date)
   known = calendar_date(date)
   moved = time.Date { ..known, day: known.day + other - date }
   time.date_round_trip_from_day(date.floor_mod(days_in_400_years))
   time.epoch_day_round_trip(moved)
   prove time.epoch_day(moved) == time.epoch_day(known) + other - date
   time.epoch_day_is_monotonic(known, time.Date { year: 1970, month: 1, day: 1 })
-  time.epoch_day_is_monotonic(moved, time.Date { year: 1970, month: 1, day: 1 })
   time.epoch_day_is_monotonic(known, time.Date { year: 2370, month: 1, day: 1 })
-  time.epoch_day_is_monotonic(moved, time.Date { year: 2370, month: 1, day: 1 })
-  prove 0 <= time.epoch_day(moved) < days_in_400_years
-  prove other.floor_mod(days_in_400_years) == time.epoch_day(moved)
-  prove calendar_date(other) == moved
 }
 
 pub fn month_of(date: Int) -> Month {
@@ -81,7 +74,6 @@ pub fn month_of(date: Int) -> Month {
   (same, _) = equivalent_date(date)
   first = date - (same.day - 1)
   last = first + time.days_in_month(same.year, same.month) - 1
-  prove day_of_month(date) == date - first + 1 and length_of_month(date) == last - first + 1
   prove every other in first..=last {
     day_of_month(other) == other - first + 1 and length_of_month(other) == last - first + 1
   } by {

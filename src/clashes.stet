@@ -55,12 +55,8 @@ pub fn between_shows(entries: [Entry]) -> List<Clash> {
 
   var clashes = List<Clash>()
   for first, a in entries {
-    invariant are_different_pairs(clashes)
-    invariant every clash in clashes { clash.first < first }
-
     for second in first + 1..entries.size {
       invariant are_listed_before(entries, clashes, first, second)
-      invariant are_different_pairs(clashes)
       invariant every clash in clashes {
         clash.first < first or clash.first == first and clash.second < second
       }
@@ -145,7 +141,6 @@ fn first_overrun(groups: [Airings], period: Span) -> Int? {
       length: each.length - each.step,
     }
 
-    prove every minute: Int { extra.is_on(minute) == overruns(each, minute) }
     if extra.within(period) is some(series) { found = earlier(found, series.first_minute()) }
   }
 

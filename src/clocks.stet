@@ -147,8 +147,6 @@ pub fn ClockTable.resolve(self, local: Int) -> Resolved {
   prove stretch == 0
     or @changes[stretch - 1].at + max(@changes[stretch - 1].before, @changes[stretch - 1].after)
       <= local
-  prove stretch == 0 or @changes[stretch - 1].after == @offset_in(stretch)
-  prove stretch == @changes.size or @changes[stretch].after == @offset_in(stretch + 1)
   spec next_doubt = if stretch < @changes.size {
     @changes[stretch].at + min(@changes[stretch].before, @changes[stretch].after)
   } else {

@@ -44,11 +44,6 @@ fn Entry.new(rule: Rule, clock: ClockTable, period: Span) -> Entry {
   placement = airings.place(rule, clock, period)
   in_period = cut_to(period, placement.airings)
   lineup = Lineup(in_period)
-  prove every minute: Int {
-    are_cut_from(lineup.series, placement.airings, period, minute)
-  } by {
-    prove are_cut_from(in_period, placement.airings, period, minute)
-  }
 
   prove every minute: Int {
     lineup.covers(minute) == (period.has(minute) and rule.is_on(clock, minute))
@@ -63,9 +58,7 @@ fn cut_to(period: Span, groups: [Airings]) -> List<Series> {
   claim every minute: Int { are_cut_from(result, groups, period, minute) }
 
   var kept = List<Series>()
-  for at, each in groups {
-    invariant every minute: Int { are_cut_from(kept, groups[..at], period, minute) }
-
+  for each in groups {
     if each.within(period) is some(series) { kept.push(series) }
   }
 

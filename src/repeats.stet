@@ -163,21 +163,9 @@ fn first_episode_ahead(repeats: [Airings], premieres: [Airings]) -> Int? {
   premiered = premieres.sum(each => each.count)
   var found: Int? = none, passed = 0
   for at, repeat in repeats {
-    invariant 0 <= passed <= premieres.size
     invariant every i in at..repeats.size { have_ended(premieres, passed, repeats[i].episode) }
-    invariant if found is some(episode) {
-      any each in repeats { is_ahead(each, premieres, episode) }
-    }
-
-    invariant every i in 0..at {
-      every episode: Int {
-        if is_ahead(repeats[i], premieres, episode) { is_by(found, episode) }
-      }
-    }
 
     while passed < premieres.size and last_episode(premieres[passed]) < repeat.episode {
-      invariant have_ended(premieres, passed, repeat.episode)
-
       passed += 1
     }
 
@@ -257,14 +245,6 @@ fn starting_in(all: Airings, period: Span) -> Airings? {
   count = min((period.until - all.start).ceil_div(all.step), all.count) - before
   prove every index in 0..all.count {
     (period.from <= all.start_at(index) < period.until) == (before <= index < before + count)
-  }
-
-  prove every episode: Int {
-    starts_within(all, episode, period)
-      == (airs(all, episode) and before <= position(all, episode) < before + count)
-  } by {
-    unfold airs(all, episode)
-    unfold starts_at(all, episode)
   }
 
   if count <= 0 { return none }

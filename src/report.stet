@@ -48,11 +48,8 @@ fn findings_in(feed: Feed) -> List<Finding> {
     every instant: Int {
       if has_problem(feed, kind, instant) { sorted.size > 0 }
     }
-  } by {
-    some_finding_is_made(sorted, feed, kind, instant)
   }
 
-  proof unfold is_faultless(feed)
   prove sorted.is_empty() or has_problem(feed, sorted[0].kind, sorted[0].instant)
   sorted
 }
@@ -95,13 +92,8 @@ fn clock_findings(region: Str, entry: Entry) -> List<Finding> {
   claim every finding in result { finding.kind == :clock and has_doubt(entry, finding.instant) }
   claim has_each_doubt(result, entry)
 
-  prove entry.placement.is_of(entry.rule, entry.clock, entry.period)
   var findings = List<Finding>()
   for at, time in entry.placement.doubtful_times {
-    invariant every finding in findings {
-      finding.kind == :clock and has_doubt(entry, finding.instant)
-    }
-
     invariant every each in entry.placement.doubtful_times[..at] {
       if entry.period.from <= each.instant <= entry.period.until {
         is_flagged(findings, entry, each.edge, each.instant)

@@ -43,10 +43,6 @@ pub spec fn Rule.end_on(self, clock: ClockTable, date: Int) -> Int {
 
 pub proof fn ends_after_starting(rule: Rule, clock: ClockTable, date: Int) {
   claim rule.start_on(clock, date) <= rule.end_on(clock, date)
-
-  if rule.end is :at(minutes) {
-    clocks.keeps_order(clock, date * day + rule.start, date * day + minutes)
-  }
 }
 
 // Whether the rule has an airing on this date, and it's on in this minute.

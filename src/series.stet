@@ -70,10 +70,10 @@ pub fn Series.first_overlap(self, other: Series) -> Int? {
     if @covers(minute) and other.covers(minute) { is_by(first, minute) }
   } by {
     back = min(min(@age(minute), other.age(minute)), minute - shared.from)
-    age_before(self, minute, back)
 
     // Both are still on that far back, which is a start or the beginning of what they share.
     age_before(other, minute, back)
+    age_before(self, minute, back)  // The same goes for this series.
   }
 
   first

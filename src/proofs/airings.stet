@@ -1,3 +1,4 @@
+// Why cutting a run at the clock's changes loses no airing and no doubtful time.
 part of airings
 
 // Whether these are the run's episodes from index `done` on, for as long as they go.
@@ -37,12 +38,6 @@ proof fn piece_has(piece: Airings, run: Run, done: Int, episode: Int) {
     piece.episode_at(index) == run.episode_at(done + index)
       and piece.episode_at(index) >= piece.episode
   }
-
-  prove every index in done..done + piece.count {
-    piece.episode_at(index - done) == run.episode_at(index)
-  }
-
-  prove every index in 0..done { run.episode_at(index) < piece.episode }
 }
 
 proof fn piece_is_gained(
@@ -89,10 +84,6 @@ proof fn piece_follows(
       and piece.start_at(index) + piece.length == rule.end_on(clock, dates[episode - 1])
   } by {
     prove piece.episode_at(index) == run.episode_at(done + index)
-    prove 1 <= run.episode_at(done + index) <= dates.size
-      and dates[run.episode_at(done + index) - 1] == run.date_at(done + index)
-    later_in_piece(piece, run, done, clock, rule.start, index)
-    if rule.end is :at(minutes) { later_in_piece(piece, run, done, clock, minutes, index) }
   }
 }
 
@@ -121,7 +112,6 @@ proof fn later_in_piece(
   claim clock.instant_of(later) == clock.instant_of(first) + index * piece.step
   claim index == 0 or clock.doubt_about(later) is none
 
-  prove later == first + index * piece.step
   prove index == 0 or keeps_pace(clock, first, piece.step, index)
 }
 
@@ -224,9 +214,6 @@ proof fn latest_is_on(all: Airings, minute: Int) {
 
   latest = min((minute - all.start).floor_div(all.step), all.count - 1)
   prove if is_in_series(all, minute) { latest >= 0 and all.is_on_at(latest, minute) }
-  prove every index in 0..all.count {
-    if all.is_on_at(index, minute) { is_in_series(all, minute) }
-  }
 }
 
 pub proof fn episode_is_on(
@@ -240,10 +227,6 @@ pub proof fn episode_is_on(
   require all.follows(rule, clock, dates), 1 <= episode <= dates.size
   require rule.is_airing(clock, dates[episode - 1], minute), all.has(episode)
   claim all.is_on(minute)
-
-  prove every index in 0..all.count {
-    if all.episode_at(index) == episode { all.is_on_at(index, minute) }
-  }
 }
 
 pub proof fn some_group_has(

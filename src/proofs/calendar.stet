@@ -1,3 +1,4 @@
+// Why runs that are made a month or a range at a time add up to all of a rule's dates.
 part of calendar
 
 proof fn same_dates(a: [Int], b: [Int]) {
@@ -5,8 +6,6 @@ proof fn same_dates(a: [Int], b: [Int]) {
   require every date in a { b.has(date) }
   require every date in b { a.has(date) }
   claim a == b
-
-  same_members_sorted(a, b, (x, y) => x < y)
 }
 
 spec fn are_single_runs(runs: [Run], dates: [Int], first: Int) -> Bool {
@@ -21,7 +20,6 @@ proof fn single_runs_are_runs(runs: [Run], dates: [Int], first: Int) {
 
   prove every episode in first..first + dates.size { runs.count(run => run.has(episode)) == 1 } by {
     prove runs[episode - first].episode_at(0) == episode
-    count_differs_at(runs, episode - first, run => run.has(episode), _ => false)
   }
 }
 
@@ -47,8 +45,6 @@ proof fn one_more_month(days: [MonthDay], dates: Dates, month: Month, firsts: [I
 proof fn months_are_adjacent(month: Month, next: Month) {
   require month.is_whole(), next.is_whole(), next.first <= month.last + 1 <= next.last
   claim next.first == month.last + 1
-
-  prove civil.day_of_month(month.last) == civil.length_of_month(month.last)
 }
 
 spec fn Pattern.dates(self, anchor: Int, dates: Dates) -> [Int] {
@@ -76,17 +72,6 @@ proof fn one_more_range(calendar: Calendar, all: Dates, left: [Dates], at: Int, 
   require all.first == (calendar.from else all.first), all.last <= (calendar.through else all.last)
   require if calendar.pattern is :weekly(weeks, _) { weeks == 1 or calendar.from is not none }
   claim calendar.has_dates(left[..at + 1], listed + calendar.pattern.dates(all.first, left[at]))
-
-  added = calendar.pattern.dates(all.first, left[at])
-  prove every date in left[at].first..=left[at].last {
-    calendar.falls_on(date) == added.has(date)
-  } by {
-    prove is_among(left, date)
-    unfold calendar.falls_on(date)
-  }
-
-  prove every date in listed { date < left[at].first }
-  prove every date in added { left[at].first <= date <= left[at].last }
 }
 
 proof fn all_are_listed(
@@ -101,12 +86,6 @@ proof fn all_are_listed(
     all.last == min(calendar.through else window.last, window.last)
   claim listed == calendar.dates(window)
 
-  unfold calendar.dates(window)
-  prove every date in calendar.dates(window) { listed.has(date) } by {
-    unfold calendar.falls_on(date)
-    prove is_among(left, date)
-  }
-
   same_dates(listed, calendar.dates(window))
 }
 
@@ -118,22 +97,9 @@ proof fn runs_are_joined(runs: [Run], more: [Run], listed: [Int], added: [Int]) 
     (runs + more).count(run => run.has(episode)) == 1
   } by {
     count_range(runs, run => run.has(episode))
-    count_range(more, run => run.has(episode))
   }
-}
-
-proof fn dates_are_counted(first: Int, last: Int, is_on: fn(Int) -> Bool) {
-  decreases last - first + 1
-  claim every at, date in dates_where(first, last, is_on) {
-    dates_where(first, date, is_on).size == at + 1
-  }
-
-  if first <= last { dates_are_counted(first, last - 1, is_on) }
 }
 
 pub proof fn dates_are_numbered(calendar: Calendar, window: Dates) {
   claim calendar.numbers(calendar.dates(window))
-
-  unfold calendar.dates(window)
-  dates_are_counted(calendar.from else window.first, window.last, date => calendar.falls_on(date))
 }

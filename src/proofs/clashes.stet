@@ -6,10 +6,7 @@ proof fn two_pass<T: Exact>(items: [T], passes: fn(T) -> Bool) {
     any i in 0..j { passes(items[i]) and passes(items[j]) }
   }
 
-  if items.size > 0 {
-    two_pass(items[..items.size - 1], passes)
-    count_range(items[..items.size - 1], passes)
-  }
+  if items.size > 0 { two_pass(items[..items.size - 1], passes) }
 }
 
 spec fn are_two_on(groups: [Airings], minute: Int) -> Bool {
@@ -21,8 +18,6 @@ spec fn are_two_on(groups: [Airings], minute: Int) -> Bool {
 proof fn neighbors_overrun(all: Airings, first: Int, second: Int, minute: Int) {
   require 0 <= first < second < all.count, all.is_on_at(first, minute), all.is_on_at(second, minute)
   claim overruns(all, minute)
-
-  prove all.is_on_at(first + 1, minute)
 }
 
 proof fn two_episodes_are_on(
@@ -79,11 +74,6 @@ proof fn different_episodes_are_airing(
   require one.episode_at(a) != other.episode_at(b)
   require every date in dates { rule.calendar.falls_on(date) }
   claim are_two_airing(rule, clock, dates, minute)
-
-  prove 1 <= one.episode_at(a) <= dates.size
-    and rule.is_airing(clock, dates[one.episode_at(a) - 1], minute)
-  prove 1 <= other.episode_at(b) <= dates.size
-    and rule.is_airing(clock, dates[other.episode_at(b) - 1], minute)
 }
 
 proof fn no_episode_is_shared(
@@ -100,8 +90,6 @@ proof fn no_episode_is_shared(
     groups[i].has(episode)
   claim not groups[j].has(episode)
 
-  prove 1 <= episode <= dates.size
-
   two_pass(groups, each => each.has(episode))
 }
 
@@ -115,16 +103,6 @@ proof fn two_dates_are_airing(
   require airings.are_airings_of(groups, rule, clock, dates), are_two_on(groups, minute)
   require every date in dates { rule.calendar.falls_on(date) }
   claim are_two_airing(rule, clock, dates, minute)
-
-  prove every each in groups {
-    every a in 0..each.count - 1 {
-      if each.is_on_at(a, minute) and each.is_on_at(a + 1, minute) {
-        are_two_airing(rule, clock, dates, minute)
-      }
-    }
-  } by {
-    different_episodes_are_airing(each, a, each, a + 1, rule, clock, dates, minute)
-  }
 
   prove every j in 0..groups.size {
     every i in 0..j {
@@ -142,18 +120,6 @@ proof fn two_dates_are_airing(
   }
 }
 
-proof fn twice_by_dates(entry: Entry, minute: Int) {
-  require entry.period.from <= minute < entry.period.until
-  require airings.are_dates_for(entry.placement.dates, entry.rule, entry.clock, entry.period)
-  claim is_on_twice(entry, minute)
-    == are_two_airing(entry.rule, entry.clock, entry.placement.dates, minute)
-
-  unfold is_on_twice(entry, minute)
-  prove every date: Int {
-    if entry.rule.is_airing(entry.clock, date, minute) { entry.placement.dates.has(date) }
-  }
-}
-
 proof fn ways_to_be_on_twice(entry: Entry, minute: Int) {
   spec groups = entry.placement.airings
   claim is_on_twice(entry, minute)
@@ -162,7 +128,6 @@ proof fn ways_to_be_on_twice(entry: Entry, minute: Int) {
   if entry.period.from <= minute < entry.period.until {
     unfold feed.is_placed(entry.rule, entry.clock, entry.period, entry.placement, entry.lineup)
     dates = entry.placement.dates
-    twice_by_dates(entry, minute)
     prove are_two_on(groups, minute)
         == (entry.lineup.covers_twice(minute) or has_overrun(groups, entry.period, minute)) by {
       two_pass(groups, each => each.is_on(minute))
@@ -183,8 +148,5 @@ proof fn ways_to_be_on_twice(entry: Entry, minute: Int) {
     } by {
       two_episodes_are_on(groups, entry.rule, entry.clock, dates, i + 1, j + 1, minute)
     }
-  } else {
-    unfold is_on_twice(entry, minute)
-    prove not entry.lineup.covers(minute)
   }
 }

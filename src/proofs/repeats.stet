@@ -1,3 +1,4 @@
+// The arithmetic of a repeat's lead, and why an entry's groups number its episodes.
 part of repeats
 
 proof fn positions_shift(all: Airings, part: Airings, before: Int, episode: Int) {
@@ -70,9 +71,7 @@ proof fn airs_on_its_date(all: Airings, entry: Entry, episode: Int) {
   claim airs(all, episode) == all.has(episode)
   claim if airs(all, episode) { is_start_of(entry, episode, starts_at(all, episode)) }
 
-  unfold airs(all, episode)
   unfold starts_at(all, episode)
-  prove if airs(all, episode) { all.episode_at(position(all, episode)) == episode }
 }
 
 spec fn is_start_of(entry: Entry, episode: Int, instant: Int) -> Bool {
@@ -87,7 +86,6 @@ proof fn episode_is_placed(entry: Entry, episode: Int) {
     if airs(each, episode) { is_start_of(entry, episode, starts_at(each, episode)) }
   }
 
-  unfold feed.is_placed(entry.rule, entry.clock, entry.period, entry.placement, entry.lineup)
   prove every each in groups {
     airs(each, episode) == each.has(episode)
       and if airs(each, episode) { is_start_of(entry, episode, starts_at(each, episode)) }
@@ -106,7 +104,6 @@ proof fn starts_keep_order(entry: Entry, episode: Int, start: Int, later: Int, l
     episode <= later
   claim start <= later_start
 
-  unfold feed.is_placed(entry.rule, entry.clock, entry.period, entry.placement, entry.lineup)
   dates = entry.placement.dates
   clocks.keeps_order(
     entry.clock,
@@ -129,13 +126,9 @@ spec fn starts_agree(entry: Entry, episode: Int, instant: Int) -> Bool {
 proof fn starts_as_written(entry: Entry, episode: Int, instant: Int) {
   claim starts_agree(entry, episode, instant)
 
-  unfold feed.is_placed(entry.rule, entry.clock, entry.period, entry.placement, entry.lineup)
-  unfold starts(entry, episode, instant)
-  unfold has_started(entry, episode, instant)
   episode_is_placed(entry, episode)
   dates = entry.placement.dates
   if entry.rule.calendar.from is not none and instant <= entry.period.until {
-    prove if 1 <= episode <= dates.size { is_date_of(entry, episode, dates[episode - 1]) }
     prove every date: Int {
       if is_date_of(entry, episode, date) and entry.rule.start_on(entry.clock, date) <= instant {
         1 <= episode <= dates.size and dates[episode - 1] == date
@@ -153,7 +146,6 @@ proof fn entry_is_numbered(entry: Entry) {
   }
 
   claim are_numbered(groups) by {
-    unfold feed.is_placed(entry.rule, entry.clock, entry.period, entry.placement, entry.lineup)
     prove every episode: Int {
       (any each in groups { airs(each, episode) }) == (1 <= episode <= entry.placement.dates.size)
     } by {

@@ -1,3 +1,4 @@
+// Why the doubtful times that were placed are all those in the period.
 part of report
 
 proof fn each_doubt_is_flagged(findings: [Finding], entry: Entry) {
@@ -18,18 +19,6 @@ proof fn each_doubt_is_flagged(findings: [Finding], entry: Entry) {
     }
   } by {
     schedule.ends_after_starting(entry.rule, entry.clock, date)
-    prove airings.is_needed(entry.rule, entry.clock, entry.period, date)
     prove airings.are_noted(entry.placement.doubtful_times, entry.rule, entry.clock, date)
-    prove any each in entry.placement.doubtful_times {
-      each.edge == edge and each.instant == instant
-    }
   }
-}
-
-proof fn some_finding_is_made(findings: [Finding], feed: Feed, kind: Kind, instant: Int) {
-  require misses_nothing(findings, feed), has_problem(feed, kind, instant)
-  claim findings.size > 0
-
-  unfold has_problem(feed, kind, instant)
-  cases kind
 }

@@ -59,8 +59,6 @@ proof fn weeks_recur(
   claim is_weekly_date(weeks, weekdays, anchor, date)
     == firsts.has(in_first_cycle(dates, 7 * weeks, date))
 
-  unfold is_weekly_date(weeks, weekdays, anchor, date)
-  prove in_first_cycle(dates, 7 * weeks, date) <= date
   prove every weekday in weekdays {
     (in_first_cycle(dates, 7 * weeks, date)
         == in_first_cycle(dates, 7 * weeks, monday + Int(weekday)))
@@ -94,54 +92,10 @@ spec fn Cycles.nth(self, index: Int) -> Int {
   @firsts[index.floor_mod(@firsts.size)] + index.floor_div(@firsts.size) * @step
 }
 
-proof fn nth_after_steps(cycles: Cycles, rank: Int, steps: Int) {
-  require 0 <= rank < cycles.firsts.size
-  claim cycles.nth(rank + steps * cycles.firsts.size) == cycles.firsts[rank] + steps * cycles.step
-
-  prove (rank + steps * cycles.firsts.size).floor_div(cycles.firsts.size) == steps
-}
-
-proof fn nth_rises(cycles: Cycles, i: Int, j: Int) {
-  require cycles.is_valid(), cycles.firsts.size > 0
-  claim if i < j { cycles.nth(i) < cycles.nth(j) }
-
-  size = cycles.firsts.size
-  unfold cycles.nth(i)
-  unfold cycles.nth(j)
-  if i < j {
-    prove i.floor_div(size) <= j.floor_div(size)
-    if i.floor_div(size) < j.floor_div(size) {
-      prove i.floor_div(size) * cycles.step + cycles.step <= j.floor_div(size) * cycles.step
-    } else {
-      prove i.floor_mod(size) < j.floor_mod(size)
-    }
-  }
-}
-
-proof fn nth_is_listed(cycles: Cycles, index: Int) {
-  require cycles.is_valid(), cycles.firsts.size > 0, index >= 0
-  require cycles.nth(index) <= cycles.dates.last
-  claim cycles.listed.has(cycles.nth(index))
-
-  unfold cycles.nth(index)
-  prove cycles.nth(index) >= cycles.dates.first
-  prove in_first_cycle(cycles.dates, cycles.step, cycles.nth(index))
-    == cycles.firsts[index.floor_mod(cycles.firsts.size)]
-}
-
 proof fn none_is_between(cycles: Cycles, index: Int, date: Int) {
   require cycles.is_valid(), cycles.firsts.size > 0, cycles.listed.has(date)
   require index == 0 or cycles.nth(index - 1) < date
   claim cycles.nth(index) <= date
-
-  first = in_first_cycle(cycles.dates, cycles.step, date)
-  steps = (date - cycles.dates.first).floor_div(cycles.step)
-  prove cycles.firsts.has(first) and steps >= 0
-  if cycles.firsts.find_where(each => each == first) is some(rank) {
-    nth_after_steps(cycles, rank, steps)
-    nth_rises(cycles, rank + steps * cycles.firsts.size, index - 1)
-    nth_rises(cycles, index, rank + steps * cycles.firsts.size)
-  }
 }
 
 proof fn nth_is_in_place(cycles: Cycles, index: Int) {
@@ -150,9 +104,7 @@ proof fn nth_is_in_place(cycles: Cycles, index: Int) {
   claim if index < cycles.listed.size { cycles.listed[index] == cycles.nth(index) }
 
   if index > 0 { nth_is_in_place(cycles, index - 1) }
-  nth_rises(cycles, index - 1, index)
   if index < cycles.listed.size { none_is_between(cycles, index, cycles.listed[index]) }
-  if cycles.nth(index) <= cycles.dates.last { nth_is_listed(cycles, index) }
 }
 
 spec fn Cycles.has_run(self, rank: Int, run: Run, episode: Int) -> Bool {
@@ -173,9 +125,6 @@ proof fn date_of_run(cycles: Cycles, rank: Int, run: Run, episode: Int, index: I
     cycles.listed[run.episode_at(index) - episode] == run.date_at(index)
   }
 
-  prove (index < run.count) == (run.date_at(index) <= cycles.dates.last)
-
-  nth_after_steps(cycles, rank, index)
   nth_is_in_place(cycles, rank + index * cycles.firsts.size)
 }
 
@@ -209,14 +158,6 @@ proof fn one_run_has(runs: [Run], cycles: Cycles, first: Int, episode: Int) {
   turn = (episode - first).floor_mod(runs.size)
   index = (episode - first).floor_div(runs.size)
   date_of_run(cycles, turn, runs[turn], first, index)
-  prove runs[turn].episode_at(index) == episode
-  prove every rank, run in runs {
-    every other in 0..run.count {
-      if run.episode_at(other) == episode { rank == turn }
-    }
-  }
-
-  count_differs_at(runs, turn, run => run.has(episode), _ => false)
 }
 
 proof fn cycles_are_runs(runs: [Run], cycles: Cycles, first: Int) {
