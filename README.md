@@ -80,19 +80,38 @@ changes, exceptions and monthly dates, and with the square of the number of show
 
 ## What's proved, and what's tested
 
-These are proved for every input on which the code returns. The first three start from the series of
-airings that the rules were turned into.
+These are proved for every schedule on which the check returns. They start from the rules and clock
+tables that the file was read as, and stop at each region's list of findings.
 
-- Every pair of shows that's on in the same minute with the same priority is found, at the first
-  such minute, and no other pair is. Shows that take turns back to back never clash.
-- A gap is found exactly when some minute of the period is uncovered, and it starts at the first.
-- Given one series of a repeat and one of its premiere, the first episode that's early is found.
-- A local time is classed as skipped exactly when the region's clock never shows it, and as doubled
-  exactly when it shows it more than once. Any other is given the instant at which it's shown.
+- A rule has one airing on each date that its pattern, range and exceptions give, at the times that
+  it writes. None that's on during the period is dropped, moved or made up.
+- A live show is on at the same instant in every region that airs it. Any other is read on each
+  region's own clock, on both sides of every change. A local time happens when the clock first shows
+  it or jumps past it.
+- Every start or end in the period that the clock skips or shows twice has a finding.
+- So does every pair of shows that's on in the same minute with the same priority, and every show
+  that overlaps itself, by the first such minute.
+- So does the first minute that has no show and no closedown.
+- So does each repeat that starts an episode before its premiere has, by the first time that it does.
+- There are no false alarms: at each finding's time, there's a real problem of its kind. So shows
+  that are back to back, or whose priorities differ, never cause one.
+- The findings are earliest first, and a schedule is clean exactly when no region has a problem.
 
-The rest is only tested: reading the file, turning rules into dates and series, passing each start
-and end to the clock, a show overlapping itself, a gap's length, matching up a repeat's series with
-its premiere's, repeats that have no premiere, and the report's text. Besides the examples, whole
-reports for 1,300 random schedules are compared with a separate checker that looks at every minute
-or half hour (src/model.tests), and test/large.py runs periods of up to 10,000 years. Overflow and
-indexes are checked at run time.
+src/problems.stet says exactly what counts as each problem. More is proved of the searches behind
+the findings: each pair is listed once and at its first minute, a time is rightly classed as skipped
+or doubled, a gap lasts until something is on, and an early repeat has the right episode and premiere.
+Months and leap years are taken from Stet's own calendar.
+
+The rest is only tested:
+
+- Reading the file, and refusing one that has a mistake. Besides the examples, a stray character is
+  put in every line of 30 random schedules.
+- Putting the searches' details into each finding's words, listing no finding twice, printing the
+  report, and the exit code. Whole reports for 1,300 random schedules, written in all the forms
+  above, are compared with a separate checker that looks at every minute or half hour
+  (src/model.tests).
+- That the check finishes without a panic. The tests try the extremes of dates, offsets and lengths,
+  and test/large.py runs periods of up to 10,000 years.
+
+Overflow and indexes are checked at run time. So is what the proofs need from the parser, such as
+that an offset is under a day, and that a repeat has a `from`.
