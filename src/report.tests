@@ -131,3 +131,52 @@ test "a time that's skipped at the period's closing midnight is flagged" {
       "  Sun 2027-10-03 00:00 +11:00  clock: late starts at 2027-10-02 23:30, which is skipped in A",
     ]
 }
+
+// The findings for a show that only WA airs, with nothing else wrong in the period.
+fn found_in_the_west(period: Str, rules: Str) -> List<Text> {
+  text = checked([
+    "period {period}",
+    "region NSW; offset +11:00",
+    "change 2027-04-04 03:00 to +10:00; change 2027-10-03 02:00 to +11:00",
+    "region WA; offset +08:00",
+    "closedown off; daily; at 00:00 to 24:00",
+    "{rules}; in WA",
+  ])
+
+  text.lines().filter(line => line.starts_with(" ")).map(line => copy line.trim())
+}
+
+test "a doubled time is flagged if its show is in the period on either pass" {
+  period = "2027-04-04 to 2027-04-10"
+  race = "show race; once on 2027-04-04; live from NSW"
+  expect found_in_the_west(period, "{race}; at 02:30 for {each("15m", "1h")}") == [
+    "Sat 2027-04-03 23:30 +08:00  clock: race starts at 2027-04-04 02:30, which occurs twice in NSW",
+  ]
+
+  expect found_in_the_west(period, "{race}; at 01:00 to 02:01") == [
+    "Sat 2027-04-03 23:01 +08:00  clock: race ends at 2027-04-04 02:01, which occurs twice in NSW",
+  ]
+
+  // Even on its second pass, this one ends as the period begins.
+  expect found_in_the_west(period, "{race}; at 01:00 to 02:00").is_empty()
+}
+
+test "a show that runs into or out of the period has both of its times checked" {
+  before = "show telethon; once on 2027-10-03; live from NSW; at 02:30 for"
+  expect found_in_the_west("2027-10-04 to 2027-10-10", "{before} 24h").is_empty()
+  expect found_in_the_west("2027-10-04 to 2027-10-10", "{before} 24h1m") == [
+    "Sun 2027-10-03 00:00 +08:00  clock: telethon starts at 2027-10-03 02:30, which is skipped in NSW",
+  ]
+
+  expect checked([
+    "period 2027-09-26 to 2027-10-02",
+    "region NSW; offset +10:00; change 2027-10-03 02:00 to +11:00",
+    "closedown off; daily; at 00:00 to 24:00",
+    "show late; weekly on sat; at 23:59 to 02:30",
+    "show next-week; weekly on sun; at 00:00 to 02:30; priority 1",
+  ]).lines()
+    == [
+      "NSW: 1 problem",
+      "  Sun 2027-10-03 03:00 +11:00  clock: late ends at 2027-10-03 02:30, which is skipped in NSW",
+    ]
+}
