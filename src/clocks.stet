@@ -111,6 +111,17 @@ pub proof fn happens_when_first_reached(clock: ClockTable, local: Int, stretch: 
   claim (instant + clock.offset_in(stretch) >= local) == (instant == clock.instant_of(local))
 }
 
+// Whether a local time could be taken for this instant. A doubled one could be either pass.
+pub spec fn ClockTable.could_mean(self, local: Int, instant: Int) -> Bool {
+  opaque
+
+  claim if result { instant < local + day }
+
+  instant == @instant_of(local) or any stretch in 0..=@changes.size {
+    @shows(stretch, local) and instant == local - @offset_in(stretch)
+  }
+}
+
 pub data Resolved {
   instant: Int,  // when the clock first shows the local time, or jumps past it
   doubt: Doubt?,

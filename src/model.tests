@@ -14,12 +14,20 @@ fn offset_at(region: Region, instant: Int) -> Int {
   offset
 }
 
-// The first instant at which the clock has reached `local`, and how often it shows just that.
-fn look_up(region: Region, local: Int, tick: Int) -> (Int, Int) {
+// The first instant at which the clock has reached `local`, and each one at which it shows that.
+data Reading { local: Int, instant: Int, passes: List<Int> }
+
+fn Reading.latest(self) -> Int { @passes.max() else @instant }
+
+fn look_up(region: Region, local: Int, tick: Int) -> Reading {
   offsets = [region.offset] + region.changes.map(change => change.1)
   var reached = local - (offsets.max() else panic("there's at least one"))
   while reached + offset_at(region, reached) < local { reached += tick }
-  (reached, Set.of(offsets).count(offset => offset_at(region, local - offset) == offset))
+  passes = Set.of(offsets)
+    .map(offset => local - offset)
+    .filter(instant => instant + offset_at(region, instant) == local)
+
+  Reading { local, instant: reached, passes }
 }
 
 fn falls_on(rule: Rule, number: Int) -> Bool {
@@ -56,14 +64,22 @@ fn Model.air(edit self, rule: Rule) -> Aired {
   var aired = Aired { starts: [], on: List.filled((@until - @from) / tick, 0) }
   if not @carries(rule) { return aired }
 
+  clock = @sample.regions[rule.live_from else @region]
   for date in @sample.first - 60..@sample.last + 10 {
     if not falls_on(rule, date) { continue }
-    start = @instant(rule, "starts", date * day + rule.start)
-    end = if rule.length is some(length) {
-      start + length
+    opening = look_up(clock, date * day + rule.start, tick)
+    end_date = if rule.end > rule.start { date } else { date + 1 }
+    closing = look_up(clock, end_date * day + rule.end, tick)
+    start = opening.instant
+    (end, latest_end) = if rule.length is some(length) {
+      (start + length, opening.latest() + length)
     } else {
-      @instant(rule, "ends", (if rule.end > rule.start { date } else { date + 1 }) * day + rule.end)
+      (closing.instant, closing.latest())
     }
+
+    could_be_on = start < @until and latest_end > @from
+    @check_time("{rule.name} starts", opening, clock, could_be_on)
+    if rule.length is none { @check_time("{rule.name} ends", closing, clock, could_be_on) }
 
     aired.starts.push(start)
     for instant in max(start, @from)..min(end, @until) by tick {
@@ -74,16 +90,12 @@ fn Model.air(edit self, rule: Rule) -> Aired {
   aired
 }
 
-fn Model.instant(edit self, rule: Rule, verb: Str, local: Int) -> Int {
-  clock = @sample.regions[rule.live_from else @region]
-  (instant, times) = look_up(clock, local, @sample.tick)
-  if times != 1 and @from <= instant <= @until {
-    doubt = if times == 0 { "is skipped" } else { "occurs twice" }
-    text = "clock: {rule.name} {verb} at {samples.local_text(local)}, which {doubt} in {clock.name}"
-    @findings.push(Finding { instant, rank: 0, text })
+fn Model.check_time(edit self, what: Str, time: Reading, clock: Region, could_be_on: Bool) {
+  if time.passes.size != 1 and (could_be_on or @from <= time.instant <= @until) {
+    doubt = if time.passes.is_empty() { "is skipped" } else { "occurs twice" }
+    text = "clock: {what} at {samples.local_text(time.local)}, which {doubt} in {clock.name}"
+    @findings.push(Finding { instant: time.instant, rank: 0, text })
   }
-
-  instant
 }
 
 fn Model.note_first(edit self, tick: Int?, rank: Int, text: Str) {
@@ -140,8 +152,8 @@ fn Model.check_repeat(edit self, repeat: Rule, starts: [Int], premiere: Rule, pr
 fn expected_report(sample: Sample) -> Text {
   var text = ""
   for index, region in sample.regions {
-    (from, _) = look_up(region, sample.first * day, sample.tick)
-    (until, _) = look_up(region, (sample.last + 1) * day, sample.tick)
+    from = look_up(region, sample.first * day, sample.tick).instant
+    until = look_up(region, (sample.last + 1) * day, sample.tick).instant
     var model = Model { sample, region: index, from, until }
     model.check(sample.rules)
 

@@ -2,6 +2,7 @@
 import ./calendar { Calendar, Dates }
 import ./civil { day }
 import ./clocks { ClockTable }
+import ./series { Span }
 
 pub data Schedule { period: Dates, regions: Map<Text, ClockTable>, rules: Map<Text, Rule> }
 
@@ -53,6 +54,17 @@ pub spec fn Rule.is_airing(self, clock: ClockTable, date: Int, minute: Int) -> B
 pub spec fn Rule.is_on(self, clock: ClockTable, minute: Int) -> Bool {
   opaque
   any date: Int { @is_airing(clock, date, minute) }
+}
+
+// Whether this date's airing reaches the period, on either pass of a time that's doubled.
+pub spec fn Rule.could_reach(self, clock: ClockTable, date: Int, period: Span) -> Bool {
+  @start_on(clock, date) < period.until and any pass: Int {
+    match @end {
+      :after(minutes) =>
+        clock.could_mean(date * day + @start, pass) and pass + minutes > period.from
+      :at(minutes) => clock.could_mean(date * day + minutes, pass) and pass > period.from
+    }
+  }
 }
 
 pub fn Rule.airs_in(self, region: Str) -> Bool {
