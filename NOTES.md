@@ -17,9 +17,6 @@ SPEC.md is a brief, so these were decided without the owner.
   isn't flagged. Nor is a show that merely runs across a change.
 - **When does a flagged time happen, for the other checks?** As soon as the clock has reached it: a
   doubled time on its first pass, and a skipped time at the moment of the change.
-- **Is a doubled time flagged if only its second pass is in the period?** No, since it happens on its
-  first. A show that's live from NSW at 02:30 on 2027-04-04 isn't flagged in WA if the period begins
-  on that date, as its first pass is at 23:30 the night before in WA.
 
 ## Rules that must always hold
 1. If two shows are on one feed in the same minute, and no priority settles it, I'm told the first
@@ -37,8 +34,9 @@ SPEC.md is a brief, so these were decided without the owner.
 ## Other rules
 - Only what happens inside the period is reported, but a show that begins before it counts from the
   period's first minute, and episodes are counted from `from` however early that is.
-- The period runs from midnight to midnight on each region's own clock. A skipped or doubled time
-  that falls at its closing midnight is still flagged.
+- The period runs from midnight to midnight on each region's own clock.
+- A skipped or doubled time is flagged if it's in the period or at its closing midnight, or if its
+  airing reaches the period on either pass. It's listed when it happens, even outside the period.
 - Only a region's first gap is reported. Findings are listed earliest first.
 - A show that begins again before it has ended clashes with itself, whatever its priority.
 - A show may be on during a closedown.

@@ -88,7 +88,8 @@ tables that the file was read as, and stop at each region's list of findings.
 - A live show is on at the same instant in every region that airs it. Any other is read on each
   region's own clock, on both sides of every change. A local time happens when the clock first shows
   it or jumps past it.
-- Every start or end in the period that the clock skips or shows twice has a finding.
+- Every start or end that the clock skips or shows twice has a finding, if it's in the period or its
+  airing reaches the period on either pass.
 - So does every pair of shows that's on in the same minute with the same priority, and every show
   that overlaps itself, by the first such minute.
 - So does the first minute that has no show and no closedown.

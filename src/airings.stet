@@ -52,8 +52,28 @@ pub spec fn are_in_order(groups: [Airings]) -> Bool {
 
 pub type Edge = start | end
 
-// A start or an end at a local time that the clock skips or shows twice.
-pub data DoubtfulTime { instant: Int, local: Int, edge: Edge, doubt: Doubt }
+// A start or an end at a local time that the clock skips or shows twice. `date` is its airing's.
+pub data DoubtfulTime { instant: Int, local: Int, date: Int, edge: Edge, doubt: Doubt }
+
+// The period's very end is included, because a time in its last hour that's skipped falls there.
+pub fn DoubtfulTime.matters_to(self, period: Span, rule: Rule, clock: ClockTable) -> Bool {
+  claim result == time_matters(rule, clock, period, @date, @instant)
+
+  airing = rule.widest_span(clock, @date)
+  period.from <= @instant <= period.until
+    or airing.from < period.until and airing.until > period.from
+}
+
+// A start or an end matters to the period if it's in it, or any of its airing could be.
+pub spec fn time_matters(
+  rule: Rule,
+  clock: ClockTable,
+  period: Span,
+  date: Int,
+  instant: Int,
+) -> Bool {
+  period.from <= instant <= period.until or rule.could_reach(clock, date, period)
+}
 
 pub data Placement {
   dates: ProofOnly<List<Int>>,  // the date of each episode that was placed
@@ -75,7 +95,9 @@ pub spec fn Placement.is_of(self, rule: Rule, clock: ClockTable, period: Span) -
 pub spec fn is_needed(rule: Rule, clock: ClockTable, period: Span, date: Int) -> Bool {
   rule.calendar.falls_on(date)
     and rule.start_on(clock, date) <= period.until
-    and (rule.end_on(clock, date) >= period.from or rule.calendar.from is not none)
+    and (rule.end_on(clock, date) >= period.from
+      or rule.could_reach(clock, date, period)
+      or rule.calendar.from is not none)
 }
 
 pub spec fn are_dates_for(dates: [Int], rule: Rule, clock: ClockTable, period: Span) -> Bool {
@@ -95,7 +117,8 @@ pub spec fn written_time(rule: Rule, edge: Edge, date: Int) -> Int? {
 pub spec fn DoubtfulTime.is_real(self, rule: Rule, clock: ClockTable, dates: [Int]) -> Bool {
   clock.doubt_about(@local) == @doubt
     and clock.instant_of(@local) == @instant
-    and any date in dates { written_time(rule, @edge, date) == @local }
+    and dates.has(@date)
+    and written_time(rule, @edge, @date) == @local
 }
 
 pub spec fn is_noted(times: [DoubtfulTime], clock: ClockTable, edge: Edge, local: Int) -> Bool {
@@ -178,13 +201,14 @@ fn Placement.add_run(edit self, run: Run, rule: Rule, clock: ClockTable) {
     // Each episode that's done is in exactly one of the new groups.
     invariant have_gained(@airings, old @airings, run, done, @dates)
 
-    midnight = (run.first + done * run.step) * day
+    date = run.first + done * run.step
+    midnight = date * day
     step = run.step * day
     var count = run.count - done
-    start = @resolve(clock, :start, midnight + rule.start, step, edit count)
+    start = @resolve(clock, date, :start, midnight + rule.start, step, edit count)
     length = match rule.end {
       :after(minutes) => minutes
-      :at(minutes) => @resolve(clock, :end, midnight + minutes, step, edit count) - start
+      :at(minutes) => @resolve(clock, date, :end, midnight + minutes, step, edit count) - start
     }
 
     episode = run.episode + done * run.episode_step
@@ -213,6 +237,7 @@ spec fn keeps_pace(clock: ClockTable, local: Int, step: Int, index: Int) -> Bool
 fn Placement.resolve(
   edit self,
   clock: ClockTable,
+  date: Int,
   edge: Edge,
   local: Int,
   step: Int,
@@ -223,13 +248,14 @@ fn Placement.resolve(
   claim 0 < count <= old count and is_steady(clock, local, step, count)
   claim @airings == old @airings and @dates == old @dates
   claim @doubtful_times == match clock.doubt_about(local) {
-    some(doubt) => old @doubtful_times + [DoubtfulTime { instant: result, local, edge, doubt }]
+    some(doubt) =>
+      old @doubtful_times + [DoubtfulTime { instant: result, local, date, edge, doubt }]
     none => old @doubtful_times
   }
 
   resolved = clock.resolve(local)
   if resolved.doubt is some(doubt) {
-    @doubtful_times.push(DoubtfulTime { instant: resolved.instant, local, edge, doubt })
+    @doubtful_times.push(DoubtfulTime { instant: resolved.instant, local, date, edge, doubt })
   }
 
   if local + (count - 1) * step >= resolved.steady_until {

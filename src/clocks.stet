@@ -122,6 +122,26 @@ pub spec fn ClockTable.could_mean(self, local: Int, instant: Int) -> Bool {
   }
 }
 
+// The second pass of a doubled time, or when any other happens.
+pub fn ClockTable.last_pass(self, local: Int) -> Int {
+  claim @could_mean(local, result)
+  claim every instant: Int {
+    if @could_mean(local, instant) { instant <= result }
+  }
+
+  stretch = @changes.partition_point(change => change.doubt_from() <= local)
+  instant = local - @offset_in(stretch)
+  prove every i in 0..stretch {
+    @changes[i].at + min(@changes[i].before, @changes[i].after) <= local
+  }
+
+  prove every i in stretch..@changes.size {
+    local < @changes[i].at + min(@changes[i].before, @changes[i].after)
+  }
+
+  if stretch == 0 { instant } else { max(instant, @changes[stretch - 1].at) }
+}
+
 pub data Resolved {
   instant: Int,  // when the clock first shows the local time, or jumps past it
   doubt: Doubt?,

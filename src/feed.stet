@@ -1,7 +1,7 @@
 // What one region airs during the period.
 part proofs/feed
 
-import ./airings { Airings, Placement }
+import ./airings { Airings, DoubtfulTime, Placement }
 import ./civil { day }
 import ./clocks { ClockTable }
 import ./lineup { Lineup }
@@ -15,10 +15,14 @@ pub type Entry {
   pub readonly period: Span,
   pub readonly placement: Placement,
   pub readonly lineup: Lineup,
+  pub readonly doubtful_times: List<DoubtfulTime>,  // those that matter to the period
 }
   // No airing is dropped, moved or made up.
   claim every minute: Int { @lineup.covers(minute) == @is_on(minute) }
   claim is_placed(@rule, @clock, @period, @placement, @lineup)
+  claim @doubtful_times == @placement.doubtful_times.filter(
+    time => airings.time_matters(@rule, @clock, @period, time.date, time.instant)
+  )
 
 pub spec fn Entry.is_on(self, minute: Int) -> Bool {
   @period.from <= minute < @period.until and @rule.is_on(@clock, minute)
@@ -51,7 +55,8 @@ fn Entry.new(rule: Rule, clock: ClockTable, period: Span) -> Entry {
     covers_as_written(rule, clock, period, placement, lineup, minute)
   }
 
-  Entry { rule, clock: proof_only(clock), period, placement, lineup }
+  doubtful_times = placement.doubtful_times.filter(time => time.matters_to(period, rule, clock))
+  Entry { rule, clock: proof_only(clock), period, placement, lineup, doubtful_times }
 }
 
 fn cut_to(period: Span, groups: [Airings]) -> List<Series> {

@@ -1,11 +1,9 @@
 // What can be wrong with a feed, by the rules in NOTES.md, and what a report has to say about it.
 part of report
 
-// Whether the rule's start or end on this date is skipped or doubled, and happens at `instant`. It
-// counts if it's in the period, or any of its airing could be.
+// Whether the rule's start or end on this date is skipped or doubled, and happens at `instant`.
 spec fn is_in_doubt(entry: Entry, edge: Edge, date: Int, instant: Int) -> Bool {
-  (entry.period.from <= instant <= entry.period.until
-      or entry.rule.could_reach(entry.clock, date, entry.period))
+  airings.time_matters(entry.rule, entry.clock, entry.period, date, instant)
     and entry.rule.calendar.falls_on(date)
     and airings.written_time(entry.rule, edge, date) is some(local)
     and entry.clock.doubt_about(local) is not none

@@ -86,21 +86,17 @@ fn all_clock_findings(region: Str, entries: [Entry]) -> List<Finding> {
   entries.flat_map(entry => clock_findings(region, entry))
 }
 
-// Each one is listed, and not just the first, since each needs an exception of its own. The
-// period's very end is included, because a time in its last hour that's skipped falls there.
+// Each one is listed, and not just the first, since each needs an exception of its own.
 fn clock_findings(region: Str, entry: Entry) -> List<Finding> {
   claim every finding in result { finding.kind == :clock and has_doubt(entry, finding.instant) }
   claim has_each_doubt(result, entry)
 
   var findings = List<Finding>()
-  for at, time in entry.placement.doubtful_times {
-    invariant every each in entry.placement.doubtful_times[..at] {
-      if entry.period.from <= each.instant <= entry.period.until {
-        is_flagged(findings, entry, each.edge, each.instant)
-      }
+  for at, time in entry.doubtful_times {
+    invariant every each in entry.doubtful_times[..at] {
+      is_flagged(findings, entry, each.edge, each.instant)
     }
 
-    if time.instant < entry.period.from or time.instant > entry.period.until { continue }
     edge = if time.edge == :start { "starts" } else { "ends" }
     doubt = if time.doubt == :skipped { "is skipped" } else { "occurs twice" }
     written = "{entry.rule.name} {edge} at {civil.local_text(time.local)}"

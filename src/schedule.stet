@@ -67,6 +67,21 @@ pub spec fn Rule.could_reach(self, clock: ClockTable, date: Int, period: Span) -
   }
 }
 
+// From the earliest that this date's airing could start, to the latest that it could end.
+pub fn Rule.widest_span(self, clock: ClockTable, date: Int) -> Span {
+  claim every period: Span {
+    @could_reach(clock, date, period) == (result.from < period.until and result.until > period.from)
+  }
+
+  start = date * day + @start
+  until = match @end {
+    :after(minutes) => clock.last_pass(start) + minutes
+    :at(minutes) => clock.last_pass(date * day + minutes)
+  }
+
+  Span { from: clock.resolve(start).instant, until }
+}
+
 pub fn Rule.airs_in(self, region: Str) -> Bool {
   if @regions is some(names) { names.any(name => name == region) } else { true }
 }

@@ -1,11 +1,9 @@
-// Why the doubtful times that were placed are all those in the period.
+// Why the doubtful times that were placed are all those that matter to the period.
 part of report
 
 proof fn each_doubt_is_flagged(findings: [Finding], entry: Entry) {
-  require every each in entry.placement.doubtful_times {
-    if entry.period.from <= each.instant <= entry.period.until {
-      is_flagged(findings, entry, each.edge, each.instant)
-    }
+  require every each in entry.doubtful_times {
+    is_flagged(findings, entry, each.edge, each.instant)
   }
 
   claim has_each_doubt(findings, entry)
