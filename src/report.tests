@@ -180,3 +180,20 @@ test "a show that runs into or out of the period has both of its times checked" 
       "  Sun 2027-10-03 03:00 +11:00  clock: late ends at 2027-10-03 02:30, which is skipped in NSW",
     ]
 }
+
+test "an early repeat is reported if it's still on when the period begins" {
+  period = "2027-01-04 to 2027-01-10"
+  premiere = "show final; once on 2027-01-04; at 20:00 for 1h"
+  rules = "{premiere}; show replay; repeat of final; once on 2027-01-04; live from NSW"
+  expect found_in_the_west(period, "{rules}; at 02:30 for 31m")
+    == ["Sun 2027-01-03 23:30 +08:00  repeat: replay airs episode 1 20h30m before final does"]
+  expect found_in_the_west(period, "{rules}; at 02:30 for 30m").is_empty()
+}
+
+test "an early repeat gives its lead, even if the premiere also began before the period" {
+  expect found_in_the_west(
+    "2027-01-04 to 2027-01-10",
+    "show final; once on 2027-01-03; at 23:30 for 2h; priority 1;"
+      + "show replay; repeat of final; once on 2027-01-03; at 23:00 for 2h",
+  ) == ["Sun 2027-01-03 23:00 +08:00  repeat: replay airs episode 1 30m before final does"]
+}
