@@ -50,8 +50,8 @@ fn falls_on(rule: Rule, number: Int) -> Bool {
 // The rank orders the kinds of finding within one minute.
 data Finding { instant: Int, rank: Int, text: Text }
 
-// The start of each episode, and how many airings are on in each tick of the period.
-data Aired { starts: List<Int>, on: List<Int> }
+// The start and end of each episode, and how many airings are on in each tick of the period.
+data Aired { starts: List<Int> = [], ends: List<Int> = [], on: List<Int> }
 
 data Model { sample: Sample, region: Int, from: Int, until: Int, findings: List<Finding> = [] }
 
@@ -61,7 +61,7 @@ fn Model.carries(self, rule: Rule) -> Bool {
 
 fn Model.air(edit self, rule: Rule) -> Aired {
   tick = @sample.tick
-  var aired = Aired { starts: [], on: List.filled((@until - @from) / tick, 0) }
+  var aired = Aired { on: List.filled((@until - @from) / tick, 0) }
   if not @carries(rule) { return aired }
 
   clock = @sample.regions[rule.live_from else @region]
@@ -82,6 +82,7 @@ fn Model.air(edit self, rule: Rule) -> Aired {
     if rule.length is none { @check_time("{rule.name} ends", closing, clock, could_be_on) }
 
     aired.starts.push(start)
+    aired.ends.push(end)
     for instant in max(start, @from)..min(end, @until) by tick {
       aired.on[(instant - @from) / tick] += 1
     }
@@ -120,7 +121,7 @@ fn Model.check(edit self, rules: [Rule]) {
 
     if a.repeat_of is some(name) {
       j = rules.find_where(each => each.name == name) else panic("a sample has its premieres")
-      @check_repeat(a, aired[i].starts, rules[j], aired[j].starts)
+      @check_repeat(a, aired[i], rules[j], aired[j].starts)
     }
   }
 
@@ -131,10 +132,11 @@ fn Model.check(edit self, rules: [Rule]) {
   }
 }
 
-fn Model.check_repeat(edit self, repeat: Rule, starts: [Int], premiere: Rule, premieres: [Int]) {
-  for index, instant in starts {
+fn Model.check_repeat(edit self, repeat: Rule, aired: Aired, premiere: Rule, premieres: [Int]) {
+  for index, instant in aired.starts {
     first_aired = premieres.get(index) else @until
-    if instant < @from or instant >= @until or first_aired <= instant { continue }
+    is_over = instant < @from and aired.ends[index] <= @from
+    if is_over or instant >= @until or first_aired <= instant { continue }
     problem = if not @carries(premiere) {
       "here, where {premiere.name} isn't on"
     } else if first_aired >= @until {

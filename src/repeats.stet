@@ -28,10 +28,22 @@ spec fn has_started(entry: Entry, episode: Int, instant: Int) -> Bool {
   }
 }
 
-// Whether the repeat starts this episode at this instant of the period, when its premiere hasn't.
+// Whether this episode starts at this instant, and does so in the period or runs into it.
+spec fn goes_out(entry: Entry, episode: Int, instant: Int) -> Bool {
+  opaque
+
+  claim if result { instant < entry.period.until }
+
+  instant < entry.period.until and any date: Int {
+    is_date_of(entry, episode, date)
+      and entry.rule.start_on(entry.clock, date) == instant
+      and (instant >= entry.period.from or entry.rule.end_on(entry.clock, date) > entry.period.from)
+  }
+}
+
+// Whether the repeat goes out from this instant, when the episode's premiere hasn't started.
 pub spec fn is_too_soon(repeat: Entry, premiere: Entry?, episode: Int, instant: Int) -> Bool {
-  repeat.period.from <= instant < repeat.period.until
-    and starts(repeat, episode, instant)
+  goes_out(repeat, episode, instant)
     and not (premiere is some(entry) and has_started(entry, episode, instant))
 }
 
