@@ -32,8 +32,10 @@ SPEC.md is a brief, so these were decided without the owner.
 7. A schedule with a line that can't be understood is refused, and never passed as clean.
 
 ## Other rules
-- Only what happens inside the period is reported, but a show that begins before it counts from the
-  period's first minute, and episodes are counted from `from` however early that is.
+- Only clashes and gaps inside the period are reported, and a show that begins before it counts from
+  the period's first minute.
+- A repeat is checked if it starts in the period or runs into it, and is listed at its real start.
+  Episodes are counted from `from` however early that is.
 - The period runs from midnight to midnight on each region's own clock.
 - A skipped or doubled time is flagged if it's in the period or at its closing midnight, or if its
   airing reaches the period on either pass. It's listed when it happens, even outside the period.

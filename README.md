@@ -93,7 +93,8 @@ tables that the file was read as, and stop at each region's list of findings.
 - So does every pair of shows that's on in the same minute with the same priority, and every show
   that overlaps itself, by the first such minute.
 - So does the first minute that has no show and no closedown.
-- So does each repeat that starts an episode before its premiere has, by the first time that it does.
+- So does each repeat that starts an episode before its premiere has, by the first such airing that
+  starts in the period or runs into it.
 - There are no false alarms: at each finding's time, there's a real problem of its kind. So shows
   that are back to back, or whose priorities differ, never cause one.
 - The findings are earliest first, and a schedule is clean exactly when no region has a problem.

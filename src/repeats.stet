@@ -7,7 +7,7 @@ import ./clocks
 import ./feed { Entry }
 import ./series { Span, earlier, is_by }
 
-// `premiere` is when the episode's premiere starts, and is none unless that's within the period.
+// `premiere` is when the episode's premiere starts, or none if it hasn't by the period's end.
 pub data EarlyRepeat { episode: Int, instant: Int, premiere: Int? }
 
 spec fn is_date_of(entry: Entry, episode: Int, date: Int) -> Bool {
@@ -66,13 +66,21 @@ pub fn first_too_soon(repeat: Entry, premiere: read Entry?) -> EarlyRepeat? {
   claim if result is some(early) {
     every start: Int {
       (early.premiere == start)
-        == (repeat.period.has(start)
+        == (start < repeat.period.until
           and premiere is some(entry)
           and starts(entry, early.episode, start))
     }
   }
 
   proof entry_is_numbered(repeat)
+  prove every episode: Int {
+    every instant: Int {
+      goes_out(repeat, episode, instant) == has_airing(repeat, episode, instant)
+    }
+  } by {
+    goes_out_as_written(repeat, episode, instant)
+  }
+
   proof if premiere is some(entry) { entry_is_numbered(entry) }
 
   premieres = if premiere is some(entry) { entry.placement.airings[..] } else { [] }
@@ -86,8 +94,11 @@ spec fn is_ahead(repeat: Airings, premieres: [Airings], episode: Int) -> Bool {
   }
 }
 
-spec fn starts_within(all: Airings, episode: Int, period: Span) -> Bool {
-  airs(all, episode) and period.from <= starts_at(all, episode) < period.until
+spec fn airs_within(all: Airings, episode: Int, period: Span) -> Bool {
+  start = starts_at(all, episode)
+  airs(all, episode)
+    and start < period.until
+    and (start >= period.from or start + all.length > period.from)
 }
 
 spec fn has_start(groups: [Airings], episode: Int, instant: Int) -> Bool {
@@ -117,20 +128,21 @@ spec fn start_in_order(groups: [Airings]) -> Bool {
   }
 }
 
-// Returns the first repeat that starts in the period, and before its premiere does.
+// Returns the first repeat that airs in the period, and starts before its premiere does.
 fn first_early(repeats: [Airings], premieres: [Airings], period: Span) -> EarlyRepeat? {
   proved require are_numbered(repeats), start_in_order(repeats)
   proved require are_numbered(premieres), start_in_order(premieres)
   claim if result is some(early) {
-    period.has(early.instant) and any repeat in repeats {
-      is_ahead(repeat, premieres, early.episode)
+    any repeat in repeats {
+      airs_within(repeat, early.episode, period)
+        and is_ahead(repeat, premieres, early.episode)
         and starts_at(repeat, early.episode) == early.instant
     }
   }
 
   claim every repeat in repeats {
     every episode: Int {
-      if starts_within(repeat, episode, period) and is_ahead(repeat, premieres, episode) {
+      if airs_within(repeat, episode, period) and is_ahead(repeat, premieres, episode) {
         result is some(early) and early.instant <= starts_at(repeat, episode)
       }
     }
@@ -139,18 +151,18 @@ fn first_early(repeats: [Airings], premieres: [Airings], period: Span) -> EarlyR
   claim if result is some(early) {
     every start: Int {
       (early.premiere == start)
-        == (period.has(start) and has_start(premieres, early.episode, start))
+        == (start < period.until and has_start(premieres, early.episode, start))
     }
   }
 
-  in_period = all_starting_in(repeats, period)
+  in_period = parts_in(repeats, period)
   episode = try first_episode_ahead(in_period, premieres)
   instant = start_among(in_period, episode) else panic("the episode is one of the repeats")
   premiere = start_among(premieres, episode)
   EarlyRepeat {
     episode,
     instant,
-    premiere: if premiere is some(start) and period.has(start) { start } else { none },
+    premiere: if premiere is some(start) and start < period.until { start } else { none },
   }
 }
 
@@ -222,15 +234,15 @@ fn first_in_group(repeat: Airings, premieres: [Airings], passed: Int, premiered:
   earlier(found, first_episode_after(repeat, premiered))
 }
 
-// Whether `part` is those of these airings that start in the period.
+// Whether `part` is those of these airings that start in the period, or run into it.
 spec fn is_part_in(part: Airings, all: Airings, period: Span) -> Bool {
   every episode: Int {
-    airs(part, episode) == starts_within(all, episode, period)
+    airs(part, episode) == airs_within(all, episode, period)
       and starts_at(part, episode) == starts_at(all, episode)
   }
 }
 
-fn all_starting_in(groups: [Airings], period: Span) -> List<Airings> {
+fn parts_in(groups: [Airings], period: Span) -> List<Airings> {
   claim airings.are_in_order(result)
   claim every part in result {
     any all in groups { is_part_in(part, all, period) }
@@ -238,25 +250,26 @@ fn all_starting_in(groups: [Airings], period: Span) -> List<Airings> {
 
   claim every all in groups {
     every episode: Int {
-      if starts_within(all, episode, period) {
+      if airs_within(all, episode, period) {
         any part in result { is_part_in(part, all, period) }
       }
     }
   }
 
-  groups.filter_map(each => starting_in(each, period)).sorted_by(each => each.episode)
+  groups.filter_map(each => part_in(each, period)).sorted_by(each => each.episode)
 }
 
-fn starting_in(all: Airings, period: Span) -> Airings? {
+fn part_in(all: Airings, period: Span) -> Airings? {
   claim if result is some(part) { is_part_in(part, all, period) }
   claim every episode: Int {
-    if starts_within(all, episode, period) { result is not none }
+    if airs_within(all, episode, period) { result is not none }
   }
 
-  before = max((period.from - all.start).ceil_div(all.step), 0)
+  earliest_start = period.from - max(all.length - 1, 0)
+  before = max((earliest_start - all.start).ceil_div(all.step), 0)
   count = min((period.until - all.start).ceil_div(all.step), all.count) - before
   prove every index in 0..all.count {
-    (period.from <= all.start_at(index) < period.until) == (before <= index < before + count)
+    (earliest_start <= all.start_at(index) < period.until) == (before <= index < before + count)
   }
 
   if count <= 0 { return none }
@@ -268,7 +281,7 @@ fn starting_in(all: Airings, period: Span) -> Airings? {
   }
 
   prove every episode: Int {
-    airs(part, episode) == starts_within(all, episode, period)
+    airs(part, episode) == airs_within(all, episode, period)
       and starts_at(part, episode) == starts_at(all, episode)
   } by {
     positions_shift(all, part, before, episode)

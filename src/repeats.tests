@@ -22,10 +22,12 @@ test "an episode that has no premiere is early" {
     == EarlyRepeat { episode: 4, instant: 35, premiere: none }
 }
 
-test "only repeats that start in the period are looked at" {
+test "only repeats that air in the period are looked at" {
   repeats = [spaced(0, 10, 9)]
   premieres = [spaced(5, 10, 9)]
   expect first_early(repeats, premieres, Span { from: 20, until: 25 })
     == EarlyRepeat { episode: 3, instant: 20, premiere: none }
   expect first_early(repeats, premieres, Span { from: 21, until: 30 }) is none
+  expect first_early([Airings { ..repeats[0], length: 2 }], premieres, Span { from: 21, until: 30 })
+    == EarlyRepeat { episode: 3, instant: 20, premiere: 25 }
 }

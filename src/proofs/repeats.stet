@@ -70,6 +70,9 @@ proof fn airs_on_its_date(all: Airings, entry: Entry, episode: Int) {
 
   claim airs(all, episode) == all.has(episode)
   claim if airs(all, episode) { is_start_of(entry, episode, starts_at(all, episode)) }
+  claim if airs(all, episode) {
+    starts_at(all, episode) + all.length == entry.rule.end_on(entry.clock, dates[episode - 1])
+  }
 
   unfold starts_at(all, episode)
 }
@@ -133,6 +136,34 @@ proof fn starts_as_written(entry: Entry, episode: Int, instant: Int) {
       if is_date_of(entry, episode, date) and entry.rule.start_on(entry.clock, date) <= instant {
         1 <= episode <= dates.size and dates[episode - 1] == date
       }
+    }
+  }
+}
+
+spec fn has_airing(entry: Entry, episode: Int, instant: Int) -> Bool {
+  any each in entry.placement.airings {
+    airs_within(each, episode, entry.period) and starts_at(each, episode) == instant
+  }
+}
+
+proof fn goes_out_as_written(entry: Entry, episode: Int, instant: Int) {
+  require entry.rule.calendar.from is not none
+  claim goes_out(entry, episode, instant) == has_airing(entry, episode, instant)
+
+  episode_is_placed(entry, episode)
+  dates = entry.placement.dates
+  prove every each in entry.placement.airings {
+    if airs(each, episode) {
+      starts_at(each, episode) + each.length == entry.rule.end_on(entry.clock, dates[episode - 1])
+    }
+  } by {
+    airs_on_its_date(each, entry, episode)
+  }
+
+  prove every date: Int {
+    if is_date_of(entry, episode, date)
+        and entry.rule.start_on(entry.clock, date) < entry.period.until {
+      1 <= episode <= dates.size and dates[episode - 1] == date
     }
   }
 }
