@@ -49,13 +49,16 @@ spec fn has_problem(feed: Feed, kind: Kind, instant: Int) -> Bool {
   }
 }
 
-// Whether there's a finding of this kind, by this time, that begins with these words.
+// Whether there's a finding of this kind, by this time, that says these words.
 spec fn is_told(findings: [Finding], kind: Kind, instant: Int, words: [u8]) -> Bool {
   any finding in findings { finding.instant <= instant and finding.says(kind, words) }
 }
 
+// A clash has just these words, since it ends with a name that could be the start of a longer one.
+// Any other finding begins with them.
 spec fn Finding.says(self, kind: Kind, words: [u8]) -> Bool {
-  @kind == kind and words.is_prefix_of(@detail.bytes)
+  @kind == kind
+    and if kind == :clash { words == @detail.bytes } else { words.is_prefix_of(@detail.bytes) }
 }
 
 spec fn has_each_doubt(findings: [Finding], entry: Entry) -> Bool {
