@@ -61,9 +61,7 @@ proof fn later_in_month(date: Int, other: Int) {
 
   known = calendar_date(date)
   moved = time.Date { ..known, day: known.day + other - date }
-  time.date_round_trip_from_day(date.floor_mod(days_in_400_years))
   time.epoch_day_round_trip(moved)
-  prove time.epoch_day(moved) == time.epoch_day(known) + other - date
   time.epoch_day_is_monotonic(known, time.Date { year: 1970, month: 1, day: 1 })
   time.epoch_day_is_monotonic(known, time.Date { year: 2370, month: 1, day: 1 })
 }

@@ -187,6 +187,7 @@ fn first_episode_ahead(repeats: [Airings], premieres: [Airings]) -> Int? {
   premiered = premieres.sum(each => each.count)
   var found: Int? = none, passed = 0
   for at, repeat in repeats {
+    // The premieres that have been passed over ended before any of the remaining repeats begins.
     invariant every i in at..repeats.size { have_ended(premieres, passed, repeats[i].episode) }
 
     while passed < premieres.size and last_episode(premieres[passed]) < repeat.episode {

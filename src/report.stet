@@ -92,11 +92,7 @@ fn clock_findings(region: Str, entry: Entry) -> List<Finding> {
   claim has_each_doubt(result, entry)
 
   var findings = List<Finding>()
-  for at, time in entry.doubtful_times {
-    invariant every each in entry.doubtful_times[..at] {
-      is_flagged(findings, entry, each.edge, each.instant)
-    }
-
+  for time in entry.doubtful_times {
     edge = if time.edge == :start { "starts" } else { "ends" }
     doubt = if time.doubt == :skipped { "is skipped" } else { "occurs twice" }
     written = "{entry.rule.name} {edge} at {civil.local_text(time.local)}"

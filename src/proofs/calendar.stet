@@ -85,8 +85,6 @@ proof fn all_are_listed(
   require all.first == (calendar.from else window.first),
     all.last == min(calendar.through else window.last, window.last)
   claim listed == calendar.dates(window)
-
-  same_dates(listed, calendar.dates(window))
 }
 
 proof fn runs_are_joined(runs: [Run], more: [Run], listed: [Int], added: [Int]) {
