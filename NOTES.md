@@ -17,6 +17,9 @@ SPEC.md is a brief, so these were decided without the owner.
   isn't flagged. Nor is a show that merely runs across a change.
 - **When does a flagged time happen, for the other checks?** As soon as the clock has reached it: a
   doubled time on its first pass, and a skipped time at the moment of the change.
+- **Should a table of clock changes that stops years before the period ends be questioned?** It
+  isn't: its last offset holds, as it would for a region that has given up daylight saving. So a
+  table that nobody has extended hides the later years' problems.
 
 ## Rules that must always hold
 1. If two shows are on one feed in the same minute, and no priority settles it, I'm told the first

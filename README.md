@@ -22,7 +22,7 @@ prints
 
 Times are on each region's own clock. With no file, it reads standard input. It exits with 0 for a
 clean schedule, 1 if there are problems, 2 if the schedule can't be read or understood, and 3 if the
-report couldn't be written.
+report couldn't be written. A closed pipe, as after `| head`, ends it with 141.
 
 ## Writing a schedule
 
@@ -75,8 +75,11 @@ by one. Two series are intersected by a form of Euclid's algorithm (src/modular.
 lead over its premiere is solved as a linear inequality (src/repeats.stet), and the search for a gap
 skips ahead once one whole cycle is covered (src/gaps.stet).
 
-Ten years of 500 shows in eight regions take about 0.3 s. The time grows with the number of clock
-changes, exceptions and monthly dates, and with the square of the number of shows.
+Ten years of 500 shows in eight regions take under a second if each is on once a week, and about
+20 s if they're all daily. The time grows with the number of clock changes, exceptions and monthly
+dates, and with the square of the number of shows and of their weekdays. The search for a gap
+follows every airing of one cycle. So a feed that relies on rotations of 5, 7, 8, 9, 11 and 13 weeks,
+which take 6,900 years to come round together, takes about 3 s for each century of the period.
 
 ## What's proved, and what's tested
 
