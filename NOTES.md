@@ -35,7 +35,7 @@ SPEC.md is a brief, so these were decided without the owner.
 7. A schedule with a line that can't be understood is refused, and never passed as clean.
 
 ## Other rules
-- Only clashes and gaps inside the period are reported, and a show that begins before it counts from
+- A clash or a gap is reported only inside the period, and a show that begins before it counts from
   the period's first minute.
 - A repeat is checked if it starts in the period or runs into it, and is listed at its real start.
   Episodes are counted from `from` however early that is.
