@@ -1,25 +1,7 @@
 # Notes
 
 ## Open questions
-SPEC.md is a brief, so these were decided without the owner.
-
-- **Which premiere does a repeat belong to?** Episodes are counted: a repeat's nth airing is the
-  premiere's nth episode, each counted from its rule's first date. A date that's excepted uses up no
-  episode. A repeat is early if it starts before that episode's premiere starts.
-- **Does a premiere count if a higher priority takes its slot?** Yes: a priority only settles
-  overlaps. To say that an episode is put off, except its date.
-- **Does a third show settle a clash between two others?** No. Two shows of the same priority clash
-  even while a higher one covers both, since they would collide if it were moved.
-- **Does a declared priority settle an overlap with a show that declares none?** Yes.
-- **What is airtime?** Every minute of the period, apart from the closedowns that are declared.
-- **Which local times are flagged?** The starts and ends that a rule writes, on the clock that it's
-  written for. A live show that only lands in another region's doubled hour has one exact time, and
-  isn't flagged. Nor is a show that merely runs across a change.
-- **When does a flagged time happen, for the other checks?** As soon as the clock has reached it: a
-  doubled time on its first pass, and a skipped time at the moment of the change.
-- **Should a table of clock changes that stops years before the period ends be questioned?** It
-  isn't: its last offset holds, as it would for a region that has given up daylight saving. So a
-  table that nobody has extended hides the later years' problems.
+None.
 
 ## Rules that must always hold
 1. If two shows are on one feed in the same minute, and no priority settles it, I'm told the first
@@ -40,13 +22,22 @@ SPEC.md is a brief, so these were decided without the owner.
 - A repeat is checked if it starts in the period or runs into it, and is listed at its real start.
   Episodes are counted from `from` however early that is.
 - The period runs from midnight to midnight on each region's own clock.
+- Airtime is every minute of the period, apart from the closedowns that are declared.
+- The local times that can be flagged are the starts and ends that a rule writes, on the clock that
+  it's written for. A live show that only lands in another region's doubled hour has one exact time,
+  and isn't flagged. Nor is a show that merely runs across a change.
+- For the other checks, a flagged time happens as soon as the clock has reached it: a doubled time
+  on its first pass, and a skipped time at the moment of the change.
 - A skipped or doubled time is flagged if it's in the period or at its closing midnight, or if its
   airing reaches the period on either pass. It's listed when it happens, even outside the period.
 - Only a region's first gap is reported. Findings are listed earliest first.
 - A show that begins again before it has ended clashes with itself, whatever its priority.
+- Two shows of the same priority clash even while a higher one covers both.
 - A show may be on during a closedown.
-- A repeat is early if its premiere isn't aired in that region, or has run out of episodes. One that
-  starts in the same minute as its premiere isn't early.
+- A repeat's nth airing is the premiere's nth episode, each counted from its rule's first date. A
+  date that's excepted uses up no episode, so that's how to put an episode off.
+- A repeat is early if it starts before its episode's premiere starts, or if its premiere isn't aired
+  in that region, or has run out of episodes. Starting in the same minute doesn't make it early.
 - A repeat can't be of another repeat, or of a closedown.
 - A clock change has to alter the offset, and come after the local times that the one before it
   skips or doubles.

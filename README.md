@@ -65,7 +65,11 @@ show or a closedown has one line for its dates and an `at` line. The rest are op
 | `priority 2` | Shows only. Two shows may overlap if their priorities differ, or only one has one. |
 | `repeat of NAME` | Shows only. Its nth airing repeats that show's nth, so both need a `from` or a `once`. |
 
-NOTES.md has the finer rules, and the questions that SPEC.md leaves open.
+Keep each table of clock changes going to the end of the period. One that stops early gets no
+warning, since it looks just like a region that gave up daylight saving. Its last offset holds, so
+the problems that later changes would cause are missed.
+
+NOTES.md has the finer rules.
 
 ## How it works
 
