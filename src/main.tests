@@ -49,6 +49,25 @@ test "a schedule that can't be read or understood exits with 2, and has no repor
   })
 }
 
+// A schedule for some of May 2027, which has NSW and no gaps. Lines are separated by semicolons.
+fn in_may(first: Str, last: Str, blocks: [Str]) -> Text {
+  period = "period 2027-05-{first} to 2027-05-{last}"
+  common = "region NSW; offset +10:00; closedown rest; daily; at 00:00 to 24:00"
+  "{period}; {common}; {blocks.join(";")}".replace(";", "\n")
+}
+
+test "a show named `itself` is refused" with scenarios {
+  with_tool(() => {
+    input = in_may("01", "31", [
+      "show news; daily; at 19:00 for 30m",
+      "show itself; once on 2027-05-11; at 19:00 for 1h",
+    ])
+
+    expect run_command("", input: input)
+      == refused("standard input:10: a show can't be named `itself`")
+  })
+}
+
 test "a reader that goes away ends the tool with 141" with scenarios {
   with_tool(() => {
     process = start_command("clean")
