@@ -48,8 +48,9 @@ report couldn't be written. A closed pipe, as after `| head`, ends it with 141.
       live from NSW
       priority 1
 
-Blocks come in any order. Names are one word, commas count as spaces, and `#` starts a comment. A
-show or a closedown has one line for its dates and an `at` line. The rest are optional.
+Blocks come in any order. Names are one word, and a show's can't be `itself`. Commas count as spaces,
+and `#` starts a comment. A show or a closedown has one line for its dates and an `at` line. The
+rest are optional.
 
 | Line | Meaning |
 |-|-|

@@ -12,6 +12,12 @@ pub fn read_rule(block: Block, region_names: [Text]) -> Rule {
     else fail block.heading.expected("`{block.heading.keyword()} NAME`, with a name of one word")
 
   kind = Kind.from_name(heading) else panic("only a rule's block is passed here")
+
+  // A clash with it would be reported as "news overlaps itself".
+  if kind == :show and name == "itself" {
+    fail block.heading.mistake("a show can't be named `itself`")
+  }
+
   for line in block.body {
     if not can_have(kind, line) {
       fail line.bad_word(line.keyword(), "a line that a {heading} can have")

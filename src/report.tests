@@ -1,5 +1,7 @@
 import ./helpers { found }
 import ./parse
+import ./samples
+import ./spelling
 
 test "every skipped or doubled start is flagged, whatever its priority" {
   expect found("clock", ["show owl; weekly on sun; at 02:30 for 10m; priority 9; in SA WA"]) == [
@@ -196,4 +198,33 @@ test "an early repeat gives its lead, even if the premiere also began before the
     "show final; once on 2027-01-03; at 23:30 for 2h; priority 1;"
       + "show replay; repeat of final; once on 2027-01-03; at 23:00 for 2h",
   ) == ["Sun 2027-01-03 23:00 +08:00  repeat: replay airs episode 1 30m before final does"]
+}
+
+// Every word of the reports on some random schedules, apart from those that have a digit.
+fn words_of_reports() -> Set<Text> {
+  var words = Set<Text>()
+  for seed in 0..300 {
+    text = checked([spelling.written(samples.sample(seed, 30, 400), seed)]).replace(",", " ")
+    for word in text.words() {
+      if not word.bytes.any(byte => byte.is_digit()) { words.add(word) }
+    }
+  }
+
+  words
+}
+
+test "no name that's accepted makes a clash of two shows read like one show's own overlap" {
+  start = "period 2027-05-01 to 2027-05-01; region A; offset +10:00; show news; daily; at 00:00"
+  own_overlap = checked(["{start} for 25h"])
+  var refused = List<Text>()
+  for name in words_of_reports() {
+    clash = checked(["{start} for 24h", "show {name}; daily; at 00:00 for 1h"]) catch _ {
+      refused.push(name)
+      continue
+    }
+
+    expect clash.contains("clash: news overlaps {name}\n") and clash != own_overlap
+  }
+
+  expect refused == ["itself"]
 }
