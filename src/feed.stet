@@ -11,7 +11,7 @@ import ./series { Series, Span }
 // A rule as it goes out in one feed. The lineup is cut to the period, and the placement isn't.
 pub type Entry {
   pub readonly rule: Rule,
-  pub readonly clock: ProofOnly<ClockTable>,  // the one that the rule is read on
+  pub readonly clock: Frozen<ClockTable>,  // the one that the rule is read on
   pub readonly period: Span,
   pub readonly placement: Placement,
   pub readonly lineup: Lineup,
@@ -42,7 +42,7 @@ pub spec fn is_placed(
   }
 }
 
-fn Entry.new(rule: Rule, clock: ClockTable, period: Span) -> Entry {
+fn Entry.new(rule: Rule, clock: Frozen<ClockTable>, period: Span) -> Entry {
   claim result.rule == rule and result.clock == clock and result.period == period
 
   placement = airings.place(rule, clock, period)
@@ -56,7 +56,14 @@ fn Entry.new(rule: Rule, clock: ClockTable, period: Span) -> Entry {
   }
 
   doubtful_times = placement.doubtful_times.filter(time => time.matters_to(period, rule, clock))
-  Entry { rule, clock: proof_only(clock), period, placement, lineup, doubtful_times }
+  Entry { rule, clock, period, placement, lineup, doubtful_times }
+}
+
+// The same rule on the same clock, placed over another span of time.
+pub fn Entry.over(self, span: Span) -> Entry {
+  claim result.rule == @rule and result.clock == @clock and result.period == span
+
+  Entry(@rule, @clock, span)
 }
 
 fn cut_to(period: Span, groups: [Airings]) -> List<Series> {

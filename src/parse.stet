@@ -29,15 +29,15 @@ fn read_period(blocks: [Block]) -> Dates {
   block.heading.dates(first, last)
 }
 
-fn read_regions(blocks: [Block]) -> Map<Text, ClockTable> {
+fn read_regions(blocks: [Block]) -> Map<Text, Frozen<ClockTable>> {
   if blocks.is_empty() {
     fail Mistake { line: none, message: "there's no `region` to check" }
   }
 
-  var regions = Map<Text, ClockTable>()
+  var regions = Map<Text, Frozen<ClockTable>>()
   for block in blocks {
     if block.heading.words.size == 1 { fail block.heading.expected("`region NAME...`") }
-    clock = read_clock(block)
+    clock = Frozen.of(read_clock(block))
     for name in block.heading.words[1..] {
       if regions.has(name) {
         fail block.heading.mistake("there's already a region `{name}`")

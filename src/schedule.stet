@@ -4,7 +4,7 @@ import ./civil { day }
 import ./clocks { ClockTable }
 import ./series { Span }
 
-pub data Schedule { period: Dates, regions: Map<Text, ClockTable>, rules: Map<Text, Rule> }
+pub data Schedule { period: Dates, regions: Map<Text, Frozen<ClockTable>>, rules: Map<Text, Rule> }
 
 // A closedown is time that needs no show, so it fills a gap and clashes with nothing.
 pub type Kind = show | closedown
@@ -89,6 +89,6 @@ pub fn Rule.airs_in(self, region: Str) -> Bool {
 // The region whose clock the rule's dates and times are read on, in this region's feed.
 pub fn Rule.clock_in(self, region: Str) -> Text { @live_from else region }
 
-pub fn Schedule.clock_of(self, region: Str) -> read ClockTable {
+pub fn Schedule.clock_of(self, region: Str) -> read Frozen<ClockTable> {
   @regions.get(region) else panic("the parser refuses a region that isn't declared")
 }
