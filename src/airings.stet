@@ -15,6 +15,18 @@ pub spec fn Airings.start_at(self, index: Int) -> Int { @start + index * @step }
 
 pub spec fn Airings.episode_at(self, index: Int) -> Int { @episode + index * @episode_step }
 
+pub fn Airings.last_episode(self) -> Int { @episode + (@count - 1) * @episode_step }
+
+// The `count` airings that follow the first `before`.
+pub fn Airings.part(self, before: Int, count: Int) -> Airings {
+  Airings {
+    ..self,
+    start: @start + before * @step,
+    count,
+    episode: @episode + before * @episode_step,
+  }
+}
+
 pub spec fn Airings.has(self, episode: Int) -> Bool {
   any index in 0..@count { @episode_at(index) == episode }
 }

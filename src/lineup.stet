@@ -1,5 +1,5 @@
 // Several series of airings, and the first minute at which any of them overlap.
-import ./series { Series, earlier, is_by }
+import ./series { Series, Span, earlier, is_by }
 
 pub type Lineup { pub readonly series: List<Series> }
   claim every j in 0..@series.size {
@@ -14,6 +14,13 @@ pub fn Lineup.new(series: [Series]) -> Lineup {
 
 pub spec fn Lineup.covers(self, minute: Int) -> Bool {
   any each in @series { each.covers(minute) }
+}
+
+// Leaves out the series that end before the span, or begin after it.
+pub fn Lineup.near(self, span: Span) -> Lineup {
+  claim every minute in span.from..span.until { result.covers(minute) == @covers(minute) }
+
+  Lineup { series: @series.filter(each => each.from < span.until and each.until > span.from) }
 }
 
 // Returns the first minute that both lineups cover.

@@ -190,7 +190,7 @@ fn first_episode_ahead(repeats: [Airings], premieres: [Airings]) -> Int? {
     // The premieres that have been passed over ended before any of the remaining repeats begins.
     invariant every i in at..repeats.size { have_ended(premieres, passed, repeats[i].episode) }
 
-    while passed < premieres.size and last_episode(premieres[passed]) < repeat.episode {
+    while passed < premieres.size and premieres[passed].last_episode() < repeat.episode {
       passed += 1
     }
 
@@ -228,7 +228,7 @@ fn first_in_group(repeat: Airings, premieres: [Airings], passed: Int, premiered:
       }
     }
 
-    if premieres[at].episode > last_episode(repeat) { break }
+    if premieres[at].episode > repeat.last_episode() { break }
     found = earlier(found, first_early_episode(repeat, premieres[at]))
   }
 
@@ -274,13 +274,7 @@ fn part_in(all: Airings, period: Span) -> Airings? {
   }
 
   if count <= 0 { return none }
-  part = Airings {
-    ..all,
-    start: all.start + before * all.step,
-    count,
-    episode: all.episode + before * all.episode_step,
-  }
-
+  part = all.part(before, count)
   prove every episode: Int {
     airs(part, episode) == airs_within(all, episode, period)
       and starts_at(part, episode) == starts_at(all, episode)
@@ -311,12 +305,10 @@ fn start_among(groups: [Airings], episode: Int) -> Int? {
   start_of(try groups.first_where(each => has_episode(each, episode)), episode)
 }
 
-fn last_episode(all: Airings) -> Int { all.episode + (all.count - 1) * all.episode_step }
-
 fn has_episode(all: Airings, episode: Int) -> Bool {
   claim result == airs(all, episode)
 
-  all.episode <= episode <= last_episode(all) and (episode - all.episode) % all.episode_step == 0
+  all.episode <= episode <= all.last_episode() and (episode - all.episode) % all.episode_step == 0
 }
 
 fn start_of(all: Airings, episode: Int) -> Int {
@@ -416,5 +408,5 @@ fn first_early_in_cycles(repeat: Airings, premiere: Airings, first: Int, offset:
     fewest_cycles(lag, gain, needed, (episode - first) / cycle, cycle)
   }
 
-  if early <= min(last_episode(repeat), last_episode(premiere)) { early } else { none }
+  if early <= min(repeat.last_episode(), premiere.last_episode()) { early } else { none }
 }

@@ -1,0 +1,149 @@
+// Single airings among groups of them, and the first one that a lineup wholly covers.
+import ./airings { Airings }
+import ./gaps
+import ./lineup { Lineup }
+import ./series { Series, Span }
+
+// The airing of one episode, from its start up to its end.
+pub data Slot { episode: Int, from: Int, until: Int }
+
+pub spec fn Slot.is_at(self, all: Airings, index: Int) -> Bool {
+  0 <= index < all.count
+    and @episode == all.episode_at(index)
+    and @from == all.start_at(index)
+    and @until == @from + all.length
+}
+
+pub spec fn Slot.is_in(self, all: Airings) -> Bool {
+  opaque
+
+  claim if result {
+    all.episode <= @episode <= all.episode_at(all.count - 1)
+      and all.start <= @from <= all.start_at(all.count - 1)
+      and @until == @from + all.length
+  }
+
+  any index in 0..all.count { @is_at(all, index) }
+}
+
+pub spec fn Slot.is_among(self, groups: [Airings]) -> Bool {
+  any each in groups { @is_in(each) }
+}
+
+// Whether it lasts a minute or more, and the lineup is on in all of them.
+pub spec fn Slot.is_covered(self, lineup: Lineup) -> Bool {
+  @from < @until and every minute in @from..@until { lineup.covers(minute) }
+}
+
+// From the first start to the last end, or none if there are no airings.
+pub fn extent(groups: [Airings]) -> Span? {
+  claim (result is none) == groups.is_empty()
+  claim every slot: Slot {
+    if slot.is_among(groups) {
+      result is some(span) and span.from <= slot.from and slot.until <= span.until
+    }
+  }
+
+  Span {
+    from: try groups.map(each => each.start).min(),
+    until: try groups.map(each => each.start + (each.count - 1) * each.step + each.length).max(),
+  }
+}
+
+// The airings of the episodes from `first` through `last`.
+pub fn between(groups: [Airings], first: Int, last: Int) -> List<Airings> {
+  claim every slot: Slot {
+    slot.is_among(result) == (slot.is_among(groups) and first <= slot.episode <= last)
+  }
+
+  groups.filter_map(each => part_between(each, first, last))
+}
+
+fn part_between(all: Airings, first: Int, last: Int) -> Airings? {
+  claim every slot: Slot {
+    (result is some(part) and slot.is_in(part))
+      == (slot.is_in(all) and first <= slot.episode <= last)
+  }
+
+  before = max((first - all.episode).ceil_div(all.episode_step), 0)
+  count = min((last + 1 - all.episode).ceil_div(all.episode_step), all.count) - before
+  prove every index in 0..all.count {
+    (first <= all.episode_at(index) <= last) == (before <= index < before + count)
+  }
+
+  if count <= 0 { return none }
+  part = all.part(before, count)
+  prove every slot: Slot {
+    slot.is_in(part) == (slot.is_in(all) and first <= slot.episode <= last)
+  } by {
+    prove every index in 0..count { slot.is_at(part, index) == slot.is_at(all, before + index) }
+    prove every index in before..before + count {
+      slot.is_at(all, index) == slot.is_at(part, index - before)
+    }
+  }
+
+  part
+}
+
+// Returns the first episode whose whole airing the lineup covers.
+//
+// It halves the groups, so that each is only compared with the series that are near it.
+pub fn first_covered(groups: [Airings], lineup: Lineup) -> Slot? {
+  claim if result is some(slot) { slot.is_among(groups) and slot.is_covered(lineup) }
+  claim every slot: Slot {
+    if slot.is_among(groups) and slot.is_covered(lineup) {
+      result is some(first) and first.episode <= slot.episode
+    }
+  }
+
+  near = lineup.near(try extent(groups))
+  prove every slot: Slot {
+    if slot.is_among(groups) { slot.is_covered(near) == slot.is_covered(lineup) }
+  }
+
+  prove every slot: Slot {
+    if slot.is_covered(near) { near.covers(slot.from) }
+  }
+
+  if near.series.is_empty() { return none }
+  if groups is [only] { return first_in_group(only, near) }
+
+  middle = groups.size / 2
+  found = first_covered(groups[..middle], near) else return first_covered(groups[middle..], near)
+
+  // Groups take turns, so a later one may have an earlier episode.
+  sooner = groups[middle..].filter(each => each.episode < found.episode)
+  other = first_covered(sooner, near) else return found
+  if other.episode < found.episode { other } else { found }
+}
+
+fn first_in_group(all: Airings, lineup: Lineup) -> Slot? {
+  claim if result is some(slot) { slot.is_in(all) and slot.is_covered(lineup) }
+  claim every slot: Slot {
+    if slot.is_in(all) and slot.is_covered(lineup) {
+      result is some(first) and first.episode <= slot.episode
+    }
+  }
+
+  if all.length == 0 { return none }
+  opening = Slot { episode: all.episode, from: all.start, until: all.start + all.length }
+  prove opening.is_at(all, 0)
+  free = gaps.first_silent_minute(lineup, Span { from: opening.from, until: opening.until })
+    else return opening
+
+  // If that minute is free in each later airing too, the whole group is settled at once.
+  until = free + (all.count - 1) * all.step + 1
+  same_minute = Series { from: free, until, start: free, step: all.step, length: 1 }
+  prove every slot: Slot {
+    if slot.is_in(all) and slot.is_covered(lineup) {
+      same_minute.covers(slot.from + free - all.start)
+        and lineup.covers(slot.from + free - all.start)
+    }
+  }
+
+  if Lineup([same_minute]).first_overlap(lineup) is none { return none }
+
+  middle = all.episode + (all.count - 1) / 2 * all.episode_step
+  first_covered(between([all], all.episode, middle), lineup)
+    else first_covered(between([all], middle + 1, all.last_episode()), lineup)
+}
