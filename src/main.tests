@@ -68,6 +68,87 @@ test "a show named `itself` is refused" with scenarios {
   })
 }
 
+const west = "region WA; offset +08:00"
+const drama = "show drama; weekly on tue; from 2027-05-04; at 20:30 for 1h"
+const encore = "show encore; repeat of drama; weekly on sat; from 2027-05-08; at 14:00 for 1h"
+const budget = "show budget; once on 2027-05-11; at 19:30 for 2h; live from NSW; priority 3"
+
+fn lost_to(name: Str) -> Text {
+  "  Sat 2027-05-15 14:00 +10:00  repeat: encore airs episode 2, "
+    + "which drama lost to {name} on Tue 2027-05-11 20:30 +10:00\n"
+}
+
+test "a repeat is reported in the region where its premiere was lost" with scenarios {
+  with_tool(() => {
+    expect run_command("", input: in_may("01", "31", [west, drama, encore, budget]))
+      == CommandResult { exit_code: 1, stdout: "NSW: 1 problem\n{lost_to("budget")}WA: ok\n" }
+  })
+}
+
+test "several shows can take a premiere between them, unless they leave a minute" with scenarios {
+  with_tool(() => {
+    input = in_may("01", "31", [
+      west,
+      "{drama}; priority 1",
+      encore,
+      "show reply; once on 2027-05-11; at 21:00 for 30m; in NSW; priority 5",
+      "show reply-west; once on 2027-05-11; at 21:00 for 29m; in WA; priority 5",
+      "show preview; once on 2027-05-11; at 20:00 for 45m; priority 2",
+      "show speech; once on 2027-05-11; at 20:30 for 30m; priority 3",
+    ])
+
+    expect run_command("", input: input)
+      == CommandResult { exit_code: 1, stdout: "NSW: 1 problem\n{lost_to("speech")}WA: ok\n" }
+  })
+}
+
+test "a premiere lost before the period counts if its repeat is in the period" with scenarios {
+  with_tool(() => {
+    council = "show council; monthly on second tue; at 20:00 to 22:00; priority 1"
+    expect run_command("", input: in_may("15", "16", [drama, encore, council]))
+      == CommandResult { exit_code: 1, stdout: "NSW: 1 problem\n{lost_to("council")}" }
+    expect run_command("", input: in_may("16", "31", [drama, encore, budget]))
+      == CommandResult { stdout: "NSW: ok\n" }
+  })
+}
+
+test "an episode that's put off, or a lost one that's never repeated, is fine" with scenarios {
+  with_tool(() => {
+    input = in_may("01", "31", [
+      "{drama}; except 2027-05-11",
+      "{encore}; except 2027-05-15",
+      budget,
+      "show quiz; weekly on tue; at 20:00 for 30m",
+    ])
+
+    expect run_command("", input: input) == CommandResult { stdout: "NSW: ok\n" }
+  })
+}
+
+test "a premiere clashes with its equal, and isn't lost to it" with scenarios {
+  with_tool(() => {
+    clash = "  Tue 2027-05-11 20:30 +10:00  clash: drama overlaps budget\n"
+    expect run_command("", input: in_may("01", "31", ["{drama}; priority 3", encore, budget]))
+      == CommandResult { exit_code: 1, stdout: "NSW: 1 problem\n{clash}" }
+  })
+}
+
+test "a repeat before a lost slot gives its lead, and a lost repeat is still early" with scenarios {
+  with_tool(() => {
+    input = in_may("10", "31", [
+      drama,
+      encore,
+      budget,
+      "show sneak; repeat of drama; weekly on tue; from 2027-05-04; at 10:00 for 1h",
+      "show final; once on 2027-05-15; at 13:00 for 3h; priority 2",
+    ])
+
+    sneak = "  Tue 2027-05-11 10:00 +10:00  repeat: sneak airs episode 2 10h30m before drama does\n"
+    expect run_command("", input: input)
+      == CommandResult { exit_code: 1, stdout: "NSW: 2 problems\n{sneak}{lost_to("budget")}" }
+  })
+}
+
 test "a reader that goes away ends the tool with 141" with scenarios {
   with_tool(() => {
     process = start_command("clean")

@@ -200,6 +200,62 @@ test "an early repeat gives its lead, even if the premiere also began before the
   ) == ["Sun 2027-01-03 23:00 +08:00  repeat: replay airs episode 1 30m before final does"]
 }
 
+const replay = "show replay; repeat of final; once on 2027-01-04; at 23:30 for 10m"
+
+test "a premiere is judged to its end, however far past the period that is" {
+  period = "2027-01-04 to 2027-01-04"
+  rules = "show final; once on 2027-01-04; at 23:00 for 241h; priority 1; {replay};"
+    + "show marathon; daily; at 00:00 to 24:00; priority 2"
+
+  expect found_in_the_west(period, "{rules}; through 2027-01-14") == [
+    "Mon 2027-01-04 23:30 +08:00  repeat: replay airs episode 1, "
+      + "which final lost to marathon on Mon 2027-01-04 23:00 +08:00",
+  ]
+
+  expect found_in_the_west(period, "{rules}; through 2027-01-13").is_empty()
+}
+
+test "of equals that take a premiere, the first in the file is named" {
+  expect found_in_the_west(
+    "2027-01-04 to 2027-01-04",
+    "show final; once on 1927-01-04; at 20:00 for 1h; live from NSW; {replay};"
+      + "show second-on; monthly on 4; through 1999-01-01; at 17:00 for 1m; priority 1; in WA;"
+      + "show first-on; daily; at 16:00 for 2h; priority 1",
+  )
+    == [
+      "Mon 2027-01-04 23:30 +08:00  repeat: replay airs episode 1, "
+        + "which final lost to second-on on Tue 1927-01-04 17:00 +08:00",
+    ]
+}
+
+test "a premiere can be lost to its own repeat" {
+  expect found("repeat", [drama, "{encore}; weekly on tue; at 21:30 for 1h; priority 1; in NSW"])
+    == [
+      "NSW Tue 2027-01-05 21:30 +11:00 encore airs episode 1, "
+        + "which drama lost to encore on Tue 2027-01-05 21:30 +11:00",
+    ]
+}
+
+test "a repeat is reported once, for whichever reason comes first" {
+  weekend = "{encore}; weekly on sun; at 13:00 for 1h; in NSW"
+  special = "show special; once on 2027-03-30; at 21:00 for 2h; priority 1"
+  expect found("repeat", ["{drama}; except 2027-04-06", weekend, special]) == [
+    "NSW Sun 2027-04-04 13:00 +10:00 encore airs episode 13, "
+      + "which drama lost to special on Tue 2027-03-30 21:30 +11:00",
+  ]
+
+  expect found("repeat", ["{drama}; except 2027-03-16", weekend, special])
+    == ["NSW Sun 2027-03-21 13:00 +11:00 encore airs episode 11 56h30m before drama does"]
+}
+
+test "a premiere that the clock skips altogether isn't lost" {
+  expect found("repeat", [
+    "show owl; once on 2027-10-03; at 02:10 to 02:50",
+    "show again; repeat of owl; once on 2027-10-04; at 12:00 for 1h; in NSW",
+    "show vigil; daily; at 00:00 to 06:00; priority 1",
+  ]).is_empty()
+}
+
 // Every word of the reports on some random schedules, apart from those that have a digit.
 fn words_of_reports() -> Set<Text> {
   var words = Set<Text>()
