@@ -14,6 +14,14 @@ fn offset_at(region: Region, instant: Int) -> Int {
   offset
 }
 
+fn instant_text(region: Region, instant: Int) -> Text {
+  offset = offset_at(region, instant)
+  local = instant + offset
+  weekday = weekdays[date_of(local.floor_div(day)).weekday() - 1]
+  when = "{weekday[..1].upper_ascii()}{weekday[1..]} {samples.local_text(local)}"
+  "{when} {samples.offset_text(offset)}"
+}
+
 // The first instant at which the clock has reached `local`, and each one at which it shows that.
 data Reading { local: Int, instant: Int, passes: List<Int> }
 
@@ -65,7 +73,7 @@ fn Model.air(edit self, rule: Rule) -> Aired {
   if not @carries(rule) { return aired }
 
   clock = @sample.regions[rule.live_from else @region]
-  for date in @sample.first - 60..@sample.last + 10 {
+  for date in @sample.first - 60..@sample.last + 15 {
     if not falls_on(rule, date) { continue }
     opening = look_up(clock, date * day + rule.start, tick)
     end_date = if rule.end > rule.start { date } else { date + 1 }
@@ -121,7 +129,7 @@ fn Model.check(edit self, rules: [Rule]) {
 
     if a.repeat_of is some(name) {
       j = rules.find_where(each => each.name == name) else panic("a sample has its premieres")
-      @check_repeat(a, aired[i], rules[j], aired[j].starts)
+      @check_repeat(a, aired[i], rules[j], aired[j], rivals_of(rules[j], rules, aired))
     }
   }
 
@@ -132,20 +140,59 @@ fn Model.check(edit self, rules: [Rule]) {
   }
 }
 
-fn Model.check_repeat(edit self, repeat: Rule, aired: Aired, premiere: Rule, premieres: [Int]) {
+data Rival { name: Text, priority: Int, start: Int, end: Int }
+
+// Each airing of a show that outranks the premiere, in the order of the file.
+fn rivals_of(premiere: Rule, rules: [Rule], aired: [Aired]) -> List<Rival> {
+  var rivals = List<Rival>()
+  for i, rule in rules {
+    priority = rule.priority else continue
+    if rule.is_closedown or premiere.priority is some(own) and own >= priority { continue }
+    for index, start in aired[i].starts {
+      rivals.push(Rival { name: rule.name, priority, start, end: aired[i].ends[index] })
+    }
+  }
+
+  rivals
+}
+
+// The show that an airing is lost to, if it's lost.
+fn Model.lost_to(self, rivals: [Rival], start: Int, end: Int) -> Text? {
+  var name: Text? = none
+  for instant in start..end by @sample.tick {
+    on = rivals.filter(rival => rival.start <= instant < rival.end)
+    if on.is_empty() { return none }
+    if instant == start { name = on.sorted_by(rival => -rival.priority)[0].name }
+  }
+
+  name
+}
+
+fn Model.check_repeat(
+  edit self,
+  repeat: Rule,
+  aired: Aired,
+  premiere: Rule,
+  premieres: Aired,
+  rivals: [Rival],
+) {
   for index, instant in aired.starts {
-    first_aired = premieres.get(index) else @until
+    first_aired = premieres.starts.get(index) else @until
     is_over = instant < @from and aired.ends[index] <= @from
-    if is_over or instant >= @until or first_aired <= instant { continue }
-    problem = if not @carries(premiere) {
-      "here, where {premiere.name} isn't on"
+    if is_over or instant >= @until { continue }
+    problem = if first_aired <= instant {
+      winner = @lost_to(rivals, first_aired, premieres.ends[index]) else continue
+      when = instant_text(@sample.regions[@region], first_aired)
+      ", which {premiere.name} lost to {winner} on {when}"
+    } else if not @carries(premiere) {
+      " here, where {premiere.name} isn't on"
     } else if first_aired >= @until {
-      "before {premiere.name}, which doesn't reach it in the period"
+      " before {premiere.name}, which doesn't reach it in the period"
     } else {
-      "{length_text(first_aired - instant)} before {premiere.name} does"
+      " {length_text(first_aired - instant)} before {premiere.name} does"
     }
 
-    text = "repeat: {repeat.name} airs episode {index + 1} {problem}"
+    text = "repeat: {repeat.name} airs episode {index + 1}{problem}"
     @findings.push(Finding { instant, rank: 3, text })
     return
   }
@@ -164,31 +211,37 @@ fn expected_report(sample: Sample) -> Text {
       "{region.name}: {if count == 0 { "ok" } else { count.with_noun("problem", "problems") }}\n"
     )
     for finding in model.findings.sorted_by(each => (each.instant, each.rank, each.text[..])) {
-      offset = offset_at(region, finding.instant)
-      local = finding.instant + offset
-      weekday = weekdays[date_of(local.floor_div(day)).weekday() - 1]
-      when = "{weekday[..1].upper_ascii()}{weekday[1..]} {samples.local_text(local)}"
-      text.add("  {when} {samples.offset_text(offset)}  {finding.text}\n")
+      text.add("  {instant_text(region, finding.instant)}  {finding.text}\n")
     }
   }
 
   text
 }
 
-fn compare(seed: Int, tick: Int, most_days: Int) {
-  sample = samples.sample(seed, tick, most_days)
+fn compare(sample: Sample, seed: Int) {
   text = spelling.written(sample, seed)
   expect text + report.check(parse.parse(text)).text == text + expected_report(sample)
 }
 
 test "the report is the model's, minute by minute over a few weeks" {
   set_time_limit(120s)
-  for seed in 0..300 { compare(seed, 1, 25) }
+  for seed in 0..300 { compare(samples.sample(seed, 1, 25), seed) }
 }
 
 test "the report is the model's, half hour by half hour over a year" {
   set_time_limit(120s)
-  for seed in 1000..2000 { compare(seed, 30, 400) }
+  for seed in 1000..2000 { compare(samples.sample(seed, 30, 400), seed) }
+}
+
+test "the report is the model's when other shows crowd a premiere's slot" {
+  set_time_limit(120s)
+  for seed in 2000..2300 { compare(samples.crowded(seed, 1, 25), seed) }
+  for seed in 3000..3400 { compare(samples.crowded(seed, 30, 400), seed) }
+}
+
+test "many of the crowded samples lose a premiere, and many don't" {
+  reports = List.filled_by(100, at => expected_report(samples.crowded(3000 + at, 30, 400)))
+  expect 25 <= reports.count(text => text.contains(" lost to ")) <= 75
 }
 
 test "the samples reach every kind of finding, and feeds with none" {
@@ -205,6 +258,7 @@ test "the samples reach every kind of finding, and feeds with none" {
     " does\n",
     "isn't on",
     "doesn't reach",
+    " lost to ",
   ] {
     expect text.contains(phrase)
   }

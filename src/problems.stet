@@ -27,13 +27,11 @@ spec fn is_silent(feed: Feed, minute: Int) -> Bool {
 }
 
 spec fn is_early(feed: Feed, show: Entry, episode: Int, instant: Int) -> Bool {
-  show.rule.repeat_of is some(name)
-    and repeats.is_too_soon(
-      show,
-      feed.shows.first_where(each => each.rule.name == name),
-      episode,
-      instant,
-    )
+  name = show.rule.repeat_of else return false
+  premiere = feed.shows.first_where(each => each.rule.name == name)
+  repeats.is_too_soon(show, premiere, episode, instant)
+    or premiere is some(entry)
+      and repeats.has_lost_premiere(feed.shows, show, entry, episode, instant)
 }
 
 spec fn has_problem(feed: Feed, kind: Kind, instant: Int) -> Bool {

@@ -62,6 +62,41 @@ pub fn sample(seed: Int, tick: Int, most_days: Int) -> Sample {
   made
 }
 
+// A premiere and its repeats, with other shows that start and end in or beside its two hours.
+pub fn crowded(seed: Int, tick: Int, most_days: Int) -> Sample {
+  var rng = random.new(seed)
+  var made = Sample { ..sample(seed, tick, most_days), rules: [] }
+  from = made.first - rng.below(40)
+  premiere = Rule { ..made.new_show(edit rng), is_closedown: false, from, length: 120 }
+  made.rules.push(premiere)
+
+  for _ in 0..2 {
+    made.rules.push(Rule {
+      ..premiere,
+      name: "show{made.rules.size}",
+      from: from + rng.between(1, 40),
+      through: none,
+      start: made.new_time(edit rng),
+      repeat_of: premiere.name,
+    })
+  }
+
+  for _ in 0..rng.below(12) {
+    start = (premiere.start + 60 * rng.between(-1, 1) + tick * rng.between(-1, 1)).floor_mod(day)
+    length = 60 * rng.between(1, 3) + tick * rng.between(-1, 1)
+    made.rules.push(Rule {
+      ..made.new_show(edit rng),
+      start,
+      length: if rng.below(2) == 0 { length } else { none },
+      end: (start + length) % day,
+      priority: rng.between(1, 3),
+    })
+  }
+
+  rng.shuffle(edit made.rules)
+  made
+}
+
 // Times gather near the whole hours at which clocks change, so that they often meet.
 fn Sample.new_time(self, edit rng: random.Rng) -> Int {
   hour = if rng.below(2) == 0 { rng.below(4) } else { rng.below(24) }
