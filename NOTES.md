@@ -10,11 +10,13 @@ None.
    priority settles.
 3. If a feed has a minute of airtime with nothing on, I'm told the first one, and I'm never told of
    a gap where there's a show.
-4. If a repeat goes out in a region before its premiere does there, I'm told the first time.
+4. If a repeat goes out in a region where its premiere hasn't yet started, or is wholly lost, I'm
+   told the first time.
 5. A start or an end that the clocks skip or show twice is flagged every time, whatever its priority.
 6. A live show is on at the same instant everywhere, and any other at the same local time, on both
    sides of every clock change.
 7. A schedule with a line that can't be understood is refused, and never passed as clean.
+8. I'm never told that a premiere was lost in a region where even a minute of it went out.
 
 ## Other rules
 - A clash or a gap is reported only inside the period, and a show that begins before it counts from
@@ -38,6 +40,17 @@ None.
   date that's excepted uses up no episode, so that's how to put an episode off.
 - A repeat is early if it starts before its episode's premiere starts, or if its premiere isn't aired
   in that region, or has run out of episodes. Starting in the same minute doesn't make it early.
+- A larger priority outranks a smaller one, and any priority outranks none. Equals don't outrank each
+  other, and a closedown outranks nothing.
+- An airing is lost in a region if it lasts a minute or more, and in each of its minutes a show that
+  outranks it is on there. Several shows may do that between them, and a repeat counts like any
+  other, even against its own premiere. The whole airing is judged, inside the period or not.
+- A lost airing still uses up its episode, and is no problem if nothing repeats it.
+- A repeat is also early where its episode's premiere is lost, even if the repeat is lost too. The
+  finding ends with the lost airing's start, on the region's own clock. It names the show with the
+  highest priority that's on in that minute, and of equals the first in the file.
+- A repeat has at most one `repeat:` finding in a region, for its first airing that's early for
+  either reason. One that starts before its premiere's slot is worded as that, lost premiere or not.
 - A repeat can't be of another repeat, or of a closedown.
 - A clock change has to alter the offset, and come after the local times that the one before it
   skips or doubles.

@@ -2,7 +2,8 @@
 
 Checks a broadcaster's recurring schedule. For each region's feed, it gives the first time that each
 pair of shows collides, the first silent gap, the first time that each repeat is ahead of its
-premiere, and every start or end that a clock change skips or doubles.
+premiere or follows one that was lost to a higher priority, and every start or end that a clock
+change skips or doubles.
 
     stet build
     tmp/main examples/network.txt
@@ -63,7 +64,7 @@ rest are optional.
 | `except DATE, DATE to DATE` | Dates on which it doesn't start. There can be several of these lines. |
 | `live from NSW` | Its dates and times are NSW's, and it's on at the same instant everywhere. Otherwise they're each region's own. |
 | `in SA, WA` | Only these regions air it. Otherwise all do. |
-| `priority 2` | Shows only. Two shows may overlap if their priorities differ, or only one has one. |
+| `priority 2` | Shows only. Two shows may overlap if their priorities differ, or only one has one. The larger goes out, and any priority outranks none. An airing that's left without a minute is lost. |
 | `repeat of NAME` | Shows only. Its nth airing repeats that show's nth, so both need a `from` or a `once`. |
 
 Keep each table of clock changes going to the end of the period. One that stops early gets no
@@ -78,7 +79,10 @@ A rule's dates become arithmetic progressions (src/calendar.stet), which are cut
 clock changes into series of evenly spaced airings (src/airings.stet). Monthly dates are listed one
 by one. Two series are intersected by a form of Euclid's algorithm (src/modular.stet), a repeat's
 lead over its premiere is solved as a linear inequality (src/repeats.stet), and the search for a gap
-skips ahead once one whole cycle is covered (src/gaps.stet).
+skips ahead once one whole cycle is covered (src/gaps.stet). To find a lost premiere, the shows
+that have a priority are placed again, over the time of the premieres that are repeated
+(src/rivals.stet). A series of premieres is passed over at once if the same minute is free in each,
+and is otherwise halved (src/slots.stet).
 
 Ten years of 500 shows in eight regions take under a second if each is on once a week, and about
 20 s if they're all daily. The time grows with the number of clock changes, exceptions and monthly
@@ -101,8 +105,8 @@ tables that the file was read as, and stop at each region's list of findings.
 - So does every pair of shows that's on in the same minute with the same priority, and every show
   that overlaps itself, by the first such minute.
 - So does the first minute that has no show and no closedown.
-- So does each repeat that starts an episode before its premiere has, by the first such airing that
-  starts in the period or runs into it.
+- So does each repeat that starts an episode before its premiere has, or whose premiere is outranked
+  in every minute, by the first such airing that starts in the period or runs into it.
 - There are no false alarms: at each finding's time, there's a real problem of its kind. So shows
   that are back to back, or whose priorities differ, never cause one.
 - The findings are earliest first, and a schedule is clean exactly when no region has a problem.
@@ -110,18 +114,21 @@ tables that the file was read as, and stop at each region's list of findings.
 src/problems.stet says exactly what counts as each problem. More is proved of the searches behind
 the findings: each pair is listed once and at its first minute, a time is rightly classed as skipped
 or doubled, a gap lasts until something is on, and an early repeat has the right episode and premiere.
-Months and leap years are taken from Stet's own calendar.
+A premiere is only found to be lost if no minute of it went out, and then to a show that's on as it
+starts, with nothing higher on. Months and leap years are taken from Stet's own calendar.
 
 The rest is only tested:
 
 - Reading the file, and refusing one that has a mistake. Besides the examples, a stray character is
   put in every line of 30 random schedules.
-- Putting the searches' details into each finding's words, listing no finding twice, printing the
-  report, and the exit code. Whole reports for 1,300 random schedules, written in all the forms
-  above, are compared with a separate checker that looks at every minute or half hour
+- Putting the searches' details into each finding's words, which reason is given for a repeat that
+  has both, which of two equal shows a premiere is said to be lost to, listing no finding twice,
+  printing the report, and the exit code. Whole reports for 2,000 random schedules, written in all
+  the forms above, are compared with a separate checker that looks at every minute or half hour
   (src/model.tests).
 - That the check finishes without a panic. The tests try the extremes of dates, offsets and lengths,
   and test/large.py runs periods of up to 10,000 years.
 
 Overflow and indexes are checked at run time. So is what the proofs need from the parser, such as
-that an offset is under a day, and that a repeat has a `from`.
+that an offset is under a day, and that a repeat has a `from`. That the other shows have been placed
+over the whole of a premiere is checked each time that one is judged.

@@ -143,6 +143,10 @@ pub fn Feed.new(schedule: Schedule, region: Str) -> Feed {
   Feed { region, clock, period, shows, closedowns }
 }
 
+pub fn Feed.show_named(self, name: Str) -> read Entry? {
+  @shows.first_where(each => each.rule.name == name)
+}
+
 // No region gets a live show at a different instant from another.
 pub proof fn live_is_simultaneous(schedule: Schedule, here: Str, there: Str, minute: Int) {
   claim if Feed(schedule, here) returns ours and Feed(schedule, there) returns theirs {

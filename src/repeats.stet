@@ -1,12 +1,14 @@
 // Repeats that go out before their premieres. A rule's nth date is its nth episode.
-part proofs/repeats
+part lost_premieres, proofs/repeats
 
 import ./airings { Airings }
+import ./calendar
 import ./civil { day }
 import ./clocks
 import ./feed { Entry }
-import ./rivals
+import ./rivals { Rivals, is_displaced, is_lost }
 import ./series { Span, earlier, is_by }
+import ./slots { Slot }
 
 // `premiere` is when the episode's premiere starts, or none if it hasn't by the period's end.
 pub data EarlyRepeat { episode: Int, instant: Int, premiere: Int? }
@@ -46,19 +48,6 @@ spec fn goes_out(entry: Entry, episode: Int, instant: Int) -> Bool {
 pub spec fn is_too_soon(repeat: Entry, premiere: Entry?, episode: Int, instant: Int) -> Bool {
   goes_out(repeat, episode, instant)
     and not (premiere is some(entry) and has_started(entry, episode, instant))
-}
-
-// Whether the repeat goes out from this instant, and the episode's premiere is lost to these shows.
-pub spec fn has_lost_premiere(
-  shows: [Entry],
-  repeat: Entry,
-  premiere: Entry,
-  episode: Int,
-  instant: Int,
-) -> Bool {
-  goes_out(repeat, episode, instant) and any date: Int {
-    is_date_of(premiere, episode, date) and rivals.is_lost(shows, premiere, date)
-  }
 }
 
 // Returns the first time that a repeat is too soon. `premiere` is none if the feed doesn't air it.

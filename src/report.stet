@@ -1,12 +1,13 @@
 // Runs every check on every feed, and words what they find.
 part problems, proofs/report
 
-import ./airings { Edge }
+import ./airings { Airings, Edge }
 import ./civil
 import ./clashes
 import ./feed { Entry, Feed }
 import ./gaps
 import ./repeats
+import ./rivals { Rivals }
 import ./schedule { Schedule }
 
 type Kind = clock | clash | gap | repeat
@@ -155,10 +156,17 @@ fn repeat_findings(feed: Feed) -> List<Finding> {
 
   claim every show in feed.shows { has_early_repeat(result, feed, show) }
 
-  feed.shows.filter_map(show => repeat_finding(feed, show))
+  rivals = Rivals(feed.shows, feed.shows.flat_map(show => repeated_by(feed, show)))
+  feed.shows.filter_map(show => repeat_finding(feed, show, rivals))
 }
 
-fn repeat_finding(feed: Feed, show: Entry) -> Finding? {
+fn repeated_by(feed: Feed, show: Entry) -> List<Airings> {
+  name = show.rule.repeat_of else return []
+  if feed.show_named(name) is some(premiere) { repeats.repeated(show, premiere) } else { [] }
+}
+
+fn repeat_finding(feed: Feed, show: Entry, rivals: Rivals) -> Finding? {
+  proved require rivals.shows == feed.shows
   claim if result is some(finding) {
     finding.says(:repeat, "{show.rule.name} airs episode ")
       and any episode: Int { is_early(feed, show, episode, finding.instant) }
@@ -173,8 +181,18 @@ fn repeat_finding(feed: Feed, show: Entry) -> Finding? {
   }
 
   name = try show.rule.repeat_of
-  premiere = feed.shows.first_where(each => each.rule.name == name)
-  early = try repeats.first_too_soon(show, premiere)
+  premiere = feed.show_named(name)
+  too_soon = repeats.first_too_soon(show, premiere)
+  if premiere is some(entry)
+      and repeats.first_lost(show, entry, rivals) is some(lost)
+      and lost.comes_before(too_soon) {
+    when = civil.instant_text(lost.premiere, feed.clock.offset_at(lost.premiere))
+    loss = "which {name} lost to {lost.lost_to} on {when}"
+    detail = "{show.rule.name} airs episode {lost.episode}, {loss}"
+    return Finding { instant: lost.instant, kind: :repeat, detail }
+  }
+
+  early = try too_soon
   problem = match early.premiere {
     some(start) => "{civil.length_text(start - early.instant)} before {name} does"
     none if premiere is none => "here, where {name} isn't on"

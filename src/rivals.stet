@@ -1,6 +1,10 @@
 // The shows that can take another's airtime.
+import ./airings { Airings }
 import ./feed { Entry }
+import ./lineup { Lineup }
 import ./schedule { Rule }
+import ./series { Series, Span }
+import ./slots
 
 spec fn outranks(rival: Rule, rule: Rule) -> Bool {
   rival.priority is some(higher) and if rule.priority is some(lower) { higher > lower }
@@ -20,4 +24,87 @@ pub spec fn is_lost(shows: [Entry], entry: Entry, date: Int) -> Bool {
   start = entry.rule.start_on(entry.clock, date)
   end = entry.rule.end_on(entry.clock, date)
   start < end and every minute in start..end { is_displaced(shows, entry.rule, minute) }
+}
+
+// A feed's shows that have a priority, placed over a span that may reach outside the period.
+pub type Rivals { pub readonly shows: ProofOnly<List<Entry>>, span: Span?, entries: List<Entry> }
+  claim every entry in @entries {
+    @span == entry.period and any show in @shows { is_same_show(show, entry) }
+  }
+  claim every show in @shows {
+    if @span is not none and show.rule.priority is not none {
+      any entry in @entries { is_same_show(show, entry) }
+    }
+  }
+
+spec fn is_same_show(a: Entry, b: Entry) -> Bool { a.rule == b.rule and a.clock == b.clock }
+
+// Places the shows from the first of these premieres to the last.
+pub fn Rivals.new(shows: [Entry], premieres: [Airings]) -> Rivals {
+  claim result.shows == shows
+
+  span = slots.extent(premieres)
+  entries: List<Entry> = match span {
+    some(all) => shows.filter(show => show.rule.priority is not none).map(show => show.over(all))
+    none => []
+  }
+
+  Rivals { shows: proof_only(shows), span, entries }
+}
+
+fn is_above(rival: Rule, rule: Rule) -> Bool {
+  match (rival.priority, rule.priority) {
+    (none, _) => false
+    (some(_), none) => true
+    (some(theirs), some(ours)) => theirs > ours
+  }
+}
+
+// What takes the place of this entry, in the minutes that it would be on.
+pub fn Rivals.against(self, entry: Entry) -> Lineup {
+  require @span is some(span)
+    and span.from <= entry.period.from
+    and entry.period.until <= span.until
+  claim every minute: Int {
+    if entry.is_on(minute) {
+      result.covers(minute) == is_displaced(@shows, entry.rule, minute)
+    }
+  }
+
+  Lineup(@entries.flat_map(rival => series_against(rival, entry)))
+}
+
+// Most shows never meet the entry, and are left out so that its search stays short.
+fn series_against(rival: Entry, entry: Entry) -> List<Series> {
+  claim every minute: Int {
+    if entry.is_on(minute) and rival.period.has(minute) {
+      (any each in result { each.covers(minute) }) == displaces(rival, entry.rule, minute)
+    }
+  }
+
+  if not is_above(rival.rule, entry.rule) { return [] }
+  if rival.lineup.first_overlap(entry.lineup) is none { [] } else { rival.lineup.series }
+}
+
+// The show with the highest priority that's on in this minute, and of equals the first in the file.
+pub fn Rivals.highest_at(self, minute: Int) -> Rule? {
+  require @span is some(span) and span.has(minute)
+  claim if result is some(highest) {
+    (any show in @shows { show.rule == highest and show.rule.is_on(show.clock, minute) })
+      and not is_displaced(@shows, highest, minute)
+  }
+
+  var found: Rule? = none
+  for at, rival in @entries {
+    invariant every i in 0..at {
+      if @entries[i].is_on(minute) {
+        found is some(highest) and not outranks(@entries[i].rule, highest)
+      }
+    }
+
+    if found is some(highest) and not is_above(rival.rule, highest) { continue }
+    if rival.lineup.series.any(each => each.is_on(minute)) { found = rival.rule }
+  }
+
+  found
 }

@@ -4,14 +4,16 @@ import ./gaps
 import ./lineup { Lineup }
 import ./series { Series, Span }
 
-// The airing of one episode, from its start up to its end.
-pub data Slot { episode: Int, from: Int, until: Int }
+// The airing of one episode.
+pub data Slot { episode: Int, from: Int, length: Int }
+
+pub spec fn Slot.until(self) -> Int { @from + @length }
 
 pub spec fn Slot.is_at(self, all: Airings, index: Int) -> Bool {
   0 <= index < all.count
     and @episode == all.episode_at(index)
     and @from == all.start_at(index)
-    and @until == @from + all.length
+    and @length == all.length
 }
 
 pub spec fn Slot.is_in(self, all: Airings) -> Bool {
@@ -20,7 +22,7 @@ pub spec fn Slot.is_in(self, all: Airings) -> Bool {
   claim if result {
     all.episode <= @episode <= all.episode_at(all.count - 1)
       and all.start <= @from <= all.start_at(all.count - 1)
-      and @until == @from + all.length
+      and @length == all.length
   }
 
   any index in 0..all.count { @is_at(all, index) }
@@ -32,7 +34,7 @@ pub spec fn Slot.is_among(self, groups: [Airings]) -> Bool {
 
 // Whether it lasts a minute or more, and the lineup is on in all of them.
 pub spec fn Slot.is_covered(self, lineup: Lineup) -> Bool {
-  @from < @until and every minute in @from..@until { lineup.covers(minute) }
+  @from < @until() and every minute in @from..@until() { lineup.covers(minute) }
 }
 
 // From the first start to the last end, or none if there are no airings.
@@ -40,7 +42,7 @@ pub fn extent(groups: [Airings]) -> Span? {
   claim (result is none) == groups.is_empty()
   claim every slot: Slot {
     if slot.is_among(groups) {
-      result is some(span) and span.from <= slot.from and slot.until <= span.until
+      result is some(span) and span.from <= slot.from and slot.until() <= span.until
     }
   }
 
@@ -126,9 +128,9 @@ fn first_in_group(all: Airings, lineup: Lineup) -> Slot? {
   }
 
   if all.length == 0 { return none }
-  opening = Slot { episode: all.episode, from: all.start, until: all.start + all.length }
+  opening = Slot { episode: all.episode, from: all.start, length: all.length }
   prove opening.is_at(all, 0)
-  free = gaps.first_silent_minute(lineup, Span { from: opening.from, until: opening.until })
+  free = gaps.first_silent_minute(lineup, Span { from: all.start, until: all.start + all.length })
     else return opening
 
   // If that minute is free in each later airing too, the whole group is settled at once.

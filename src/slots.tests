@@ -14,13 +14,13 @@ test "a billion airings that each keep a minute are passed over together" {
   rest = Series { ..most, from: 60_000_000_000, start: 29, length: 1 }
   expect first_covered([hourly], Lineup([most])) is none
   expect first_covered([hourly], Lineup([most, rest]))
-    == Slot { episode: 1_000_000_001, from: 60_000_000_000, until: 60_000_000_030 }
+    == Slot { episode: 1_000_000_001, from: 60_000_000_000, length: 30 }
 }
 
 fn listed(all: Airings) -> List<Slot> {
   List.filled_by(all.count, index => {
     from = all.start + index * all.step
-    Slot { episode: all.episode + index * all.episode_step, from, until: from + all.length }
+    Slot { episode: all.episode + index * all.episode_step, from, length: all.length }
   })
 }
 
@@ -50,8 +50,8 @@ test "agrees with looking at every minute of every airing" {
       .flat_map(each => listed(each))
       .filter(
         slot => first <= slot.episode <= last
-          and slot.from < slot.until
-          and not is_on[slot.from..slot.until].has(false)
+          and slot.length > 0
+          and not is_on[slot.from..slot.from + slot.length].has(false)
       )
 
     expect first_covered(between(groups, first, last), Lineup(all))

@@ -73,3 +73,43 @@ expect(check([
     "  Sat 0000-01-01 00:00 +08:00  clash: a overlaps itself",
     "  Sat 0000-01-01 00:00 +08:00  clash: b overlaps itself",
 ])
+
+# Ten years of a weekly grid in eight regions, with 50 repeats. Its 60 monthly specials each leave a
+# premiere one minute, which a news flash takes near the end.
+regions = "NSW VIC TAS ACT SA QLD NT WA".split()
+weekdays = "mon tue wed thu fri sat sun".split()
+slots = [(day, f"{start // 60:02}:{start % 60:02}") for day in weekdays for start in range(0, 1440, 30)]
+grid = ["period 2027-01-01 to 2036-12-31"]
+for region in regions:
+    grid += [line.replace("NSW", region) for line in sydney(2027, 2036)]
+grid.append("closedown night\ndaily\nat 00:00 to 06:00")
+for index, (day, time) in enumerate(slots):
+    if day == "sun" and time.startswith("02"):
+        continue
+    grid.append(f"show s{index}\nweekly on {day}\nfrom 2026-12-07\nat {time} for 30m")
+    if 200 <= index < 250:
+        grid.append(f"repeat of s{index - 200}")
+for index, (day, time) in enumerate(slots[:60]):
+    grid.append(f"show special{index}\nmonthly on first {day}\nat {time} for 29m\npriority 1")
+grid.append("show flash\nonce on 2036-12-01\nat 20:29 for 1m\npriority 2\nin WA")
+expect(check(grid), [
+    *(f"{region}: ok" for region in regions[:-1]),
+    "WA: 1 problem",
+    "  Sat 2036-12-06 00:00 +11:00  repeat: s240 airs episode 522,"
+    " which s40 lost to special40 on Mon 2036-12-01 20:00 +11:00",
+])
+
+# A daily premiere that keeps one minute on every day of the calendar but the last.
+expect(check([
+    "period 0000-01-01 to 9999-12-31",
+    *sydney(1, 9999),
+    "closedown rest\ndaily\nat 00:00 to 24:00",
+    "show serial\ndaily\nfrom 0000-01-01\nat 20:00 for 1h",
+    "show again\ndaily\nfrom 0000-01-01\nat 22:00 for 1h\nrepeat of serial",
+    "show news\ndaily\nat 20:00 for 59m\npriority 1",
+    "show flash\nonce on 9999-12-31\nat 20:59 for 1m\npriority 1",
+]), [
+    "NSW: 1 problem",
+    "  Fri 9999-12-31 22:00 +11:00  repeat: again airs episode 3652425,"
+    " which serial lost to news on Fri 9999-12-31 20:00 +11:00",
+])

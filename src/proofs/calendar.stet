@@ -101,3 +101,21 @@ proof fn runs_are_joined(runs: [Run], more: [Run], listed: [Int], added: [Int]) 
 pub proof fn dates_are_numbered(calendar: Calendar, window: Dates) {
   claim calendar.numbers(calendar.dates(window))
 }
+
+proof fn episodes_rise(calendar: Calendar, date: Int, later: Int) {
+  require calendar.from is some(from) and from <= date < later
+  decreases later - date
+  claim calendar.episode_on(date) + Int(calendar.falls_on(later)) <= calendar.episode_on(later)
+
+  prove calendar.episode_on(later) == calendar.episode_on(later - 1) + Int(calendar.falls_on(later))
+
+  if date < later - 1 { episodes_rise(calendar, date, later - 1) }
+}
+
+pub proof fn episode_has_one_date(calendar: Calendar, a: Int, b: Int) {
+  require calendar.from is not none, calendar.falls_on(a), calendar.falls_on(b)
+  require calendar.episode_on(a) == calendar.episode_on(b)
+  claim a == b
+
+  if a != b { episodes_rise(calendar, min(a, b), max(a, b)) }
+}

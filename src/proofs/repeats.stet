@@ -202,3 +202,57 @@ proof fn entry_is_numbered(entry: Entry) {
     }
   }
 }
+
+proof fn slot_is_as_written(entry: Entry, slot: Slot) {
+  require slot.is_among(entry.placement.airings)
+  claim 1 <= slot.episode <= entry.placement.dates.size
+  claim entry.placement.dates.get(slot.episode - 1) is some(date)
+    and slot.from == entry.rule.start_on(entry.clock, date)
+    and slot.until() == entry.rule.end_on(entry.clock, date)
+    and (entry.rule.calendar.from is none or is_date_of(entry, slot.episode, date))
+
+  claim every minute in slot.from..slot.until() { entry.rule.is_on(entry.clock, minute) }
+}
+
+proof fn airing_is_a_slot(all: Airings, episode: Int) {
+  require airs(all, episode)
+  claim starts_at(all, episode) >= all.start
+  claim every slot: Slot {
+    if slot.episode == episode
+        and slot.from == starts_at(all, episode)
+        and slot.length == all.length {
+      slot.is_in(all)
+    }
+  } by {
+    prove slot.is_at(all, position(all, episode))
+  }
+
+  unfold starts_at(all, episode)
+}
+
+proof fn lost_date_has_a_slot(rivals: Rivals, entry: Entry, episode: Int, instant: Int) {
+  require entry.rule.calendar.from is not none
+  require instant <= entry.period.until, has_started(entry, episode, instant)
+  require is_lost_episode(rivals.shows, entry, episode)
+
+  claim has_lost_slot(rivals.shows, entry, entry.placement.airings, episode)
+
+  starts_as_written(entry, episode, instant)
+  prove every each in entry.placement.airings {
+    every date: Int {
+      if airs(each, episode)
+          and starts_at(each, episode) <= instant
+          and is_date_of(entry, episode, date)
+          and is_lost(rivals.shows, entry, date) {
+        has_lost_slot(rivals.shows, entry, entry.placement.airings, episode)
+      }
+    }
+  } by {
+    airing_is_a_slot(each, episode)
+    slot = Slot { episode, from: starts_at(each, episode), length: each.length }
+    prove slot.is_in(each)
+    slot_is_as_written(entry, slot)
+    calendar.episode_has_one_date(entry.rule.calendar, date, entry.placement.dates[episode - 1])
+    prove is_lost_slot(rivals.shows, entry, slot)
+  }
+}
