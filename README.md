@@ -90,6 +90,11 @@ dates, and with the square of the number of shows and of their weekdays. The sea
 follows every airing of one cycle. So a feed that relies on rotations of 5, 7, 8, 9, 11 and 13 weeks,
 which take 6,900 years to come round together, takes about 3 s for each century of the period.
 
+Ten years of a half-hourly weekly grid in eight regions, with 50 repeats and 60 monthly specials,
+take under half a second. Premieres outside the period cost as much as a period that reached them,
+so one from the year 0001 takes that to about 7 s. Premieres that lose a different part from one
+airing to the next are judged one by one, at about a million a second.
+
 ## What's proved, and what's tested
 
 These are proved for every schedule on which the check returns. They start from the rules and clock

@@ -121,6 +121,20 @@ test "the most extreme schedules get a report, in which a repeat that ties isn't
   expect not text.contains("repeat:") and not text.contains("first overlaps again")
 }
 
+test "the most extreme premieres are lost to a show that has the same times" {
+  period = each("0000-01-01 to 9999-12-31", "9999-12-31 to 9999-12-31")
+  (before, after) = each(("+23:59", "-23:59"), ("-23:59", "+23:59"))
+  dates = each("daily; from 0000-01-01", "once on 0000-01-01", "once on 9999-12-31")
+  times = each("00:00 for 1m", "23:59 for 87658200h", "23:59 to 23:59")
+  expect checked([
+    "period {period}",
+    "region A; offset {before}; change 5000-01-01 00:00 to {after}",
+    "show first; {dates}; at {times}; priority 9223372036854775806",
+    "show rival; {dates}; at {times}; priority 9223372036854775807",
+    "show again; once on 9999-12-31; at 23:59 for 1m; repeat of first",
+  ]).contains("repeat: again airs episode 1, which first lost to rival on ")
+}
+
 test "a time that's skipped at the period's closing midnight is flagged" {
   expect checked([
     "period 2027-10-02 to 2027-10-02",

@@ -107,7 +107,7 @@ pub fn first_covered(groups: [Airings], lineup: Lineup) -> Slot? {
     if slot.is_covered(near) { near.covers(slot.from) }
   }
 
-  if near.series.is_empty() { return none }
+  if near.series.is_empty() or share_a_free_minute(groups, near) { return none }
   if groups is [only] { return first_in_group(only, near) }
 
   middle = groups.size / 2
@@ -117,6 +117,18 @@ pub fn first_covered(groups: [Airings], lineup: Lineup) -> Slot? {
   sooner = groups[middle..].filter(each => each.episode < found.episode)
   other = first_covered(sooner, near) else return found
   if other.episode < found.episode { other } else { found }
+}
+
+// Very long airings overlap each other, and halving them would leave the same series near each
+// half.
+fn share_a_free_minute(groups: [Airings], lineup: Lineup) -> Bool {
+  claim every slot: Slot {
+    if result and slot.is_among(groups) { not slot.is_covered(lineup) }
+  }
+
+  from = groups.map(each => each.start + (each.count - 1) * each.step).max() else return false
+  until = groups.map(each => each.start + each.length).min() else return false
+  gaps.first_silent_minute(lineup, Span { from, until }) is not none
 }
 
 fn first_in_group(all: Airings, lineup: Lineup) -> Slot? {

@@ -113,3 +113,13 @@ expect(check([
     "  Fri 9999-12-31 22:00 +11:00  repeat: again airs episode 3652425,"
     " which serial lost to news on Fri 9999-12-31 20:00 +11:00",
 ])
+
+# The longest premieres that there can be, each of which 120,000 specials interrupt.
+expect(check([
+    "period 0000-01-01 to 9999-12-31\nregion WA\noffset +08:00",
+    "show a\nmonthly on 1\nfrom 0000-01-01\nat 00:00 for 87658200h",
+    "show b\nmonthly on 2\nfrom 0000-01-01\nat 00:00 for 1h\npriority 1\nrepeat of a",
+]), [
+    "WA: 1 problem",
+    "  Tue 0000-02-01 00:00 +08:00  clash: a overlaps itself",
+])
