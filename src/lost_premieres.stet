@@ -76,17 +76,7 @@ pub fn first_lost(repeat: Entry, premiere: Entry, rivals: Rivals) -> LostPremier
       }
     }
   } by {
-    prove instant <= premiere.period.until
-    prove has_started(premiere, episode, instant)
-    prove is_lost_episode(rivals.shows, premiere, episode)
     lost_date_has_a_slot(rivals, premiere, episode, instant)
-    prove has_airing(repeat, episode, instant)
-    prove has_lost_slot(rivals.shows, premiere, premiere.placement.airings, episode)
-    prove every slot: Slot {
-      if slot.episode == episode and slot.is_among(premiere.placement.airings) {
-        has_airing(repeat, slot.episode, instant) and slot.is_among(premieres)
-      }
-    }
   }
 
   slot = try first_lost_slot(premiere, premieres, rivals)
@@ -153,7 +143,6 @@ fn first_lost_slot(entry: Entry, groups: [Airings], rivals: Rivals) -> Slot? {
     }
   } by {
     slot_is_as_written(entry, slot)
-    prove every minute in slot.from..slot.until() { whole.is_on(minute) }
   }
 
   slots.first_covered(groups, displacing)

@@ -79,9 +79,6 @@ fn part_between(all: Airings, first: Int, last: Int) -> Airings? {
     slot.is_in(part) == (slot.is_in(all) and first <= slot.episode <= last)
   } by {
     prove every index in 0..count { slot.is_at(part, index) == slot.is_at(all, before + index) }
-    prove every index in before..before + count {
-      slot.is_at(all, index) == slot.is_at(part, index - before)
-    }
   }
 
   part
@@ -99,13 +96,6 @@ pub fn first_covered(groups: [Airings], lineup: Lineup) -> Slot? {
   }
 
   near = lineup.near(try extent(groups))
-  prove every slot: Slot {
-    if slot.is_among(groups) { slot.is_covered(near) == slot.is_covered(lineup) }
-  }
-
-  prove every slot: Slot {
-    if slot.is_covered(near) { near.covers(slot.from) }
-  }
 
   if near.series.is_empty() or share_a_free_minute(groups, near) { return none }
   if groups is [only] { return first_in_group(only, near) }
@@ -141,7 +131,6 @@ fn first_in_group(all: Airings, lineup: Lineup) -> Slot? {
 
   if all.length == 0 { return none }
   opening = Slot { episode: all.episode, from: all.start, length: all.length }
-  prove opening.is_at(all, 0)
   free = gaps.first_silent_minute(lineup, Span { from: all.start, until: all.start + all.length })
     else return opening
 

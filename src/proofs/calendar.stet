@@ -107,8 +107,6 @@ proof fn episodes_rise(calendar: Calendar, date: Int, later: Int) {
   decreases later - date
   claim calendar.episode_on(date) + Int(calendar.falls_on(later)) <= calendar.episode_on(later)
 
-  prove calendar.episode_on(later) == calendar.episode_on(later - 1) + Int(calendar.falls_on(later))
-
   if date < later - 1 { episodes_rise(calendar, date, later - 1) }
 }
 

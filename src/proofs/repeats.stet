@@ -223,11 +223,7 @@ proof fn airing_is_a_slot(all: Airings, episode: Int) {
         and slot.length == all.length {
       slot.is_in(all)
     }
-  } by {
-    prove slot.is_at(all, position(all, episode))
   }
-
-  unfold starts_at(all, episode)
 }
 
 proof fn lost_date_has_a_slot(rivals: Rivals, entry: Entry, episode: Int, instant: Int) {
@@ -250,9 +246,7 @@ proof fn lost_date_has_a_slot(rivals: Rivals, entry: Entry, episode: Int, instan
   } by {
     airing_is_a_slot(each, episode)
     slot = Slot { episode, from: starts_at(each, episode), length: each.length }
-    prove slot.is_in(each)
     slot_is_as_written(entry, slot)
     calendar.episode_has_one_date(entry.rule.calendar, date, entry.placement.dates[episode - 1])
-    prove is_lost_slot(rivals.shows, entry, slot)
   }
 }
