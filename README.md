@@ -64,7 +64,7 @@ rest are optional.
 | `except DATE, DATE to DATE` | Dates on which it doesn't start. There can be several of these lines. |
 | `live from NSW` | Its dates and times are NSW's, and it's on at the same instant everywhere. Otherwise they're each region's own. |
 | `in SA, WA` | Only these regions air it. Otherwise all do. |
-| `priority 2` | Shows only. Two shows may overlap if their priorities differ, or only one has one. The larger goes out, and any priority outranks none. An airing that's left without a minute is lost. |
+| `priority 2` | Shows only. Two shows may overlap if their priorities differ, or only one has one. The larger goes out, and any priority outranks none. An airing is lost if higher ones take all its minutes. |
 | `repeat of NAME` | Shows only. Its nth airing repeats that show's nth, so both need a `from` or a `once`. |
 
 Keep each table of clock changes going to the end of the period. One that stops early gets no
@@ -110,10 +110,10 @@ tables that the file was read as, and stop at each region's list of findings.
 - So does every pair of shows that's on in the same minute with the same priority, and every show
   that overlaps itself, by the first such minute.
 - So does the first minute that has no show and no closedown.
-- So does each repeat that starts an episode before its premiere has, or whose premiere is outranked
-  in every minute, by the first such airing that starts in the period or runs into it.
+- So does each repeat that starts an episode before its premiere has, or whose premiere is lost, by
+  the first such airing that starts in the period or runs into it.
 - There are no false alarms: at each finding's time, there's a real problem of its kind. So shows
-  that are back to back, or whose priorities differ, never cause one.
+  that are back to back, or whose priorities differ, are never said to clash.
 - The findings are earliest first, and a schedule is clean exactly when no region has a problem.
 
 src/problems.stet says exactly what counts as each problem. More is proved of the searches behind
