@@ -17,6 +17,9 @@ None.
    sides of every clock change.
 7. A schedule with a line that can't be understood is refused, and never passed as clean.
 8. I'm never told that a premiere was lost in a region where even a minute of it went out.
+9. In a listing, every minute is in exactly one line of airtime, and I'm never shown a show in a
+   minute when it's off or outranked.
+10. Every lost airing that starts in the listed time is listed, and none of which a minute goes out.
 
 ## Other rules
 - A clash or a gap is reported only inside the period, and a show that begins before it counts from
@@ -57,3 +60,26 @@ None.
 - Dates are in the years 0000 to 9999, a length is from a minute to 10,000 years, and a priority is
   1 or more.
 - Only one mistake in a schedule is reported at a time, and then nothing is checked.
+
+## Rules of a listing
+- The listed time runs from the midnight that starts its first date to the one that ends its last,
+  on each region's own clock. A region whose clock skips all of it has no line of airtime.
+- Each minute goes to the airings that are on in it and that nothing outranks. So equals that a
+  higher show covers aren't listed as a clash, though the report has them.
+- A clash names each show once, in the file's order, so a show that overlaps only itself is named
+  alone. A minute with no show goes to the file's first closedown that's on, or else is a gap.
+- A line is a longest run of minutes with the same airing, the same clashing names, the same
+  closedown name, or a gap. Midnight and clock changes split nothing, and lengths are real time.
+- `show:` and `lost:` lines give the episode of a repeat, or of a show with a `from` line. `once on`
+  isn't a `from` line.
+- A `show:` line says how far `in` to its airing it starts and how much is `left`, whatever the
+  cause. Every line of every early airing of a repeat is marked `early`.
+- A `lost:` line is at the airing's start, so one that began before the listed time has none. It
+  names the same show as for a lost premiere.
+- The `clock:` lines are the findings for a period of just the listed dates, so one can be outside
+  the listed time.
+- Lines are earliest first. At the same time come `clock:` lines in the report's order, then the
+  airtime's line, then `lost:` lines in the file's order.
+- A listing exits with 0 whatever it shows. It's refused for a date that's malformed or outside the
+  period, a last date before the first, or an unknown region. So is `--through` or `--region`
+  without `--list`.
