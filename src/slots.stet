@@ -9,6 +9,8 @@ pub data Slot { episode: Int, from: Int, length: Int }
 
 pub spec fn Slot.until(self) -> Int { @from + @length }
 
+pub fn Slot.end(self) -> Int { @from + @length }
+
 pub spec fn Slot.is_at(self, all: Airings, index: Int) -> Bool {
   0 <= index < all.count
     and @episode == all.episode_at(index)
@@ -82,6 +84,22 @@ fn part_between(all: Airings, first: Int, last: Int) -> Airings? {
   }
 
   part
+}
+
+// The airings from index `first` up to `until`, one by one.
+pub fn in_range(all: Airings, first: Int, until: Int) -> List<Slot> {
+  var found = List<Slot>()
+  for index in max(first, 0)..min(until, all.count) {
+    from = all.start + index * all.step
+    found.push(Slot { episode: all.episode + index * all.episode_step, from, length: all.length })
+  }
+
+  found
+}
+
+// How many of the airings start before this minute.
+pub fn count_before(all: Airings, minute: Int) -> Int {
+  (minute - all.start).ceil_div(all.step).clamp(0, all.count)
 }
 
 // Returns the first episode whose whole airing the lineup covers.
