@@ -26,7 +26,8 @@ pub fn read_rule(block: Block, region_names: [Text]) -> Rule {
 
   calendar = parse_calendar.read_calendar(block)
   (start, end) = read_times(block.only_line(["at"]) else fail block.lacks("`at`"))
-  var rule = Rule { kind, name, calendar, start, end }
+  has_from_line = block.only_line(["from"]) is not none
+  var rule = Rule { kind, name, calendar, start, end, has_from_line }
 
   if block.only_line(["live"]) is some(line) {
     [_, "from", region] = line.words else fail line.expected("`live from REGION`")

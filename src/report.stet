@@ -72,9 +72,12 @@ fn Report.add(edit self, feed: Feed, findings: [Finding]) {
   @is_clean = false
   @text.add("{feed.region}: {findings.size.with_noun("problem", "problems")}\n")
   for finding in findings {
-    when = civil.instant_text(finding.instant, feed.clock.offset_at(finding.instant))
-    @text.add("  {when}  {finding.kind.name}: {finding.detail}\n")
+    @text.add(line_text(feed, finding.instant, finding.kind.name, finding.detail))
   }
+}
+
+pub fn line_text(feed: Feed, instant: Int, kind: Str, detail: Str) -> Text {
+  "  {civil.instant_text(instant, feed.clock.offset_at(instant))}  {kind}: {detail}\n"
 }
 
 fn all_clock_findings(region: Str, entries: [Entry]) -> List<Finding> {

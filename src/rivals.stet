@@ -52,7 +52,7 @@ pub fn Rivals.new(shows: [Entry], premieres: [Airings]) -> Rivals {
   Rivals { shows: proof_only(shows), span, entries }
 }
 
-fn is_above(rival: Rule, rule: Rule) -> Bool {
+pub fn is_above(rival: Rule, rule: Rule) -> Bool {
   match (rival.priority, rule.priority) {
     (none, _) => false
     (some(_), none) => true

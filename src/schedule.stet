@@ -18,7 +18,8 @@ pub data Rule {
   live_from: Text? = none,      // the region whose clock it follows, if not each feed's own
   regions: List<Text>? = none,  // none for all of them
   priority: Int? = none,
-  repeat_of: Text? = none,  // the show that premieres its episodes
+  repeat_of: Text? = none,      // the show that premieres its episodes
+  has_from_line: Bool = false,  // `once on` also sets the calendar's `from`
 }
   where 0 <= start < day,
     match end {

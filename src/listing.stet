@@ -1,0 +1,51 @@
+// Words a region's running order.
+import ./airtime { Stretch }
+import ./calendar { Dates }
+import ./civil
+import ./feed { Feed }
+import ./playout { Booking }
+import ./report
+import ./schedule { Schedule }
+
+data Line { instant: Int, kind: Str, detail: Text }
+
+// The region's heading, and its lines for these dates.
+pub fn text(schedule: Schedule, dates: Dates, region: Str) -> Text {
+  feed = Feed(Schedule { ..schedule, period: dates }, region)
+  lines = airtime.stretches(feed).map(stretch => airtime_line(feed, stretch))
+
+  var listed = "{region}:\n"
+  for line in lines {
+    listed.add(report.line_text(feed, line.instant, line.kind, line.detail))
+  }
+
+  listed
+}
+
+fn airtime_line(feed: Feed, stretch: Stretch) -> Line {
+  length = civil.length_text(stretch.until - stretch.from)
+  (kind, detail) = match stretch.air {
+    :show(booking) => ("show", "{title(feed, booking)} for {length}{cuts(stretch, booking)}")
+    :clash(shows) =>
+      ("clash", "{shows.map(show => feed.shows[show].rule.name).join(", ")} for {length}")
+    :closedown(closedown) => ("closedown", "{feed.closedowns[closedown].rule.name} for {length}")
+    :gap => ("gap", "nothing is on for {length}")
+  }
+
+  Line { instant: stretch.from, kind, detail }
+}
+
+fn title(feed: Feed, booking: Booking) -> Text {
+  rule = feed.shows[booking.entry].rule
+  is_numbered = rule.has_from_line or rule.repeat_of is not none
+  if is_numbered { "{rule.name} episode {booking.slot.episode}" } else { rule.name }
+}
+
+// How much of the airing is before the stretch, and how much after it.
+fn cuts(stretch: Stretch, booking: Booking) -> Text {
+  var words = ""
+  (before, after) = (stretch.from - booking.slot.from, booking.slot.end() - stretch.until)
+  if before > 0 { words.add(", {civil.length_text(before)} in") }
+  if after > 0 { words.add(", {civil.length_text(after)} left") }
+  words
+}

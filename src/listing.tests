@@ -1,0 +1,65 @@
+import ./parse
+
+const nsw = "region NSW; offset +11:00; change 2027-04-04 03:00 to +10:00;"
+  + "change 2027-10-03 02:00 to +11:00"
+
+// Lists the first region for the whole period, without the heading. Lines are separated by
+// semicolons.
+fn listed(period: Str, blocks: [Str]) -> List<Text> {
+  schedule = parse.parse("period {period}; {blocks.join(";")}".replace(";", "\n"))
+  all = text(schedule, schedule.period, schedule.regions.keys()[0])
+  all.lines()[1..].map(line => copy line.trim())
+}
+
+const monday = "2027-06-07 to 2027-06-07"
+
+test "a show says how much of its airing is before and after each line" {
+  expect listed(monday, [
+    nsw,
+    "show music; daily; at 05:00 for 24h",
+    "show news; daily; at 19:00 for 30m; priority 1",
+  ])
+    == [
+      "Mon 2027-06-07 00:00 +10:00  show: music for 5h, 19h in",
+      "Mon 2027-06-07 05:00 +10:00  show: music for 14h, 10h left",
+      "Mon 2027-06-07 19:00 +10:00  show: news for 30m",
+      "Mon 2027-06-07 19:30 +10:00  show: music for 4h30m, 14h30m in, 5h left",
+    ]
+}
+
+test "a `from` line numbers a show's episodes, and `once on` doesn't" {
+  expect listed(monday, [
+    nsw,
+    "show a; once on 2027-06-07; at 00:00 for 12h",
+    "show b; daily; from 2027-06-07; through 2027-06-07; at 12:00 for 6h",
+    "show c; once on 2027-06-07; at 18:00 for 6h; repeat of a",
+  ])
+    == [
+      "Mon 2027-06-07 00:00 +10:00  show: a for 12h",
+      "Mon 2027-06-07 12:00 +10:00  show: b episode 1 for 6h",
+      "Mon 2027-06-07 18:00 +10:00  show: c episode 1 for 6h",
+    ]
+}
+
+test "a clash is one line for as long as it has the same names, in the file's order" {
+  expect listed(monday, [
+    nsw,
+    "show z; daily; at 12:00 for 24h",
+    "show a; daily; at 06:00 for 30h",
+    "show low; daily; at 00:00 to 24:00; in WA",
+    "region WA; offset +08:00",
+  ]) == ["Mon 2027-06-07 00:00 +10:00  clash: z, a for 24h"]
+}
+
+test "midnight and clock changes split nothing, and lengths are real time" {
+  expect listed("2027-04-03 to 2027-04-05", [nsw, "closedown off; daily; at 00:00 to 24:00"])
+    == ["Sat 2027-04-03 00:00 +11:00  closedown: off for 73h"]
+  expect listed("2027-10-02 to 2027-10-04", [nsw])
+    == ["Sat 2027-10-02 00:00 +10:00  gap: nothing is on for 71h"]
+}
+
+test "a date that the clock skips altogether has no airtime" {
+  samoa = "region Samoa; offset -10:00; change 2011-12-30 00:00 to +14:00"
+  expect listed("2011-12-30 to 2011-12-30", [samoa, "show a; once on 2011-12-29; at 12:00 for 48h"])
+    .is_empty()
+}
