@@ -151,7 +151,7 @@ test "a repeat before a lost slot gives its lead, and a lost repeat is still ear
 
 test "a reader that goes away ends the tool with 141" with scenarios {
   with_tool(() => {
-    process = start_command("clean")
+    process = start_command(each("clean", "--list 2027-01-01 clean"))
     process.close_output()
     expect process.wait_for_exit(1m) == 141
   })
@@ -177,5 +177,120 @@ test "the example in README.md" with scenarios {
     write_file("network.txt", network)
     expect run_command("network.txt")
       == CommandResult { exit_code: 1, stdout: "{network_report}\n" }
+  })
+}
+
+const budget_night = """
+  period 2027-05-01 to 2027-05-31
+  region NSW
+    offset +10:00
+  region SA
+    offset +09:30
+  closedown night
+    daily
+    at 00:00 to 06:00
+  show magazine
+    daily
+    at 06:00 to 24:00
+  show news
+    weekly on mon-fri
+    at 19:00 for 30m
+    priority 2
+  show drama
+    weekly on tue
+    from 2027-05-04
+    at 20:30 for 1h
+    priority 1
+  show budget
+    once on 2027-05-11
+    at 19:30 for 2h
+    live from NSW
+    priority 3
+  """
+
+fn listed(lines: Str) -> CommandResult { CommandResult { stdout: "{lines}\n" } }
+
+test "a listing has each region, and exits with 0 whatever it shows" with scenarios {
+  with_tool(() => {
+    input = "{clean}\nshow news\ndaily\nat 00:00 to 24:00\nin WA"
+    expect run_command("--list 2027-12-31", input: input) == listed("""
+      QLD:
+        Fri 2027-12-31 00:00 +10:00  show: music for 24h
+      WA:
+        Fri 2027-12-31 00:00 +08:00  clash: music, news for 24h
+      """)
+  })
+}
+
+test "a listing that can't be given is refused, with what was wrong" with scenarios {
+  with_tool(() => {
+    outside = "is outside the period, 2027-05-01 to 2027-05-31"
+    (options, message) = each(
+      ("--list 2027-05-30 --through 2027-06-01", "2027-06-01 {outside}"),
+      ("--list 2027-04-30 --through 2027-05-01", "2027-04-30 {outside}"),
+      ("--list 2027-06-01", "2027-06-01 {outside}"),
+      ("--list 2027-05-11 --region TAS", "`TAS` isn't a region"),
+      ("--list 2027-02-30", "--list: `2027-02-30` isn't a date such as 2027-03-31"),
+      (
+        "--list 2027-05-11 --through 2027-5-12",
+        "--through: `2027-5-12` isn't a date such as 2027-03-31",
+      ),
+      (
+        "--list 2027-05-11 --through 2027-05-10",
+        "--through 2027-05-10 is before --list 2027-05-11",
+      ),
+      ("--through 2027-05-11", "--through needs --list"),
+      ("--region SA", "--region needs --list"),
+      ("--region SA --through 2027-05-11", "--through and --region need --list"),
+    )
+
+    write_file("may", budget_night)
+    expect run_command("{options} may") == refused(message)
+  })
+}
+
+test "a schedule with a mistake isn't listed" with scenarios {
+  with_tool(() => {
+    write_file("typo", "{clean}\n  prority 2")
+    expect run_command("--list 2027-01-01 typo")
+      == refused("typo:9: `prority` isn't a line that a show can have")
+  })
+}
+
+test "the first closedown that's on is named, and a show can clash alone" with scenarios {
+  with_tool(() => {
+    input = """
+      period 2027-06-01 to 2027-06-30
+      region WA
+        offset +08:00
+      closedown works
+        once on 2027-06-07
+        at 02:00 to 04:00
+      closedown night
+        daily
+        at 00:00 to 06:00
+      show telethon
+        weekly on mon, tue
+        at 05:00 for 25h
+      show kids
+        once on 2027-06-07
+        at 07:00 for 1h
+        in NT
+      region NT
+        offset +09:30
+      """
+
+    write_file("schedule.txt", input)
+    expect run_command("--list 2027-06-07 --through 2027-06-09 --region WA schedule.txt")
+      == listed("""
+        WA:
+          Mon 2027-06-07 00:00 +08:00  closedown: night for 2h
+          Mon 2027-06-07 02:00 +08:00  closedown: works for 2h
+          Mon 2027-06-07 04:00 +08:00  closedown: night for 1h
+          Mon 2027-06-07 05:00 +08:00  show: telethon for 24h, 1h left
+          Tue 2027-06-08 05:00 +08:00  clash: telethon for 1h
+          Tue 2027-06-08 06:00 +08:00  show: telethon for 24h, 1h in
+          Wed 2027-06-09 06:00 +08:00  gap: nothing is on for 18h
+        """)
   })
 }

@@ -46,4 +46,6 @@ expect_exit 2 "$PROGRAM" schedule schedule
 if [ -e /dev/full ]; then
   expect_exit 3 sh -c '"$PROGRAM" schedule > /dev/full'
   expect_text err 'the report is incomplete'
+  expect_exit 3 sh -c '"$PROGRAM" --list 2027-01-01 schedule > /dev/full'
+  expect_text err 'the listing is incomplete'
 fi
