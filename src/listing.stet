@@ -12,7 +12,13 @@ data Line { instant: Int, kind: Str, detail: Text }
 // The region's heading, and its lines for these dates.
 pub fn text(schedule: Schedule, dates: Dates, region: Str) -> Text {
   feed = Feed(Schedule { ..schedule, period: dates }, region)
-  lines = airtime.stretches(feed).map(stretch => airtime_line(feed, stretch))
+  stretches = airtime.stretches(feed)
+
+  // The sort is stable, so lines that have the same time stay in this order.
+  var lines = report.clock_findings_in(feed)
+    .map(finding => Line { instant: finding.instant, kind: "clock", detail: finding.detail })
+  for stretch in stretches { lines.push(airtime_line(feed, stretch)) }
+  lines.sort_by_int(line => line.instant)
 
   var listed = "{region}:\n"
   for line in lines {

@@ -63,3 +63,19 @@ test "a date that the clock skips altogether has no airtime" {
   expect listed("2011-12-30 to 2011-12-30", [samoa, "show a; once on 2011-12-29; at 12:00 for 48h"])
     .is_empty()
 }
+
+test "a clock line can be outside the listed time, and ties are in the report's order" {
+  expect listed("2027-10-02 to 2027-10-02", [
+    nsw,
+    "show late; once on 2027-10-02; at 23:00 to 02:30",
+    "closedown early; once on 2027-10-02; at 22:00 to 02:45",
+    "show next-day; once on 2027-10-03; at 02:30 for 1h",
+  ])
+    == [
+      "Sat 2027-10-02 00:00 +10:00  gap: nothing is on for 22h",
+      "Sat 2027-10-02 22:00 +10:00  closedown: early for 1h",
+      "Sat 2027-10-02 23:00 +10:00  show: late for 1h, 2h left",
+      "Sun 2027-10-03 03:00 +11:00  clock: early ends at 2027-10-03 02:45, which is skipped in NSW",
+      "Sun 2027-10-03 03:00 +11:00  clock: late ends at 2027-10-03 02:30, which is skipped in NSW",
+    ]
+}

@@ -294,3 +294,59 @@ test "the first closedown that's on is named, and a show can clash alone" with s
         """)
   })
 }
+
+const two_clocks = """
+  period 2027-01-01 to 2027-12-31
+  region NSW
+    offset +11:00
+    change 2027-04-04 03:00 to +10:00
+    change 2027-10-03 02:00 to +11:00
+  region QLD
+    offset +10:00
+  show overnight
+    daily
+    at 00:00 for 6h
+  show magazine
+    daily
+    at 06:00 to 24:00
+  show sky
+    monthly on first sun
+    at 02:30 for 1h
+    live from NSW
+    priority 1
+  """
+
+test "a listing flags a time that occurs twice, in each region that airs it" with scenarios {
+  with_tool(() => {
+    expect run_command("--list 2027-04-04", input: two_clocks) == listed("""
+      NSW:
+        Sun 2027-04-04 00:00 +11:00  show: overnight for 2h30m, 3h30m left
+        Sun 2027-04-04 02:30 +11:00  clock: sky starts at 2027-04-04 02:30, which occurs twice in NSW
+        Sun 2027-04-04 02:30 +11:00  show: sky for 1h
+        Sun 2027-04-04 02:30 +10:00  show: overnight for 2h30m, 3h30m in
+        Sun 2027-04-04 05:00 +10:00  gap: nothing is on for 1h
+        Sun 2027-04-04 06:00 +10:00  show: magazine for 18h
+      QLD:
+        Sun 2027-04-04 00:00 +10:00  show: overnight for 1h30m, 4h30m left
+        Sun 2027-04-04 01:30 +10:00  clock: sky starts at 2027-04-04 02:30, which occurs twice in NSW
+        Sun 2027-04-04 01:30 +10:00  show: sky for 1h
+        Sun 2027-04-04 02:30 +10:00  show: overnight for 3h30m, 2h30m in
+        Sun 2027-04-04 06:00 +10:00  show: magazine for 18h
+      """)
+  })
+}
+
+test "a listing flags a skipped time, in just the region that's named" with scenarios {
+  with_tool(() => {
+    expect run_command("--list 2027-10-03 --through 2027-10-03 --region NSW", input: two_clocks)
+      == listed("""
+        NSW:
+          Sun 2027-10-03 00:00 +10:00  show: overnight for 2h, 4h left
+          Sun 2027-10-03 03:00 +11:00  clock: sky starts at 2027-10-03 02:30, which is skipped in NSW
+          Sun 2027-10-03 03:00 +11:00  show: sky for 1h
+          Sun 2027-10-03 04:00 +11:00  show: overnight for 2h, 3h in, 1h left
+          Sun 2027-10-03 06:00 +11:00  clash: overnight, magazine for 1h
+          Sun 2027-10-03 07:00 +11:00  show: magazine for 17h, 1h in
+        """)
+  })
+}

@@ -10,9 +10,9 @@ import ./repeats
 import ./rivals { Rivals }
 import ./schedule { Schedule }
 
-type Kind = clock | clash | gap | repeat
+pub type Kind = clock | clash | gap | repeat
 
-data Finding { instant: Int, kind: Kind, detail: Text }
+pub data Finding { instant: Int, kind: Kind, detail: Text }
 
 pub data Report { text: Text = "", is_clean: Bool = true }
 
@@ -53,6 +53,13 @@ fn findings_in(feed: Feed) -> List<Finding> {
 
   prove sorted.is_empty() or has_problem(feed, sorted[0].kind, sorted[0].instant)
   sorted
+}
+
+// Just the findings on the clocks, in the report's order.
+pub fn clock_findings_in(feed: Feed) -> List<Finding> {
+  earliest_first(
+    all_clock_findings(feed.region, feed.shows) + all_clock_findings(feed.region, feed.closedowns)
+  )
 }
 
 fn earliest_first(findings: [Finding]) -> List<Finding> {
