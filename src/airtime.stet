@@ -6,6 +6,22 @@ import ./rivals
 // Shows and closedowns are given by their positions in the feed.
 pub type Air = show(Booking) | clash(List<Int>) | closedown(Int) | gap
 
+pub fn Air.has_show(self, show: Int) -> Bool {
+  match self {
+    :show(booking) => booking.entry == show
+    :clash(shows) => shows.has(show)
+    :closedown(_) | :gap => false
+  }
+}
+
+pub fn Air.first_show(self) -> Int? {
+  match self {
+    :show(booking) => booking.entry
+    :clash(shows) => shows.first()
+    :closedown(_) | :gap => none
+  }
+}
+
 // A longest run of minutes that have the same on air.
 pub data Stretch { from: Int, until: Int, air: Air }
 

@@ -3,6 +3,7 @@ import ./airtime { Stretch }
 import ./calendar { Dates }
 import ./civil
 import ./feed { Feed }
+import ./losses { Loss }
 import ./playout { Booking }
 import ./report
 import ./schedule { Schedule }
@@ -18,6 +19,7 @@ pub fn text(schedule: Schedule, dates: Dates, region: Str) -> Text {
   var lines = report.clock_findings_in(feed)
     .map(finding => Line { instant: finding.instant, kind: "clock", detail: finding.detail })
   for stretch in stretches { lines.push(airtime_line(feed, stretch)) }
+  for loss in losses.in_period(feed, stretches) { lines.push(lost_line(feed, loss)) }
   lines.sort_by_int(line => line.instant)
 
   var listed = "{region}:\n"
@@ -39,6 +41,11 @@ fn airtime_line(feed: Feed, stretch: Stretch) -> Line {
   }
 
   Line { instant: stretch.from, kind, detail }
+}
+
+fn lost_line(feed: Feed, loss: Loss) -> Line {
+  detail = "{title(feed, loss.booking)} to {feed.shows[loss.lost_to].rule.name}"
+  Line { instant: loss.booking.slot.from, kind: "lost", detail }
 }
 
 fn title(feed: Feed, booking: Booking) -> Text {

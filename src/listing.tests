@@ -79,3 +79,37 @@ test "a clock line can be outside the listed time, and ties are in the report's 
       "Sun 2027-10-03 03:00 +11:00  clock: late ends at 2027-10-03 02:30, which is skipped in NSW",
     ]
 }
+
+fn lost(period: Str, blocks: [Str]) -> List<Text> {
+  listed(period, blocks).filter(line => line.contains("lost: "))
+}
+
+test "lost lines follow the airtime's in the file's order, and name the first of equals" {
+  expect listed(monday, [
+    nsw,
+    "show z; daily; from 2027-06-01; at 00:00 for 1h",
+    "show a; daily; at 00:00 for 2h; priority 1",
+    "show second-on; daily; at 00:00 to 24:00; priority 2",
+    "show first-on; daily; at 12:00 to 12:00; priority 2",
+  ])
+    == [
+      "Mon 2027-06-07 00:00 +10:00  clash: second-on, first-on for 24h",
+      "Mon 2027-06-07 00:00 +10:00  lost: z episode 7 to second-on",
+      "Mon 2027-06-07 00:00 +10:00  lost: a to second-on",
+    ]
+}
+
+test "an airing is judged to its end, however far past the period that is" {
+  final = "show final; once on 2027-06-07; at 23:00 for 241h"
+  marathon = "show marathon; daily; at 00:00 to 24:00; priority 1"
+  expect lost(monday, [nsw, final, "{marathon}; through 2027-06-17"])
+    == ["Mon 2027-06-07 23:00 +10:00  lost: final to marathon"]
+  expect lost(monday, [nsw, final, "{marathon}; through 2027-06-16"]).is_empty()
+}
+
+test "an airing that starts before the listed time, or that the clock skips, has no lost line" {
+  vigil = "show vigil; daily; at 00:00 to 24:00; priority 1"
+  expect lost(monday, [nsw, vigil, "show late; once on 2027-06-06; at 23:59 for 1h"]).is_empty()
+  expect lost("2027-10-03 to 2027-10-03", [nsw, vigil, "show owl; daily; at 02:10 to 02:50"])
+    .is_empty()
+}

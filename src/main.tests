@@ -350,3 +350,75 @@ test "a listing flags a skipped time, in just the region that's named" with scen
         """)
   })
 }
+
+test "a listing shows what each region loses on budget night" with scenarios {
+  with_tool(() => {
+    write_file("schedule.txt", budget_night)
+    expect run_command("--list 2027-05-11 schedule.txt") == listed("""
+      NSW:
+        Tue 2027-05-11 00:00 +10:00  closedown: night for 6h
+        Tue 2027-05-11 06:00 +10:00  show: magazine for 13h, 5h left
+        Tue 2027-05-11 19:00 +10:00  show: news for 30m
+        Tue 2027-05-11 19:30 +10:00  show: budget for 2h
+        Tue 2027-05-11 20:30 +10:00  lost: drama episode 2 to budget
+        Tue 2027-05-11 21:30 +10:00  show: magazine for 2h30m, 15h30m in
+      SA:
+        Tue 2027-05-11 00:00 +09:30  closedown: night for 6h
+        Tue 2027-05-11 06:00 +09:30  show: magazine for 13h, 5h left
+        Tue 2027-05-11 19:00 +09:30  show: budget for 2h
+        Tue 2027-05-11 19:00 +09:30  lost: news to budget
+        Tue 2027-05-11 21:00 +09:30  show: drama episode 2 for 30m, 30m in
+        Tue 2027-05-11 21:30 +09:30  show: magazine for 2h30m, 15h30m in
+      """)
+  })
+}
+
+test "an airing that keeps a minute after the period isn't lost" with scenarios {
+  with_tool(() => {
+    input = """
+      period 2027-06-01 to 2027-06-01
+      region WA
+        offset +08:00
+      show music
+        daily
+        at 05:00 for 24h
+      show quiz
+        daily
+        at 19:00 for 1h
+        priority 1
+      show news
+        daily
+        at 19:00 for 30m
+        priority 1
+      show address
+        once on 2027-06-01
+        at 19:00 for 10m
+        priority 2
+      show film
+        daily
+        at 23:00 for 2h1m
+        priority 1
+      show talk
+        once on 2027-06-01
+        at 23:30 for 1h30m
+        priority 2
+      show tennis
+        once on 2027-06-01
+        at 22:00 to 01:00
+        priority 3
+      """
+
+    expect run_command("--list 2027-06-01", input: input) == listed("""
+      WA:
+        Tue 2027-06-01 00:00 +08:00  show: film for 1h1m, 1h in
+        Tue 2027-06-01 01:01 +08:00  show: music for 3h59m, 20h1m in
+        Tue 2027-06-01 05:00 +08:00  show: music for 14h, 10h left
+        Tue 2027-06-01 19:00 +08:00  show: address for 10m
+        Tue 2027-06-01 19:10 +08:00  clash: quiz, news for 20m
+        Tue 2027-06-01 19:30 +08:00  show: quiz for 30m, 30m in
+        Tue 2027-06-01 20:00 +08:00  show: music for 2h, 15h in, 7h left
+        Tue 2027-06-01 22:00 +08:00  show: tennis for 2h, 1h left
+        Tue 2027-06-01 23:30 +08:00  lost: talk to tennis
+      """)
+  })
+}

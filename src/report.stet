@@ -9,6 +9,7 @@ import ./gaps
 import ./repeats
 import ./rivals { Rivals }
 import ./schedule { Schedule }
+import ./slots
 
 pub type Kind = clock | clash | gap | repeat
 
@@ -166,7 +167,7 @@ fn repeat_findings(feed: Feed) -> List<Finding> {
 
   claim every show in feed.shows { has_early_repeat(result, feed, show) }
 
-  rivals = Rivals(feed.shows, feed.shows.flat_map(show => repeated_by(feed, show)))
+  rivals = Rivals(feed.shows, slots.extent(feed.shows.flat_map(show => repeated_by(feed, show))))
   feed.shows.filter_map(show => repeat_finding(feed, show, rivals))
 }
 

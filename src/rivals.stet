@@ -1,10 +1,8 @@
 // The shows that can take another's airtime.
-import ./airings { Airings }
 import ./feed { Entry }
 import ./lineup { Lineup }
 import ./schedule { Rule }
 import ./series { Series, Span }
-import ./slots
 
 spec fn outranks(rival: Rule, rule: Rule) -> Bool {
   rival.priority is some(higher) and if rule.priority is some(lower) { higher > lower }
@@ -39,11 +37,10 @@ pub type Rivals { pub readonly shows: ProofOnly<List<Entry>>, span: Span?, entri
 
 spec fn is_same_show(a: Entry, b: Entry) -> Bool { a.rule == b.rule and a.clock == b.clock }
 
-// Places the shows from the first of these premieres to the last.
-pub fn Rivals.new(shows: [Entry], premieres: [Airings]) -> Rivals {
+// Places the shows over the span of the airings that are to be judged, if there are any.
+pub fn Rivals.new(shows: [Entry], span: Span?) -> Rivals {
   claim result.shows == shows
 
-  span = slots.extent(premieres)
   entries: List<Entry> = match span {
     some(all) => shows.filter(show => show.rule.priority is not none).map(show => show.over(all))
     none => []

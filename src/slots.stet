@@ -102,6 +102,30 @@ pub fn count_before(all: Airings, minute: Int) -> Int {
   (minute - all.start).ceil_div(all.step).clamp(0, all.count)
 }
 
+pub fn starting_in(all: Airings, span: Span) -> List<Slot> {
+  in_range(all, count_before(all, span.from), count_before(all, span.until))
+}
+
+// From the first start to the last end, or none if there are no slots.
+pub fn span_of(slots: [Slot]) -> Span? {
+  Span {
+    from: try slots.map(slot => slot.from).min(),
+    until: try slots.map(slot => slot.end()).max(),
+  }
+}
+
+// Returns each slot that the lineup wholly covers. It halves them, as `first_covered` does.
+pub fn all_covered(slots: [Slot], lineup: Lineup) -> List<Slot> {
+  span = span_of(slots) else return []
+  near = lineup.near(span)
+  if near.series.is_empty() { return [] }
+  if gaps.first_silent_minute(near, span) is none { return slots.filter(slot => slot.length > 0) }
+  if slots.size == 1 { return [] }
+
+  middle = slots.size / 2
+  all_covered(slots[..middle], near) + all_covered(slots[middle..], near)
+}
+
 // Returns the first episode whose whole airing the lineup covers.
 //
 // It halves the groups, so that each is only compared with the series that are near it.

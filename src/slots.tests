@@ -56,5 +56,7 @@ test "agrees with looking at every minute of every airing" {
 
     expect first_covered(between(groups, first, last), Lineup(all))
       == covered.min_by(slot => slot.episode)
+    expect all_covered(between(groups, first, last).flat_map(each => listed(each)), Lineup(all))
+      == covered
   }
 }

@@ -1,0 +1,66 @@
+// The airings that higher priorities wholly take.
+import ./airtime { Stretch }
+import ./feed { Entry, Feed }
+import ./playout { Booking }
+import ./rivals { Rivals }
+import ./slots
+
+// `lost_to` is the position of the show that goes out as the airing would have started.
+pub data Loss { booking: Booking, lost_to: Int }
+
+// Returns the lost airings that start in the feed's period, in the order of its shows.
+pub fn in_period(feed: Feed, stretches: [Stretch]) -> List<Loss> {
+  unaired = starting_in(feed).filter(booking => is_unaired(stretches, booking))
+
+  // The stretches stop with the period, so other shows are placed for those that run past it.
+  overruns = lost_among(feed.shows, unaired.filter(each => each.slot.end() > feed.period.until))
+  unaired
+    .filter(each => each.slot.end() <= feed.period.until or overruns.has(each))
+    .map(booking => Loss { booking, lost_to: first_show_at(stretches, booking.slot.from) })
+}
+
+fn starting_in(feed: Feed) -> List<Booking> {
+  var bookings = List<Booking>()
+  for entry, show in feed.shows {
+    for slot in show.placement.airings.flat_map(all => slots.starting_in(all, feed.period)) {
+      bookings.push(Booking { entry, slot })
+    }
+  }
+
+  bookings
+}
+
+fn position_of(stretches: [Stretch], minute: Int) -> Int {
+  stretches.partition_point(stretch => stretch.until <= minute)
+}
+
+// Whether the airing lasts a minute or more, and its show is in none of the stretches that it
+// meets.
+fn is_unaired(stretches: [Stretch], booking: Booking) -> Bool {
+  for stretch in stretches[position_of(stretches, booking.slot.from)..] {
+    if stretch.from >= booking.slot.end() { break }
+    if stretch.air.has_show(booking.entry) { return false }
+  }
+
+  booking.slot.length > 0
+}
+
+fn first_show_at(stretches: [Stretch], minute: Int) -> Int {
+  stretches[position_of(stretches, minute)].air.first_show()
+    else panic("a rival is on all through a lost airing")
+}
+
+// Returns those of these airings that are lost, wherever in time they are.
+pub fn lost_among(shows: [Entry], bookings: [Booking]) -> Set<Booking> {
+  rivals = Rivals(shows, slots.span_of(bookings.map(booking => booking.slot)))
+  var lost = Set<Booking>()
+  for entry, own in bookings.group_by(booking => booking.entry) {
+    own_slots = own.map(booking => booking.slot)
+    whole = shows[entry].over(slots.span_of(own_slots) else panic("a group isn't empty"))
+    for slot in slots.all_covered(own_slots, rivals.against(whole)) {
+      lost.add(Booking { entry, slot })
+    }
+  }
+
+  lost
+}
