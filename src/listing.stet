@@ -5,6 +5,7 @@ import ./civil
 import ./feed { Feed }
 import ./losses { Loss }
 import ./playout { Booking }
+import ./repeats
 import ./report
 import ./schedule { Schedule }
 
@@ -14,11 +15,14 @@ data Line { instant: Int, kind: Str, detail: Text }
 pub fn text(schedule: Schedule, dates: Dates, region: Str) -> Text {
   feed = Feed(Schedule { ..schedule, period: dates }, region)
   stretches = airtime.stretches(feed)
+  shown =
+    stretches.filter_map(stretch => if stretch.air is :show(booking) { booking } else { none })
+  early = repeats.early_among(feed, shown)
 
   // The sort is stable, so lines that have the same time stay in this order.
   var lines = report.clock_findings_in(feed)
     .map(finding => Line { instant: finding.instant, kind: "clock", detail: finding.detail })
-  for stretch in stretches { lines.push(airtime_line(feed, stretch)) }
+  for stretch in stretches { lines.push(airtime_line(feed, stretch, early)) }
   for loss in losses.in_period(feed, stretches) { lines.push(lost_line(feed, loss)) }
   lines.sort_by_int(line => line.instant)
 
@@ -30,10 +34,13 @@ pub fn text(schedule: Schedule, dates: Dates, region: Str) -> Text {
   listed
 }
 
-fn airtime_line(feed: Feed, stretch: Stretch) -> Line {
+fn airtime_line(feed: Feed, stretch: Stretch, early: Set<Booking>) -> Line {
   length = civil.length_text(stretch.until - stretch.from)
   (kind, detail) = match stretch.air {
-    :show(booking) => ("show", "{title(feed, booking)} for {length}{cuts(stretch, booking)}")
+    :show(booking) => {
+      mark = if early.has(booking) { ", early" } else { "" }
+      ("show", "{title(feed, booking)} for {length}{cuts(stretch, booking)}{mark}")
+    }
     :clash(shows) =>
       ("clash", "{shows.map(show => feed.shows[show].rule.name).join(", ")} for {length}")
     :closedown(closedown) => ("closedown", "{feed.closedowns[closedown].rule.name} for {length}")

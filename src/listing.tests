@@ -113,3 +113,30 @@ test "an airing that starts before the listed time, or that the clock skips, has
   expect lost("2027-10-03 to 2027-10-03", [nsw, vigil, "show owl; daily; at 02:10 to 02:50"])
     .is_empty()
 }
+
+// How a repeat at noon is listed, given the lines of its premiere.
+fn repeat_line(premiere: Str) -> Text {
+  repeat = "show again; repeat of drama; daily; from 2027-06-06; at 12:00 for 1h; priority 1"
+  lines = listed(monday, [nsw, "region WA; offset +08:00", repeat, "show drama; {premiere}"])
+  lines.filter_map(line => line.cut_text("show: again ").1).join("; ")
+}
+
+test "a repeat is early until its premiere starts, or if the region never has it" {
+  expect repeat_line("daily; from 2027-06-06; at 12:00 for 2h") == "episode 2 for 1h"
+  premiere = each(
+    "daily; from 2027-06-06; at 12:01 for 2h",
+    "daily; from 2027-06-07; at 10:00 for 1h",
+    "daily; from 2027-06-01; at 10:00 for 1h; in WA",
+    "once on 2027-06-01; at 10:00 for 1h",
+  )
+
+  expect repeat_line(premiere) == "episode 2 for 1h, early"
+}
+
+test "a repeat is early if its premiere is lost, a century before or to the repeat itself" {
+  old_drama = "daily; from 1927-06-06; at 20:00 for 1h"
+  special = "show special; once on 1927-06-07; priority 1; at 20:00 for"
+  expect repeat_line("{old_drama}; {special} 59m") == "episode 2 for 1h"
+  expect repeat_line("{old_drama}; {special} 1h") == "episode 2 for 1h, early"
+  expect repeat_line("daily; from 2027-06-06; at 12:00 for 1h") == "episode 2 for 1h, early"
+}

@@ -422,3 +422,55 @@ test "an airing that keeps a minute after the period isn't lost" with scenarios 
       """)
   })
 }
+
+test "every line of an early repeat is marked, whatever makes it early" with scenarios {
+  with_tool(() => {
+    input = """
+      period 2027-05-10 to 2027-05-31
+      region NSW
+        offset +10:00
+      closedown rest
+        daily
+        at 00:00 to 24:00
+      show serial
+        weekly on mon-fri
+        from 2027-05-03
+        except 2027-05-11
+        at 18:00 for 30m
+      show catch-up
+        repeat of serial
+        weekly on mon-fri
+        from 2027-05-04
+        at 12:00 for 30m
+      show final
+        once on 2027-05-07
+        at 17:00 for 2h
+        priority 1
+      show flash
+        once on 2027-05-13
+        at 12:10 for 5m
+        priority 1
+      """
+
+    expect run_command("--list 2027-05-10 --through 2027-05-13", input: input) == listed("""
+      NSW:
+        Mon 2027-05-10 00:00 +10:00  closedown: rest for 12h
+        Mon 2027-05-10 12:00 +10:00  show: catch-up episode 5 for 30m, early
+        Mon 2027-05-10 12:30 +10:00  closedown: rest for 5h30m
+        Mon 2027-05-10 18:00 +10:00  show: serial episode 6 for 30m
+        Mon 2027-05-10 18:30 +10:00  closedown: rest for 17h30m
+        Tue 2027-05-11 12:00 +10:00  show: catch-up episode 6 for 30m
+        Tue 2027-05-11 12:30 +10:00  closedown: rest for 23h30m
+        Wed 2027-05-12 12:00 +10:00  show: catch-up episode 7 for 30m, early
+        Wed 2027-05-12 12:30 +10:00  closedown: rest for 5h30m
+        Wed 2027-05-12 18:00 +10:00  show: serial episode 7 for 30m
+        Wed 2027-05-12 18:30 +10:00  closedown: rest for 17h30m
+        Thu 2027-05-13 12:00 +10:00  show: catch-up episode 8 for 10m, 20m left, early
+        Thu 2027-05-13 12:10 +10:00  show: flash for 5m
+        Thu 2027-05-13 12:15 +10:00  show: catch-up episode 8 for 15m, 15m in, early
+        Thu 2027-05-13 12:30 +10:00  closedown: rest for 5h30m
+        Thu 2027-05-13 18:00 +10:00  show: serial episode 8 for 30m
+        Thu 2027-05-13 18:30 +10:00  closedown: rest for 5h30m
+      """)
+  })
+}

@@ -1,11 +1,13 @@
 // Repeats that go out before their premieres. A rule's nth date is its nth episode.
-part lost_premieres, proofs/repeats
+part early_airings, lost_premieres, proofs/repeats
 
 import ./airings { Airings }
 import ./calendar
 import ./civil { day }
 import ./clocks
-import ./feed { Entry }
+import ./feed { Entry, Feed }
+import ./losses
+import ./playout { Booking }
 import ./rivals { Rivals, is_displaced, is_lost }
 import ./series { Span, earlier, is_by }
 import ./slots { Slot }
