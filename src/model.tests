@@ -14,7 +14,7 @@ fn offset_at(region: Region, instant: Int) -> Int {
   offset
 }
 
-fn instant_text(region: Region, instant: Int) -> Text {
+pub fn instant_text(region: Region, instant: Int) -> Text {
   offset = offset_at(region, instant)
   local = instant + offset
   weekday = weekdays[date_of(local.floor_div(day)).weekday() - 1]
@@ -23,11 +23,11 @@ fn instant_text(region: Region, instant: Int) -> Text {
 }
 
 // The first instant at which the clock has reached `local`, and each one at which it shows that.
-data Reading { local: Int, instant: Int, passes: List<Int> }
+pub data Reading { local: Int, instant: Int, passes: List<Int> }
 
 fn Reading.latest(self) -> Int { @passes.max() else @instant }
 
-fn look_up(region: Region, local: Int, tick: Int) -> Reading {
+pub fn look_up(region: Region, local: Int, tick: Int) -> Reading {
   offsets = [region.offset] + region.changes.map(change => change.1)
   var reached = local - (offsets.max() else panic("there's at least one"))
   while reached + offset_at(region, reached) < local { reached += tick }
@@ -56,18 +56,18 @@ fn falls_on(rule: Rule, number: Int) -> Bool {
 }
 
 // The rank orders the kinds of finding within one minute.
-data Finding { instant: Int, rank: Int, text: Text }
+pub data Finding { instant: Int, rank: Int, text: Text }
 
 // The start and end of each episode, and how many airings are on in each tick of the period.
-data Aired { starts: List<Int> = [], ends: List<Int> = [], on: List<Int> }
+pub data Aired { starts: List<Int> = [], ends: List<Int> = [], on: List<Int> }
 
-data Model { sample: Sample, region: Int, from: Int, until: Int, findings: List<Finding> = [] }
+pub data Model { sample: Sample, region: Int, from: Int, until: Int, findings: List<Finding> = [] }
 
 fn Model.carries(self, rule: Rule) -> Bool {
   if rule.only_in is some(regions) { regions.has(@region) } else { true }
 }
 
-fn Model.air(edit self, rule: Rule) -> Aired {
+pub fn Model.air(edit self, rule: Rule) -> Aired {
   tick = @sample.tick
   var aired = Aired { on: List.filled((@until - @from) / tick, 0) }
   if not @carries(rule) { return aired }

@@ -25,6 +25,14 @@ pub data Rule {
   repeat_of: Text? = none,
 }
 
+pub fn Rule.is_daily(self) -> Bool { @weeks == 1 and weekdays.all(each => @days.has(each)) }
+
+// A listing tells `once on` from a `from` line, so the model has to know which a rule of one date
+// gets. Three in four get `once on`.
+pub fn Rule.is_written_once(self) -> Bool {
+  @is_daily() and @from is some(date) and @through == date and date % 4 != 0
+}
+
 // Every time and length is a multiple of `tick` minutes.
 pub data Sample { tick: Int, first: Int, last: Int, regions: List<Region>, rules: List<Rule> }
 

@@ -63,9 +63,7 @@ fn Writer.rule(edit self, rule: Rule) -> Text {
 }
 
 fn Writer.dates(edit self, rule: Rule) -> List<Text> {
-  if is_daily(rule) and rule.from is some(date) and rule.through == date and @is_brief() {
-    return ["once on {date_of(date)}"]
-  }
+  if rule.is_written_once() and rule.from is some(date) { return ["once on {date_of(date)}"] }
 
   var lines: List<Text> = [@pattern(rule)]
   if rule.from is some(date) { lines.push("from {date_of(date)}") }
@@ -73,13 +71,9 @@ fn Writer.dates(edit self, rule: Rule) -> List<Text> {
   lines
 }
 
-fn is_daily(rule: Rule) -> Bool {
-  rule.weeks == 1 and weekdays.all(each => rule.days.has(each))
-}
-
 fn Writer.pattern(edit self, rule: Rule) -> Text {
   if rule.weeks == 0 { return "monthly on {rule.days.join(", ")}" }
-  if is_daily(rule) and @is_brief() { return "daily" }
+  if rule.is_daily() and @is_brief() { return "daily" }
   days = if @is_brief() { as_ranges(rule.days) } else { rule.days }
   how_often = if rule.weeks == 1 and @is_brief() { "weekly" } else { "every {rule.weeks} weeks" }
   "{how_often} on {days.join(", ")}"
