@@ -5,7 +5,7 @@ part of repeats
 pub fn early_among(feed: Feed, bookings: [Booking]) -> Set<Booking> {
   repeats = bookings.filter(booking => feed.shows[booking.entry].rule.repeat_of is not none)
   premieres = premieres_of(feed.shows, repeats)
-  lost = losses.lost_among(feed.shows, premieres.values())
+  lost = losses.lost_among(feed.shows, premieres.values(), feed.shows)
   Set.of(repeats.filter(repeat => if premieres.get(repeat) is some(premiere) {
     lost.has(premiere)
   } else {

@@ -107,6 +107,19 @@ test "an airing is judged to its end, however far past the period that is" {
   expect lost(monday, [nsw, final, "{marathon}; through 2027-06-16"]).is_empty()
 }
 
+test "weekly and monthly shows can take an airing between them, past the period" {
+  rules: [Str] = [
+    nsw,
+    "show final; once on 2027-06-07; at 23:00 for 2000h",
+    "show marathon; daily; except 2027-08-01; at 00:00 to 24:00; priority 1",
+  ]
+
+  special = "show special; monthly on 1; priority 1; at 00:00 to"
+  expect lost(monday, [rules.join(";"), "{special} 24:00"])
+    == ["Mon 2027-06-07 23:00 +10:00  lost: final to marathon"]
+  expect lost(monday, [rules.join(";"), "{special} 23:59"]).is_empty()
+}
+
 test "an airing that starts before the listed time, or that the clock skips, has no lost line" {
   vigil = "show vigil; daily; at 00:00 to 24:00; priority 1"
   expect lost(monday, [nsw, vigil, "show late; once on 2027-06-06; at 23:59 for 1h"]).is_empty()
@@ -139,4 +152,19 @@ test "a repeat is early if its premiere is lost, a century before or to the repe
   expect repeat_line("{old_drama}; {special} 59m") == "episode 2 for 1h"
   expect repeat_line("{old_drama}; {special} 1h") == "episode 2 for 1h, early"
   expect repeat_line("daily; from 2027-06-06; at 12:00 for 1h") == "episode 2 for 1h, early"
+}
+
+// The proofs say nothing about a run that overflows, or trips a check.
+test "the most extreme airings are listed as lost to a show that has the same times" {
+  date = each("0000-01-01", "9999-12-31")
+  (before, after) = each(("+23:59", "-23:59"), ("-23:59", "+23:59"))
+  dates = each("daily; from 0000-01-01", "daily", "once on {date}")
+  times = each("00:00 for 1m", "23:59 for 87658200h", "23:59 to 23:59")
+  lines = lost("{date} to {date}", [
+    "region A; offset {before}; change 5000-01-01 00:00 to {after}",
+    "show first; {dates}; at {times}; priority 9223372036854775806",
+    "show rival; {dates}; at {times}; priority 9223372036854775807",
+  ])
+
+  expect lines is [only] and only.contains("lost: first ") and only.ends_with(" to rival")
 }

@@ -1,9 +1,10 @@
 // The airings that higher priorities wholly take.
 import ./airtime { Stretch }
+import ./civil { day }
 import ./feed { Entry, Feed }
 import ./playout { Booking }
 import ./rivals { Rivals }
-import ./slots
+import ./slots { Slot }
 
 // `lost_to` is the position of the show that goes out as the airing would have started.
 pub data Loss { booking: Booking, lost_to: Int }
@@ -13,7 +14,7 @@ pub fn in_period(feed: Feed, stretches: [Stretch]) -> List<Loss> {
   unaired = starting_in(feed).filter(booking => is_unaired(stretches, booking))
 
   // The stretches stop with the period, so other shows are placed for those that run past it.
-  overruns = lost_among(feed.shows, unaired.filter(each => each.slot.end() > feed.period.until))
+  overruns = lost_overruns(feed, unaired.filter(each => each.slot.end() > feed.period.until))
   unaired
     .filter(each => each.slot.end() <= feed.period.until or overruns.has(each))
     .map(booking => Loss { booking, lost_to: first_show_at(stretches, booking.slot.from) })
@@ -50,9 +51,34 @@ fn first_show_at(stretches: [Stretch], minute: Int) -> Int {
     else panic("a rival is on all through a lost airing")
 }
 
-// Returns those of these airings that are lost, wherever in time they are.
-pub fn lost_among(shows: [Entry], bookings: [Booking]) -> Set<Booking> {
-  rivals = Rivals(shows, slots.span_of(bookings.map(booking => booking.slot)))
+// An airing can run on for millennia, so this looks further ahead only for those still unaired.
+fn lost_overruns(feed: Feed, bookings: [Booking]) -> Set<Booking> {
+  var lost = copy bookings, horizon = feed.period.until, reach = 7 * day
+  while lost.any(each => each.slot.end() > horizon) {
+    horizon += reach
+    reach *= 8
+    taken = lost_by_weekly_first(feed.shows, lost.map(each => cut_at(each, horizon)))
+    lost.retain(each => taken.has(cut_at(each, horizon)))
+  }
+
+  Set.of(lost)
+}
+
+fn cut_at(booking: Booking, horizon: Int) -> Booking {
+  length = min(booking.slot.length, horizon - booking.slot.from)
+  Booking { ..booking, slot: Slot { ..booking.slot, length } }
+}
+
+// Monthly dates are placed one by one, so they're left out where the other shows are enough.
+fn lost_by_weekly_first(shows: [Entry], bookings: [Booking]) -> Set<Booking> {
+  weekly = shows.filter(show => show.rule.calendar.pattern is :weekly(_, _))
+  lost = lost_among(shows, bookings, weekly)
+  lost.union(lost_among(shows, bookings.filter(each => not lost.has(each)), shows))
+}
+
+// Returns those of these airings that are lost to the `others`, wherever in time they are.
+pub fn lost_among(shows: [Entry], bookings: [Booking], others: [Entry]) -> Set<Booking> {
+  rivals = Rivals(others, slots.span_of(bookings.map(booking => booking.slot)))
   var lost = Set<Booking>()
   for entry, own in bookings.group_by(booking => booking.entry) {
     own_slots = own.map(booking => booking.slot)

@@ -120,10 +120,16 @@ pub fn all_covered(slots: [Slot], lineup: Lineup) -> List<Slot> {
   near = lineup.near(span)
   if near.series.is_empty() { return [] }
   if gaps.first_silent_minute(near, span) is none { return slots.filter(slot => slot.length > 0) }
-  if slots.size == 1 { return [] }
+  if slots.size == 1 or have_a_free_minute_in_common(slots, near) { return [] }
 
   middle = slots.size / 2
   all_covered(slots[..middle], near) + all_covered(slots[middle..], near)
+}
+
+fn have_a_free_minute_in_common(slots: [Slot], lineup: Lineup) -> Bool {
+  from = slots.map(slot => slot.from).max() else return false
+  until = slots.map(slot => slot.end()).min() else return false
+  gaps.first_silent_minute(lineup, Span { from, until }) is not none
 }
 
 // Returns the first episode whose whole airing the lineup covers.

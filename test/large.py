@@ -5,12 +5,21 @@ import os
 import subprocess
 
 
-def check(lines):
+def run(lines, options, exit_code):
     done = subprocess.run(
-        [os.environ["PROGRAM"]], input="\n".join(lines), text=True, capture_output=True, timeout=120
+        [os.environ["PROGRAM"], *options],
+        input="\n".join(lines), text=True, capture_output=True, timeout=120,
     )
-    assert done.returncode == 1 and done.stderr == "", done
+    assert done.returncode == exit_code and done.stderr == "", done
     return done.stdout.splitlines()
+
+
+def check(lines):
+    return run(lines, [], 1)
+
+
+def listing(lines, first, last, *options):
+    return run(lines, ["--list", first, "--through", last, *options], 0)
 
 
 def expect(actual, expected):
@@ -99,6 +108,29 @@ expect(check(grid), [
     " which s40 lost to special40 on Mon 2036-12-01 20:00 +11:00",
 ])
 
+# A year of that grid is listed, with the one premiere that it loses.
+year = listing(grid, "2036-01-01", "2036-12-31")
+expect([line for line in year if not line.startswith(" ")], [f"{region}:" for region in regions])
+expect(sum("show: special" in line for line in year), 8 * 12 * 60)
+expect([line for line in year if "lost:" in line or line.endswith("early")], [
+    "  Mon 2036-12-01 20:00 +11:00  lost: s40 episode 522 to special40",
+    "  Sat 2036-12-06 00:00 +11:00  show: s240 episode 522 for 30m, early",
+])
+
+# The longest show that there can be is outranked for a month, which is as far as it's judged.
+expect(listing([
+    *grid,
+    "show filler\nonce on 2027-06-01\nat 00:00 for 87658200h",
+    "show games\nonce on 2027-06-01\nat 00:00 for 720h\npriority 2",
+], "2027-06-01", "2027-06-01")[1], "  Tue 2027-06-01 00:00 +10:00  show: games for 24h, 696h left")
+
+# Under a daily show that never ends, all 10,000 years of it are lost.
+expect(listing([
+    *grid,
+    "show filler\nonce on 2027-06-01\nat 00:00 for 87658200h",
+    "show games\ndaily\nat 00:00 to 24:00\npriority 2",
+], "2027-06-01", "2027-06-01").count("  Tue 2027-06-01 00:00 +10:00  lost: filler to games"), 8)
+
 # A daily premiere that keeps one minute on every day of the calendar but the last.
 expect(check([
     "period 0000-01-01 to 9999-12-31",
@@ -115,11 +147,18 @@ expect(check([
 ])
 
 # The longest premieres that there can be, each of which 120,000 specials interrupt.
-expect(check([
+longest = [
     "period 0000-01-01 to 9999-12-31\nregion WA\noffset +08:00",
     "show a\nmonthly on 1\nfrom 0000-01-01\nat 00:00 for 87658200h",
     "show b\nmonthly on 2\nfrom 0000-01-01\nat 00:00 for 1h\npriority 1\nrepeat of a",
-]), [
+]
+expect(check(longest), [
     "WA: 1 problem",
     "  Tue 0000-02-01 00:00 +08:00  clash: a overlaps itself",
+])
+calendar = listing(longest, "0000-01-01", "9999-12-31")
+expect(len(calendar), 1 + 2 * 120_000 + 2)
+expect(calendar[-2:], [
+    "  Thu 9999-12-02 00:00 +08:00  show: b episode 120000 for 1h",
+    "  Thu 9999-12-02 01:00 +08:00  clash: a for 719h",
 ])
