@@ -9,7 +9,13 @@ pub data Slot { episode: Int, from: Int, length: Int }
 
 pub spec fn Slot.until(self) -> Int { @from + @length }
 
-pub fn Slot.end(self) -> Int { @from + @length }
+pub fn Slot.end(self) -> Int {
+  claim result == @until()
+
+  @from + @length
+}
+
+pub spec fn Slot.has(self, minute: Int) -> Bool { @from <= minute < @until() }
 
 pub spec fn Slot.is_at(self, all: Airings, index: Int) -> Bool {
   0 <= index < all.count
@@ -86,10 +92,23 @@ fn part_between(all: Airings, first: Int, last: Int) -> Airings? {
   part
 }
 
+pub spec fn are_range_of(slots: [Slot], all: Airings, first: Int, until: Int) -> Bool {
+  0 <= first
+    and until <= all.count
+    and slots.size == max(until - first, 0)
+    and every at, slot in slots { slot.is_at(all, first + at) }
+}
+
 // The airings from index `first` up to `until`, one by one.
 pub fn in_range(all: Airings, first: Int, until: Int) -> List<Slot> {
+  require 0 <= first, until <= all.count
+  claim are_range_of(result, all, first, until)
+  claim every slot: Slot {
+    result.has(slot) == any index in first..until { slot.is_at(all, index) }
+  }
+
   var found = List<Slot>()
-  for index in max(first, 0)..min(until, all.count) {
+  for index in first..until {
     from = all.start + index * all.step
     found.push(Slot { episode: all.episode + index * all.episode_step, from, length: all.length })
   }
@@ -99,10 +118,17 @@ pub fn in_range(all: Airings, first: Int, until: Int) -> List<Slot> {
 
 // How many of the airings start before this minute.
 pub fn count_before(all: Airings, minute: Int) -> Int {
+  claim 0 <= result <= all.count
+  claim every index in 0..all.count { (index < result) == (all.start_at(index) < minute) }
+
   (minute - all.start).ceil_div(all.step).clamp(0, all.count)
 }
 
 pub fn starting_in(all: Airings, span: Span) -> List<Slot> {
+  claim every slot: Slot {
+    result.has(slot) == (slot.is_in(all) and span.has(slot.from))
+  }
+
   in_range(all, count_before(all, span.from), count_before(all, span.until))
 }
 
