@@ -143,6 +143,11 @@ pub fn Feed.new(schedule: Schedule, region: Str) -> Feed {
   Feed { region, clock, period, shows, closedowns }
 }
 
+pub spec fn Feed.has_one_period(self) -> Bool {
+  (every show in @shows { show.period == @period })
+    and every closedown in @closedowns { closedown.period == @period }
+}
+
 pub fn Feed.show_named(self, name: Str) -> read Entry? {
   @shows.first_where(each => each.rule.name == name)
 }

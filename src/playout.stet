@@ -2,6 +2,7 @@
 part proofs/playout
 
 import ./airings { Airings }
+import ./calendar
 import ./feed { Entry }
 import ./series { Span }
 import ./slots { Slot }

@@ -4,7 +4,7 @@ import ./lineup { Lineup }
 import ./schedule { Rule }
 import ./series { Series, Span }
 
-spec fn outranks(rival: Rule, rule: Rule) -> Bool {
+pub spec fn outranks(rival: Rule, rule: Rule) -> Bool {
   rival.priority is some(higher) and if rule.priority is some(lower) { higher > lower }
 }
 

@@ -163,3 +163,66 @@ proof fn summary_is_playing(playout: Playout, playing: [Playing], minute: Int) {
     }
   }
 }
+
+// An entry is on exactly when one of its airings is.
+pub proof fn on_is_booked(entries: [Entry], entry: Int, minute: Int) {
+  require 0 <= entry < entries.size, entries[entry].period.has(minute)
+  claim entries[entry].is_on(minute)
+    == any booking: Booking { booking.entry == entry and booking.is_on(entries, minute) }
+
+  own = entries[entry]
+  unfold feed.is_placed(own.rule, own.clock, own.period, own.placement, own.lineup)
+  count_range(own.placement.airings, each => each.is_on(minute))
+  count_range(own.lineup.series, each => each.covers(minute))
+  prove own.is_on(minute) == any all in own.placement.airings { all.is_on(minute) }
+  prove every all in own.placement.airings {
+    every index in 0..all.count {
+      if all.is_on_at(index, minute) {
+        any booking: Booking { booking.entry == entry and booking.is_on(entries, minute) }
+      }
+    }
+  } by {
+    prove all.follows(own.rule, own.clock, own.placement.dates)
+    episode_fits(own, all.episode_at(index), minute)
+    airing_is_booked(entries, entry, all, index, minute)
+  }
+}
+
+proof fn airing_is_booked(entries: [Entry], entry: Int, all: Airings, index: Int, minute: Int) {
+  require 0 <= entry < entries.size, entries[entry].placement.airings.has(all)
+  require 0 <= index < all.count, all.is_on_at(index, minute)
+  require all.episode_at(index) <= Int.max_value(), minute <= Int.max_value()
+  claim any booking: Booking { booking.entry == entry and booking.is_on(entries, minute) }
+
+  slot = Slot { episode: all.episode_at(index), from: all.start_at(index), length: all.length }
+  prove slot.is_at(all, index)
+  prove slot.is_in(all)
+  prove Booking { entry, slot }.is_on(entries, minute)
+}
+
+// There's at most one episode a day, so any that has started has a number that a Slot can hold.
+proof fn episode_fits(entry: Entry, episode: Int, minute: Int) {
+  spec dates = entry.placement.dates
+
+  require 1 <= episode <= dates.size, entry.period.has(minute)
+  require entry.rule.start_on(entry.clock, dates[episode - 1]) <= minute
+
+  claim episode <= Int.max_value()
+
+  unfold feed.is_placed(entry.rule, entry.clock, entry.period, entry.placement, entry.lineup)
+  airings.some_group_has(entry.placement.airings, entry.rule, entry.clock, dates, 1)
+  prove every all in entry.placement.airings {
+    if all.has(1) { all.start == entry.rule.start_on(entry.clock, dates[0]) }
+  } by {
+    prove all.episode_at(0) == 1
+  }
+
+  rises_daily(dates, episode - 1)
+}
+
+proof fn rises_daily(dates: [Int], at: Int) {
+  require calendar.is_rising(dates), 0 <= at < dates.size
+  claim dates[at] >= dates[0] + at
+
+  if at > 0 { rises_daily(dates, at - 1) }
+}
