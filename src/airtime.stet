@@ -24,6 +24,8 @@ pub fn Air.has_show(self, show: Int) -> Bool {
 }
 
 pub fn Air.first_show(self) -> Int? {
+  claim if result is some(first) { @names(first) }
+
   match self {
     :show(booking) => booking.entry
     :clash(shows) => shows.first()
@@ -64,13 +66,18 @@ spec fn is_first_on(entries: [Entry], first: Int, minute: Int) -> Bool {
 // Whether each minute of the span is in exactly one of the stretches, and no other minute is in
 // any.
 pub spec fn fill(stretches: [Stretch], span: Span) -> Bool {
-  (every each in stretches { span.from <= each.from < each.until <= span.until })
-    and (every j in 0..stretches.size {
-      every i in 0..j { stretches[i].until <= stretches[j].from }
-    })
+  (every each in stretches { span.from <= each.from and each.until <= span.until })
+    and are_in_order(stretches)
     and every minute in span.from..span.until {
       any each in stretches { each.from <= minute < each.until }
     }
+}
+
+pub spec fn are_in_order(stretches: [Stretch]) -> Bool {
+  every j in 0..stretches.size {
+    stretches[j].from < stretches[j].until
+      and every i in 0..j { stretches[i].until <= stretches[j].from }
+  }
 }
 
 pub spec fn are_right(stretches: [Stretch], feed: Feed) -> Bool {

@@ -111,11 +111,6 @@ spec fn are_slots_of(groups: [Airings], entry: Entry) -> Bool {
   }
 }
 
-spec fn is_lost_slot(shows: [Entry], entry: Entry, slot: Slot) -> Bool {
-  slot.from < slot.until()
-    and every minute in slot.from..slot.until() { is_displaced(shows, entry.rule, minute) }
-}
-
 spec fn has_lost_slot(shows: [Entry], entry: Entry, groups: [Airings], episode: Int) -> Bool {
   any slot: Slot {
     slot.episode == episode and slot.is_among(groups) and is_lost_slot(shows, entry, slot)

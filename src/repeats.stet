@@ -8,7 +8,7 @@ import ./clocks
 import ./feed { Entry, Feed }
 import ./losses
 import ./playout { Booking }
-import ./rivals { Rivals, is_displaced, is_lost }
+import ./rivals { Rivals, is_displaced, is_lost, is_lost_slot }
 import ./series { Span, earlier, is_by }
 import ./slots { Slot }
 

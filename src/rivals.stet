@@ -3,6 +3,7 @@ import ./feed { Entry }
 import ./lineup { Lineup }
 import ./schedule { Rule }
 import ./series { Series, Span }
+import ./slots { Slot }
 
 pub spec fn outranks(rival: Rule, rule: Rule) -> Bool {
   rival.priority is some(higher) and if rule.priority is some(lower) { higher > lower }
@@ -22,6 +23,11 @@ pub spec fn is_lost(shows: [Entry], entry: Entry, date: Int) -> Bool {
   start = entry.rule.start_on(entry.clock, date)
   end = entry.rule.end_on(entry.clock, date)
   start < end and every minute in start..end { is_displaced(shows, entry.rule, minute) }
+}
+
+pub spec fn is_lost_slot(shows: [Entry], entry: Entry, slot: Slot) -> Bool {
+  slot.from < slot.until()
+    and every minute in slot.from..slot.until() { is_displaced(shows, entry.rule, minute) }
 }
 
 // A feed's shows that have a priority, placed over a span that may reach outside the period.

@@ -134,6 +134,11 @@ pub fn starting_in(all: Airings, span: Span) -> List<Slot> {
 
 // From the first start to the last end, or none if there are no slots.
 pub fn span_of(slots: [Slot]) -> Span? {
+  claim (result is none) == slots.is_empty()
+  claim every slot in slots {
+    result is some(span) and span.from <= slot.from and slot.until() <= span.until
+  }
+
   Span {
     from: try slots.map(slot => slot.from).min(),
     until: try slots.map(slot => slot.end()).max(),
@@ -142,17 +147,27 @@ pub fn span_of(slots: [Slot]) -> Span? {
 
 // Returns each slot that the lineup wholly covers. It halves them, as `first_covered` does.
 pub fn all_covered(slots: [Slot], lineup: Lineup) -> List<Slot> {
+  claim every slot: Slot {
+    result.has(slot) == (slots.has(slot) and slot.is_covered(lineup))
+  }
+
   span = span_of(slots) else return []
   near = lineup.near(span)
   if near.series.is_empty() { return [] }
   if gaps.first_silent_minute(near, span) is none { return slots.filter(slot => slot.length > 0) }
-  if slots.size == 1 or have_a_free_minute_in_common(slots, near) { return [] }
+
+  // That settles a slot that's alone, and very long ones that halving would leave as slow.
+  if have_a_free_minute_in_common(slots, near) { return [] }
 
   middle = slots.size / 2
   all_covered(slots[..middle], near) + all_covered(slots[middle..], near)
 }
 
 fn have_a_free_minute_in_common(slots: [Slot], lineup: Lineup) -> Bool {
+  claim every slot in slots {
+    if result { not slot.is_covered(lineup) }
+  }
+
   from = slots.map(slot => slot.from).max() else return false
   until = slots.map(slot => slot.end()).min() else return false
   gaps.first_silent_minute(lineup, Span { from, until }) is not none

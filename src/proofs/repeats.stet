@@ -203,7 +203,7 @@ proof fn entry_is_numbered(entry: Entry) {
   }
 }
 
-proof fn slot_is_as_written(entry: Entry, slot: Slot) {
+pub proof fn slot_is_as_written(entry: Entry, slot: Slot) {
   require slot.is_among(entry.placement.airings)
   claim 1 <= slot.episode <= entry.placement.dates.size
   claim entry.placement.dates.get(slot.episode - 1) is some(date)
