@@ -15,9 +15,7 @@ data Line { instant: Int, kind: Str, detail: Text }
 pub fn text(schedule: Schedule, dates: Dates, region: Str) -> Text {
   feed = Feed(Schedule { ..schedule, period: dates }, region)
   stretches = airtime.stretches(feed)
-  shown =
-    stretches.filter_map(stretch => if stretch.air is :show(booking) { booking } else { none })
-  early = repeats.early_among(feed, shown)
+  early = repeats.early_among(feed, shown(stretches, proof_only(feed)))
 
   // The sort is stable, so lines that have the same time stay in this order.
   var lines = report.clock_findings_in(feed)
@@ -32,6 +30,20 @@ pub fn text(schedule: Schedule, dates: Dates, region: Str) -> Text {
   }
 
   listed
+}
+
+// The airings that go out alone.
+fn shown(stretches: [Stretch], feed: ProofOnly<Feed>) -> List<Booking> {
+  proved require airtime.fill(stretches, feed.period), airtime.are_right(stretches, feed)
+  claim every each in result { repeats.is_in_period(feed, each) }
+
+  prove every stretch in stretches {
+    if stretch.air is :show(booking) { repeats.is_in_period(feed, booking) }
+  } by {
+    prove stretch.air.is_right(feed, stretch.from)
+  }
+
+  stretches.filter_map(stretch => if stretch.air is :show(booking) { booking } else { none })
 }
 
 fn airtime_line(feed: Feed, stretch: Stretch, early: Set<Booking>) -> Line {

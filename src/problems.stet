@@ -26,7 +26,7 @@ spec fn is_silent(feed: Feed, minute: Int) -> Bool {
   feed.period.from <= minute < feed.period.until and not feed.accounts_for(minute)
 }
 
-spec fn is_early(feed: Feed, show: Entry, episode: Int, instant: Int) -> Bool {
+pub spec fn is_early(feed: Feed, show: Entry, episode: Int, instant: Int) -> Bool {
   name = show.rule.repeat_of else return false
   premiere = feed.shows.first_where(each => each.rule.name == name)
   repeats.is_too_soon(show, premiere, episode, instant)

@@ -116,6 +116,12 @@ pub fn in_range(all: Airings, first: Int, until: Int) -> List<Slot> {
   found
 }
 
+pub fn one_by_one(groups: [Airings]) -> List<Slot> {
+  claim every slot: Slot { result.has(slot) == slot.is_among(groups) }
+
+  groups.flat_map(all => in_range(all, 0, all.count))
+}
+
 // How many of the airings start before this minute.
 pub fn count_before(all: Airings, minute: Int) -> Int {
   claim 0 <= result <= all.count
