@@ -97,15 +97,8 @@ pub fn stretches(feed: Feed) -> List<Stretch> {
   var shows = Playout(feed.shows, feed.period), closedowns = Playout(feed.closedowns, feed.period)
   var found = List<Stretch>(), now = feed.period.from
   while now < feed.period.until {
-    invariant feed.period.from <= now and (now == feed.period.from or now <= feed.period.until)
-    invariant shows.entries == feed.shows
-      and shows.period == feed.period
-      and feed.period.from <= shows.now <= now
-    invariant closedowns.entries == feed.closedowns
-      and closedowns.period == feed.period
-      and feed.period.from <= closedowns.now <= now
-    invariant fill(found, Span { from: feed.period.from, until: now })
-    invariant are_right(found, feed) and are_longest(found)
+    // The minutes before `now` are settled.
+    invariant fill(found, Span { from: feed.period.from, until: now }) and are_right(found, feed)
 
     (shows_on, limit) = shows.advance(now, feed.period.until)
     (closedowns_on, until) = closedowns.advance(now, limit)
@@ -143,9 +136,7 @@ fn leaders(shows: [Entry], playing: [Playing]) -> List<Playing> {
   claim are_leaders(result, playing, shows)
 
   var best = List<Playing>()
-  for at, each in playing {
-    invariant are_leaders(best, playing[..at], shows)
-
+  for each in playing {
     rule = shows[each.booking.entry].rule
     if best.first() is some(leader) {
       if rivals.is_above(shows[leader.booking.entry].rule, rule) { continue }

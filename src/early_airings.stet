@@ -62,7 +62,6 @@ fn premieres_of(shows: [Entry], repeats: [Booking]) -> Map<Booking, Booking> {
 
   var premieres = Map<Booking, Booking>()
   for position, own in by_entry {
-    invariant every repeat, premiere in premieres { is_premiere(shows, repeat, premiere) }
     invariant every repeat in repeats {
       _rest.has(repeat.entry) or premieres.has(repeat) or has_no_premiere(shows, repeat)
     }
@@ -90,8 +89,6 @@ fn add_premieres(
   entry = shows.find_where(show => show.rule.name == name) else return
   by_episode = slots_by_episode(shows[entry], own.map(repeat => repeat.slot.episode))
   for at, repeat in own {
-    invariant every each, premiere in premieres { is_premiere(shows, each, premiere) }
-    invariant every each, _ in old premieres { premieres.has(each) }
     invariant every i in 0..at { premieres.has(own[i]) or has_no_premiere(shows, own[i]) }
 
     proof episode_has_one_slot(shows[entry])

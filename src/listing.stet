@@ -39,8 +39,6 @@ fn shown(stretches: [Stretch], feed: ProofOnly<Feed>) -> List<Booking> {
 
   prove every stretch in stretches {
     if stretch.air is :show(booking) { repeats.is_in_period(feed, booking) }
-  } by {
-    prove stretch.air.is_right(feed, stretch.from)
   }
 
   stretches.filter_map(stretch => if stretch.air is :show(booking) { booking } else { none })

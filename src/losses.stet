@@ -36,8 +36,7 @@ pub fn in_period(feed: Feed, stretches: [Stretch]) -> List<Loss> {
 
   var found = List<Loss>()
   lost = lost_in(feed, stretches)
-  for at, booking in lost {
-    invariant found.map(loss => loss.booking) == lost[..at]
+  for booking in lost {
     invariant every loss in found {
       airtime.goes_out(feed.shows, loss.lost_to, loss.booking.slot.from)
     }
@@ -186,12 +185,6 @@ pub fn lost_among(shows: [Entry], bookings: [Booking], others: [Entry]) -> Set<B
   rivals = Rivals(others, slots.span_of(bookings.map(booking => booking.slot)))
   var lost = Set<Booking>()
   by_entry = bookings.group_by(booking => booking.entry)
-  prove every entry, own in by_entry {
-    every each: Booking {
-      own.has(each) == (bookings.has(each) and each.entry == entry)
-    }
-  }
-
   for entry, own in by_entry {
     invariant every each: Booking {
       lost.has(each)

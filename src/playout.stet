@@ -85,14 +85,9 @@ fn all_bookings(entries: [Entry], period: Span) -> List<Booking> {
       every all in entries[done].placement.airings { has_group(bookings, done, all, period) }
     }
 
-    for at, all in each.placement.airings {
-      invariant every booking in bookings { booking.is_of(entries) }
+    for all in each.placement.airings {
       invariant every done in 0..entry {
         every other in entries[done].placement.airings { has_group(bookings, done, other, period) }
-      }
-
-      invariant every i in 0..at {
-        has_group(bookings, entry, each.placement.airings[i], period)
       }
 
       more = bookings_for(entry, all, period)

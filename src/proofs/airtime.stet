@@ -58,6 +58,4 @@ proof fn air_is_right(
     is_led(each, shows, feed.shows)
       == is_displaced(feed.shows, feed.shows[each.booking.entry].rule, minute)
   }
-
-  prove every show: Int { air.names(show) == goes_out(feed.shows, show, minute) }
 }

@@ -25,9 +25,6 @@ proof fn episode_has_one_slot(entry: Entry) {
         a == b
       }
     }
-  } by {
-    slot_is_as_written(entry, a)
-    slot_is_as_written(entry, b)
   }
 }
 
@@ -50,7 +47,6 @@ proof fn slot_is_lost(shows: [Entry], entry: Entry, slot: Slot) {
 
   slot_is_as_written(entry, slot)
   own = entry.placement.dates[slot.episode - 1]
-  prove is_lost_slot(shows, entry, slot) == is_lost(shows, entry, own)
   prove every date: Int {
     if is_date_of(entry, slot.episode, date) { date == own }
   } by {

@@ -51,25 +51,12 @@ spec fn has_group(bookings: [Booking], entry: Int, all: Airings, period: Span) -
   }
 }
 
-proof fn stays_kept(some_of: [Booking], all_of: [Booking], booking: Booking, minute: Int) {
-  require every each in some_of { all_of.has(each) }
-  claim if is_kept(some_of, booking, minute) { is_kept(all_of, booking, minute) }
-}
-
 proof fn groups_stay(some_of: [Booking], all_of: [Booking], period: Span) {
   require every each in some_of { all_of.has(each) }
   claim every entry: Int {
     every all: Airings {
       if has_group(some_of, entry, all, period) { has_group(all_of, entry, all, period) }
     }
-  }
-
-  prove every booking: Booking {
-    every minute: Int {
-      if is_kept(some_of, booking, minute) { is_kept(all_of, booking, minute) }
-    }
-  } by {
-    stays_kept(some_of, all_of, booking, minute)
   }
 }
 
@@ -81,8 +68,6 @@ proof fn stay_enough(before: [Booking], after: [Booking], entries: [Entry], peri
     every minute: Int {
       if is_kept(before, booking, minute) { is_kept(after, booking, minute) }
     }
-  } by {
-    stays_kept(before, after, booking, minute)
   }
 }
 
@@ -104,24 +89,6 @@ proof fn last_two_are_enough(
   }
 
   claim has_group(kept, entry, all, period)
-
-  prove every slot: Slot {
-    every minute in period.from..period.until {
-      every index in 0..all.count {
-        if slot.is_at(all, index) and slot.has(minute) {
-          is_kept(kept, Booking { entry, slot }, minute)
-        }
-      }
-    }
-  } by {
-    if index < first {
-      prove near[0].has(minute) and near[1].has(minute) and near[0] != near[1]
-      prove kept.has(Booking { entry, slot: near[0] })
-        and kept.has(Booking { entry, slot: near[1] })
-    } else {
-      prove near[index - first] == slot
-    }
-  }
 }
 
 // Whether these are the entries of `latest`, as they are in a minute before any of them ends.
@@ -149,13 +116,6 @@ proof fn summary_is_playing(playout: Playout, playing: [Playing], minute: Int) {
   require are_taken_from(playing, playout.latest, minute)
   claim are_playing(playing, playout.entries, minute)
 
-  unfold are_enough(playout.bookings, playout.entries, playout.period)
-  prove every each in playout.bookings {
-    if each.slot.has(minute) {
-      playout.latest.get(each.entry) is some(own) and own.includes(each.slot)
-    }
-  }
-
   prove every booking: Booking {
     if is_kept(playout.bookings, booking, minute) and booking.slot.has(minute) {
       playout.latest.get(booking.entry) is some(own)
@@ -171,10 +131,7 @@ pub proof fn on_is_booked(entries: [Entry], entry: Int, minute: Int) {
     == any booking: Booking { booking.entry == entry and booking.is_on(entries, minute) }
 
   own = entries[entry]
-  unfold feed.is_placed(own.rule, own.clock, own.period, own.placement, own.lineup)
   count_range(own.placement.airings, each => each.is_on(minute))
-  count_range(own.lineup.series, each => each.covers(minute))
-  prove own.is_on(minute) == any all in own.placement.airings { all.is_on(minute) }
   prove every all in own.placement.airings {
     every index in 0..all.count {
       if all.is_on_at(index, minute) {
@@ -182,7 +139,6 @@ pub proof fn on_is_booked(entries: [Entry], entry: Int, minute: Int) {
       }
     }
   } by {
-    prove all.follows(own.rule, own.clock, own.placement.dates)
     episode_fits(own, all.episode_at(index), minute)
     airing_is_booked(entries, entry, all, index, minute)
   }
@@ -195,8 +151,6 @@ proof fn airing_is_booked(entries: [Entry], entry: Int, all: Airings, index: Int
   claim any booking: Booking { booking.entry == entry and booking.is_on(entries, minute) }
 
   slot = Slot { episode: all.episode_at(index), from: all.start_at(index), length: all.length }
-  prove slot.is_at(all, index)
-  prove slot.is_in(all)
   prove Booking { entry, slot }.is_on(entries, minute)
 }
 
@@ -209,13 +163,7 @@ proof fn episode_fits(entry: Entry, episode: Int, minute: Int) {
 
   claim episode <= Int.max_value()
 
-  unfold feed.is_placed(entry.rule, entry.clock, entry.period, entry.placement, entry.lineup)
   airings.some_group_has(entry.placement.airings, entry.rule, entry.clock, dates, 1)
-  prove every all in entry.placement.airings {
-    if all.has(1) { all.start == entry.rule.start_on(entry.clock, dates[0]) }
-  } by {
-    prove all.episode_at(0) == 1
-  }
 
   rises_daily(dates, episode - 1)
 }
