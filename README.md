@@ -3,7 +3,7 @@
 Checks a broadcaster's recurring schedule. For each region's feed, it gives the first time that each
 pair of shows collides, the first silent gap, the first time that each repeat is ahead of its
 premiere or follows one that was lost to a higher priority, and every start or end that a clock
-change skips or doubles.
+change skips or doubles. It can also list what really goes to air.
 
     stet build
     tmp/main examples/network.txt
@@ -24,6 +24,34 @@ prints
 Times are on each region's own clock. With no file, it reads standard input. It exits with 0 for a
 clean schedule, 1 if there are problems, 2 if the schedule can't be read or understood, and 3 if the
 report couldn't be written. A closed pipe, as after `| head`, ends it with 141.
+
+## Listing what goes to air
+
+    feedcheck --list DATE [--through DATE] [--region NAME] [FILE]
+
+gives each region's running order for those dates, with priorities applied. So
+
+    tmp/main --list 2027-05-11 --region SA examples/network.txt
+
+prints
+
+    SA:
+      Tue 2027-05-11 00:00 +09:30  closedown: transmitter-rest for 6h
+      Tue 2027-05-11 06:00 +09:30  show: magazine for 13h, 5h left
+      Tue 2027-05-11 19:00 +09:30  show: budget-night for 2h
+      Tue 2027-05-11 19:00 +09:30  lost: news to budget-night
+      Tue 2027-05-11 21:00 +09:30  show: magazine for 3h, 15h in
+
+| Line | Meaning |
+|-|-|
+| `show: drama episode 2 for 30m` | One airing goes out. It ends with `, 30m in` if it's joined late, `, 30m left` if it's left before its end, and `, early` if it's an early repeat. |
+| `clash: news, quiz for 20m` | Several airings are on, and nothing outranks them. |
+| `closedown: night for 6h`, `gap: nothing is on for 1h` | No show is on. |
+| `lost: news to budget` | This airing would start here, and none of it goes out. |
+| `clock: ...` | A skipped or doubled time, as in the report. |
+
+A listing is no verdict, and exits with 0 whatever it shows. The other exit codes are the report's.
+Dates have to be in the period, and a wrong date or region gets 2.
 
 ## Writing a schedule
 
@@ -95,6 +123,13 @@ take under half a second. Premieres outside the period cost as much as a period 
 so one from the year 0001 takes that to about 7 s. Premieres that lose a different part from one
 airing to the next are judged one by one, at about a million a second.
 
+A listing steps from each start or end to the next (src/playout.stet, src/airtime.stet). An airing
+is lost if it's in no line, and one that runs past the listed time is followed until a minute of it
+goes out (src/losses.stet). A day of that grid takes about 10 ms, a year 0.1 s and a century 15 s.
+One region's lines are held at a time, at about 200 bytes each. A lost airing that runs on for
+centuries is judged to its end, which can take longer than checking a short period: up to what a
+period that reached its end would cost, if it needs monthly shows to take it all.
+
 ## What's proved, and what's tested
 
 These are proved for every schedule on which the check returns. They start from the rules and clock
@@ -122,6 +157,16 @@ or doubled, a gap lasts until something is on, and an early repeat has the right
 A premiere is only found to be lost if no minute of it went out, and then to a show that's on as it
 starts, with nothing higher on. Months and leap years are taken from Stet's own calendar.
 
+These are proved of a listing, up to the point where its lines are put into words and sorted:
+
+- Every listed minute is in exactly one line of airtime, and no two in a row have the same on air.
+- A line names exactly the shows that are on in each of its minutes and that nothing outranks then.
+  A `show:` line's airing is the only one that goes out. A closedown is the first that's on, and
+  only where there's no show. A gap has neither.
+- The `lost:` lines are for exactly the lost airings that start in the listed time, so for none of
+  which a minute goes out. Each is lost to a show that goes out as it would have started.
+- A `show:` line is marked early exactly when its airing is early by the report's rule.
+
 The rest is only tested:
 
 - Reading the file, and refusing one that has a mistake. Besides the examples, a stray character is
@@ -131,9 +176,13 @@ The rest is only tested:
   printing the report, and the exit code. Whole reports for 2,000 random schedules, written in all
   the forms above, are compared with a separate checker that looks at every minute or half hour
   (src/model.tests).
-- That the check finishes without a panic. The tests try the extremes of dates, offsets and lengths,
-  and test/large.py runs periods of up to 10,000 years.
+- In a listing: the options, the words and order of the lines, the `clock:` lines, which of two
+  equal shows an airing is lost to, naming nothing twice, and that a show that clashes alone really
+  overlaps itself. Whole listings for 1,000 random schedules are compared with a separate one that
+  looks at every minute or half hour (src/listing_model.tests).
+- That a check or a listing finishes without a panic. The tests try the extremes of dates, offsets
+  and lengths, and test/large.py runs periods of up to 10,000 years.
 
 Overflow and indexes are checked at run time. So is what the proofs need from the parser, such as
 that an offset is under a day, and that a repeat has a `from`. That the other shows have been placed
-over the whole of a premiere is checked each time that one is judged.
+over the whole of an airing is checked each time that one is judged.

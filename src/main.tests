@@ -474,3 +474,17 @@ test "every line of an early repeat is marked, whatever makes it early" with sce
       """)
   })
 }
+
+test "the listing in README.md" with scenarios {
+  with_tool(() => {
+    write_file("network.txt", network)
+    expect run_command("--list 2027-05-11 --region SA network.txt") == listed("""
+      SA:
+        Tue 2027-05-11 00:00 +09:30  closedown: transmitter-rest for 6h
+        Tue 2027-05-11 06:00 +09:30  show: magazine for 13h, 5h left
+        Tue 2027-05-11 19:00 +09:30  show: budget-night for 2h
+        Tue 2027-05-11 19:00 +09:30  lost: news to budget-night
+        Tue 2027-05-11 21:00 +09:30  show: magazine for 3h, 15h in
+      """)
+  })
+}
