@@ -13,13 +13,14 @@ None.
 4. If a repeat goes out in a region where its premiere hasn't yet started, or is wholly lost, I'm
    told the first time.
 5. A start or an end that the clocks skip or show twice is flagged every time, whatever its priority.
-6. A live show is on at the same instant everywhere, and any other at the same local time, on both
-   sides of every clock change.
+6. A live show is on at the same instant everywhere that airs it on that date, and any other at the
+   same local time, on both sides of every clock change.
 7. A schedule with a line that can't be understood is refused, and never passed as clean.
 8. I'm never told that a premiere was lost in a region where even a minute of it went out.
 9. In a listing, every minute is in exactly one line of airtime, and I'm never shown a show in a
    minute when it's off or outranked.
 10. Every lost airing that starts in the listed time is listed, and none of which a minute goes out.
+11. An exception for some regions never changes what's reported or listed for any other region.
 
 ## Other rules
 - A clash or a gap is reported only inside the period, and a show that begins before it counts from
@@ -41,6 +42,10 @@ None.
 - A show may be on during a closedown.
 - A repeat's nth airing is the premiere's nth episode, each counted from its rule's first date. A
   date that's excepted uses up no episode, so that's how to put an episode off.
+- Each region counts its own episodes, even of a live show.
+- A live show's excepted dates are on the clock that it's live from, whichever regions they're for.
+  Excepting it in the region that it's live from leaves it on in the others.
+- Every word after the first `in` of an `except` line is a region, even one named `in` or `to`.
 - A repeat is early if it starts before its episode's premiere starts, or if its premiere isn't aired
   in that region, or has run out of episodes. Starting in the same minute doesn't make it early.
 - A larger priority outranks a smaller one, and any priority outranks none. Equals don't outrank each
