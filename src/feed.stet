@@ -42,7 +42,7 @@ pub spec fn is_placed(
   }
 }
 
-fn Entry.new(rule: Rule, clock: Frozen<ClockTable>, period: Span) -> Entry {
+fn Entry.new(take rule: Rule, clock: Frozen<ClockTable>, period: Span) -> Entry {
   claim result.rule == rule and result.clock == clock and result.period == period
 
   placement = airings.place(rule, clock, period)
@@ -95,7 +95,9 @@ pub spec fn are_entries_of(
   period: Span,
 ) -> Bool {
   entries.map(entry => entry.rule)
-      == rules.filter(rule => rule.kind == kind and is_carried(rule, region))
+      == rules
+        .filter(rule => rule.kind == kind and is_carried(rule, region))
+        .map(rule => rule.for_region(region))
     and every entry in entries {
       entry.period == period
         and schedule.regions.get(entry.rule.live_from else region) is some(clock)
@@ -133,7 +135,7 @@ pub fn Feed.new(schedule: Schedule, region: Str) -> Feed {
     prove rule == rules[done]
     spec done += 1
     if not rule.airs_in(region) { continue }
-    entry = Entry(rule, schedule.clock_of(rule.clock_in(region)), period)
+    entry = Entry(rule.for_region(region), schedule.clock_of(rule.clock_in(region)), period)
     match rule.kind {
       :show => shows.push(entry)
       :closedown => closedowns.push(entry)

@@ -54,6 +54,14 @@ test "a rule may come before its region, and has a name of its own" {
   expect refusal("{text}{news}") == "8: there's already a rule `news`"
 }
 
+test "an exception can be for a region whose name looks like the rest of its line" {
+  name = each("in", "to", "2027-05-18")
+  news = "show news\ndaily\nat 19:00 for 30m\nexcept 1970-01-02 in {name} WA\n"
+  rule = parse("{news}{year}region WA, SA, {name}\noffset +08:00").rules["news"]
+  expect rule.for_region(name).calendar.exceptions == [Dates { first: 1, last: 1 }]
+  expect rule.for_region("SA").calendar.exceptions == []
+}
+
 test "a repeat is of a show that isn't one, and both say where their episodes begin" {
   start = "{year}region WA\noffset +08:00\n"
   undated = "daily\nat 19:00 for 30m\n"

@@ -41,7 +41,9 @@ pub fn read_calendar(block: Block) -> Calendar {
   }
 
   for each in block.body {
-    if each.keyword() == "except" { calendar.exceptions.append(read_exceptions(each)) }
+    if each.keyword() == "except" and cut_at_in(each) is (dates, none) {
+      calendar.exceptions.append(read_exceptions(each, dates))
+    }
   }
 
   calendar
@@ -116,16 +118,22 @@ fn named_month_day(words: [Text]) -> MonthDay? {
   }
 }
 
-fn read_exceptions(line: Line) -> List<Dates> {
-  if line.words.size == 1 { fail line.expected("`except DATE...`") }
+// The words of an `except` line's dates, and those of its regions if it has an `in`.
+pub fn cut_at_in(line: Line) -> ([Text], [Text]?) {
+  at = line.words.find("in") else return (line.words[1..], none)
+  (line.words[1..at], line.words[at + 1..])
+}
 
-  var exceptions = List<Dates>(), at = 1
-  while at < line.words.size {
-    if line.words[at..] is [first, "to", last, ..] {
+pub fn read_exceptions(line: Line, words: [Text]) -> List<Dates> {
+  if words.is_empty() { fail line.expected("`except DATE...`") }
+
+  var exceptions = List<Dates>(), at = 0
+  while at < words.size {
+    if words[at..] is [first, "to", last, ..] {
       exceptions.push(line.dates(first, last))
       at += 3
     } else {
-      exceptions.push(line.dates(line.words[at], line.words[at]))
+      exceptions.push(line.dates(words[at], words[at]))
       at += 1
     }
   }

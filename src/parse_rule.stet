@@ -2,7 +2,7 @@
 import ./civil { day }
 import ./lines { Block, Line }
 import ./parse_calendar
-import ./schedule { End, Kind, Rule }
+import ./schedule { End, Kind, RegionalException, Rule }
 
 const common_keywords: [Str] = ["at", "live", "in"]
 const show_keywords: [Str] = ["priority", "repeat"]
@@ -25,9 +25,10 @@ pub fn read_rule(block: Block, region_names: [Text]) -> Rule {
   }
 
   calendar = parse_calendar.read_calendar(block)
+  regional_exceptions = read_regional_exceptions(block, region_names)
   (start, end) = read_times(block.only_line(["at"]) else fail block.lacks("`at`"))
   has_from_line = block.only_line(["from"]) is not none
-  var rule = Rule { kind, name, calendar, start, end, has_from_line }
+  var rule = Rule { kind, name, calendar, regional_exceptions, start, end, has_from_line }
 
   if block.only_line(["live"]) is some(line) {
     [_, "from", region] = line.words else fail line.expected("`live from REGION`")
@@ -54,6 +55,23 @@ fn can_have(kind: Kind, line: Line) -> Bool {
   parse_calendar.is_calendar_line(line)
     or common_keywords.has(line.keyword())
     or kind == :show and show_keywords.has(line.keyword())
+}
+
+fn read_regional_exceptions(block: Block, region_names: [Text]) -> List<RegionalException> {
+  var exceptions = List<RegionalException>()
+  for line in block.body {
+    if line.keyword() != "except" { continue }
+    (words, some(regions)) = parse_calendar.cut_at_in(line) else continue
+    if words.is_empty() or regions.is_empty() {
+      fail line.expected("`except DATE... in REGION...`")
+    }
+
+    dates = parse_calendar.read_exceptions(line, words)
+    check_regions(line, regions, region_names)
+    exceptions.push(RegionalException { dates, regions })
+  }
+
+  exceptions
 }
 
 fn read_times(line: Line) -> (Int, End) {

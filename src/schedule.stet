@@ -12,7 +12,8 @@ pub type Kind = show | closedown
 pub data Rule {
   kind: Kind = :show,
   name: Text,
-  calendar: Calendar,
+  calendar: Calendar,  // with the exceptions that apply everywhere
+  regional_exceptions: List<RegionalException> = [],
   start: Int,  // minutes after midnight
   end: End,
   live_from: Text? = none,      // the region whose clock it follows, if not each feed's own
@@ -26,6 +27,9 @@ pub data Rule {
       :after(minutes) => minutes > 0
       :at(minutes) => minutes > start
     }
+
+// An `except` line that names its regions.
+pub data RegionalException { dates: List<Dates>, regions: List<Text> }
 
 // An airing lasts a number of real minutes, or until the clock shows a time. That's counted from
 // the midnight before its start, so it's above 24 hours for one that ends on the next day.
@@ -85,6 +89,16 @@ pub fn Rule.widest_span(self, clock: ClockTable, date: Int) -> Span {
 
 pub fn Rule.airs_in(self, region: Str) -> Bool {
   if @regions is some(names) { names.any(name => name == region) } else { true }
+}
+
+// The rule as this region has it: its own exceptions are in the calendar, and the others' are gone.
+pub fn Rule.for_region(self, region: Str) -> Rule {
+  var calendar = @calendar
+  for exception in @regional_exceptions {
+    if exception.regions.any(name => name == region) { calendar.exceptions.extend(exception.dates) }
+  }
+
+  Rule { ..self, calendar, regional_exceptions: [] }
 }
 
 // The region whose clock the rule's dates and times are read on, in this region's feed.
