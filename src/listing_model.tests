@@ -151,6 +151,23 @@ test "a listing is the model's, half hour by half hour over a few weeks" {
   for seed in 3000..3300 { compare(samples.crowded(seed, 30, 60), seed, 30) }
 }
 
+test "a listing is the model's when exceptions are for some regions" {
+  set_time_limit(120s)
+  for seed in 4000..4050 { compare(samples.regional(seed, 1, 25), seed, 4) }
+  for seed in 5000..5250 { compare(samples.regional(seed, 30, 60), seed, 30) }
+}
+
+test "exceptions for other regions change nothing in a region's listing" {
+  set_time_limit(120s)
+  for seed in 6000..6200 {
+    sample = samples.regional(seed, 30, 60)
+    dates = Dates { first: sample.first, last: sample.last }
+    before = parse.parse(spelling.written(sample, seed))
+    after = parse.parse(spelling.written(sample.with_exceptions_in([0, 2], seed + 1), seed))
+    expect listing.text(after, dates, "B") == listing.text(before, dates, "B")
+  }
+}
+
 test "the samples reach every kind of line" {
   var text = ""
   for seed in 1000..1100 {

@@ -38,9 +38,14 @@ pub fn look_up(region: Region, local: Int, tick: Int) -> Reading {
   Reading { local, instant: reached, passes }
 }
 
-fn falls_on(rule: Rule, number: Int) -> Bool {
+fn falls_on(rule: Rule, region: Int, number: Int) -> Bool {
   if number < (rule.from else number) or number > (rule.through else number) { return false }
   if rule.exceptions.any(((first, last)) => first <= number <= last) { return false }
+  for each in rule.regional_exceptions {
+    if each.regions.has(region) and each.dates.any(((first, last)) => first <= number <= last) {
+      return false
+    }
+  }
 
   date = date_of(number)
   weekday = weekdays[date.weekday() - 1]
@@ -74,7 +79,7 @@ pub fn Model.air(edit self, rule: Rule) -> Aired {
 
   clock = @sample.regions[rule.live_from else @region]
   for date in @sample.first - 60..@sample.last + 15 {
-    if not falls_on(rule, date) { continue }
+    if not falls_on(rule, @region, date) { continue }
     opening = look_up(clock, date * day + rule.start, tick)
     end_date = if rule.end > rule.start { date } else { date + 1 }
     closing = look_up(clock, end_date * day + rule.end, tick)
@@ -238,6 +243,27 @@ test "the report is the model's when other shows crowd a premiere's slot" {
   for seed in 2000..2300 { compare(samples.crowded(seed, 1, 25), seed) }
   for seed in 3000..3400 { compare(samples.crowded(seed, 30, 400), seed) }
 }
+
+test "the report is the model's when exceptions are for some regions" {
+  set_time_limit(120s)
+  for seed in 4000..4100 { compare(samples.regional(seed, 1, 25), seed) }
+  for seed in 5000..5400 { compare(samples.regional(seed, 30, 100), seed) }
+}
+
+test "exceptions for other regions change nothing in a region's report" {
+  set_time_limit(120s)
+  var changed = 0
+  for seed in 6000..6200 {
+    sample = samples.regional(seed, 30, 100)
+    (before, after) = (report_on(sample), report_on(sample.with_exceptions_in([0, 1], seed + 1)))
+    expect after.cut_text("\nC: ").1 == before.cut_text("\nC: ").1
+    if after != before { changed += 1 }
+  }
+
+  expect changed >= 100
+}
+
+fn report_on(sample: Sample) -> Text { report.check(parse.parse(spelling.written(sample, 0))).text }
 
 test "many of the crowded samples lose a premiere, and many don't" {
   reports = List.filled_by(100, at => expected_report(samples.crowded(3000 + at, 30, 400)))

@@ -100,8 +100,8 @@ fn is_heading(line: Str) -> Bool {
 test "a stray character anywhere in a schedule has it refused" {
   set_time_limit(120s)
   for seed in 0..30 {
-    good: List<Text> =
-      spelling.written(samples.sample(seed, 30, 400), seed).lines().map(line => copy line)
+    sample = samples.sample(seed, 30, 400).with_exceptions_in([0, 1, 2], seed)
+    good: List<Text> = spelling.written(sample, seed).lines().map(line => copy line)
     for index, line in good {
       for wrong in spoiled(line) {
         message = refusal((good[..index] + [wrong] + good[index + 1..]).join("\n"))

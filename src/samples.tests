@@ -16,6 +16,7 @@ pub data Rule {
   from: Int? = none,
   through: Int? = none,
   exceptions: List<(Int, Int)> = [],
+  regional_exceptions: List<RegionalException> = [],
   start: Int = 0,
   length: Int? = none,
   end: Int = 0,  // the time on the clock, if there's no length
@@ -24,6 +25,8 @@ pub data Rule {
   priority: Int? = none,
   repeat_of: Text? = none,
 }
+
+pub data RegionalException { dates: List<(Int, Int)>, regions: List<Int> }
 
 pub fn Rule.is_daily(self) -> Bool { @weeks == 1 and weekdays.all(each => @days.has(each)) }
 
@@ -103,6 +106,27 @@ pub fn crowded(seed: Int, tick: Int, most_days: Int) -> Sample {
 
   rng.shuffle(edit made.rules)
   made
+}
+
+// The same schedule, with up to two more `except` lines in each rule, for some of these regions.
+pub fn Sample.with_exceptions_in(self, regions: [Int], seed: Int) -> Sample {
+  var rng = random.new(seed), made = self
+  for edit rule in made.rules {
+    for _ in 0..rng.below(3) {
+      rule.regional_exceptions.push(RegionalException {
+        dates: List.filled_by(1 + rng.below(3), _ => @new_dates(edit rng)),
+        regions: List.filled_by(1 + rng.below(3), _ => regions[rng.below(regions.size)]),
+      })
+    }
+  }
+
+  made
+}
+
+// A sample of either kind, with exceptions for any of its regions.
+pub fn regional(seed: Int, tick: Int, most_days: Int) -> Sample {
+  made = if seed % 2 == 0 { sample(seed, tick, most_days) } else { crowded(seed, tick, most_days) }
+  made.with_exceptions_in([0, 1, 2], seed)
 }
 
 // Times gather near the whole hours at which clocks change, so that they often meet.

@@ -49,17 +49,22 @@ fn clock_table(region: Region) -> Text {
 
 fn Writer.rule(edit self, rule: Rule) -> Text {
   var lines = @dates(rule)
-  lines.append(@exceptions(rule))
-  lines.push("at {hh_mm(rule.start)} {@end(rule)}")
-  if rule.live_from is some(index) { lines.push("live from {@sample.regions[index].name}") }
-  if rule.only_in is some(indexes) {
-    lines.push("in {indexes.map(index => @sample.regions[index].name).join(", ")}")
+  lines.append(@exceptions(rule.exceptions))
+  for each in rule.regional_exceptions {
+    for line in @exceptions(each.dates) { lines.push("{line} in {@names(each.regions)}") }
   }
 
+  lines.push("at {hh_mm(rule.start)} {@end(rule)}")
+  if rule.live_from is some(index) { lines.push("live from {@sample.regions[index].name}") }
+  if rule.only_in is some(indexes) { lines.push("in {@names(indexes)}") }
   if rule.priority is some(priority) and not rule.is_closedown { lines.push("priority {priority}") }
   if rule.repeat_of is some(name) { lines.push("repeat of {name}") }
   @rng.shuffle(edit lines)
   "{if rule.is_closedown { "closedown" } else { "show" }} {rule.name}\n{lines.join("\n")}\n"
+}
+
+fn Writer.names(self, regions: [Int]) -> Text {
+  regions.map(index => @sample.regions[index].name).join(", ")
 }
 
 fn Writer.dates(edit self, rule: Rule) -> List<Text> {
@@ -95,9 +100,9 @@ fn follows(weekday: Str, next: Str) -> Bool {
   weekdays.find(next) == weekdays.find(weekday).map(index => (index + 1) % 7)
 }
 
-fn Writer.exceptions(edit self, rule: Rule) -> List<Text> {
+fn Writer.exceptions(edit self, dates: [(Int, Int)]) -> List<Text> {
   var items = List<Text>()
-  for (first, last) in rule.exceptions {
+  for (first, last) in dates {
     is_single = first == last and @is_brief()
     items.push(if is_single { "{date_of(first)}" } else { "{date_of(first)} to {date_of(last)}" })
   }
@@ -140,5 +145,13 @@ test "the samples are written in every form that a schedule can have" {
     "\nregion A, B, C\n",
   ] {
     expect text.contains(phrase)
+  }
+}
+
+test "the regional samples have `except` lines of every form" {
+  text = List.filled_by(300, seed => written(samples.regional(seed, 30, 400), seed)).join("")
+  shapes = text.lines().map(line => line.bytes.filter(byte => not byte.is_digit()).utf8_lossy())
+  for shape in ["--", "-- in A", "-- in C, B", "-- in B, B", "-- to -- in C", "--, -- to -- in A"] {
+    expect shapes.has("except {shape}")
   }
 }
