@@ -117,6 +117,19 @@ expect([line for line in year if "lost:" in line or line.endswith("early")], [
     "  Sat 2036-12-06 00:00 +11:00  show: s240 episode 522 for 30m, early",
 ])
 
+# Every show of that grid takes a different week off in each region, so each is an episode behind.
+mondays = {region: datetime.date(2030, 1, 7) + datetime.timedelta(7 * n) for n, region in enumerate(regions)}
+weeks_off = [f"except {day} to {day + datetime.timedelta(6)} in {region}" for region, day in mondays.items()]
+gaps = {region: f"  Mon {day} 06:00 +11:00  gap: nothing is on for 18h" for region, day in mondays.items()}
+put_off = ["\n".join([block, *weeks_off]) if block.startswith("show") else block for block in grid]
+expect(check(put_off), [
+    *(line for region in regions[:-1] for line in (f"{region}: 1 problem", gaps[region])),
+    "WA: 2 problems",
+    gaps["WA"],
+    "  Sat 2036-12-06 00:00 +11:00  repeat: s240 airs episode 521,"
+    " which s40 lost to special40 on Mon 2036-12-01 20:00 +11:00",
+])
+
 # The longest show that there can be is outranked for a month, which is as far as it's judged.
 expect(listing([
     *grid,
@@ -144,6 +157,24 @@ expect(check([
     "NSW: 1 problem",
     "  Fri 9999-12-31 22:00 +11:00  repeat: again airs episode 3652425,"
     " which serial lost to news on Fri 9999-12-31 20:00 +11:00",
+])
+
+# Every year of the calendar, with 100,000 lines that each put a daily show off in one region.
+days_off = [
+    "period 0000-01-01 to 9999-12-31\nregion QLD, VIC\noffset +10:00",
+    "show serial\ndaily\nfrom 0000-01-01\nat 00:00 to 24:00",
+    *(f"except {datetime.date(9999, 12, 30) - datetime.timedelta(30 * n)} in VIC" for n in range(100_000)),
+]
+expect(check(days_off), [
+    "QLD: ok",
+    "VIC: 1 problem",
+    "  Wed 1786-05-10 00:00 +10:00  gap: nothing is on for 24h",
+])
+expect(listing(days_off, "9999-12-31", "9999-12-31"), [
+    "QLD:",
+    "  Fri 9999-12-31 00:00 +10:00  show: serial episode 3652425 for 24h",
+    "VIC:",
+    "  Fri 9999-12-31 00:00 +10:00  show: serial episode 3552425 for 24h",
 ])
 
 # The longest premieres that there can be, each of which 120,000 specials interrupt.
