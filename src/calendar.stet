@@ -99,7 +99,7 @@ spec fn monthly_dates(days: [MonthDay], first: Int, last: Int) -> [Int] {
   dates_where(first, last, date => is_monthly_date(days, date))
 }
 
-spec fn is_among(ranges: [Dates], date: Int) -> Bool {
+pub spec fn is_among(ranges: [Dates], date: Int) -> Bool {
   any range in ranges { range.first <= date <= range.last }
 }
 

@@ -5,7 +5,7 @@ import ./airings { Airings, DoubtfulTime, Placement }
 import ./civil { day }
 import ./clocks { ClockTable }
 import ./lineup { Lineup }
-import ./schedule { Kind, Rule, Schedule }
+import ./schedule { Kind, Rule, Schedule, is_excepted }
 import ./series { Series, Span }
 
 // A rule as it goes out in one feed. The lineup is cut to the period, and the placement isn't.
@@ -94,15 +94,23 @@ pub spec fn are_entries_of(
   region: Str,
   period: Span,
 ) -> Bool {
-  entries.map(entry => entry.rule)
-      == rules
-        .filter(rule => rule.kind == kind and is_carried(rule, region))
-        .map(rule => rule.for_region(region))
+  own = carried(rules, kind, region)
+  entries.size == own.size
+    and (every at, entry in entries { entry.rule.is_version_of(own[at], region) })
     and every entry in entries {
       entry.period == period
         and schedule.regions.get(entry.rule.live_from else region) is some(clock)
         and clock == entry.clock
     }
+}
+
+// Whether each entry depends on nothing but its rule, its clock and its period.
+pub spec fn are_fresh(entries: [Entry]) -> Bool {
+  every entry in entries { entry == Entry(entry.rule, entry.clock, entry.period) }
+}
+
+pub spec fn carried(rules: [Rule], kind: Kind, region: Str) -> [Rule] {
+  rules.filter(rule => rule.kind == kind and is_carried(rule, region))
 }
 
 pub spec fn is_carried(rule: Rule, region: Str) -> Bool {
@@ -119,9 +127,10 @@ pub fn Feed.new(schedule: Schedule, region: Str) -> Feed {
   claim result.period.until == result.clock.instant_of(schedule.period.last * day + day)
 
   // A live rule is read on the clock that it names, and any other on the region's own.
-  spec rules = schedule.rules.entry_list().map(each => each.value)
+  spec rules = rules_of(schedule)
   claim are_entries_of(result.shows, rules, :show, schedule, region, result.period)
   claim are_entries_of(result.closedowns, rules, :closedown, schedule, region, result.period)
+  claim are_fresh(result.shows) and are_fresh(result.closedowns)
 
   clock = schedule.clock_of(region)
   period = airings.span_of(schedule.period, clock)
@@ -131,6 +140,7 @@ pub fn Feed.new(schedule: Schedule, region: Str) -> Feed {
     invariant 0 <= done <= rules.size and _rest.entry_list() == schedule.rules.entry_list()[done..]
     invariant are_entries_of(shows, rules[..done], :show, schedule, region, period)
     invariant are_entries_of(closedowns, rules[..done], :closedown, schedule, region, period)
+    invariant are_fresh(shows) and are_fresh(closedowns)
 
     prove rule == rules[done]
     spec done += 1
@@ -168,6 +178,63 @@ pub proof fn live_is_simultaneous(schedule: Schedule, here: Str, there: Str, min
       }
     }
   }
+}
+
+// Nor do exceptions move it: two regions can only differ on a date that's excepted in just one.
+pub proof fn live_is_not_moved(schedule: Schedule, rule: Rule, here: Str, there: Str, minute: Int) {
+  require rule.live_from is not none
+  claim if Feed(schedule, here) returns ours and Feed(schedule, there) returns theirs {
+    every a in ours.shows {
+      every b in theirs.shows {
+        if a.rule == rule.for_region(here)
+            and b.rule == rule.for_region(there)
+            and is_excepted_alike(rule, a.clock, here, there, minute)
+            and ours.period.has(minute)
+            and theirs.period.has(minute) {
+          a.lineup.covers(minute) == b.lineup.covers(minute)
+        }
+      }
+    }
+  }
+
+  is_on_alike(rule, here, there, minute)
+}
+
+// Whether each airing that has this minute is excepted in both regions or in neither.
+spec fn is_excepted_alike(
+  rule: Rule,
+  clock: ClockTable,
+  here: Str,
+  there: Str,
+  minute: Int,
+) -> Bool {
+  lines = rule.regional_exceptions
+  every date: Int {
+    if rule.is_airing(clock, date, minute) {
+      is_excepted(lines, here, date) == is_excepted(lines, there, date)
+    }
+  }
+}
+
+// An exception for other regions never changes a region's feed, which is all that its findings and
+// its listing are made from.
+pub proof fn other_regions_are_unaffected(a: Schedule, b: Schedule, region: Str) {
+  require a.period == b.period and identical(a.regions, b.regions)
+  require are_alike_in(region, rules_of(a), rules_of(b))
+  claim if Feed(a, region) returns before and Feed(b, region) returns after {
+    identical(before, after)
+  }
+
+  same_rules_are_carried(rules_of(a), rules_of(b), :show, region)
+  same_rules_are_carried(rules_of(a), rules_of(b), :closedown, region)
+}
+
+spec fn rules_of(schedule: Schedule) -> [Rule] {
+  schedule.rules.entry_list().map(each => each.value)
+}
+
+spec fn are_alike_in(region: Str, a: [Rule], b: [Rule]) -> Bool {
+  a.size == b.size and every at in 0..a.size { a[at].is_alike_in(region, b[at]) }
 }
 
 pub spec fn Feed.accounts_for(self, minute: Int) -> Bool {

@@ -1,5 +1,5 @@
 // What a schedule file says.
-import ./calendar { Calendar, Dates }
+import ./calendar { Calendar, Dates, is_among }
 import ./civil { day }
 import ./clocks { ClockTable }
 import ./series { Span }
@@ -30,6 +30,15 @@ pub data Rule {
 
 // An `except` line that names its regions.
 pub data RegionalException { dates: List<Dates>, regions: List<Text> }
+
+pub spec fn RegionalException.is_for(self, region: Str) -> Bool {
+  any name in @regions { name == region }
+}
+
+// Whether a line that names this region has this date.
+pub spec fn is_excepted(lines: [RegionalException], region: Str, date: Int) -> Bool {
+  any line in lines { line.is_for(region) and is_among(line.dates, date) }
+}
 
 // An airing lasts a number of real minutes, or until the clock shows a time. That's counted from
 // the midnight before its start, so it's above 24 hours for one that ends on the next day.
@@ -91,14 +100,38 @@ pub fn Rule.airs_in(self, region: Str) -> Bool {
   if @regions is some(names) { names.any(name => name == region) } else { true }
 }
 
+pub spec fn Rule.exceptions_for(self, region: Str) -> [RegionalException] {
+  @regional_exceptions.filter(line => line.is_for(region))
+}
+
+// Whether it's that rule with the region's exceptions as ordinary ones, and no other change.
+pub spec fn Rule.is_version_of(self, rule: Rule, region: Str) -> Bool {
+  exceptions = @calendar.exceptions
+  exceptions == rule.calendar.exceptions + rule.exceptions_for(region).flat_map(line => line.dates)
+    and @calendar == Calendar { ..rule.calendar, exceptions }
+    and self == Rule { ..rule, calendar: @calendar, regional_exceptions: [] }
+}
+
 // The rule as this region has it: its own exceptions are in the calendar, and the others' are gone.
 pub fn Rule.for_region(self, region: Str) -> Rule {
-  var calendar = @calendar
-  for exception in @regional_exceptions {
-    if exception.regions.any(name => name == region) { calendar.exceptions.extend(exception.dates) }
+  claim result.is_version_of(self, region)
+
+  // It keeps every date but those of the lines that name the region.
+  claim every date: Int {
+    result.calendar.falls_on(date)
+      == (@calendar.falls_on(date) and not is_excepted(@regional_exceptions, region, date))
   }
 
+  own = @regional_exceptions.filter(line => line.regions.any(name => name == region))
+  var calendar = @calendar
+  calendar.exceptions.append(own.flat_map(line => line.dates))
   Rule { ..self, calendar, regional_exceptions: [] }
+}
+
+// Whether the rules differ only in `except` lines that are for other regions.
+pub spec fn Rule.is_alike_in(self, region: Str, other: Rule) -> Bool {
+  other == Rule { ..self, regional_exceptions: other.regional_exceptions }
+    and other.exceptions_for(region) == @exceptions_for(region)
 }
 
 // The region whose clock the rule's dates and times are read on, in this region's feed.

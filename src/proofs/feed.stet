@@ -1,4 +1,5 @@
-// Why an entry's series cover the minutes that its rule is on.
+// Why an entry's series cover the minutes that its rule is on, and why one region's exceptions
+// don't reach another's feed.
 part of feed
 
 spec fn are_cut_from(series: [Series], groups: [Airings], period: Span, minute: Int) -> Bool {
@@ -30,5 +31,26 @@ proof fn covers_as_written(
     }
   } by {
     airings.some_group_has(placement.airings, rule, clock, placement.dates, at + 1)
+  }
+}
+
+proof fn is_on_alike(rule: Rule, here: Str, there: Str, minute: Int) {
+  claim every clock: ClockTable {
+    if is_excepted_alike(rule, clock, here, there, minute) {
+      rule.for_region(here).is_on(clock, minute) == rule.for_region(there).is_on(clock, minute)
+    }
+  }
+}
+
+proof fn same_rules_are_carried(a: [Rule], b: [Rule], kind: Kind, region: Str) {
+  require are_alike_in(region, a, b)
+  decreases a.size
+  claim are_alike_in(region, carried(a, kind, region), carried(b, kind, region))
+
+  if a.size > 0 {
+    last = a.size - 1
+    same_rules_are_carried(a[..last], b[..last], kind, region)
+    prove a == a[..last] + [a[last]]
+    prove b == b[..last] + [b[last]]
   }
 }
