@@ -50,7 +50,5 @@ proof fn same_rules_are_carried(a: [Rule], b: [Rule], kind: Kind, region: Str) {
   if a.size > 0 {
     last = a.size - 1
     same_rules_are_carried(a[..last], b[..last], kind, region)
-    prove a == a[..last] + [a[last]]
-    prove b == b[..last] + [b[last]]
   }
 }
