@@ -90,10 +90,25 @@ rest are optional.
 | `at 23:00 to 06:00` | It ends by the clock, on the next day unless that's later than the start. |
 | `from DATE`, `through DATE` | Its first and last dates. |
 | `except DATE, DATE to DATE` | Dates on which it doesn't start. There can be several of these lines. |
+| `except DATE, DATE to DATE in NSW, VIC` | The same, but all of that line's dates are excepted only in these regions. A rule can have lines of both kinds. |
 | `live from NSW` | Its dates and times are NSW's, and it's on at the same instant everywhere. Otherwise they're each region's own. |
 | `in SA, WA` | Only these regions air it. Otherwise all do. |
 | `priority 2` | Shows only. Two shows may overlap if their priorities differ, or only one has one. The larger goes out, and any priority outranks none. An airing is lost if higher ones take all its minutes. |
 | `repeat of NAME` | Shows only. Its nth airing repeats that show's nth, so both need a `from` or a `once`. |
+
+An excepted date uses up no episode, so this puts the drama off for a week in the east, and from then
+on NSW and VIC run one episode behind the other regions:
+
+    show drama
+      weekly on tue
+      from 2027-05-04
+      at 20:30 for 1h
+      except 2027-05-11 in NSW, VIC
+
+A repeat has its own exceptions, so put it off too. Regions that share a table are still separate,
+and naming NSW doesn't name VIC. Naming a region twice, or one that doesn't air the rule, adds
+nothing, and nor does excepting a date twice. A region that isn't declared is a mistake, and so is
+an `in` with no date before it or no region after it.
 
 Keep each table of clock changes going to the end of the period. One that stops early gets no
 warning, since it looks just like a region that gave up daylight saving. Its last offset holds, so
@@ -103,6 +118,7 @@ NOTES.md has the finer rules.
 
 ## How it works
 
+Each region's feed takes a rule with just the exceptions that apply there (src/schedule.stet).
 A rule's dates become arithmetic progressions (src/calendar.stet), which are cut at exceptions and
 clock changes into series of evenly spaced airings (src/airings.stet). Monthly dates are listed one
 by one. Two series are intersected by a form of Euclid's algorithm (src/modular.stet), a repeat's
@@ -137,9 +153,11 @@ tables that the file was read as, and stop at each region's list of findings.
 
 - A rule has one airing on each date that its pattern, range and exceptions give, at the times that
   it writes. None that's on during the period is dropped, moved or made up.
-- A live show is on at the same instant in every region that airs it. Any other is read on each
-  region's own clock, on both sides of every change. A local time happens when the clock first shows
-  it or jumps past it.
+- An exception for some regions works in each of them as an ordinary one does. Any other region has
+  just the same feed with it or without it: the same airings, episodes and doubtful times.
+- A live show is on at the same instant in every region that airs it on that date. Any other is read
+  on each region's own clock, on both sides of every change. A local time happens when the clock
+  first shows it or jumps past it.
 - Every start or end that the clock skips or shows twice has a finding, if it's in the period or its
   airing reaches the period on either pass.
 - So does every pair of shows that's on in the same minute with the same priority, and every show
@@ -173,13 +191,15 @@ The rest is only tested:
   put in every line of 30 random schedules.
 - Putting the searches' details into each finding's words, which reason is given for a repeat that
   has both, which of two equal shows a premiere is said to be lost to, listing no finding twice,
-  printing the report, and the exit code. Whole reports for 2,000 random schedules, written in all
+  printing the report, and the exit code. Whole reports for 2,500 random schedules, written in all
   the forms above, are compared with a separate checker that looks at every minute or half hour
   (src/model.tests).
 - In a listing: the options, the words and order of the lines, the `clock:` lines, which of two
   equal shows an airing is lost to, naming nothing twice, and that a show that clashes alone really
-  overlaps itself. Whole listings for 1,000 random schedules are compared with a separate one that
+  overlaps itself. Whole listings for 1,300 random schedules are compared with a separate one that
   looks at every minute or half hour (src/listing_model.tests).
+- That a region's printed report and listing stay the same, word for word, when exceptions are added
+  for other regions. Each is tried on 200 random schedules.
 - That a check or a listing finishes without a panic. The tests try the extremes of dates, offsets
   and lengths, and test/large.py runs periods of up to 10,000 years.
 
