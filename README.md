@@ -148,61 +148,68 @@ period that reached its end would cost, if it needs monthly shows to take it all
 
 ## What's proved, and what's tested
 
-These are proved for every schedule on which the check returns. They start from the rules and clock
-tables that the file was read as, and stop at each region's list of findings.
+The proofs cover working out the problems and the airtime, from the rules and clock tables that the
+file was read as. They hold for every run that finishes. Reading the file and writing the lines that
+you see are only tested. Months and leap years are taken from Stet's own calendar.
 
-- A rule has one airing on each date that its pattern, range and exceptions give, at the times that
-  it writes. None that's on during the period is dropped, moved or made up.
-- An exception for some regions works in each of them as an ordinary one does. Any other region has
-  just the same feed with it or without it: the same airings, episodes and doubtful times.
+Proved of when a show or a closedown is on:
+
+- It has one airing on each date that its pattern, range and exceptions give, at the times in its
+  `at` line. No airing in the period is dropped, moved or made up.
+- An exception for some regions works in each of them as an ordinary one does. In any other region,
+  it changes no airing, no episode number, and no skipped or doubled time.
 - A live show is on at the same instant in every region that airs it on that date. Any other is read
   on each region's own clock, on both sides of every change. A local time happens when the clock
   first shows it or jumps past it.
-- Every start or end that the clock skips or shows twice has a finding, if it's in the period or its
-  airing reaches the period on either pass.
-- So does every pair of shows that's on in the same minute with the same priority, and every show
-  that overlaps itself, by the first such minute.
-- So does the first minute that has no show and no closedown.
-- So does each repeat that starts an episode before its premiere has, or whose premiere is lost, by
-  the first such airing that starts in the period or runs into it.
-- There are no false alarms: at each finding's time, there's a real problem of its kind. So shows
-  that are back to back, or whose priorities differ, are never said to clash.
-- The findings are earliest first, and a schedule is clean exactly when no region has a problem.
 
-src/problems.stet says exactly what counts as each problem. More is proved of the searches behind
-the findings: each pair is listed once and at its first minute, a time is rightly classed as skipped
-or doubled, a gap lasts until something is on, and an early repeat has the right episode and premiere.
-A premiere is only found to be lost if no minute of it went out, and then to a show that's on as it
-starts, with nothing higher on. Months and leap years are taken from Stet's own calendar.
+Proved of the problems that are found in each region (src/problems.stet defines them exactly):
 
-These are proved of a listing, up to the point where its lines are put into words and sorted:
+- Every start or end that the clock skips or shows twice is found, if it or its airing is in the
+  period. A doubled time counts if either reading of it puts the airing in the period.
+- The first clash is found for each pair of shows that have the same priority, or both have none, and
+  for each show that overlaps itself. Shows that are back to back, or whose priorities differ, are
+  never found to clash.
+- The first minute with no show and no closedown is found, and how long that gap lasts.
+- Each repeat's first early airing is found, with its episode, among those that start in the period
+  or run into it. It's early if its premiere hasn't started, or is lost. A premiere that a clock
+  change skips altogether isn't lost, and counts as aired.
+- A premiere is only found to be lost if no minute of it went out. It's lost to a show that goes out
+  as it would have started.
+- There's a real problem of each finding's kind at that finding's time. The findings are earliest
+  first, and a schedule is clean exactly when no region has a problem.
 
-- Every listed minute is in exactly one line of airtime, and no two in a row have the same on air.
-- A line names exactly the shows that are on in each of its minutes and that nothing outranks then.
-  A `show:` line's airing is the only one that goes out. A closedown is the first that's on, and
-  only where there's no show. A gap has neither.
-- The `lost:` lines are for exactly the lost airings that start in the listed time, so for none of
-  which a minute goes out. Each is lost to a show that goes out as it would have started.
-- A `show:` line is marked early exactly when its airing is early by the report's rule.
+Proved of the airtime that's worked out for a listing:
+
+- Every listed minute is in exactly one stretch of airtime, and a stretch lasts until what's on air
+  changes or the listed time ends.
+- A stretch has exactly the shows that are on in each of its minutes and that nothing outranks then.
+  It's a `show:` only if one airing goes out alone. It's a `closedown:` only if no show is on, and has
+  the file's first closedown that is. It's a `gap:` only if neither is on.
+- Every lost airing that starts in the listed time is found, and none of which a minute goes out.
+  Each is lost to a show that goes out as it would have started.
+- An airing that's checked is found to be early exactly when it's early by the report's rule. That
+  every `show:` line's airing is checked, and gets its `early` mark, is only tested.
 
 The rest is only tested:
 
 - Reading the file, and refusing one that has a mistake. Besides the examples, a stray character is
   put in every line of 30 random schedules.
-- Putting the searches' details into each finding's words, which reason is given for a repeat that
-  has both, which of two equal shows a premiere is said to be lost to, listing no finding twice,
-  printing the report, and the exit code. Whole reports for 2,500 random schedules, written in all
-  the forms above, are compared with a separate checker that looks at every minute or half hour
-  (src/model.tests).
-- In a listing: the options, the words and order of the lines, the `clock:` lines, which of two
-  equal shows an airing is lost to, naming nothing twice, and that a show that clashes alone really
-  overlaps itself. Whole listings for 1,300 random schedules are compared with a separate one that
-  looks at every minute or half hour (src/listing_model.tests).
+- Writing the report: that no line blames the wrong show or comes twice, the times, lengths and
+  episodes as they're printed, which reason is given for a repeat that has both, which of two equal
+  shows a premiere is said to be lost to, and the exit code. Whole reports for 2,500 random
+  schedules, written in all the forms above, are compared with a separate checker that looks at
+  every minute or half hour (src/model.tests).
+- Writing a listing: the options, that each stretch and each lost airing gets one line, the words and
+  order of the lines, the `clock:` lines, which of two equal shows an airing is lost to, naming
+  nothing twice, and that a show that's alone in a `clash:` line really overlaps itself. Whole
+  listings for 1,300 random schedules are compared with a separate one that looks at every minute or
+  half hour (src/listing_model.tests).
 - That a region's printed report and listing stay the same, word for word, when exceptions are added
   for other regions. Each is tried on 200 random schedules.
 - That a check or a listing finishes without a panic. The tests try the extremes of dates, offsets
   and lengths, and test/large.py runs periods of up to 10,000 years.
 
-Overflow and indexes are checked at run time. So is what the proofs need from the parser, such as
-that an offset is under a day, and that a repeat has a `from`. That the other shows have been placed
-over the whole of an airing is checked each time that one is judged.
+Some things that the proofs rely on are checked on every run instead, and the program panics if one
+fails. No number may overflow, and no index be out of range. The schedule has to be well formed: for
+example, an offset is under a day, and a repeat has a `from`. And to judge whether an airing is lost,
+the other shows' times have to have been worked out for the whole of it.
