@@ -45,3 +45,43 @@ line, NSW has README.md's table, WA is at +08:00, and the rest of each day is fi
    takes 0.3 s. README.md says that the time grows with monthly dates, but gives no such figure.
 6. **Should an option that's given twice be refused?** `--list 2027-05-02 --region NSW --region WA`
    lists only WA, and exits with 0.
+
+## 2027-01-08, second review, of fee0031
+
+No bug found. This review looked where the one above didn't.
+
+### What was tried
+- Real clocks over long periods: 2,146 random schedules of 1 to 25 years, on the tables of 14 time
+  zones, including Lord Howe's half-hour change, Samoa's skipped day and São Paulo's changes at
+  midnight. The expected answers took their dates from Python's `dateutil.rrule` and their times from
+  `zoneinfo`, in a checker that isn't committed. Every report, listing and exit code matched.
+- 23,548 one-character slips in a schedule that has every kind of line but `weekly`. No malformed line
+  was accepted, none panicked, and each refusal gave a line number unless the `period` was gone.
+- Input and output that stall for two minutes, non-blocking and named pipes, a terminal, closed
+  streams, odd file names, empty options, and a mistake at the end of 300 MB. Also SIGINT, SIGTERM and
+  SIGHUP while reading, working and writing. No partial run passed for a verdict.
+- Other shapes of large schedule, in eight regions: a new grid every 13 weeks for ten years (10,332
+  shows), grids that are all monthly or four-weekly, repeats counted from 1985, a live bulletin every
+  15 minutes, and a year of 13,140 `once` shows with priorities and repeats. Also 108 regions. The
+  `once` shows were slowest, at 14 s to check and 8 s to list a year. The rest took under 7 s.
+
+### For the owner to decide
+These follow README.md and NOTES.md, but could hurt a user. The inputs are written as above, and the
+period is 2027. The numbers go on from that list.
+
+7. **Should a season that an exception cuts short get a warning?** Take `show drama; weekly on tue;
+   from 2027-05-04; through 2027-05-25; at 20:30 for 1h; except 2027-05-11 in NSW`. README.md says that
+   such a line puts the drama off for a week, but `through` doesn't move. So WA gets four episodes,
+   NSW never gets the last, and both are `ok`. That's so even with an encore that's put off likewise.
+8. **Should a repeat be able to join a season part of the way through?** Take `show drama; weekly on
+   tue; from 2027-02-02; through 2027-06-29; at 20:30 for 1h`, `show budget; once on 2027-05-11; at
+   19:30 for 2h; live from NSW; priority 1`, and a same-week encore that's added in May: `show encore;
+   weekly on sat; from 2027-05-01; through 2027-07-03; at 14:00 for 1h; repeat of drama`. A repeat
+   always starts at episode 1, so the encore on 15 May is taken as episode 3, and not the lost episode
+   15. The answer is `NSW: ok`, and only a listing shows the pairing.
+9. **Should `fri-mon` stay in one piece in an `every N weeks` rule?** `every 2 weeks on fri-mon; from
+   2027-05-07` airs on 7, 8 and 9 May, and then on Monday the 17th, since weeks run from Monday to
+   Sunday. Someone who means a long weekend expects the 10th, which is never checked for a clash.
+10. **Should a `#` inside a word start a comment?** `show drama#1` declares `drama`, and `repeat of
+    drama#2` is then accepted as a repeat of it. With the first `once on 2027-05-04` and the second
+    `once on 2027-05-08`, every region is `ok`, though no `drama#2` is in the file.
