@@ -684,3 +684,18 @@ test "a live show is excepted by its own dates, and stays on in the other region
       """)
   })
 }
+
+test "an option that's given twice is refused by name, and nothing is listed" with scenarios {
+  with_tool(() => {
+    (name, options) = each(
+      ("--region", "--list 2027-05-02 --region NSW --region WA"),
+      ("--region", "--region=WA --list 2027-05-02 --region WA"),
+      ("--list", "--list 2027-05-02 --list 2027-05-03"),
+      ("--through", "--through 2027-05-04 --list 2027-05-02 --through=2027-05-03"),
+    )
+
+    ran = run_command(options, input: in_may("01", "31", [west]))
+    expect ran.exit_code == 2 and ran.stdout == ""
+    expect ran.stderr.starts_with("feedcheck: {name} was given twice")
+  })
+}
