@@ -87,4 +87,4 @@ None.
   airtime's line, then `lost:` lines in the file's order.
 - A listing exits with 0 whatever it shows. It's refused for a date that's malformed or outside the
   period, a last date before the first, or an unknown region. So is `--through` or `--region`
-  without `--list`.
+  without `--list`, and an option that's given twice, even with the same value.

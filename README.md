@@ -51,7 +51,7 @@ prints
 | `clock: ...` | A skipped or doubled time, as in the report. |
 
 A listing is no verdict, and exits with 0 whatever it shows. The other exit codes are the report's.
-Dates have to be in the period, and a wrong date or region gets 2.
+Dates have to be in the period, and a wrong date or region gets 2. So does an option given twice.
 
 ## Writing a schedule
 

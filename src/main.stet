@@ -42,7 +42,7 @@ fn print_listing(schedule: Schedule, asked: Request) -> u8 {
 }
 
 fn main() -> u8 {
-  options = cli.read<Options>("feedcheck") catch e { return cli.report(e) }
+  options = cli.read<Options>("feedcheck", reject_repeats: true) catch e { return cli.report(e) }
   to_list = request.read(options.list, options.through, options.region) catch refusal {
     return stop(2, refusal.message)
   }
