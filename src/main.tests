@@ -699,3 +699,12 @@ test "an option that's given twice is refused by name, and nothing is listed" wi
     expect ran.stderr.starts_with("feedcheck: {name} was given twice")
   })
 }
+
+test "a long weekend in every second week is refused" with scenarios {
+  with_tool(() => {
+    festival = "show festival; every 2 weeks on fri-mon; from 2027-05-07; at 10:00 for 1h"
+    expect run_command("", input: in_may("01", "31", [west, festival])) == refused(
+      "standard input:10: `fri-mon` runs past Sunday, but weeks run from Monday to Sunday"
+    )
+  })
+}
