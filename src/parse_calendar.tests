@@ -59,3 +59,28 @@ test "wrong dates are refused" {
   expect refusal("daily;except 2027-01-02 to") == "3: `to` isn't a date such as 2027-03-31"
   expect refusal("daily;except 2027-01-02 to 2027-01-01") == "3: 2027-01-01 is before 2027-01-02"
 }
+
+// The dates that a rule falls on in the first 20 weeks of 1970.
+fn dates_of(calendar: Calendar) -> List<Int> {
+  calendar.runs(Dates { first: 0, last: 140 })
+    .flat_map(run => List.filled_by(run.count, index => run.first + index * run.step))
+}
+
+test "a range of weekdays airs as days in a row, and is refused just where it couldn't" {
+  (weeks, first, count) = (each(1..=5), each(0..7), each(1..=7))
+  names = List.filled_by(count, later => copy Weekday.all[(first + later) % 7].name)
+  start = 4 + first  // Day 4 is a Monday.
+  in_a_row = List.filled_by(count, later => start + later)
+  rule = "from {civil.date_text(start)};every {weeks} weeks on"
+  one_by_one = dates_of(read("{rule} {names.join(", ")}"))
+
+  range = "{names[0]}-{names[count - 1]}"
+  if in_a_row.all(date => one_by_one.has(date)) {
+    expect dates_of(read("{rule} {range}")) == one_by_one
+  } else {
+    expect refusal("{rule} {each("", "wed, ")}{range}").starts_with("3: `{range}` ")
+  }
+}
+
+expect read("from 2027-05-07;every 2 weeks on fri-sun, mon").pattern
+  == :weekly(2, [:fri, :sat, :sun, :mon])
