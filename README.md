@@ -84,7 +84,7 @@ rest are optional.
 | Line | Meaning |
 |-|-|
 | `daily`, `weekly on mon-fri, sun`, `once on DATE` | Its dates. |
-| `every 3 weeks on tue, thu` | Its dates, in the Monday-to-Sunday week that holds `from` and every third one after it. Up to 9999 weeks. |
+| `every 3 weeks on tue, thu` | Its dates, in the Monday-to-Sunday week that holds `from` and every third one after it. Up to 9999 weeks. With 2 or more, a range that runs past Sunday, such as `fri-mon`, is refused. `fri-sun, mon` has the Monday before that Friday. |
 | `monthly on 15, last day, first mon, last fri` | Its dates. A month that has no 31st or `fifth mon` is passed over. |
 | `at 19:00 for 1h30m` | It lasts that long, whatever the clocks do. |
 | `at 23:00 to 06:00` | It ends by the clock, on the next day unless that's later than the start. |

@@ -57,10 +57,10 @@ fn read_date(line: Line) -> Int {
 fn read_pattern(line: Line) -> Pattern {
   match line.words {
     ["daily"] | ["once", "on", _] => :weekly(1, Weekday.all)
-    ["weekly", "on", _, ..] => :weekly(1, read_weekdays(line, line.words[2..]))
+    ["weekly", "on", _, ..] => :weekly(1, read_weekdays(line, line.words[2..], 1))
     ["every", number, "weeks", "on", _, ..] => {
       weeks = civil.parse_count(number) else fail line.bad_word(number, "a number from 1 to 9999")
-      :weekly(weeks, read_weekdays(line, line.words[4..]))
+      :weekly(weeks, read_weekdays(line, line.words[4..], weeks))
     }
     ["monthly", "on", _, ..] => :monthly(read_month_days(line, line.words[2..]))
     ["daily", ..] => fail line.expected("`daily` by itself")
@@ -71,8 +71,8 @@ fn read_pattern(line: Line) -> Pattern {
   }
 }
 
-// A range may run over the weekend, as in fri-mon.
-fn read_weekdays(line: Line, words: [Text]) -> List<Weekday> {
+// A range may run past Sunday, as in fri-mon, only if the next week is on too.
+fn read_weekdays(line: Line, words: [Text], weeks: Int) -> List<Weekday> {
   var weekdays = List<Weekday>()
   for word in words {
     (first_name, last_name) = word.cut('-')
@@ -80,6 +80,10 @@ fn read_weekdays(line: Line, words: [Text]) -> List<Weekday> {
       Weekday.from_name(first_name),
       Weekday.from_name(last_name else first_name),
     ) else fail line.bad_word(word, "a weekday such as `tue`, or a range such as `mon-fri`")
+
+    if weeks > 1 and Int(last) < Int(first) {
+      fail line.mistake("`{word}` runs past Sunday, but weeks run from Monday to Sunday")
+    }
 
     for later in 0..=(Int(last) - Int(first)).floor_mod(7) {
       weekdays.push_unique(Weekday.all[(Int(first) + later) % 7])

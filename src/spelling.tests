@@ -79,16 +79,17 @@ fn Writer.dates(edit self, rule: Rule) -> List<Text> {
 fn Writer.pattern(edit self, rule: Rule) -> Text {
   if rule.weeks == 0 { return "monthly on {rule.days.join(", ")}" }
   if rule.is_daily() and @is_brief() { return "daily" }
-  days = if @is_brief() { as_ranges(rule.days) } else { rule.days }
+  days = if @is_brief() { as_ranges(rule.days, rule.weeks) } else { rule.days }
   how_often = if rule.weeks == 1 and @is_brief() { "weekly" } else { "every {rule.weeks} weeks" }
   "{how_often} on {days.join(", ")}"
 }
 
-// Joins up to seven weekdays in a row, as in fri-mon.
-fn as_ranges(days: [Text]) -> List<Text> {
+// Joins up to seven weekdays in a row, as in fri-mon. Unless every week is on, Sunday ends a range.
+fn as_ranges(days: [Text], weeks: Int) -> List<Text> {
   var ranges = List<Text>(), first = 0
   for last, name in days {
-    if days.get(last + 1) is some(next) and follows(name, next) and last - first < 6 { continue }
+    can_go_on = last - first < 6 and (weeks == 1 or name != "sun")
+    if days.get(last + 1) is some(next) and follows(name, next) and can_go_on { continue }
     ranges.push(if first == last { name } else { "{days[first]}-{name}" })
     first = last + 1
   }
