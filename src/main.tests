@@ -708,3 +708,16 @@ test "a long weekend in every second week is refused" with scenarios {
     )
   })
 }
+
+test "a `#` in a name is refused with its line" with scenarios {
+  with_tool(() => {
+    write_file("schedule.txt", in_may("01", "31", [
+      west,
+      "show drama#1; once on 2027-05-04; at 20:30 for 1h",
+      "show encore; once on 2027-05-08; at 14:00 for 1h; repeat of drama#2",
+    ]))
+
+    message = "a `#` can't be part of a word, and a comment needs a space or a comma before it"
+    expect run_command("schedule.txt") == refused("schedule.txt:9: {message}")
+  })
+}
