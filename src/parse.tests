@@ -113,3 +113,30 @@ test "a stray character anywhere in a schedule has it refused" {
     }
   }
 }
+
+test "a `#` anywhere in a schedule takes only whole words away, or has its line refused" {
+  set_time_limit(120s)
+  for seed in 0..5 {
+    good: List<Text> =
+      spelling.written(samples.regional(seed, 30, 400), seed).lines().map(line => copy line)
+    for index, line in good {
+      (before, after) = (good[..index], good[index + 1..])
+      for at in 0..=line.size {
+        marked = (before + ["{line[..at]}#{line[at..]} # and#more"] + after).join("\n")
+        cut_short = (before + [copy line[..at]] + after).join("\n")
+        if at > 0 and line[at - 1] is not ' ' | ',' {
+          expect refusal(marked).starts_with("{index + 1}: a `#` ")
+        } else if refusal(cut_short) == "accepted" {
+          expect parse(marked) == parse(cut_short)
+        } else {
+          expect refusal(marked) == refusal(cut_short)
+        }
+      }
+    }
+  }
+}
+
+test "a comment can follow a tab or a byte-order mark" {
+  schedule = parse("\u{feff}#a#b\n{year}region WA\t#SA\noffset +08:00")
+  expect schedule.regions.keys() == ["WA"]
+}
