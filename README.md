@@ -77,9 +77,10 @@ Dates have to be in the period, and a wrong date or region gets 2. So does an op
       live from NSW
       priority 1
 
-Blocks come in any order. Names are one word, and a show's can't be `itself`. Commas count as spaces,
-and `#` starts a comment. A show or a closedown has one line for its dates and an `at` line. The
-rest are optional.
+Blocks come in any order. Names are one word, and a show's can't be `itself`. Commas count as spaces.
+A `#` starts a comment at the start of a line, or after a space, a tab or a comma. Any other that's
+outside a comment, as in `drama#1`, is refused. A show or a closedown has one line for its dates and
+an `at` line. The rest are optional.
 
 | Line | Meaning |
 |-|-|

@@ -10,7 +10,8 @@ pub data Line { number: Int, words: List<Text> } where words.size > 0
 // A heading, and the lines up to the next one.
 pub data Block { heading: Line, body: List<Line> }
 
-// Commas count as spaces, `#` starts a comment, and indentation is only for the reader.
+// Commas count as spaces, a `#` that begins a word starts a comment, and indentation is only for
+// the reader.
 pub fn blocks(text: Str, headings: [Str]) -> List<Block> {
   var found = List<Block>()
   for index, written in text.trim_prefix("\u{feff}").lines() {
@@ -21,8 +22,14 @@ pub fn blocks(text: Str, headings: [Str]) -> List<Block> {
       }
     }
 
-    spaced = written.cut('#').0.replace(",", " ")
-    words: List<Text> = spaced.words().map(word => copy word)
+    spaced = written.replace(",", " ")
+    (content, comment) = spaced.cut('#')
+    if comment is not none and content.bytes.last() is some(before) and not before.is_space() {
+      message = "a `#` can't be part of a word, and a comment needs a space or a comma before it"
+      fail Mistake { line: number, message }
+    }
+
+    words: List<Text> = content.words().map(word => copy word)
     if words.is_empty() { continue }
 
     line = Line { number, words }
