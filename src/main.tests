@@ -721,3 +721,28 @@ test "a `#` in a name is refused with its line" with scenarios {
     expect run_command("schedule.txt") == refused("schedule.txt:9: {message}")
   })
 }
+
+test "a premiere that the clock wholly skips is missed, unless it keeps a minute" with scenarios {
+  with_tool(() => {
+    input = """
+      period 2027-10-04 to 2027-10-31
+      region NSW; offset +10:00; change 2027-10-03 02:00 to +11:00
+      {west}
+      closedown rest; daily; at 00:00 to 24:00
+      show drama; once on 2027-10-03; at 02:00 to 03:00
+      show encore; once on 2027-10-09; at 14:00 for 1h; repeat of drama
+      show talk; once on 2027-10-03; at 02:00 to 03:01
+      show talk-again; once on 2027-10-09; at 16:00 for 1h; repeat of talk
+      """.replace(";", "\n")
+
+    expect run_command("", input: input) == reported("""
+      NSW: 1 problem
+        Sat 2027-10-09 14:00 +11:00  repeat: encore airs episode 1, which drama missed on Sun 2027-10-03 03:00 +11:00
+      WA: ok
+      """)
+
+    lines = run_command("--list 2027-10-09", input: input).stdout
+    expect lines.lines().filter(line => line.ends_with("early"))
+      == ["  Sat 2027-10-09 14:00 +11:00  show: encore episode 1 for 1h, early"]
+  })
+}
