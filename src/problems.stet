@@ -34,6 +34,25 @@ pub spec fn is_early(feed: Feed, show: Entry, episode: Int, instant: Int) -> Boo
       and repeats.has_lost_premiere(feed.shows, show, entry, episode, instant)
 }
 
+// Whether the episode is on in this minute, and nothing outranks it then.
+pub spec fn is_seen(shows: [Entry], show: Entry, episode: Int, minute: Int) -> Bool {
+  not rivals.is_displaced(shows, show.rule, minute) and any date: Int {
+    show.rule.is_airing(show.clock, date, minute) and show.rule.calendar.episode_on(date) == episode
+  }
+}
+
+// Whether viewers get a repeat in this minute of the period, and never a minute of its premiere.
+spec fn repeats_the_unseen(feed: Feed, show: Entry, episode: Int, minute: Int) -> Bool {
+  opaque
+  name = show.rule.repeat_of else return false
+  show.period.has(minute)
+    and is_seen(feed.shows, show, episode, minute)
+    and every premiere in feed.shows {
+      premiere.rule.name != name
+        or every other: Int { not is_seen(feed.shows, premiere, episode, other) }
+    }
+}
+
 spec fn has_problem(feed: Feed, kind: Kind, instant: Int) -> Bool {
   opaque
   match kind {

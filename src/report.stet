@@ -39,6 +39,19 @@ fn findings_in(feed: Feed) -> List<Finding> {
   claim are_earliest_first(result)
   claim result.is_empty() == is_faultless(feed)
 
+  // Whatever kept a premiere off the air, its repeat never goes out unreported.
+  claim every show in feed.shows {
+    every episode: Int {
+      every minute: Int {
+        if repeats_the_unseen(feed, show, episode, minute) {
+          is_told(result, :repeat, minute, "{show.rule.name} airs episode ")
+        }
+      }
+    }
+  } by {
+    unseen_is_early(feed, show, episode, minute)
+  }
+
   var findings = all_clock_findings(feed.region, feed.shows)
   findings.append(all_clock_findings(feed.region, feed.closedowns))
   findings.append(pair_findings(feed))

@@ -1,4 +1,5 @@
-// Why the doubtful times that were placed are all those that matter to the period.
+// Why the doubtful times that were placed are all those that matter to the period, and why the rule
+// for early repeats leaves none out.
 part of report
 
 proof fn each_doubt_is_flagged(findings: [Finding], entry: Entry) {
@@ -19,4 +20,9 @@ proof fn each_doubt_is_flagged(findings: [Finding], entry: Entry) {
     schedule.ends_after_starting(entry.rule, entry.clock, date)
     prove airings.are_noted(entry.placement.doubtful_times, entry.rule, entry.clock, date)
   }
+}
+
+proof fn unseen_is_early(feed: Feed, show: Entry, episode: Int, minute: Int) {
+  require repeats_the_unseen(feed, show, episode, minute)
+  claim any instant: Int { instant <= minute and is_early(feed, show, episode, instant) }
 }
