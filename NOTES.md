@@ -1,7 +1,8 @@
 # Notes
 
 ## Open questions
-None.
+- Should a repeat that the clock wholly skips be checked? It is, as a lost repeat is, so it can be a
+  repeat's one finding though none of it goes out. It has `clock:` findings too.
 
 ## Rules that must always hold
 1. If two shows are on one feed in the same minute, and no priority settles it, I'm told the first
@@ -10,8 +11,8 @@ None.
    priority settles.
 3. If a feed has a minute of airtime with nothing on, I'm told the first one, and I'm never told of
    a gap where there's a show.
-4. If a repeat goes out in a region where its premiere hasn't yet started, or is wholly lost, I'm
-   told the first time.
+4. If a repeat goes out in a region where its episode's premiere hasn't yet started, or where no
+   minute of that premiere goes out, I'm told the first time.
 5. A start or an end that the clocks skip or show twice is flagged every time, whatever its priority.
 6. A live show is on at the same instant everywhere that airs it on that date, and any other at the
    same local time, on both sides of every clock change.
@@ -57,8 +58,13 @@ None.
 - A repeat is also early where its episode's premiere is lost, even if the repeat is lost too. The
   finding ends with the lost airing's start, on the region's own clock. It names the show with the
   highest priority that's on in that minute, and of equals the first in the file.
-- A repeat has at most one `repeat:` finding in a region, for its first airing that's early for
-  either reason. One that starts before its premiere's slot is worded as that, lost premiere or not.
+- An airing that the clock wholly skips is missed, at the moment of the change. It uses up its
+  episode and is flagged, but isn't lost. One that keeps a minute has aired.
+- A repeat is also early where its episode was missed. The finding ends with when the premiere would
+  have started, on the region's own clock.
+- A repeat has at most one `repeat:` finding in a region, for its first airing that's early for any
+  reason. One that starts before its premiere's slot is worded as that, even if the premiere is lost
+  or missed.
 - A repeat can't be of another repeat, or of a closedown.
 - A clock change has to alter the offset, and come after the local times that the one before it
   skips or doubles.

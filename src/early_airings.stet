@@ -27,13 +27,17 @@ pub fn early_among(feed: Feed, bookings: [Booking]) -> Set<Booking> {
   lost = losses.lost_among(feed.shows, premieres.values(), feed.shows)
   prove every each in repeats {
     report.is_early(feed, feed.shows[each.entry], each.slot.episode, each.slot.from)
-      == if premieres.get(each) is some(premiere) { lost.has(premiere) } else { true }
+      == if premieres.get(each) is some(premiere) {
+        premiere.slot.length == 0 or lost.has(premiere)
+      } else {
+        true
+      }
   } by {
     early_by_premiere(feed, each, premieres.get(each))
   }
 
   Set.of(repeats.filter(repeat => if premieres.get(repeat) is some(premiere) {
-    lost.has(premiere)
+    premiere.slot.length == 0 or lost.has(premiere)
   } else {
     true
   }))

@@ -43,6 +43,7 @@ fn Lister.is_early(self, airing: Airing) -> Bool {
     each => @rule(each).name == name
       and each.episode == airing.episode
       and each.start <= airing.start
+      and each.start < each.end
       and not @is_lost(each)
   )
 }
@@ -155,6 +156,11 @@ test "a listing is the model's when exceptions are for some regions" {
   set_time_limit(120s)
   for seed in 4000..4050 { compare(samples.regional(seed, 1, 25), seed, 4) }
   for seed in 5000..5250 { compare(samples.regional(seed, 30, 60), seed, 30) }
+}
+
+test "a listing is the model's when a premiere is in the hours that the clocks skip" {
+  set_time_limit(120s)
+  for seed in 7000..7100 { compare(samples.overnight(seed, 30, 60), seed, 30) }
 }
 
 test "exceptions for other regions change nothing in a region's listing" {

@@ -186,9 +186,14 @@ fn Model.check_repeat(
     is_over = instant < @from and aired.ends[index] <= @from
     if is_over or instant >= @until { continue }
     problem = if first_aired <= instant {
-      winner = @lost_to(rivals, first_aired, premieres.ends[index]) else continue
-      when = instant_text(@sample.regions[@region], first_aired)
-      ", which {premiere.name} lost to {winner} on {when}"
+      fate = if premieres.ends[index] == first_aired {
+        "missed"
+      } else {
+        winner = @lost_to(rivals, first_aired, premieres.ends[index]) else continue
+        "lost to {winner}"
+      }
+
+      ", which {premiere.name} {fate} on {instant_text(@sample.regions[@region], first_aired)}"
     } else if not @carries(premiere) {
       " here, where {premiere.name} isn't on"
     } else if first_aired >= @until {
@@ -248,6 +253,18 @@ test "the report is the model's when exceptions are for some regions" {
   set_time_limit(120s)
   for seed in 4000..4100 { compare(samples.regional(seed, 1, 25), seed) }
   for seed in 5000..5400 { compare(samples.regional(seed, 30, 100), seed) }
+}
+
+test "the report is the model's when a premiere is in the hours that the clocks skip" {
+  set_time_limit(120s)
+  var missed = 0
+  for seed in 7000..7300 {
+    sample = samples.overnight(seed, 30, 60)
+    compare(sample, seed)
+    if expected_report(sample).contains(" missed on ") { missed += 1 }
+  }
+
+  expect missed >= 30
 }
 
 test "exceptions for other regions change nothing in a region's report" {

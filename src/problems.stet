@@ -31,13 +31,21 @@ pub spec fn is_early(feed: Feed, show: Entry, episode: Int, instant: Int) -> Boo
   premiere = feed.shows.first_where(each => each.rule.name == name)
   repeats.is_too_soon(show, premiere, episode, instant)
     or premiere is some(entry)
-      and repeats.has_lost_premiere(feed.shows, show, entry, episode, instant)
+      and repeats.has_unaired_premiere(feed.shows, show, entry, episode, instant)
 }
 
 // Whether the episode is on in this minute, and nothing outranks it then.
-pub spec fn is_seen(shows: [Entry], show: Entry, episode: Int, minute: Int) -> Bool {
+spec fn is_seen(shows: [Entry], show: Entry, episode: Int, minute: Int) -> Bool {
   not rivals.is_displaced(shows, show.rule, minute) and any date: Int {
     show.rule.is_airing(show.clock, date, minute) and show.rule.calendar.episode_on(date) == episode
+  }
+}
+
+pub spec fn is_ever_seen(shows: [Entry], show: Entry, episode: Int) -> Bool {
+  any date: Int {
+    any minute in show.rule.start_on(show.clock, date)..show.rule.end_on(show.clock, date) {
+      is_seen(shows, show, episode, minute)
+    }
   }
 }
 
@@ -48,8 +56,7 @@ spec fn repeats_the_unseen(feed: Feed, show: Entry, episode: Int, minute: Int) -
   show.period.has(minute)
     and is_seen(feed.shows, show, episode, minute)
     and every premiere in feed.shows {
-      premiere.rule.name != name
-        or every other: Int { not is_seen(feed.shows, premiere, episode, other) }
+      premiere.rule.name != name or not is_ever_seen(feed.shows, premiere, episode)
     }
 }
 

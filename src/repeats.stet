@@ -1,5 +1,5 @@
 // Repeats that go out before their premieres. A rule's nth date is its nth episode.
-part early_airings, lost_premieres, proofs/early_airings, proofs/repeats
+part early_airings, unaired_premieres, proofs/early_airings, proofs/repeats
 
 import ./airings { Airings }
 import ./calendar
@@ -9,7 +9,7 @@ import ./feed { Entry, Feed }
 import ./losses
 import ./playout { Booking }
 import ./report
-import ./rivals { Rivals, is_displaced, is_lost, is_lost_slot }
+import ./rivals { Rivals, is_displaced, is_lost_slot, is_unaired, is_unaired_slot }
 import ./series { Span, earlier, is_by }
 import ./slots { Slot }
 

@@ -208,12 +208,12 @@ fn repeat_finding(feed: Feed, show: Entry, rivals: Rivals) -> Finding? {
   premiere = feed.show_named(name)
   too_soon = repeats.first_too_soon(show, premiere)
   if premiere is some(entry)
-      and repeats.first_lost(show, entry, rivals) is some(lost)
-      and lost.comes_before(too_soon) {
-    when = civil.instant_text(lost.premiere, feed.clock.offset_at(lost.premiere))
-    loss = "which {name} lost to {lost.lost_to} on {when}"
-    detail = "{show.rule.name} airs episode {lost.episode}, {loss}"
-    return Finding { instant: lost.instant, kind: :repeat, detail }
+      and repeats.first_unaired(show, entry, rivals) is some(unaired)
+      and unaired.comes_before(too_soon) {
+    when = civil.instant_text(unaired.premiere, feed.clock.offset_at(unaired.premiere))
+    fate = if unaired.lost_to is some(winner) { "lost to {winner}" } else { "missed" }
+    detail = "{show.rule.name} airs episode {unaired.episode}, which {name} {fate} on {when}"
+    return Finding { instant: unaired.instant, kind: :repeat, detail }
   }
 
   early = try too_soon

@@ -262,12 +262,27 @@ test "a repeat is reported once, for whichever reason comes first" {
     == ["NSW Sun 2027-03-21 13:00 +11:00 encore airs episode 11 56h30m before drama does"]
 }
 
-test "a premiere that the clock skips altogether isn't lost" {
+test "a premiere that the clock skips altogether is missed, and isn't lost" {
   expect found("repeat", [
     "show owl; once on 2027-10-03; at 02:10 to 02:50",
     "show again; repeat of owl; once on 2027-10-04; at 12:00 for 1h; in NSW",
     "show vigil; daily; at 00:00 to 06:00; priority 1",
-  ]).is_empty()
+  ])
+    == [
+      "NSW Mon 2027-10-04 12:00 +11:00 again airs episode 1, "
+        + "which owl missed on Sun 2027-10-03 03:00 +11:00",
+    ]
+}
+
+test "a live premiere that its clock skips is missed everywhere, on each region's own clock" {
+  expect found("repeat", [
+    "show owl; weekly on sun; from 2027-09-26; at 02:10 to 02:50; live from NSW",
+    "show again; repeat of owl; weekly on mon; from 2027-09-27; at 12:00 for 1h; in WA",
+  ])
+    == [
+      "WA Mon 2027-10-04 12:00 +08:00 again airs episode 2, "
+        + "which owl missed on Sun 2027-10-03 00:00 +08:00",
+    ]
 }
 
 // Every word of the reports on some random schedules, apart from those that have a digit.

@@ -18,16 +18,19 @@ pub spec fn is_displaced(shows: [Entry], rule: Rule, minute: Int) -> Bool {
   any show in shows { displaces(show, rule, minute) }
 }
 
-// Whether this date's airing lasts a minute or more, and none of its minutes goes out.
-pub spec fn is_lost(shows: [Entry], entry: Entry, date: Int) -> Bool {
+// Whether no minute of this date's airing goes out. It's missed if it has none, and otherwise lost.
+pub spec fn is_unaired(shows: [Entry], entry: Entry, date: Int) -> Bool {
   start = entry.rule.start_on(entry.clock, date)
   end = entry.rule.end_on(entry.clock, date)
-  start < end and every minute in start..end { is_displaced(shows, entry.rule, minute) }
+  every minute in start..end { is_displaced(shows, entry.rule, minute) }
+}
+
+pub spec fn is_unaired_slot(shows: [Entry], entry: Entry, slot: Slot) -> Bool {
+  every minute in slot.from..slot.until() { is_displaced(shows, entry.rule, minute) }
 }
 
 pub spec fn is_lost_slot(shows: [Entry], entry: Entry, slot: Slot) -> Bool {
-  slot.from < slot.until()
-    and every minute in slot.from..slot.until() { is_displaced(shows, entry.rule, minute) }
+  slot.from < slot.until() and is_unaired_slot(shows, entry, slot)
 }
 
 // A feed's shows that have a priority, placed over a span that may reach outside the period.

@@ -108,6 +108,28 @@ pub fn crowded(seed: Int, tick: Int, most_days: Int) -> Sample {
   made
 }
 
+// A short daily premiere in the hours when the clocks change, with its repeat and other shows.
+pub fn overnight(seed: Int, tick: Int, most_days: Int) -> Sample {
+  var rng = random.new(seed)
+  var made = Sample { ..sample(seed, tick, most_days), rules: [] }
+  for _ in 0..rng.below(3) { made.rules.push(made.new_show(edit rng)) }
+
+  from = made.first - rng.below(10)
+  start = 60 * rng.below(4)
+  premiere = Rule {
+    name: "owl",
+    days: whole_week(),
+    from,
+    start,
+    end: start + 60 + tick * rng.between(-1, 1),
+    live_from: if rng.below(3) == 0 { rng.below(3) } else { none },
+  }
+
+  repeat = Rule { ..premiere, name: "again", from: from + rng.below(10), repeat_of: "owl" }
+  made.rules.extend([premiere, repeat])
+  made
+}
+
 // The same schedule, with up to two more `except` lines in each rule, for some of these regions.
 pub fn Sample.with_exceptions_in(self, regions: [Int], seed: Int) -> Sample {
   var rng = random.new(seed), made = self

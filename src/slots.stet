@@ -179,6 +179,19 @@ fn have_a_free_minute_in_common(slots: [Slot], lineup: Lineup) -> Bool {
   gaps.first_silent_minute(lineup, Span { from, until }) is not none
 }
 
+// Returns the first episode whose airing has no minutes.
+pub fn first_missed(groups: [Airings]) -> Slot? {
+  claim if result is some(slot) { slot.is_among(groups) and slot.length == 0 }
+  claim every slot: Slot {
+    if slot.is_among(groups) and slot.length == 0 {
+      result is some(first) and first.episode <= slot.episode
+    }
+  }
+
+  all = try groups.filter(each => each.length == 0).min_by(each => each.episode)
+  Slot { episode: all.episode, from: all.start, length: 0 }
+}
+
 // Returns the first episode whose whole airing the lineup covers.
 //
 // It halves the groups, so that each is only compared with the series that are near it.

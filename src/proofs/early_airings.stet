@@ -41,9 +41,9 @@ proof fn slot_goes_out(entry: Entry, slot: Slot) {
   slot_is_as_written(entry, slot)
 }
 
-proof fn slot_is_lost(shows: [Entry], entry: Entry, slot: Slot) {
+proof fn slot_is_unaired(shows: [Entry], entry: Entry, slot: Slot) {
   require entry.rule.calendar.from is not none, slot.is_among(entry.placement.airings)
-  claim is_lost_slot(shows, entry, slot) == is_lost_episode(shows, entry, slot.episode)
+  claim is_unaired_slot(shows, entry, slot) == is_unaired_episode(shows, entry, slot.episode)
 
   slot_is_as_written(entry, slot)
   own = entry.placement.dates[slot.episode - 1]
@@ -89,7 +89,7 @@ proof fn early_by_premiere(feed: Feed, repeat: Booking, found: Booking?) {
 
   claim report.is_early(feed, show, repeat.slot.episode, repeat.slot.from)
     == if found is some(premiere) {
-      losses.is_lost_to(feed.shows, feed.shows, premiere)
+      premiere.slot.length == 0 or losses.is_lost_to(feed.shows, feed.shows, premiere)
     } else {
       true
     }
@@ -99,7 +99,7 @@ proof fn early_by_premiere(feed: Feed, repeat: Booking, found: Booking?) {
       and feed.shows.find_where(each => each.rule.name == name) is some(entry) {
     if found is some(premiere) {
       slot_goes_out(feed.shows[entry], premiere.slot)
-      slot_is_lost(feed.shows, feed.shows[entry], premiere.slot)
+      slot_is_unaired(feed.shows, feed.shows[entry], premiere.slot)
     } else if has_started(feed.shows[entry], repeat.slot.episode, repeat.slot.from) {
       started_is_premiere(feed.shows, repeat, entry)
     }

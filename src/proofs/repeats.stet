@@ -226,12 +226,12 @@ proof fn airing_is_a_slot(all: Airings, episode: Int) {
   }
 }
 
-proof fn lost_date_has_a_slot(rivals: Rivals, entry: Entry, episode: Int, instant: Int) {
+proof fn unaired_date_has_a_slot(rivals: Rivals, entry: Entry, episode: Int, instant: Int) {
   require entry.rule.calendar.from is not none
   require instant <= entry.period.until, has_started(entry, episode, instant)
-  require is_lost_episode(rivals.shows, entry, episode)
+  require is_unaired_episode(rivals.shows, entry, episode)
 
-  claim has_lost_slot(rivals.shows, entry, entry.placement.airings, episode)
+  claim has_unaired_slot(rivals.shows, entry, entry.placement.airings, episode)
 
   starts_as_written(entry, episode, instant)
   prove every each in entry.placement.airings {
@@ -239,8 +239,8 @@ proof fn lost_date_has_a_slot(rivals: Rivals, entry: Entry, episode: Int, instan
       if airs(each, episode)
           and starts_at(each, episode) <= instant
           and is_date_of(entry, episode, date)
-          and is_lost(rivals.shows, entry, date) {
-        has_lost_slot(rivals.shows, entry, entry.placement.airings, episode)
+          and is_unaired(rivals.shows, entry, date) {
+        has_unaired_slot(rivals.shows, entry, entry.placement.airings, episode)
       }
     }
   } by {
@@ -249,4 +249,22 @@ proof fn lost_date_has_a_slot(rivals: Rivals, entry: Entry, episode: Int, instan
     slot_is_as_written(entry, slot)
     calendar.episode_has_one_date(entry.rule.calendar, date, entry.placement.dates[episode - 1])
   }
+}
+
+// An airing that reaches the period was placed, so its start is an instant that code can hold.
+pub proof fn start_fits(entry: Entry, date: Int, minute: Int) {
+  require entry.period.has(minute), entry.rule.is_airing(entry.clock, date, minute)
+  claim entry.rule.start_on(entry.clock, date) >= Int.min_value()
+
+  unfold feed.is_placed(entry.rule, entry.clock, entry.period, entry.placement, entry.lineup)
+  dates = entry.placement.dates
+  prove dates.has(date)
+  if dates.find(date) is some(at) {
+    airings.some_group_has(entry.placement.airings, entry.rule, entry.clock, dates, at + 1)
+  }
+}
+
+pub proof fn unseen_is_unaired(shows: [Entry], entry: Entry, episode: Int, instant: Int) {
+  require not report.is_ever_seen(shows, entry, episode)
+  claim if has_started(entry, episode, instant) { is_unaired_episode(shows, entry, episode) }
 }

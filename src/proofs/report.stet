@@ -25,4 +25,21 @@ proof fn each_doubt_is_flagged(findings: [Finding], entry: Entry) {
 proof fn unseen_is_early(feed: Feed, show: Entry, episode: Int, minute: Int) {
   require repeats_the_unseen(feed, show, episode, minute)
   claim any instant: Int { instant <= minute and is_early(feed, show, episode, instant) }
+
+  unfold repeats_the_unseen(feed, show, episode, minute)
+  prove every date: Int {
+    if show.rule.is_airing(show.clock, date, minute)
+        and show.rule.calendar.episode_on(date) == episode {
+      any instant: Int { instant <= minute and is_early(feed, show, episode, instant) }
+    }
+  } by {
+    repeats.start_fits(show, date, minute)
+    start = show.rule.start_on(show.clock, date)
+    if show.rule.repeat_of is some(name)
+        and feed.shows.first_where(each => each.rule.name == name) is some(premiere) {
+      repeats.unseen_is_unaired(feed.shows, premiere, episode, start)
+    }
+
+    prove is_early(feed, show, episode, start)
+  }
 }

@@ -1,144 +1,0 @@
-// Repeats of episodes whose premieres were lost to higher priorities.
-part of repeats
-
-// `instant` is when the repeat starts, and `premiere` is when the lost airing would have.
-pub data LostPremiere { episode: Int, instant: Int, premiere: Int, lost_to: Text }
-
-// An airing that's too soon is reported as that, even if its premiere is lost too.
-pub fn LostPremiere.comes_before(self, too_soon: EarlyRepeat?) -> Bool {
-  early = too_soon else return true
-  (@instant, @episode) < (early.instant, early.episode)
-}
-
-spec fn is_lost_episode(shows: [Entry], entry: Entry, episode: Int) -> Bool {
-  opaque
-  any date: Int {
-    is_date_of(entry, episode, date) and is_lost(shows, entry, date)
-  }
-}
-
-// Whether the repeat goes out from this instant, and the episode's premiere is lost to these shows.
-pub spec fn has_lost_premiere(
-  shows: [Entry],
-  repeat: Entry,
-  premiere: Entry,
-  episode: Int,
-  instant: Int,
-) -> Bool {
-  goes_out(repeat, episode, instant) and is_lost_episode(shows, premiere, episode)
-}
-
-// Returns the first time that a repeat airs an episode whose premiere was lost. A repeat that's too
-// soon may be passed over, since its premiere can be any time after the period.
-pub fn first_lost(repeat: Entry, premiere: Entry, rivals: Rivals) -> LostPremiere? {
-  require repeat.rule.calendar.from is not none, premiere.rule.calendar.from is not none
-  require premiere.period == repeat.period
-
-  // No premiere is called lost if even a minute of it went out.
-  claim if result is some(lost) {
-    has_lost_premiere(rivals.shows, repeat, premiere, lost.episode, lost.instant)
-      and starts(premiere, lost.episode, lost.premiere)
-  }
-
-  // The show that's named is on in the lost airing's first minute, and nothing outranks it then.
-  claim if result is some(lost) {
-    any show in rivals.shows {
-      show.rule.name == lost.lost_to
-        and show.rule.is_on(show.clock, lost.premiere)
-        and not is_displaced(rivals.shows, show.rule, lost.premiere)
-    }
-  }
-
-  claim every episode: Int {
-    every instant: Int {
-      if has_lost_premiere(rivals.shows, repeat, premiere, episode, instant)
-          and not is_too_soon(repeat, premiere, episode, instant) {
-        result is some(lost) and lost.episode <= episode and lost.instant <= instant
-      }
-    }
-  }
-
-  proof entry_is_numbered(repeat)
-  prove every episode: Int {
-    every instant: Int {
-      goes_out(repeat, episode, instant) == has_airing(repeat, episode, instant)
-    }
-  } by {
-    goes_out_as_written(repeat, episode, instant)
-  }
-
-  premieres = repeated(repeat, premiere)
-  prove every episode: Int {
-    every instant: Int {
-      if has_lost_premiere(rivals.shows, repeat, premiere, episode, instant)
-          and not is_too_soon(repeat, premiere, episode, instant) {
-        has_lost_slot(rivals.shows, premiere, premieres, episode)
-      }
-    }
-  } by {
-    lost_date_has_a_slot(rivals, premiere, episode, instant)
-  }
-
-  slot = try first_lost_slot(premiere, premieres, rivals)
-  proof slot_is_as_written(premiere, slot)
-  instant = start_among(parts_in(repeat.placement.airings, repeat.period), slot.episode)
-    else panic("a repeat's episodes in the period are consecutive")
-
-  prove has_airing(repeat, slot.episode, instant)
-  winner = rivals.highest_at(slot.from) else panic("a rival is on all through a lost airing")
-  LostPremiere { episode: slot.episode, instant, premiere: slot.from, lost_to: winner.name }
-}
-
-// The premiere's airings of the episodes that the repeat airs in the period.
-pub fn repeated(repeat: Entry, premiere: Entry) -> List<Airings> {
-  claim are_slots_of(result, premiere)
-  claim every slot: Slot {
-    every instant: Int {
-      if slot.is_among(premiere.placement.airings) and has_airing(repeat, slot.episode, instant) {
-        slot.is_among(result)
-      }
-    }
-  }
-
-  in_period = parts_in(repeat.placement.airings, repeat.period)
-  last = in_period.map(each => each.last_episode()).max() else return []
-  slots.between(premiere.placement.airings, in_period[0].episode, last)
-}
-
-spec fn are_slots_of(groups: [Airings], entry: Entry) -> Bool {
-  every slot: Slot {
-    if slot.is_among(groups) { slot.is_among(entry.placement.airings) }
-  }
-}
-
-spec fn has_lost_slot(shows: [Entry], entry: Entry, groups: [Airings], episode: Int) -> Bool {
-  any slot: Slot {
-    slot.episode == episode and slot.is_among(groups) and is_lost_slot(shows, entry, slot)
-  }
-}
-
-// Returns the first of these airings of the entry that's lost.
-fn first_lost_slot(entry: Entry, groups: [Airings], rivals: Rivals) -> Slot? {
-  proved require are_slots_of(groups, entry)
-  claim if result is some(slot) {
-    slot.is_among(groups) and is_lost_slot(rivals.shows, entry, slot)
-  }
-
-  claim every episode: Int {
-    if has_lost_slot(rivals.shows, entry, groups, episode) {
-      result is some(slot) and slot.episode <= episode
-    }
-  }
-
-  whole = entry.over(try slots.extent(groups))
-  displacing = rivals.against(whole)
-  prove every slot: Slot {
-    if slot.is_among(groups) {
-      slot.is_covered(displacing) == is_lost_slot(rivals.shows, entry, slot)
-    }
-  } by {
-    slot_is_as_written(entry, slot)
-  }
-
-  slots.first_covered(groups, displacing)
-}
