@@ -746,3 +746,66 @@ test "a premiere that the clock wholly skips is missed, unless it keeps a minute
       == ["  Sat 2027-10-09 14:00 +11:00  show: encore episode 1 for 1h, early"]
   })
 }
+
+const forum = "show forum; weekly on mon; from 2027-05-03; at 20:30 for 1h; live from NSW"
+const forum_encore = "show encore; repeat of forum; weekly on sat; from 2027-05-15; at 14:00 for 1h"
+
+test "a region misses a live show's episode on a date that's excepted there" with scenarios {
+  with_tool(() => {
+    input = in_may("01", "31", [west, "{forum}; except 2027-05-10 in WA", forum_encore])
+    expect run_command("--list 2027-05-17 --through 2027-05-22", input: input) == listed("""
+      NSW:
+        Mon 2027-05-17 00:00 +10:00  closedown: rest for 20h30m
+        Mon 2027-05-17 20:30 +10:00  show: forum episode 3 for 1h
+        Mon 2027-05-17 21:30 +10:00  closedown: rest for 112h30m
+        Sat 2027-05-22 14:00 +10:00  show: encore episode 2 for 1h
+        Sat 2027-05-22 15:00 +10:00  closedown: rest for 9h
+      WA:
+        Mon 2027-05-17 00:00 +08:00  closedown: rest for 18h30m
+        Mon 2027-05-17 18:30 +08:00  show: forum episode 3 for 1h
+        Mon 2027-05-17 19:30 +08:00  closedown: rest for 114h30m
+        Sat 2027-05-22 14:00 +08:00  show: encore episode 2 for 1h, early
+        Sat 2027-05-22 15:00 +08:00  closedown: rest for 9h
+      """)
+
+    expect run_command("", input: input) == reported("""
+      NSW: ok
+      WA: 1 problem
+        Sat 2027-05-22 14:00 +08:00  repeat: encore airs episode 2, which forum missed on Mon 2027-05-10 18:30 +08:00
+      """)
+  })
+}
+
+test "a live episode is put off only by a line that names no region" with scenarios {
+  with_tool(() => {
+    input = in_may("01", "31", [
+      west,
+      "{forum}; except 2027-05-10; except 2027-05-10, 2027-05-17 in NSW, WA",
+      "{forum_encore}; in NSW",
+      "show preview; repeat of forum; weekly on mon; from 2027-05-10; at 17:00 for 1h; in WA",
+    ])
+
+    expect run_command("", input: input) == reported("""
+      NSW: 1 problem
+        Sat 2027-05-22 14:00 +10:00  repeat: encore airs episode 2, which forum missed on Mon 2027-05-17 20:30 +10:00
+      WA: 1 problem
+        Mon 2027-05-17 17:00 +08:00  repeat: preview airs episode 2 1h30m before forum does
+      """)
+  })
+}
+
+test "a live repeat uses up its episode where it's excepted, and isn't checked" with scenarios {
+  with_tool(() => {
+    input = in_may("01", "31", [
+      west,
+      "{forum}; except 2027-05-10 in NSW, WA",
+      "{forum_encore}; live from NSW; except 2027-05-22 in WA # not episode#2",
+    ])
+
+    expect run_command("", input: input) == reported("""
+      NSW: 1 problem
+        Sat 2027-05-22 14:00 +10:00  repeat: encore airs episode 2, which forum missed on Mon 2027-05-10 20:30 +10:00
+      WA: ok
+      """)
+  })
+}
