@@ -2,11 +2,14 @@
 part proofs/feed
 
 import ./airings { Airings, DoubtfulTime, Placement }
+import ./calendar
 import ./civil { day }
 import ./clocks { ClockTable }
 import ./lineup { Lineup }
+import ./repeats
 import ./schedule { Kind, Rule, Schedule, is_excepted }
 import ./series { Series, Span }
+import ./slots { Slot }
 
 // A rule as it goes out in one feed. The lineup is cut to the period, and the placement isn't.
 pub type Entry {
@@ -198,6 +201,48 @@ pub proof fn live_is_not_moved(schedule: Schedule, rule: Rule, here: Str, there:
   }
 
   is_on_alike(rule, here, there, minute)
+}
+
+// Each episode of a live show starts and ends at the same instants in every region that airs it.
+pub proof fn live_episode_is_simultaneous(
+  schedule: Schedule,
+  rule: Rule,
+  here: Str,
+  there: Str,
+  our_slot: Slot,
+  their_slot: Slot,
+) {
+  require rule.live_from is not none, rule.calendar.from is not none
+  require our_slot.episode == their_slot.episode, our_slot.length > 0, their_slot.length > 0
+  claim if Feed(schedule, here) returns ours and Feed(schedule, there) returns theirs {
+    every a in ours.shows {
+      every b in theirs.shows {
+        if a.rule.is_version_of(rule, here)
+            and b.rule.is_version_of(rule, there)
+            and our_slot.is_among(a.placement.airings)
+            and their_slot.is_among(b.placement.airings) {
+          our_slot == their_slot
+        }
+      }
+    }
+  }
+
+  prove every a: Entry {
+    every b: Entry {
+      if a.rule.is_version_of(rule, here)
+          and b.rule.is_version_of(rule, there)
+          and a.clock == b.clock
+          and our_slot.is_among(a.placement.airings)
+          and their_slot.is_among(b.placement.airings) {
+        our_slot == their_slot
+      }
+    }
+  } by {
+    repeats.slot_is_as_written(a, our_slot)
+    repeats.slot_is_as_written(b, their_slot)
+    at = our_slot.episode - 1
+    calendar.episode_has_one_date(rule.calendar, a.placement.dates[at], b.placement.dates[at])
+  }
 }
 
 // Whether each airing that has this minute is excepted in both regions or in neither.
