@@ -14,10 +14,10 @@
 4. If a repeat goes out in a region where its episode's premiere hasn't yet started, or where no
    minute of that premiere goes out, I'm told the first time.
 5. A start or an end that the clocks skip or show twice is flagged every time, whatever its priority.
-6. A live show is on at the same instant everywhere that airs it on that date, and any other at the
-   same local time, on both sides of every clock change.
+6. Each episode of a live show is on at the same instant in every region that airs it, and any other
+   show at the same local time, on both sides of every clock change.
 7. A schedule with a line that can't be understood is refused, and never passed as clean.
-8. I'm never told that a premiere was lost in a region where even a minute of it went out.
+8. I'm never told that a premiere was lost or missed in a region where even a minute of it went out.
 9. In a listing, every minute is in exactly one line of airtime, and I'm never shown a show in a
    minute when it's off or outranked.
 10. Every lost airing that starts in the listed time is listed, and none of which a minute goes out.
@@ -42,8 +42,12 @@
 - Two shows of the same priority clash even while a higher one covers both.
 - A show may be on during a closedown.
 - A repeat's nth airing is the premiere's nth episode, each counted from its rule's first date. A
-  date that's excepted uses up no episode, so that's how to put an episode off.
-- Each region counts its own episodes, even of a live show.
+  date that's excepted uses up no episode, so that's how to put an episode off. Each region counts its
+  own episodes of a show that isn't live.
+- In a live show or a live repeat, a date in an `except ... in` line does use up its episode, and the
+  regions named miss it, even if they include its source or are all the regions. A line with no `in`
+  puts the episode off everywhere, even if a line with an `in` has that date too.
+- An excepted airing is never listed, flagged or checked.
 - A live show's excepted dates are on the clock that it's live from, whichever regions they're for.
   Excepting it in the region that it's live from leaves it on in the others.
 - Every word after the first `in` of an `except` line is a region, even one named `in` or `to`.

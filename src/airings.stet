@@ -3,13 +3,21 @@ part proofs/airings
 
 import ./calendar { Dates, Run }
 import ./civil { day }
-import ./clocks { ClockTable, Doubt }
+import ./clocks { ClockTable, Doubt, Resolved }
+import ./range_set { Range, RangeSet }
 import ./schedule { Rule }
 import ./series { Series, Span }
 
-// `count` airings that start `step` minutes apart. The length is 0 if the clock skips all of one.
-pub data Airings { start: Int, step: Int, count: Int, length: Int, episode: Int, episode_step: Int }
-  where step > 0, count > 0, length >= 0, episode_step > 0
+// `count` airings that start `step` minutes apart. The length is 0 if they're missed.
+pub data Airings {
+  start: Int,
+  step: Int,
+  count: Int,
+  length: Int,
+  episode: Int,
+  episode_step: Int,
+  is_blacked_out: Bool = false,
+} where step > 0, count > 0, length >= 0, episode_step > 0
 
 pub spec fn Airings.start_at(self, index: Int) -> Int { @start + index * @step }
 
@@ -46,6 +54,7 @@ pub spec fn Airings.follows(self, rule: Rule, clock: ClockTable, dates: [Int]) -
     1 <= episode <= dates.size
       and @start_at(index) == rule.start_on(clock, dates[episode - 1])
       and @start_at(index) + @length == rule.end_on(clock, dates[episode - 1])
+      and @is_blacked_out == rule.is_blacked_out(dates[episode - 1])
   }
 }
 
@@ -120,8 +129,9 @@ pub spec fn are_dates_for(dates: [Int], rule: Rule, clock: ClockTable, period: S
     }
 }
 
-// The local time that a rule writes for an airing's start or end. A length writes none.
+// The local time that a rule writes for an airing's start or end. A length or a blackout has none.
 pub spec fn written_time(rule: Rule, edge: Edge, date: Int) -> Int? {
+  if rule.is_blacked_out(date) { return none }
   if edge == :start { return date * day + rule.start }
   if rule.end is :at(minutes) { date * day + minutes } else { none }
 }
@@ -139,6 +149,7 @@ pub spec fn is_noted(times: [DoubtfulTime], clock: ClockTable, edge: Edge, local
 }
 
 pub spec fn are_noted(times: [DoubtfulTime], rule: Rule, clock: ClockTable, date: Int) -> Bool {
+  if rule.is_blacked_out(date) { return true }
   is_noted(times, clock, :start, date * day + rule.start)
     and if rule.end is :at(minutes) { is_noted(times, clock, :end, date * day + minutes) }
 }
@@ -171,6 +182,7 @@ pub fn place(rule: Rule, clock: ClockTable, period: Span) -> Placement {
   window = window_for(rule, period)
   runs = rule.calendar.runs(window)
   spec dates = rule.calendar.dates(window)
+  blackouts = blackouts_of(rule)
   var placement = Placement { dates: proof_only(dates) }
   for at, run in runs {
     invariant placement.airings.sum(each => each.count) == runs[..at].sum(each => each.count)
@@ -179,7 +191,7 @@ pub fn place(rule: Rule, clock: ClockTable, period: Span) -> Placement {
         == runs[..at].count(each => each.has(episode))
     }
 
-    placement.add_run(run, rule, clock)
+    placement.add_run(run, rule, clock, blackouts)
   }
 
   placement.airings.sort_by(airings => (airings.start, airings.episode))
@@ -196,8 +208,21 @@ pub fn place(rule: Rule, clock: ClockTable, period: Span) -> Placement {
   placement
 }
 
-// Cuts the run wherever its start or its end meets a clock change.
-fn Placement.add_run(edit self, run: Run, rule: Rule, clock: ClockTable) {
+spec fn are_blackouts_of(blackouts: RangeSet, rule: Rule) -> Bool {
+  every date: Int { blackouts.has(date) == rule.is_blacked_out(date) }
+}
+
+fn blackouts_of(rule: Rule) -> RangeSet {
+  claim are_blackouts_of(result, rule)
+
+  RangeSet(rule.blackouts.map(each => Range { first: each.first, last: each.last }))
+}
+
+// Cuts the run wherever its start or its end meets a clock change, and at each end of a blackout.
+// That's so even for a blackout that takes only another run's dates, so that no group that airs has
+// a blacked-out episode between its first and its last.
+fn Placement.add_run(edit self, run: Run, rule: Rule, clock: ClockTable, blackouts: RangeSet) {
+  proved require are_blackouts_of(blackouts, rule)
   proved require run.follows(@dates, 1)
   proved require every each in @airings { each.follows(rule, clock, @dates) }
   proved require every time in @doubtful_times { time.is_real(rule, clock, @dates) }
@@ -217,14 +242,31 @@ fn Placement.add_run(edit self, run: Run, rule: Rule, clock: ClockTable) {
     midnight = date * day
     step = run.step * day
     var count = run.count - done
-    start = @resolve(clock, date, :start, midnight + rule.start, step, edit count)
+    (is_blacked_out, last_alike) = blackouts.look_up(date)
+    if date + (count - 1) * run.step > last_alike { count = (last_alike - date) / run.step + 1 }
+    start = if is_blacked_out {
+      resolve_together(clock, midnight + rule.start, step, edit count).instant
+    } else {
+      @resolve(clock, date, :start, midnight + rule.start, step, edit count)
+    }
+
     length = match rule.end {
+      _ if is_blacked_out => 0
       :after(minutes) => minutes
       :at(minutes) => @resolve(clock, date, :end, midnight + minutes, step, edit count) - start
     }
 
     episode = run.episode + done * run.episode_step
-    piece = Airings { start, step, count, length, episode, episode_step: run.episode_step }
+    piece = Airings {
+      start,
+      step,
+      count,
+      length,
+      episode,
+      episode_step: run.episode_step,
+      is_blacked_out,
+    }
+
     proof piece_follows(piece, run, done, rule, clock, @dates)
     proof piece_is_gained(@airings, old @airings, piece, run, done, @dates)
     proof piece_is_noted(@doubtful_times, piece, run, done, rule, clock)
@@ -244,8 +286,22 @@ spec fn keeps_pace(clock: ClockTable, local: Int, step: Int, index: Int) -> Bool
     and clock.doubt_about(local + index * step) is none
 }
 
-// Returns the instant of a local time, and notes any doubt about it. `count` is lowered to the
-// number of times, `step` apart, that can be placed along with it.
+// Resolves a local time, and lowers `count` to the number of times, `step` apart, that can be
+// placed along with it.
+fn resolve_together(clock: ClockTable, local: Int, step: Int, edit count: Int) -> Resolved {
+  require step > 0, count > 0
+  claim result.instant == clock.instant_of(local) and result.doubt == clock.doubt_about(local)
+  claim 0 < count <= old count and is_steady(clock, local, step, count)
+
+  resolved = clock.resolve(local)
+  if local + (count - 1) * step >= resolved.steady_until {
+    count = (resolved.steady_until - local).ceil_div(step)
+  }
+
+  resolved
+}
+
+// Does the same, notes any doubt about the time, and returns its instant.
 fn Placement.resolve(
   edit self,
   clock: ClockTable,
@@ -265,13 +321,9 @@ fn Placement.resolve(
     none => old @doubtful_times
   }
 
-  resolved = clock.resolve(local)
+  resolved = resolve_together(clock, local, step, edit count)
   if resolved.doubt is some(doubt) {
     @doubtful_times.push(DoubtfulTime { instant: resolved.instant, local, date, edge, doubt })
-  }
-
-  if local + (count - 1) * step >= resolved.steady_until {
-    count = (resolved.steady_until - local).ceil_div(step)
   }
 
   resolved.instant

@@ -3,6 +3,7 @@ part of repeats
 
 pub spec fn is_in_period(feed: Feed, booking: Booking) -> Bool {
   booking.is_of(feed.shows)
+    and booking.slot.length > 0
     and booking.slot.from < feed.period.until
     and booking.slot.until() > feed.period.from
 }
@@ -24,7 +25,9 @@ pub fn early_among(feed: Feed, bookings: [Booking]) -> Set<Booking> {
     slot_is_as_written(feed.shows[premiere.entry], premiere.slot)
   }
 
-  lost = losses.lost_among(feed.shows, premieres.values(), feed.shows)
+  // Missed premieres can't be lost, and would slow the search among very long ones.
+  not_missed = premieres.values().filter(premiere => premiere.slot.length > 0)
+  lost = losses.lost_among(feed.shows, not_missed, feed.shows)
   prove every each in repeats {
     report.is_early(feed, feed.shows[each.entry], each.slot.episode, each.slot.from)
       == if premieres.get(each) is some(premiere) {

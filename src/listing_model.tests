@@ -95,7 +95,8 @@ fn expected_listing(sample: Sample, dates: Dates, index: Int) -> Text {
   for rule, each in sample.rules {
     aired = checker.air(each)
     for at, start in aired.starts {
-      lister.airings.push(Airing { rule, episode: at + 1, start, end: aired.ends[at] })
+      end = aired.ends[at] else continue
+      lister.airings.push(Airing { rule, episode: at + 1, start, end })
     }
   }
 
@@ -161,6 +162,11 @@ test "a listing is the model's when exceptions are for some regions" {
 test "a listing is the model's when a premiere is in the hours that the clocks skip" {
   set_time_limit(120s)
   for seed in 7000..7100 { compare(samples.overnight(seed, 30, 60), seed, 30) }
+}
+
+test "a listing is the model's when live premieres and repeats are excepted in some regions" {
+  set_time_limit(120s)
+  for seed in 8000..8200 { compare(samples.live(seed, 30, 60), seed, 30) }
 }
 
 test "exceptions for other regions change nothing in a region's listing" {

@@ -679,7 +679,7 @@ test "a live show is excepted by its own dates, and stays on in the other region
         Tue 2027-05-11 01:30 +10:00  closedown: rest for 22h30m
       WA:
         Mon 2027-05-10 00:00 +08:00  closedown: rest for 47h
-        Tue 2027-05-11 23:00 +08:00  show: match episode 1 for 30m
+        Tue 2027-05-11 23:00 +08:00  show: match episode 2 for 30m
         Tue 2027-05-11 23:30 +08:00  closedown: rest for 30m
       """)
   })

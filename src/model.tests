@@ -38,14 +38,17 @@ pub fn look_up(region: Region, local: Int, tick: Int) -> Reading {
   Reading { local, instant: reached, passes }
 }
 
+fn is_excepted_in(rule: Rule, region: Int, number: Int) -> Bool {
+  rule.regional_exceptions.any(
+    each => each.regions.has(region) and each.dates.any(((first, last)) => first <= number <= last)
+  )
+}
+
+// Whether the date uses up an episode.
 fn falls_on(rule: Rule, region: Int, number: Int) -> Bool {
   if number < (rule.from else number) or number > (rule.through else number) { return false }
   if rule.exceptions.any(((first, last)) => first <= number <= last) { return false }
-  for each in rule.regional_exceptions {
-    if each.regions.has(region) and each.dates.any(((first, last)) => first <= number <= last) {
-      return false
-    }
-  }
+  if rule.live_from is none and is_excepted_in(rule, region, number) { return false }
 
   date = date_of(number)
   weekday = weekdays[date.weekday() - 1]
@@ -63,8 +66,9 @@ fn falls_on(rule: Rule, region: Int, number: Int) -> Bool {
 // The rank orders the kinds of finding within one minute.
 pub data Finding { instant: Int, rank: Int, text: Text }
 
-// The start and end of each episode, and how many airings are on in each tick of the period.
-pub data Aired { starts: List<Int> = [], ends: List<Int> = [], on: List<Int> }
+// The start and end of each episode, and how many airings are on in each tick of the period. One
+// that's excepted has no end.
+pub data Aired { starts: List<Int> = [], ends: List<Int?> = [], on: List<Int> }
 
 pub data Model { sample: Sample, region: Int, from: Int, until: Int, findings: List<Finding> = [] }
 
@@ -81,6 +85,12 @@ pub fn Model.air(edit self, rule: Rule) -> Aired {
   for date in @sample.first - 60..@sample.last + 15 {
     if not falls_on(rule, @region, date) { continue }
     opening = look_up(clock, date * day + rule.start, tick)
+    aired.starts.push(opening.instant)
+    if is_excepted_in(rule, @region, date) {
+      aired.ends.push(none)
+      continue
+    }
+
     end_date = if rule.end > rule.start { date } else { date + 1 }
     closing = look_up(clock, end_date * day + rule.end, tick)
     start = opening.instant
@@ -94,7 +104,6 @@ pub fn Model.air(edit self, rule: Rule) -> Aired {
     @check_time("{rule.name} starts", opening, clock, could_be_on)
     if rule.length is none { @check_time("{rule.name} ends", closing, clock, could_be_on) }
 
-    aired.starts.push(start)
     aired.ends.push(end)
     for instant in max(start, @from)..min(end, @until) by tick {
       aired.on[(instant - @from) / tick] += 1
@@ -154,7 +163,8 @@ fn rivals_of(premiere: Rule, rules: [Rule], aired: [Aired]) -> List<Rival> {
     priority = rule.priority else continue
     if rule.is_closedown or premiere.priority is some(own) and own >= priority { continue }
     for index, start in aired[i].starts {
-      rivals.push(Rival { name: rule.name, priority, start, end: aired[i].ends[index] })
+      end = aired[i].ends[index] else continue
+      rivals.push(Rival { name: rule.name, priority, start, end })
     }
   }
 
@@ -183,14 +193,15 @@ fn Model.check_repeat(
 ) {
   for index, instant in aired.starts {
     first_aired = premieres.starts.get(index) else @until
-    is_over = instant < @from and aired.ends[index] <= @from
+    end = aired.ends[index] else continue
+    is_over = instant < @from and end <= @from
     if is_over or instant >= @until { continue }
     problem = if first_aired <= instant {
-      fate = if premieres.ends[index] == first_aired {
-        "missed"
-      } else {
-        winner = @lost_to(rivals, first_aired, premieres.ends[index]) else continue
+      fate = if premieres.ends[index] is some(first_ended) and first_ended > first_aired {
+        winner = @lost_to(rivals, first_aired, first_ended) else continue
         "lost to {winner}"
+      } else {
+        "missed"
       }
 
       ", which {premiere.name} {fate} on {instant_text(@sample.regions[@region], first_aired)}"
@@ -265,6 +276,18 @@ test "the report is the model's when a premiere is in the hours that the clocks 
   }
 
   expect missed >= 30
+}
+
+test "the report is the model's when live premieres and repeats are excepted in some regions" {
+  set_time_limit(120s)
+  var missed = 0
+  for seed in 8000..8400 {
+    sample = samples.live(seed, 30, 60)
+    compare(sample, seed)
+    if expected_report(sample).contains(" missed on ") { missed += 1 }
+  }
+
+  expect missed >= 60
 }
 
 test "exceptions for other regions change nothing in a region's report" {

@@ -8,6 +8,7 @@ import ./clocks
 import ./feed { Entry, Feed }
 import ./losses
 import ./playout { Booking }
+import ./range_set { Range, RangeSet }
 import ./report
 import ./rivals { Rivals, is_displaced, is_lost_slot, is_unaired, is_unaired_slot }
 import ./series { Span, earlier, is_by }
@@ -34,7 +35,8 @@ spec fn has_started(entry: Entry, episode: Int, instant: Int) -> Bool {
   }
 }
 
-// Whether this episode starts at this instant, and does so in the period or runs into it.
+// Whether this episode starts at this instant, does so in the period or runs into it, and isn't
+// blacked out.
 spec fn goes_out(entry: Entry, episode: Int, instant: Int) -> Bool {
   opaque
 
@@ -42,6 +44,7 @@ spec fn goes_out(entry: Entry, episode: Int, instant: Int) -> Bool {
 
   instant < entry.period.until and any date: Int {
     is_date_of(entry, episode, date)
+      and not entry.rule.is_blacked_out(date)
       and entry.rule.start_on(entry.clock, date) == instant
       and (instant >= entry.period.from or entry.rule.end_on(entry.clock, date) > entry.period.from)
   }
@@ -103,6 +106,7 @@ spec fn is_ahead(repeat: Airings, premieres: [Airings], episode: Int) -> Bool {
 spec fn airs_within(all: Airings, episode: Int, period: Span) -> Bool {
   start = starts_at(all, episode)
   airs(all, episode)
+    and not all.is_blacked_out
     and start < period.until
     and (start >= period.from or start + all.length > period.from)
 }
@@ -241,7 +245,8 @@ fn first_in_group(repeat: Airings, premieres: [Airings], passed: Int, premiered:
   earlier(found, first_episode_after(repeat, premiered))
 }
 
-// Whether `part` is those of these airings that start in the period, or run into it.
+// Whether `part` is those of these airings that start in the period or run into it, and aren't
+// blacked out.
 spec fn is_part_in(part: Airings, all: Airings, period: Span) -> Bool {
   every episode: Int {
     airs(part, episode) == airs_within(all, episode, period)
@@ -272,6 +277,7 @@ fn part_in(all: Airings, period: Span) -> Airings? {
     if airs_within(all, episode, period) { result is not none }
   }
 
+  if all.is_blacked_out { return none }
   earliest_start = period.from - max(all.length - 1, 0)
   before = max((earliest_start - all.start).ceil_div(all.step), 0)
   count = min((period.until - all.start).ceil_div(all.step), all.count) - before

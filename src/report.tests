@@ -285,6 +285,22 @@ test "a live premiere that its clock skips is missed everywhere, on each region'
     ]
 }
 
+test "a live repeat passes over a lost premiere only for the episodes that it's excepted from" {
+  rules: [Str] = [
+    "show serial; weekly on mon-fri; from 2027-05-03; at 20:00 for 1h",
+    "show final; weekly on wed; from 2027-05-12; through 2027-05-19; at 20:00 for 1h; priority 1",
+    "show again; repeat of serial; weekly on mon-fri; from 2027-05-10; at 12:00 for 1h",
+    "live from NSW; in WA; except 2027-05-19 in WA",
+  ]
+
+  expect found("repeat", rules) == [
+    "WA Wed 2027-05-26 10:00 +08:00 again airs episode 13, "
+      + "which serial lost to final on Wed 2027-05-19 20:00 +08:00",
+  ]
+
+  expect found("repeat", [rules.join(";"), "except 2027-05-26 in WA"]).is_empty()
+}
+
 // Every word of the reports on some random schedules, apart from those that have a digit.
 fn words_of_reports() -> Set<Text> {
   var words = Set<Text>()

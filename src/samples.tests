@@ -151,6 +151,18 @@ pub fn regional(seed: Int, tick: Int, most_days: Int) -> Sample {
   made.with_exceptions_in([0, 1, 2], seed)
 }
 
+// A premiere, its repeats and their rivals, all live from one region and excepted in any.
+pub fn live(seed: Int, tick: Int, most_days: Int) -> Sample {
+  var made = if seed % 4 == 0 {
+    overnight(seed, tick, most_days)
+  } else {
+    crowded(seed, tick, most_days)
+  }
+
+  for edit rule in made.rules { rule.live_from = seed % 3 }
+  made.with_exceptions_in([0, 1, 2], seed)
+}
+
 // Times gather near the whole hours at which clocks change, so that they often meet.
 fn Sample.new_time(self, edit rng: random.Rng) -> Int {
   hour = if rng.below(2) == 0 { rng.below(4) } else { rng.below(24) }

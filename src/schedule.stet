@@ -14,7 +14,8 @@ pub data Rule {
   name: Text,
   calendar: Calendar,  // with the exceptions that apply everywhere
   regional_exceptions: List<RegionalException> = [],
-  start: Int,  // minutes after midnight
+  blackouts: List<Dates> = [],  // dates that use up their episodes and air nothing
+  start: Int,                   // minutes after midnight
   end: End,
   live_from: Text? = none,      // the region whose clock it follows, if not each feed's own
   regions: List<Text>? = none,  // none for all of them
@@ -44,12 +45,23 @@ pub spec fn is_excepted(lines: [RegionalException], region: Str, date: Int) -> B
 // the midnight before its start, so it's above 24 hours for one that ends on the next day.
 pub type End = after(Int) | at(Int)
 
+pub spec fn Rule.is_blacked_out(self, date: Int) -> Bool {
+  opaque
+  is_among(@blackouts, date)
+}
+
+spec fn Rule.airs_on(self, date: Int) -> Bool {
+  @calendar.falls_on(date) and not @is_blacked_out(date)
+}
+
 // When the airing of this date starts, if the rule is read on this clock.
 pub spec fn Rule.start_on(self, clock: ClockTable, date: Int) -> Int {
   clock.instant_of(date * day + @start)
 }
 
+// An airing is missed if it ends as it starts, because it's blacked out or the clock skips it all.
 pub spec fn Rule.end_on(self, clock: ClockTable, date: Int) -> Int {
+  if @is_blacked_out(date) { return @start_on(clock, date) }
   match @end {
     :after(minutes) => @start_on(clock, date) + minutes
     :at(minutes) => clock.instant_of(date * day + minutes)
@@ -104,28 +116,45 @@ pub spec fn Rule.exceptions_for(self, region: Str) -> [RegionalException] {
   @regional_exceptions.filter(line => line.is_for(region))
 }
 
-// Whether it's that rule with the region's exceptions as ordinary ones, and no other change.
+// Whether it's that rule with the region's exceptions applied, and no other change. They're
+// blackouts if it's live, and otherwise ordinary exceptions.
 pub spec fn Rule.is_version_of(self, rule: Rule, region: Str) -> Bool {
+  own = rule.exceptions_for(region).flat_map(line => line.dates)
   exceptions = @calendar.exceptions
-  exceptions == rule.calendar.exceptions + rule.exceptions_for(region).flat_map(line => line.dates)
+  are_applied = if rule.live_from is none {
+    exceptions == rule.calendar.exceptions + own and @blackouts == rule.blackouts
+  } else {
+    exceptions == rule.calendar.exceptions and @blackouts == rule.blackouts + own
+  }
+
+  are_applied
     and @calendar == Calendar { ..rule.calendar, exceptions }
-    and self == Rule { ..rule, calendar: @calendar, regional_exceptions: [] }
+    and self == Rule { ..rule, calendar: @calendar, regional_exceptions: [], blackouts: @blackouts }
 }
 
-// The rule as this region has it: its own exceptions are in the calendar, and the others' are gone.
+// The rule as this region has it: its own exceptions are applied, and the others' are gone.
 pub fn Rule.for_region(self, region: Str) -> Rule {
   claim result.is_version_of(self, region)
 
   // It keeps every date but those of the lines that name the region.
   claim every date: Int {
-    result.calendar.falls_on(date)
-      == (@calendar.falls_on(date) and not is_excepted(@regional_exceptions, region, date))
+    result.airs_on(date) == (@airs_on(date) and not is_excepted(@regional_exceptions, region, date))
   }
 
   own = @regional_exceptions.filter(line => line.regions.any(name => name == region))
-  var calendar = @calendar
-  calendar.exceptions.append(own.flat_map(line => line.dates))
-  Rule { ..self, calendar, regional_exceptions: [] }
+  dates = own.flat_map(line => line.dates)
+  prove every date: Int {
+    is_among(dates, date) == is_excepted(@regional_exceptions, region, date)
+  }
+
+  var rule = Rule { ..self, regional_exceptions: [] }
+  if @live_from is none {
+    rule.calendar.exceptions.append(dates)
+  } else {
+    rule.blackouts.append(dates)
+  }
+
+  rule
 }
 
 // Whether the rules differ only in `except` lines that are for other regions.

@@ -2,6 +2,7 @@
 import ./airings { Airings }
 import ./gaps
 import ./lineup { Lineup }
+import ./range_set { RangeSet }
 import ./series { Series, Span }
 
 // The airing of one episode.
@@ -67,6 +68,24 @@ pub fn between(groups: [Airings], first: Int, last: Int) -> List<Airings> {
   }
 
   groups.filter_map(each => part_between(each, first, last))
+}
+
+// The airings of these episodes.
+pub fn of_episodes(groups: [Airings], episodes: RangeSet) -> List<Airings> {
+  claim every slot: Slot {
+    slot.is_among(result) == (slot.is_among(groups) and episodes.has(slot.episode))
+  }
+
+  groups.flat_map(each => parts_of(each, episodes))
+}
+
+fn parts_of(all: Airings, episodes: RangeSet) -> List<Airings> {
+  claim every slot: Slot {
+    slot.is_among(result) == (slot.is_in(all) and episodes.has(slot.episode))
+  }
+
+  episodes.near(all.episode, all.last_episode())
+    .filter_map(range => part_between(all, range.first, range.last))
 }
 
 fn part_between(all: Airings, first: Int, last: Int) -> Airings? {

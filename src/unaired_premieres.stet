@@ -11,6 +11,14 @@ pub fn UnairedPremiere.comes_before(self, too_soon: EarlyRepeat?) -> Bool {
   (@instant, @episode) < (early.instant, early.episode)
 }
 
+spec fn is_missed(entry: Entry, episode: Int) -> Bool {
+  opaque
+  any date: Int {
+    is_date_of(entry, episode, date)
+      and entry.rule.start_on(entry.clock, date) == entry.rule.end_on(entry.clock, date)
+  }
+}
+
 spec fn is_unaired_episode(shows: [Entry], entry: Entry, episode: Int) -> Bool {
   opaque
   any date: Int {
@@ -41,6 +49,8 @@ pub fn first_unaired(repeat: Entry, premiere: Entry, rivals: Rivals) -> UnairedP
     has_unaired_premiere(rivals.shows, repeat, premiere, found.episode, found.instant)
       and starts(premiere, found.episode, found.premiere)
   }
+
+  claim if result is some(found) and found.lost_to is none { is_missed(premiere, found.episode) }
 
   // The show that's named is on in the lost airing's first minute, and nothing outranks it then.
   claim if result is some(found) and found.lost_to is some(name) {
@@ -84,7 +94,7 @@ pub fn first_unaired(repeat: Entry, premiere: Entry, rivals: Rivals) -> UnairedP
   slot = try first_unaired_slot(premiere, premieres, rivals)
   proof slot_is_as_written(premiere, slot)
   instant = start_among(parts_in(repeat.placement.airings, repeat.period), slot.episode)
-    else panic("a repeat's episodes in the period are consecutive")
+    else panic("a repeat airs every episode from a group's first to its last")
 
   prove has_airing(repeat, slot.episode, instant)
   missed = UnairedPremiere { episode: slot.episode, instant, premiere: slot.from, lost_to: none }
@@ -106,8 +116,8 @@ pub fn repeated(repeat: Entry, premiere: Entry) -> List<Airings> {
   }
 
   in_period = parts_in(repeat.placement.airings, repeat.period)
-  last = in_period.map(each => each.last_episode()).max() else return []
-  slots.between(premiere.placement.airings, in_period[0].episode, last)
+  ranges = in_period.map(each => Range { first: each.episode, last: each.last_episode() })
+  slots.of_episodes(premiere.placement.airings, RangeSet(ranges))
 }
 
 spec fn are_slots_of(groups: [Airings], entry: Entry) -> Bool {

@@ -177,6 +177,23 @@ expect(listing(days_off, "9999-12-31", "9999-12-31"), [
     "  Fri 9999-12-31 00:00 +10:00  show: serial episode 3552425 for 24h",
 ])
 
+# If that show is live, those dates use up their episodes. Its live repeat has all the lines but one.
+missed = [
+    *days_off,
+    "live from QLD\nclosedown rest\ndaily\nat 00:00 to 24:00",
+    "show again\ndaily\nfrom 0000-01-01\nat 22:00 for 1h\npriority 1\nlive from QLD\nrepeat of serial",
+    *days_off[3:],
+]
+expect(check(missed), [
+    "QLD: ok",
+    "VIC: 1 problem",
+    "  Thu 9999-12-30 22:00 +10:00  repeat: again airs episode 3652424,"
+    " which serial missed on Thu 9999-12-30 00:00 +10:00",
+])
+expect([line for line in listing(missed, "9990-01-01", "9999-12-31") if line.endswith("early")], [
+    "  Thu 9999-12-30 22:00 +10:00  show: again episode 3652424 for 1h, early",
+])
+
 # The longest premieres that there can be, each of which 120,000 specials interrupt.
 longest = [
     "period 0000-01-01 to 9999-12-31\nregion WA\noffset +08:00",

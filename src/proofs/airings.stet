@@ -73,7 +73,7 @@ proof fn piece_follows(
   require is_piece(piece, run, done), run.follows(dates, 1)
   require piece.start == rule.start_on(clock, date),
     piece.start + piece.length == rule.end_on(clock, date)
-  require has_steady_times(piece, rule, clock, date)
+  require has_steady_times(piece, rule, clock, date), is_blacked_out_alike(piece, run, done, rule)
 
   claim piece.follows(rule, clock, dates)
 
@@ -82,6 +82,7 @@ proof fn piece_follows(
     1 <= episode <= dates.size
       and piece.start_at(index) == rule.start_on(clock, dates[episode - 1])
       and piece.start_at(index) + piece.length == rule.end_on(clock, dates[episode - 1])
+      and piece.is_blacked_out == rule.is_blacked_out(dates[episode - 1])
   } by {
     prove piece.episode_at(index) == run.episode_at(done + index)
   }
@@ -89,9 +90,15 @@ proof fn piece_follows(
 
 spec fn has_steady_times(piece: Airings, rule: Rule, clock: ClockTable, date: Int) -> Bool {
   is_steady(clock, date * day + rule.start, piece.step, piece.count)
-    and if rule.end is :at(minutes) {
+    and if rule.end is :at(minutes) and not piece.is_blacked_out {
       is_steady(clock, date * day + minutes, piece.step, piece.count)
     }
+}
+
+spec fn is_blacked_out_alike(piece: Airings, run: Run, done: Int, rule: Rule) -> Bool {
+  every index in done..done + piece.count {
+    rule.is_blacked_out(run.date_at(index)) == piece.is_blacked_out
+  }
 }
 
 proof fn later_in_piece(
@@ -158,6 +165,7 @@ proof fn piece_is_noted(
   clock: ClockTable,
 ) {
   require is_piece(piece, run, done), has_steady_times(piece, rule, clock, run.date_at(done))
+  require is_blacked_out_alike(piece, run, done, rule)
   require is_run_noted(times, rule, clock, run, done),
     are_noted(times, rule, clock, run.date_at(done))
   claim is_run_noted(times, rule, clock, run, done + piece.count)
@@ -166,7 +174,7 @@ proof fn piece_is_noted(
     are_noted(times, rule, clock, run.date_at(index))
   } by {
     later_in_piece(piece, run, done, clock, rule.start, index - done)
-    if rule.end is :at(minutes) {
+    if rule.end is :at(minutes) and not piece.is_blacked_out {
       later_in_piece(piece, run, done, clock, minutes, index - done)
     }
   }

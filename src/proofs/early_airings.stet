@@ -30,7 +30,7 @@ proof fn episode_has_one_slot(entry: Entry) {
 
 proof fn slot_goes_out(entry: Entry, slot: Slot) {
   require entry.rule.calendar.from is not none, slot.is_among(entry.placement.airings)
-  claim if slot.from < entry.period.until and slot.until() > entry.period.from {
+  claim if slot.length > 0 and slot.from < entry.period.until and slot.until() > entry.period.from {
     goes_out(entry, slot.episode, slot.from)
   }
 

@@ -72,6 +72,7 @@ proof fn airs_on_its_date(all: Airings, entry: Entry, episode: Int) {
   claim if airs(all, episode) { is_start_of(entry, episode, starts_at(all, episode)) }
   claim if airs(all, episode) {
     starts_at(all, episode) + all.length == entry.rule.end_on(entry.clock, dates[episode - 1])
+      and all.is_blacked_out == entry.rule.is_blacked_out(dates[episode - 1])
   }
 
   unfold starts_at(all, episode)
@@ -155,6 +156,7 @@ proof fn goes_out_as_written(entry: Entry, episode: Int, instant: Int) {
   prove every each in entry.placement.airings {
     if airs(each, episode) {
       starts_at(each, episode) + each.length == entry.rule.end_on(entry.clock, dates[episode - 1])
+        and each.is_blacked_out == entry.rule.is_blacked_out(dates[episode - 1])
     }
   } by {
     airs_on_its_date(each, entry, episode)
