@@ -2,8 +2,8 @@
 
 Checks a broadcaster's recurring schedule. For each region's feed, it gives the first time that each
 pair of shows collides, the first silent gap, the first time that each repeat is ahead of its
-premiere or follows one that was lost to a higher priority, and every start or end that a clock
-change skips or doubles. It can also list what really goes to air.
+premiere or follows one that was missed or lost to a higher priority, and every start or end that a
+clock change skips or doubles. It can also list what really goes to air.
 
     stet build
     tmp/main examples/network.txt
@@ -97,8 +97,8 @@ an `at` line. The rest are optional.
 | `priority 2` | Shows only. Two shows may overlap if their priorities differ, or only one has one. The larger goes out, and any priority outranks none. An airing is lost if higher ones take all its minutes. |
 | `repeat of NAME` | Shows only. Its nth airing repeats that show's nth, so both need a `from` or a `once`. |
 
-An excepted date uses up no episode, so this puts the drama off for a week in the east, and from then
-on NSW and VIC run one episode behind the other regions:
+Unless a show is live, an excepted date uses up no episode. So this puts the drama off for a week in
+the east, and from then on NSW and VIC run one episode behind the other regions:
 
     show drama
       weekly on tue
@@ -111,18 +111,38 @@ and naming NSW doesn't name VIC. Naming a region twice, or one that doesn't air 
 nothing, and nor does excepting a date twice. A region that isn't declared is a mistake, and so is
 an `in` with no date before it or no region after it.
 
+A live show, or a live repeat, has the same episode everywhere. So a date in its `except ... in` line
+uses up the episode, and the regions named miss it, while a line with no `in` puts it off everywhere.
+An airing of any show is also missed if the clock wholly skips it. A repeat is early where its
+episode was missed:
+
+    repeat: encore airs episode 2, which forum missed on Mon 2027-05-10 18:30 +08:00
+
 Keep each table of clock changes going to the end of the period. One that stops early gets no
 warning, since it looks just like a region that gave up daylight saving. Its last offset holds, so
 the problems that later changes would cause are missed.
 
 NOTES.md has the finer rules.
 
+## Limits
+
+- Putting an episode off doesn't move `through`. Move it yourself, or the season's last episode never
+  airs.
+- A repeat always starts at episode 1, even if it's added part of the way through a season.
+- A clock table should go back to the earliest premiere that's repeated. Earlier times are read on
+  its first offset, which can hide a premiere that was lost or missed.
+- An exception that takes no airing gets no warning, and a live show's dates are its source's. A date
+  that's copied from another region's listing may not be the one to except.
+- A line can't be wrapped. An `in` on the line under an `except` says which regions air the show.
+- Monthly rules make a period of thousands of years slow: minutes and gigabytes for a full schedule.
+
 ## How it works
 
 Each region's feed takes a rule with just the exceptions that apply there (src/schedule.stet).
 A rule's dates become arithmetic progressions (src/calendar.stet), which are cut at exceptions and
 clock changes into series of evenly spaced airings (src/airings.stet). Monthly dates are listed one
-by one. Two series are intersected by a form of Euclid's algorithm (src/modular.stet), a repeat's
+by one, and a missed airing is kept as one of no minutes, so that it holds its episode.
+Two series are intersected by a form of Euclid's algorithm (src/modular.stet), a repeat's
 lead over its premiere is solved as a linear inequality (src/repeats.stet), and the search for a gap
 skips ahead once one whole cycle is covered (src/gaps.stet). To find a lost premiere, the shows
 that have a priority are placed again, over the time of the premieres that are repeated
@@ -157,11 +177,13 @@ Proved of when a show or a closedown is on:
 
 - It has one airing on each date that its pattern, range and exceptions give, at the times in its
   `at` line. No airing in the period is dropped, moved or made up.
-- An exception for some regions works in each of them as an ordinary one does. In any other region,
-  it changes no airing, no episode number, and no skipped or doubled time.
-- A live show is on at the same instant in every region that airs it on that date. Any other is read
-  on each region's own clock, on both sides of every change. A local time happens when the clock
-  first shows it or jumps past it.
+- An exception for some regions works in each of them as an ordinary one does, except that a live
+  show's date still uses up its episode. In any other region, it changes no airing, no episode number,
+  and no skipped or doubled time.
+- A live show is on at the same instant in every region that airs it on that date, and each of its
+  numbered episodes starts and ends at the same instants wherever it airs. Any other show is read on
+  each region's own clock, on both sides of every change. A local time happens when the clock first
+  shows it or jumps past it.
 
 Proved of the problems that are found in each region (src/problems.stet defines them exactly):
 
@@ -172,10 +194,11 @@ Proved of the problems that are found in each region (src/problems.stet defines 
   never found to clash.
 - The first minute with no show and no closedown is found, and how long that gap lasts.
 - Each repeat's first early airing is found, with its episode, among those that start in the period
-  or run into it. It's early if its premiere hasn't started, or is lost. A premiere that a clock
-  change skips altogether isn't lost, and counts as aired.
-- A premiere is only found to be lost if no minute of it went out. It's lost to a show that goes out
-  as it would have started.
+  or run into it. It's early if its premiere hasn't started, is lost, or is missed.
+- If a repeat goes out in the period, and no minute of its episode's premiere goes out in that region,
+  for whatever reason, that repeat has a finding by then.
+- A premiere is only found to be lost or missed if no minute of it went out. It's lost to a show that
+  goes out as it would have started, and missed only if it's excepted or the clock leaves it no minute.
 - There's a real problem of each finding's kind at that finding's time. The findings are earliest
   first, and a schedule is clean exactly when no region has a problem.
 
@@ -194,16 +217,17 @@ Proved of the airtime that's worked out for a listing:
 The rest is only tested:
 
 - Reading the file, and refusing one that has a mistake. Besides the examples, a stray character is
-  put in every line of 30 random schedules.
+  put in every line of 30 random schedules, a `#` at every place in five, and every range of weekdays
+  is tried.
 - Writing the report: that no line blames the wrong show or comes twice, the times, lengths and
   episodes as they're printed, which reason is given for a repeat that has both, which of two equal
-  shows a premiere is said to be lost to, and the exit code. Whole reports for 2,500 random
+  shows a premiere is said to be lost to, and the exit code. Whole reports for 3,200 random
   schedules, written in all the forms above, are compared with a separate checker that looks at
   every minute or half hour (src/model.tests).
 - Writing a listing: the options, that each stretch and each lost airing gets one line, the words and
   order of the lines, the `clock:` lines, which of two equal shows an airing is lost to, naming
   nothing twice, and that a show that's alone in a `clash:` line really overlaps itself. Whole
-  listings for 1,300 random schedules are compared with a separate one that looks at every minute or
+  listings for 1,600 random schedules are compared with a separate one that looks at every minute or
   half hour (src/listing_model.tests).
 - That a region's printed report and listing stay the same, word for word, when exceptions are added
   for other regions. Each is tried on 200 random schedules.
@@ -212,5 +236,6 @@ The rest is only tested:
 
 Some things that the proofs rely on are checked on every run instead, and the program panics if one
 fails. No number may overflow, and no index be out of range. The schedule has to be well formed: for
-example, an offset is under a day, and a repeat has a `from`. And to judge whether an airing is lost,
-the other shows' times have to have been worked out for the whole of it.
+example, an offset is under a day, and a repeat has a `from`. To judge whether an airing is lost,
+the other shows' times have to have been worked out for the whole of it. And a premiere that's found
+to be lost or missed has to be of an episode that its repeat airs in the period.

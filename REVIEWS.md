@@ -1,5 +1,8 @@
 # Reviews
 
+The owner has answered questions 1 to 10 below. The program was changed for 1, 6, 9 and 10, and
+README.md gives the others as limits.
+
 ## 2027-01-08, of cbc620f
 
 No bug found.
