@@ -28,11 +28,6 @@ pub fn RangeSet.new(ranges: [Range]) -> RangeSet {
   sorted = ranges.sorted_by(range => range.first)
   var joined = List<Range>()
   for at, range in sorted {
-    invariant are_apart(joined)
-    invariant every each in joined {
-      every i in at..sorted.size { each.first <= sorted[i].first }
-    }
-
     invariant every number: Int { is_in(joined, number) == is_in(sorted[..at], number) }
 
     add_last(edit joined, range)

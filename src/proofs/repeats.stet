@@ -258,7 +258,6 @@ pub proof fn start_fits(entry: Entry, date: Int, minute: Int) {
   require entry.period.has(minute), entry.rule.is_airing(entry.clock, date, minute)
   claim entry.rule.start_on(entry.clock, date) >= Int.min_value()
 
-  unfold feed.is_placed(entry.rule, entry.clock, entry.period, entry.placement, entry.lineup)
   dates = entry.placement.dates
   prove dates.has(date)
   if dates.find(date) is some(at) {

@@ -26,7 +26,6 @@ proof fn unseen_is_early(feed: Feed, show: Entry, episode: Int, minute: Int) {
   require repeats_the_unseen(feed, show, episode, minute)
   claim any instant: Int { instant <= minute and is_early(feed, show, episode, instant) }
 
-  unfold repeats_the_unseen(feed, show, episode, minute)
   prove every date: Int {
     if show.rule.is_airing(show.clock, date, minute)
         and show.rule.calendar.episode_on(date) == episode {
