@@ -21,7 +21,7 @@ pub fn early_among(feed: Feed, bookings: [Booking]) -> Set<Booking> {
 
   repeats = bookings.filter(booking => feed.shows[booking.entry].rule.repeat_of is not none)
   premieres = premieres_of(feed.shows, repeats)
-  prove every _, premiere in premieres { losses.is_aired(feed.shows, premiere) } by {
+  prove every _, premiere in premieres { losses.is_scheduled(feed.shows, premiere) } by {
     slot_is_as_written(feed.shows[premiere.entry], premiere.slot)
   }
 

@@ -55,10 +55,10 @@ fn lost_in(feed: Feed, stretches: [Stretch]) -> List<Booking> {
       == (starts_in(feed, booking) and is_lost_to(feed.shows, feed.shows, booking))
   }
 
-  unaired = unaired_among(starting_in(feed), stretches)
+  absent = absent_among(starting_in(feed), stretches)
   prove every booking: Booking {
     if starts_in(feed, booking) {
-      is_aired(feed.shows, booking)
+      is_scheduled(feed.shows, booking)
         and is_absent(stretches, booking) == is_lost_until(feed.shows, booking, feed.period.until)
     }
   } by {
@@ -66,22 +66,22 @@ fn lost_in(feed: Feed, stretches: [Stretch]) -> List<Booking> {
   }
 
   // The stretches stop with the period, so other shows are placed for those that run past it.
-  overruns = lost_overruns(feed, unaired.filter(each => each.slot.end() > feed.period.until))
-  unaired.filter(each => each.slot.end() <= feed.period.until or overruns.has(each))
+  overruns = lost_overruns(feed, absent.filter(each => each.slot.end() > feed.period.until))
+  absent.filter(each => each.slot.end() <= feed.period.until or overruns.has(each))
 }
 
-fn unaired_among(bookings: [Booking], stretches: [Stretch]) -> List<Booking> {
+fn absent_among(bookings: [Booking], stretches: [Stretch]) -> List<Booking> {
   proved require airtime.are_in_order(stretches)
   claim every booking: Booking {
     result.has(booking) == (bookings.has(booking) and is_absent(stretches, booking))
   }
 
-  var unaired = List<Booking>()
+  var absent = List<Booking>()
   for booking in bookings {
-    if is_unaired(stretches, booking) { unaired.push(booking) }
+    if is_absent_from(stretches, booking) { absent.push(booking) }
   }
 
-  unaired
+  absent
 }
 
 spec fn starts_in(feed: Feed, booking: Booking) -> Bool {
@@ -114,7 +114,7 @@ fn position_of(stretches: [Stretch], minute: Int) -> Int {
 
 // Whether the airing lasts a minute or more, and its show is in none of the stretches that it
 // meets.
-fn is_unaired(stretches: [Stretch], booking: Booking) -> Bool {
+fn is_absent_from(stretches: [Stretch], booking: Booking) -> Bool {
   proved require airtime.are_in_order(stretches)
   claim result == is_absent(stretches, booking)
 
@@ -136,10 +136,10 @@ fn first_show_at(stretches: [Stretch], minute: Int) -> Int {
     else panic("a rival is on all through a lost airing")
 }
 
-// An airing can run on for millennia, so this looks further ahead only for those still unaired.
+// An airing can run on for millennia, so this looks further ahead only for those still absent.
 fn lost_overruns(feed: Feed, bookings: [Booking]) -> Set<Booking> {
   proved require every each in bookings {
-    is_aired(feed.shows, each)
+    is_scheduled(feed.shows, each)
       and each.slot.from < feed.period.until
       and is_lost_until(feed.shows, each, feed.period.until)
   }
@@ -169,7 +169,7 @@ fn cut_at(booking: Booking, horizon: Int) -> Booking {
 
 // Monthly dates are placed one by one, so they're left out where the other shows are enough.
 fn lost_by_weekly_first(shows: [Entry], bookings: [Booking]) -> Set<Booking> {
-  proved require every each in bookings { is_aired(shows, each) }
+  proved require every each in bookings { is_scheduled(shows, each) }
   claim are_lost_of(result, bookings, shows, shows)
 
   weekly = shows.filter(show => show.rule.calendar.pattern is :weekly(_, _))
@@ -179,7 +179,7 @@ fn lost_by_weekly_first(shows: [Entry], bookings: [Booking]) -> Set<Booking> {
 
 // Returns those of these airings that are lost to the `others`, wherever in time they are.
 pub fn lost_among(shows: [Entry], bookings: [Booking], others: [Entry]) -> Set<Booking> {
-  proved require every each in bookings { is_aired(shows, each) }
+  proved require every each in bookings { is_scheduled(shows, each) }
   claim are_lost_of(result, bookings, shows, others)
 
   rivals = Rivals(others, slots.span_of(bookings.map(booking => booking.slot)))
@@ -198,7 +198,7 @@ pub fn lost_among(shows: [Entry], bookings: [Booking], others: [Entry]) -> Set<B
 }
 
 fn lost_of_one(shows: [Entry], entry: Int, own: [Booking], rivals: Rivals) -> List<Booking> {
-  proved require every each in own { each.entry == entry and is_aired(shows, each) }
+  proved require every each in own { each.entry == entry and is_scheduled(shows, each) }
   claim every each: Booking {
     result.has(each) == (own.has(each) and is_lost_to(rivals.shows, shows, each))
   }

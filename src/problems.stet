@@ -29,34 +29,34 @@ spec fn is_silent(feed: Feed, minute: Int) -> Bool {
 pub spec fn is_early(feed: Feed, show: Entry, episode: Int, instant: Int) -> Bool {
   name = show.rule.repeat_of else return false
   premiere = feed.shows.first_where(each => each.rule.name == name)
-  repeats.is_too_soon(show, premiere, episode, instant)
+  repeats.is_ahead(show, premiere, episode, instant)
     or premiere is some(entry)
       and repeats.has_unaired_premiere(feed.shows, show, entry, episode, instant)
 }
 
 // Whether the episode is on in this minute, and nothing outranks it then.
-spec fn is_seen(shows: [Entry], show: Entry, episode: Int, minute: Int) -> Bool {
+spec fn episode_goes_out(shows: [Entry], show: Entry, episode: Int, minute: Int) -> Bool {
   not rivals.is_displaced(shows, show.rule, minute) and any date: Int {
     show.rule.is_airing(show.clock, date, minute) and show.rule.calendar.episode_on(date) == episode
   }
 }
 
-pub spec fn is_ever_seen(shows: [Entry], show: Entry, episode: Int) -> Bool {
+pub spec fn ever_goes_out(shows: [Entry], show: Entry, episode: Int) -> Bool {
   any date: Int {
     any minute in show.rule.start_on(show.clock, date)..show.rule.end_on(show.clock, date) {
-      is_seen(shows, show, episode, minute)
+      episode_goes_out(shows, show, episode, minute)
     }
   }
 }
 
 // Whether viewers get a repeat in this minute of the period, and never a minute of its premiere.
-spec fn repeats_the_unseen(feed: Feed, show: Entry, episode: Int, minute: Int) -> Bool {
+spec fn goes_out_without_premiere(feed: Feed, show: Entry, episode: Int, minute: Int) -> Bool {
   opaque
   name = show.rule.repeat_of else return false
   show.period.has(minute)
-    and is_seen(feed.shows, show, episode, minute)
+    and episode_goes_out(feed.shows, show, episode, minute)
     and every premiere in feed.shows {
-      premiere.rule.name != name or not is_ever_seen(feed.shows, premiere, episode)
+      premiere.rule.name != name or not ever_goes_out(feed.shows, premiere, episode)
     }
 }
 

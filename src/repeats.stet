@@ -15,7 +15,7 @@ import ./series { Span, earlier, is_by }
 import ./slots { Slot }
 
 // `premiere` is when the episode's premiere starts, or none if it hasn't by the period's end.
-pub data EarlyRepeat { episode: Int, instant: Int, premiere: Int? }
+pub data RepeatAhead { episode: Int, instant: Int, premiere: Int? }
 
 spec fn is_date_of(entry: Entry, episode: Int, date: Int) -> Bool {
   entry.rule.calendar.falls_on(date) and entry.rule.calendar.episode_on(date) == episode
@@ -36,8 +36,8 @@ spec fn has_started(entry: Entry, episode: Int, instant: Int) -> Bool {
 }
 
 // Whether this episode starts at this instant, does so in the period or runs into it, and isn't
-// blacked out.
-spec fn goes_out(entry: Entry, episode: Int, instant: Int) -> Bool {
+// blacked out. It's checked even if none of it goes out, because it's lost or the clock skips it.
+spec fn is_checked(entry: Entry, episode: Int, instant: Int) -> Bool {
   opaque
 
   claim if result { instant < entry.period.until }
@@ -50,76 +50,76 @@ spec fn goes_out(entry: Entry, episode: Int, instant: Int) -> Bool {
   }
 }
 
-// Whether the repeat goes out from this instant, when the episode's premiere hasn't started.
-pub spec fn is_too_soon(repeat: Entry, premiere: Entry?, episode: Int, instant: Int) -> Bool {
-  goes_out(repeat, episode, instant)
+// Whether a checked airing of the repeat starts at this instant, when its premiere hasn't.
+pub spec fn is_ahead(repeat: Entry, premiere: Entry?, episode: Int, instant: Int) -> Bool {
+  is_checked(repeat, episode, instant)
     and not (premiere is some(entry) and has_started(entry, episode, instant))
 }
 
-// Returns the first time that a repeat is too soon. `premiere` is none if the feed doesn't air it.
-pub fn first_too_soon(repeat: Entry, premiere: read Entry?) -> EarlyRepeat? {
+// Returns the first time that a repeat is ahead. `premiere` is none if the feed doesn't air it.
+pub fn first_ahead(repeat: Entry, premiere: read Entry?) -> RepeatAhead? {
   require repeat.rule.calendar.from is not none
   require if premiere is some(entry) {
     entry.rule.calendar.from is not none and entry.period == repeat.period
   }
 
-  claim if result is some(early) { is_too_soon(repeat, premiere, early.episode, early.instant) }
+  claim if result is some(ahead) { is_ahead(repeat, premiere, ahead.episode, ahead.instant) }
   claim every episode: Int {
     every instant: Int {
-      if is_too_soon(repeat, premiere, episode, instant) {
-        result is some(early) and early.instant <= instant
+      if is_ahead(repeat, premiere, episode, instant) {
+        result is some(ahead) and ahead.instant <= instant
       }
     }
   }
 
-  claim if result is some(early) {
+  claim if result is some(ahead) {
     every start: Int {
-      (early.premiere == start)
+      (ahead.premiere == start)
         == (start < repeat.period.until
           and premiere is some(entry)
-          and starts(entry, early.episode, start))
+          and starts(entry, ahead.episode, start))
     }
   }
 
   proof entry_is_numbered(repeat)
   prove every episode: Int {
     every instant: Int {
-      goes_out(repeat, episode, instant) == has_airing(repeat, episode, instant)
+      is_checked(repeat, episode, instant) == has_checked_airing(repeat, episode, instant)
     }
   } by {
-    goes_out_as_written(repeat, episode, instant)
+    checked_as_written(repeat, episode, instant)
   }
 
   proof if premiere is some(entry) { entry_is_numbered(entry) }
 
   premieres = if premiere is some(entry) { entry.placement.airings[..] } else { [] }
-  first_early(repeat.placement.airings, premieres, repeat.period)
+  first_airing_ahead(repeat.placement.airings, premieres, repeat.period)
 }
 
 // Whether this airing of a repeat starts before any premiere of its episode has.
-spec fn is_ahead(repeat: Airings, premieres: [Airings], episode: Int) -> Bool {
-  airs(repeat, episode) and every premiere in premieres {
-    if airs(premiere, episode) { starts_at(repeat, episode) < starts_at(premiere, episode) }
+spec fn is_ahead_of_all(repeat: Airings, premieres: [Airings], episode: Int) -> Bool {
+  holds(repeat, episode) and every premiere in premieres {
+    if holds(premiere, episode) { starts_at(repeat, episode) < starts_at(premiere, episode) }
   }
 }
 
-spec fn airs_within(all: Airings, episode: Int, period: Span) -> Bool {
+spec fn is_checked_in(all: Airings, episode: Int, period: Span) -> Bool {
   start = starts_at(all, episode)
-  airs(all, episode)
+  holds(all, episode)
     and not all.is_blacked_out
     and start < period.until
     and (start >= period.from or start + all.length > period.from)
 }
 
 spec fn has_start(groups: [Airings], episode: Int, instant: Int) -> Bool {
-  any each in groups { airs(each, episode) and starts_at(each, episode) == instant }
+  any each in groups { holds(each, episode) and starts_at(each, episode) == instant }
 }
 
 // Whether the groups are in order, and have every episode from the first up to their total.
 spec fn are_numbered(groups: [Airings]) -> Bool {
   total = groups.sum(each => each.count)
   airings.are_in_order(groups) and every episode: Int {
-    (any each in groups { airs(each, episode) }) == (1 <= episode <= total)
+    (any each in groups { holds(each, episode) }) == (1 <= episode <= total)
   }
 }
 
@@ -129,7 +129,7 @@ spec fn start_in_order(groups: [Airings]) -> Bool {
     every b in groups {
       every episode: Int {
         every later: Int {
-          if airs(a, episode) and airs(b, later) and episode <= later {
+          if holds(a, episode) and holds(b, later) and episode <= later {
             starts_at(a, episode) <= starts_at(b, later)
           }
         }
@@ -139,37 +139,37 @@ spec fn start_in_order(groups: [Airings]) -> Bool {
 }
 
 // Returns the first repeat that airs in the period, and starts before its premiere does.
-fn first_early(repeats: [Airings], premieres: [Airings], period: Span) -> EarlyRepeat? {
+fn first_airing_ahead(repeats: [Airings], premieres: [Airings], period: Span) -> RepeatAhead? {
   proved require are_numbered(repeats), start_in_order(repeats)
   proved require are_numbered(premieres), start_in_order(premieres)
-  claim if result is some(early) {
+  claim if result is some(ahead) {
     any repeat in repeats {
-      airs_within(repeat, early.episode, period)
-        and is_ahead(repeat, premieres, early.episode)
-        and starts_at(repeat, early.episode) == early.instant
+      is_checked_in(repeat, ahead.episode, period)
+        and is_ahead_of_all(repeat, premieres, ahead.episode)
+        and starts_at(repeat, ahead.episode) == ahead.instant
     }
   }
 
   claim every repeat in repeats {
     every episode: Int {
-      if airs_within(repeat, episode, period) and is_ahead(repeat, premieres, episode) {
-        result is some(early) and early.instant <= starts_at(repeat, episode)
+      if is_checked_in(repeat, episode, period) and is_ahead_of_all(repeat, premieres, episode) {
+        result is some(ahead) and ahead.instant <= starts_at(repeat, episode)
       }
     }
   }
 
-  claim if result is some(early) {
+  claim if result is some(ahead) {
     every start: Int {
-      (early.premiere == start)
-        == (start < period.until and has_start(premieres, early.episode, start))
+      (ahead.premiere == start)
+        == (start < period.until and has_start(premieres, ahead.episode, start))
     }
   }
 
-  in_period = parts_in(repeats, period)
+  in_period = checked_parts(repeats, period)
   episode = try first_episode_ahead(in_period, premieres)
   instant = start_among(in_period, episode) else panic("the episode is one of the repeats")
   premiere = start_among(premieres, episode)
-  EarlyRepeat {
+  RepeatAhead {
     episode,
     instant,
     premiere: if premiere is some(start) and start < period.until { start } else { none },
@@ -180,17 +180,17 @@ fn first_episode_ahead(repeats: [Airings], premieres: [Airings]) -> Int? {
   proved require airings.are_in_order(repeats), are_numbered(premieres), start_in_order(premieres)
   proved require every repeat in repeats {
     every episode: Int {
-      if airs(repeat, episode) { episode >= 1 }
+      if holds(repeat, episode) { episode >= 1 }
     }
   }
 
   claim if result is some(episode) {
-    any repeat in repeats { is_ahead(repeat, premieres, episode) }
+    any repeat in repeats { is_ahead_of_all(repeat, premieres, episode) }
   }
 
   claim every repeat in repeats {
     every episode: Int {
-      if is_ahead(repeat, premieres, episode) { is_by(result, episode) }
+      if is_ahead_of_all(repeat, premieres, episode) { is_by(result, episode) }
     }
   }
 
@@ -204,7 +204,7 @@ fn first_episode_ahead(repeats: [Airings], premieres: [Airings]) -> Int? {
       passed += 1
     }
 
-    found = earlier(found, first_in_group(repeat, premieres, passed, premiered))
+    found = earlier(found, first_ahead_of_all(repeat, premieres, passed, premiered))
   }
 
   found
@@ -217,29 +217,29 @@ spec fn have_ended(groups: [Airings], count: Int, episode: Int) -> Bool {
 }
 
 // Returns the group's first episode that's ahead of its premiere, or has none.
-fn first_in_group(repeat: Airings, premieres: [Airings], passed: Int, premiered: Int) -> Int? {
+fn first_ahead_of_all(repeat: Airings, premieres: [Airings], passed: Int, premiered: Int) -> Int? {
   proved require are_numbered(premieres), premiered == premieres.sum(each => each.count)
   proved require have_ended(premieres, passed, repeat.episode), start_in_order(premieres)
   proved require every episode: Int {
-    if airs(repeat, episode) { episode >= 1 }
+    if holds(repeat, episode) { episode >= 1 }
   }
 
-  claim if result is some(episode) { is_ahead(repeat, premieres, episode) }
+  claim if result is some(episode) { is_ahead_of_all(repeat, premieres, episode) }
   claim every episode: Int {
-    if is_ahead(repeat, premieres, episode) { is_by(result, episode) }
+    if is_ahead_of_all(repeat, premieres, episode) { is_by(result, episode) }
   }
 
   var found: Int? = none
   for at in passed..premieres.size {
-    invariant if found is some(episode) { is_ahead(repeat, premieres, episode) }
+    invariant if found is some(episode) { is_ahead_of_all(repeat, premieres, episode) }
     invariant every i in 0..at {
       every episode: Int {
-        if is_early(repeat, premieres[i], episode) { is_by(found, episode) }
+        if is_ahead_of(repeat, premieres[i], episode) { is_by(found, episode) }
       }
     }
 
     if premieres[at].episode > repeat.last_episode() { break }
-    found = earlier(found, first_early_episode(repeat, premieres[at]))
+    found = earlier(found, first_ahead_of(repeat, premieres[at]))
   }
 
   earlier(found, first_episode_after(repeat, premiered))
@@ -247,34 +247,34 @@ fn first_in_group(repeat: Airings, premieres: [Airings], passed: Int, premiered:
 
 // Whether `part` is those of these airings that start in the period or run into it, and aren't
 // blacked out.
-spec fn is_part_in(part: Airings, all: Airings, period: Span) -> Bool {
+spec fn is_checked_part(part: Airings, all: Airings, period: Span) -> Bool {
   every episode: Int {
-    airs(part, episode) == airs_within(all, episode, period)
+    holds(part, episode) == is_checked_in(all, episode, period)
       and starts_at(part, episode) == starts_at(all, episode)
   }
 }
 
-fn parts_in(groups: [Airings], period: Span) -> List<Airings> {
+fn checked_parts(groups: [Airings], period: Span) -> List<Airings> {
   claim airings.are_in_order(result)
   claim every part in result {
-    any all in groups { is_part_in(part, all, period) }
+    any all in groups { is_checked_part(part, all, period) }
   }
 
   claim every all in groups {
     every episode: Int {
-      if airs_within(all, episode, period) {
-        any part in result { is_part_in(part, all, period) }
+      if is_checked_in(all, episode, period) {
+        any part in result { is_checked_part(part, all, period) }
       }
     }
   }
 
-  groups.filter_map(each => part_in(each, period)).sorted_by(each => each.episode)
+  groups.filter_map(each => checked_part(each, period)).sorted_by(each => each.episode)
 }
 
-fn part_in(all: Airings, period: Span) -> Airings? {
-  claim if result is some(part) { is_part_in(part, all, period) }
+fn checked_part(all: Airings, period: Span) -> Airings? {
+  claim if result is some(part) { is_checked_part(part, all, period) }
   claim every episode: Int {
-    if airs_within(all, episode, period) { result is not none }
+    if is_checked_in(all, episode, period) { result is not none }
   }
 
   if all.is_blacked_out { return none }
@@ -288,7 +288,7 @@ fn part_in(all: Airings, period: Span) -> Airings? {
   if count <= 0 { return none }
   part = all.part(before, count)
   prove every episode: Int {
-    airs(part, episode) == airs_within(all, episode, period)
+    holds(part, episode) == is_checked_in(all, episode, period)
       and starts_at(part, episode) == starts_at(all, episode)
   } by {
     positions_shift(all, part, before, episode)
@@ -298,9 +298,9 @@ fn part_in(all: Airings, period: Span) -> Airings? {
 }
 
 fn first_episode_after(all: Airings, episode: Int) -> Int? {
-  claim if result is some(first) { first > episode and airs(all, first) }
+  claim if result is some(first) { first > episode and holds(all, first) }
   claim every later: Int {
-    if later > episode and airs(all, later) { is_by(result, later) }
+    if later > episode and holds(all, later) { is_by(result, later) }
   }
 
   before = max((episode + 1 - all.episode).ceil_div(all.episode_step), 0)
@@ -311,20 +311,20 @@ fn start_among(groups: [Airings], episode: Int) -> Int? {
   claim if result is some(start) {
     has_start(groups, episode, start)
   } else {
-    every each in groups { not airs(each, episode) }
+    every each in groups { not holds(each, episode) }
   }
 
   start_of(try groups.first_where(each => has_episode(each, episode)), episode)
 }
 
 fn has_episode(all: Airings, episode: Int) -> Bool {
-  claim result == airs(all, episode)
+  claim result == holds(all, episode)
 
   all.episode <= episode <= all.last_episode() and (episode - all.episode) % all.episode_step == 0
 }
 
 fn start_of(all: Airings, episode: Int) -> Int {
-  claim if airs(all, episode) { result == starts_at(all, episode) }
+  claim if holds(all, episode) { result == starts_at(all, episode) }
 
   all.start + (episode - all.episode) / all.episode_step * all.step
 }
@@ -339,7 +339,8 @@ spec fn starts_at(all: Airings, episode: Int) -> Int {
   all.start_at(position(all, episode))
 }
 
-spec fn airs(all: Airings, episode: Int) -> Bool {
+// Whether one of these airings is this episode's.
+spec fn holds(all: Airings, episode: Int) -> Bool {
   opaque
 
   claim if result { all.episode <= episode <= all.episode_at(all.count - 1) }
@@ -348,17 +349,17 @@ spec fn airs(all: Airings, episode: Int) -> Bool {
     and episode == all.episode + position(all, episode) * all.episode_step
 }
 
-spec fn is_early(repeat: Airings, premiere: Airings, episode: Int) -> Bool {
-  airs(repeat, episode)
-    and airs(premiere, episode)
+spec fn is_ahead_of(repeat: Airings, premiere: Airings, episode: Int) -> Bool {
+  holds(repeat, episode)
+    and holds(premiere, episode)
     and starts_at(repeat, episode) < starts_at(premiere, episode)
 }
 
 // Returns the first episode that both have, and that `repeat` starts sooner.
-fn first_early_episode(repeat: Airings, premiere: Airings) -> Int? {
-  claim if result is some(episode) { is_early(repeat, premiere, episode) }
+fn first_ahead_of(repeat: Airings, premiere: Airings) -> Int? {
+  claim if result is some(episode) { is_ahead_of(repeat, premiere, episode) }
   claim every episode: Int {
-    if is_early(repeat, premiere, episode) { is_by(result, episode) }
+    if is_ahead_of(repeat, premiere, episode) { is_by(result, episode) }
   }
 
   // The episodes that both have recur in a cycle, so each in the first cycle stands for the rest.
@@ -367,24 +368,24 @@ fn first_early_episode(repeat: Airings, premiere: Airings) -> Int? {
   var found: Int? = none
   for offset in 0..cycle {
     invariant every episode: Int {
-      if is_early(repeat, premiere, episode) and (episode - first) % cycle < offset {
+      if is_ahead_of(repeat, premiere, episode) and (episode - first) % cycle < offset {
         is_by(found, episode)
       }
     }
 
-    found = earlier(found, first_early_in_cycles(repeat, premiere, first, offset))
+    found = earlier(found, first_ahead_in_cycles(repeat, premiere, first, offset))
   }
 
   found
 }
 
 // Looks only at episode `first + offset`, and those that are whole cycles after it.
-fn first_early_in_cycles(repeat: Airings, premiere: Airings, first: Int, offset: Int) -> Int? {
+fn first_ahead_in_cycles(repeat: Airings, premiere: Airings, first: Int, offset: Int) -> Int? {
   require first == max(repeat.episode, premiere.episode)
   require 0 <= offset < repeat.episode_step * premiere.episode_step
-  claim if result is some(episode) { is_early(repeat, premiere, episode) }
+  claim if result is some(episode) { is_ahead_of(repeat, premiere, episode) }
   claim every episode: Int {
-    if is_early(repeat, premiere, episode)
+    if is_ahead_of(repeat, premiere, episode)
         and (episode - first) % (repeat.episode_step * premiere.episode_step) == offset {
       is_by(result, episode)
     }
@@ -397,7 +398,7 @@ fn first_early_in_cycles(repeat: Airings, premiere: Airings, first: Int, offset:
   gain = repeat.episode_step * premiere.step - premiere.episode_step * repeat.step
   lag = start_of(repeat, base) - start_of(premiere, base)
   prove every episode: Int {
-    if is_early(repeat, premiere, episode) and (episode - first) % cycle == offset {
+    if is_ahead_of(repeat, premiere, episode) and (episode - first) % cycle == offset {
       is_after_cycles(episode, base, cycle, (episode - first) / cycle)
         and is_shared(repeat, premiere, base, episode)
         and lag < (episode - first) / cycle * gain
@@ -410,15 +411,15 @@ fn first_early_in_cycles(repeat: Airings, premiere: Airings, first: Int, offset:
   if lag >= 0 and gain <= 0 { return none }
 
   needed = if lag < 0 { 0 } else { lag / gain + 1 }
-  early = base + needed * cycle
-  proof after_cycles(repeat, premiere, base, needed, early, lag, gain)
+  found = base + needed * cycle
+  proof after_cycles(repeat, premiere, base, needed, found, lag, gain)
   prove every episode: Int {
-    if is_early(repeat, premiere, episode) and (episode - first) % cycle == offset {
-      early <= episode
+    if is_ahead_of(repeat, premiere, episode) and (episode - first) % cycle == offset {
+      found <= episode
     }
   } by {
     fewest_cycles(lag, gain, needed, (episode - first) / cycle, cycle)
   }
 
-  if early <= min(repeat.last_episode(), premiere.last_episode()) { early } else { none }
+  if found <= min(repeat.last_episode(), premiere.last_episode()) { found } else { none }
 }

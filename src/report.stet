@@ -43,13 +43,13 @@ fn findings_in(feed: Feed) -> List<Finding> {
   claim every show in feed.shows {
     every episode: Int {
       every minute: Int {
-        if repeats_the_unseen(feed, show, episode, minute) {
+        if goes_out_without_premiere(feed, show, episode, minute) {
           is_told(result, :repeat, minute, "{show.rule.name} airs episode ")
         }
       }
     }
   } by {
-    unseen_is_early(feed, show, episode, minute)
+    early_without_premiere(feed, show, episode, minute)
   }
 
   var findings = all_clock_findings(feed.region, feed.shows)
@@ -206,26 +206,26 @@ fn repeat_finding(feed: Feed, show: Entry, rivals: Rivals) -> Finding? {
 
   name = try show.rule.repeat_of
   premiere = feed.show_named(name)
-  too_soon = repeats.first_too_soon(show, premiere)
+  first_ahead = repeats.first_ahead(show, premiere)
   if premiere is some(entry)
       and repeats.first_unaired(show, entry, rivals) is some(unaired)
-      and unaired.comes_before(too_soon) {
+      and unaired.comes_before(first_ahead) {
     when = civil.instant_text(unaired.premiere, feed.clock.offset_at(unaired.premiere))
     fate = if unaired.lost_to is some(winner) { "lost to {winner}" } else { "missed" }
     detail = "{show.rule.name} airs episode {unaired.episode}, which {name} {fate} on {when}"
     return Finding { instant: unaired.instant, kind: :repeat, detail }
   }
 
-  early = try too_soon
-  problem = match early.premiere {
-    some(start) => "{civil.length_text(start - early.instant)} before {name} does"
+  ahead = try first_ahead
+  problem = match ahead.premiere {
+    some(start) => "{civil.length_text(start - ahead.instant)} before {name} does"
     none if premiere is none => "here, where {name} isn't on"
     none => "before {name}, which doesn't reach it in the period"
   }
 
   Finding {
-    instant: early.instant,
+    instant: ahead.instant,
     kind: :repeat,
-    detail: "{show.rule.name} airs episode {early.episode} {problem}",
+    detail: "{show.rule.name} airs episode {ahead.episode} {problem}",
   }
 }

@@ -5,10 +5,10 @@ part of repeats
 // none if that was missed.
 pub data UnairedPremiere { episode: Int, instant: Int, premiere: Int, lost_to: Text? }
 
-// An airing that's too soon is reported as that, even if its premiere is unaired too.
-pub fn UnairedPremiere.comes_before(self, too_soon: EarlyRepeat?) -> Bool {
-  early = too_soon else return true
-  (@instant, @episode) < (early.instant, early.episode)
+// An airing that's ahead is reported as that, even if its premiere is unaired too.
+pub fn UnairedPremiere.comes_before(self, first_ahead: RepeatAhead?) -> Bool {
+  ahead = first_ahead else return true
+  (@instant, @episode) < (ahead.instant, ahead.episode)
 }
 
 spec fn is_missed(entry: Entry, episode: Int) -> Bool {
@@ -26,8 +26,8 @@ spec fn is_unaired_episode(shows: [Entry], entry: Entry, episode: Int) -> Bool {
   }
 }
 
-// Whether the repeat goes out from this instant, and the episode's premiere is missed, or is lost
-// to these shows.
+// Whether a checked airing of the repeat starts at this instant, and its premiere is missed, or is
+// lost to these shows.
 pub spec fn has_unaired_premiere(
   shows: [Entry],
   repeat: Entry,
@@ -35,11 +35,11 @@ pub spec fn has_unaired_premiere(
   episode: Int,
   instant: Int,
 ) -> Bool {
-  goes_out(repeat, episode, instant) and is_unaired_episode(shows, premiere, episode)
+  is_checked(repeat, episode, instant) and is_unaired_episode(shows, premiere, episode)
 }
 
 // Returns the first time that a repeat airs an episode whose premiere was unaired. A repeat that's
-// too soon may be passed over, since its premiere can be any time after the period.
+// ahead may be passed over, since its premiere can be any time after the period.
 pub fn first_unaired(repeat: Entry, premiere: Entry, rivals: Rivals) -> UnairedPremiere? {
   require repeat.rule.calendar.from is not none, premiere.rule.calendar.from is not none
   require premiere.period == repeat.period
@@ -64,7 +64,7 @@ pub fn first_unaired(repeat: Entry, premiere: Entry, rivals: Rivals) -> UnairedP
   claim every episode: Int {
     every instant: Int {
       if has_unaired_premiere(rivals.shows, repeat, premiere, episode, instant)
-          and not is_too_soon(repeat, premiere, episode, instant) {
+          and not is_ahead(repeat, premiere, episode, instant) {
         result is some(found) and found.episode <= episode and found.instant <= instant
       }
     }
@@ -73,17 +73,17 @@ pub fn first_unaired(repeat: Entry, premiere: Entry, rivals: Rivals) -> UnairedP
   proof entry_is_numbered(repeat)
   prove every episode: Int {
     every instant: Int {
-      goes_out(repeat, episode, instant) == has_airing(repeat, episode, instant)
+      is_checked(repeat, episode, instant) == has_checked_airing(repeat, episode, instant)
     }
   } by {
-    goes_out_as_written(repeat, episode, instant)
+    checked_as_written(repeat, episode, instant)
   }
 
   premieres = repeated(repeat, premiere)
   prove every episode: Int {
     every instant: Int {
       if has_unaired_premiere(rivals.shows, repeat, premiere, episode, instant)
-          and not is_too_soon(repeat, premiere, episode, instant) {
+          and not is_ahead(repeat, premiere, episode, instant) {
         has_unaired_slot(rivals.shows, premiere, premieres, episode)
       }
     }
@@ -93,10 +93,10 @@ pub fn first_unaired(repeat: Entry, premiere: Entry, rivals: Rivals) -> UnairedP
 
   slot = try first_unaired_slot(premiere, premieres, rivals)
   proof slot_is_as_written(premiere, slot)
-  instant = start_among(parts_in(repeat.placement.airings, repeat.period), slot.episode)
+  instant = start_among(checked_parts(repeat.placement.airings, repeat.period), slot.episode)
     else panic("a repeat airs every episode from a group's first to its last")
 
-  prove has_airing(repeat, slot.episode, instant)
+  prove has_checked_airing(repeat, slot.episode, instant)
   missed = UnairedPremiere { episode: slot.episode, instant, premiere: slot.from, lost_to: none }
   if slot.length == 0 { return missed }
 
@@ -109,13 +109,14 @@ pub fn repeated(repeat: Entry, premiere: Entry) -> List<Airings> {
   claim are_slots_of(result, premiere)
   claim every slot: Slot {
     every instant: Int {
-      if slot.is_among(premiere.placement.airings) and has_airing(repeat, slot.episode, instant) {
+      if slot.is_among(premiere.placement.airings)
+          and has_checked_airing(repeat, slot.episode, instant) {
         slot.is_among(result)
       }
     }
   }
 
-  in_period = parts_in(repeat.placement.airings, repeat.period)
+  in_period = checked_parts(repeat.placement.airings, repeat.period)
   ranges = in_period.map(each => Range { first: each.episode, last: each.last_episode() })
   slots.of_episodes(premiere.placement.airings, RangeSet(ranges))
 }

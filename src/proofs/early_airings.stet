@@ -28,10 +28,10 @@ proof fn episode_has_one_slot(entry: Entry) {
   }
 }
 
-proof fn slot_goes_out(entry: Entry, slot: Slot) {
+proof fn slot_is_checked(entry: Entry, slot: Slot) {
   require entry.rule.calendar.from is not none, slot.is_among(entry.placement.airings)
   claim if slot.length > 0 and slot.from < entry.period.until and slot.until() > entry.period.from {
-    goes_out(entry, slot.episode, slot.from)
+    is_checked(entry, slot.episode, slot.from)
   }
 
   claim every instant: Int {
@@ -65,7 +65,7 @@ proof fn started_is_premiere(shows: [Entry], repeat: Booking, entry: Int) {
   episode = repeat.slot.episode
   starts_as_written(shows[entry], episode, repeat.slot.from)
   prove every all in shows[entry].placement.airings {
-    if airs(all, episode) and starts_at(all, episode) <= repeat.slot.from {
+    if holds(all, episode) and starts_at(all, episode) <= repeat.slot.from {
       not has_no_premiere(shows, repeat)
     }
   } by {
@@ -94,11 +94,11 @@ proof fn early_by_premiere(feed: Feed, repeat: Booking, found: Booking?) {
       true
     }
 
-  slot_goes_out(show, repeat.slot)
+  slot_is_checked(show, repeat.slot)
   if show.rule.repeat_of is some(name)
       and feed.shows.find_where(each => each.rule.name == name) is some(entry) {
     if found is some(premiere) {
-      slot_goes_out(feed.shows[entry], premiere.slot)
+      slot_is_checked(feed.shows[entry], premiere.slot)
       slot_is_unaired(feed.shows, feed.shows[entry], premiere.slot)
     } else if has_started(feed.shows[entry], repeat.slot.episode, repeat.slot.from) {
       started_is_premiere(feed.shows, repeat, entry)

@@ -5,8 +5,8 @@ spec fn is_on_all_through(show: Entry, slot: Slot) -> Bool {
   every minute in slot.from..slot.until() { show.rule.is_on(show.clock, minute) }
 }
 
-// Whether it's an airing of one of the shows, or a part of one.
-pub spec fn is_aired(shows: [Entry], booking: Booking) -> Bool {
+// Whether it's an airing of one of the shows, or a part of one. It may be lost.
+pub spec fn is_scheduled(shows: [Entry], booking: Booking) -> Bool {
   0 <= booking.entry < shows.size and is_on_all_through(shows[booking.entry], booking.slot)
 }
 
@@ -41,7 +41,7 @@ spec fn is_absent(stretches: [Stretch], booking: Booking) -> Bool {
 proof fn absent_is_displaced(feed: Feed, stretches: [Stretch], booking: Booking) {
   require feed.has_one_period(), starts_in(feed, booking)
   require airtime.fill(stretches, feed.period), airtime.are_right(stretches, feed)
-  claim is_aired(feed.shows, booking)
+  claim is_scheduled(feed.shows, booking)
   claim is_absent(stretches, booking) == is_lost_until(feed.shows, booking, feed.period.until)
 
   show = feed.shows[booking.entry]

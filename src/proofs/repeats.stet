@@ -7,8 +7,8 @@ proof fn positions_shift(all: Airings, part: Airings, before: Int, episode: Int)
     part.step == all.step,
     part.episode_step == all.episode_step
   require part.start == all.start_at(before), part.episode == all.episode_at(before)
-  claim airs(part, episode)
-    == (airs(all, episode) and before <= position(all, episode) < before + part.count)
+  claim holds(part, episode)
+    == (holds(all, episode) and before <= position(all, episode) < before + part.count)
   claim starts_at(part, episode) == starts_at(all, episode)
 
   prove position(part, episode) == position(all, episode) - before
@@ -31,7 +31,7 @@ spec fn is_shared(repeat: Airings, premiere: Airings, base: Int, later: Int) -> 
 proof fn after_steps(all: Airings, base: Int, steps: Int, later: Int) {
   require base >= all.episode, steps >= 0, later == base + steps * all.episode_step
   claim position(all, later) == (base - all.episode) / all.episode_step + steps
-  claim airs(all, later) == reaches(all, base, later)
+  claim holds(all, later) == reaches(all, base, later)
 }
 
 proof fn after_cycles(
@@ -50,7 +50,7 @@ proof fn after_cycles(
     == repeat.start
       + (base - repeat.episode) / repeat.episode_step * repeat.step
       - (premiere.start + (base - premiere.episode) / premiere.episode_step * premiere.step)
-  claim is_early(repeat, premiere, later)
+  claim is_ahead_of(repeat, premiere, later)
     == (is_shared(repeat, premiere, base, later) and lag < cycles * gain)
 
   after_steps(repeat, base, cycles * premiere.episode_step, later)
@@ -63,14 +63,14 @@ proof fn fewest_cycles(lag: Int, gain: Int, needed: Int, cycles: Int, cycle: Int
   claim needed * cycle <= cycles * cycle
 }
 
-proof fn airs_on_its_date(all: Airings, entry: Entry, episode: Int) {
+proof fn episode_is_on_its_date(all: Airings, entry: Entry, episode: Int) {
   spec dates = entry.placement.dates
 
   require all.follows(entry.rule, entry.clock, dates)
 
-  claim airs(all, episode) == all.has(episode)
-  claim if airs(all, episode) { is_start_of(entry, episode, starts_at(all, episode)) }
-  claim if airs(all, episode) {
+  claim holds(all, episode) == all.has(episode)
+  claim if holds(all, episode) { is_start_of(entry, episode, starts_at(all, episode)) }
+  claim if holds(all, episode) {
     starts_at(all, episode) + all.length == entry.rule.end_on(entry.clock, dates[episode - 1])
       and all.is_blacked_out == entry.rule.is_blacked_out(dates[episode - 1])
   }
@@ -85,16 +85,17 @@ spec fn is_start_of(entry: Entry, episode: Int, instant: Int) -> Bool {
 
 proof fn episode_is_placed(entry: Entry, episode: Int) {
   spec groups = entry.placement.airings
-  claim (any each in groups { airs(each, episode) }) == (1 <= episode <= entry.placement.dates.size)
+  claim (any each in groups { holds(each, episode) })
+    == (1 <= episode <= entry.placement.dates.size)
   claim every each in groups {
-    if airs(each, episode) { is_start_of(entry, episode, starts_at(each, episode)) }
+    if holds(each, episode) { is_start_of(entry, episode, starts_at(each, episode)) }
   }
 
   prove every each in groups {
-    airs(each, episode) == each.has(episode)
-      and if airs(each, episode) { is_start_of(entry, episode, starts_at(each, episode)) }
+    holds(each, episode) == each.has(episode)
+      and if holds(each, episode) { is_start_of(entry, episode, starts_at(each, episode)) }
   } by {
-    airs_on_its_date(each, entry, episode)
+    episode_is_on_its_date(each, entry, episode)
   }
 
   if 1 <= episode <= entry.placement.dates.size {
@@ -121,7 +122,7 @@ spec fn starts_agree(entry: Entry, episode: Int, instant: Int) -> Bool {
   if entry.rule.calendar.from is not none and instant <= entry.period.until {
     starts(entry, episode, instant) == has_start(groups, episode, instant)
       and has_started(entry, episode, instant)
-        == any each in groups { airs(each, episode) and starts_at(each, episode) <= instant }
+        == any each in groups { holds(each, episode) and starts_at(each, episode) <= instant }
   } else {
     true
   }
@@ -141,25 +142,25 @@ proof fn starts_as_written(entry: Entry, episode: Int, instant: Int) {
   }
 }
 
-spec fn has_airing(entry: Entry, episode: Int, instant: Int) -> Bool {
+spec fn has_checked_airing(entry: Entry, episode: Int, instant: Int) -> Bool {
   any each in entry.placement.airings {
-    airs_within(each, episode, entry.period) and starts_at(each, episode) == instant
+    is_checked_in(each, episode, entry.period) and starts_at(each, episode) == instant
   }
 }
 
-proof fn goes_out_as_written(entry: Entry, episode: Int, instant: Int) {
+proof fn checked_as_written(entry: Entry, episode: Int, instant: Int) {
   require entry.rule.calendar.from is not none
-  claim goes_out(entry, episode, instant) == has_airing(entry, episode, instant)
+  claim is_checked(entry, episode, instant) == has_checked_airing(entry, episode, instant)
 
   episode_is_placed(entry, episode)
   dates = entry.placement.dates
   prove every each in entry.placement.airings {
-    if airs(each, episode) {
+    if holds(each, episode) {
       starts_at(each, episode) + each.length == entry.rule.end_on(entry.clock, dates[episode - 1])
         and each.is_blacked_out == entry.rule.is_blacked_out(dates[episode - 1])
     }
   } by {
-    airs_on_its_date(each, entry, episode)
+    episode_is_on_its_date(each, entry, episode)
   }
 
   prove every date: Int {
@@ -180,7 +181,7 @@ proof fn entry_is_numbered(entry: Entry) {
 
   claim are_numbered(groups) by {
     prove every episode: Int {
-      (any each in groups { airs(each, episode) }) == (1 <= episode <= entry.placement.dates.size)
+      (any each in groups { holds(each, episode) }) == (1 <= episode <= entry.placement.dates.size)
     } by {
       episode_is_placed(entry, episode)
     }
@@ -191,7 +192,7 @@ proof fn entry_is_numbered(entry: Entry) {
       every b in groups {
         every episode: Int {
           every later: Int {
-            if airs(a, episode) and airs(b, later) and episode <= later {
+            if holds(a, episode) and holds(b, later) and episode <= later {
               starts_at(a, episode) <= starts_at(b, later)
             }
           }
@@ -217,7 +218,7 @@ pub proof fn slot_is_as_written(entry: Entry, slot: Slot) {
 }
 
 proof fn airing_is_a_slot(all: Airings, episode: Int) {
-  require airs(all, episode)
+  require holds(all, episode)
   claim starts_at(all, episode) >= all.start
   claim every slot: Slot {
     if slot.episode == episode
@@ -238,7 +239,7 @@ proof fn unaired_date_has_a_slot(rivals: Rivals, entry: Entry, episode: Int, ins
   starts_as_written(entry, episode, instant)
   prove every each in entry.placement.airings {
     every date: Int {
-      if airs(each, episode)
+      if holds(each, episode)
           and starts_at(each, episode) <= instant
           and is_date_of(entry, episode, date)
           and is_unaired(rivals.shows, entry, date) {
@@ -265,7 +266,7 @@ pub proof fn start_fits(entry: Entry, date: Int, minute: Int) {
   }
 }
 
-pub proof fn unseen_is_unaired(shows: [Entry], entry: Entry, episode: Int, instant: Int) {
-  require not report.is_ever_seen(shows, entry, episode)
+pub proof fn unaired_unless_it_goes_out(shows: [Entry], entry: Entry, episode: Int, instant: Int) {
+  require not report.ever_goes_out(shows, entry, episode)
   claim if has_started(entry, episode, instant) { is_unaired_episode(shows, entry, episode) }
 }

@@ -22,8 +22,8 @@ proof fn each_doubt_is_flagged(findings: [Finding], entry: Entry) {
   }
 }
 
-proof fn unseen_is_early(feed: Feed, show: Entry, episode: Int, minute: Int) {
-  require repeats_the_unseen(feed, show, episode, minute)
+proof fn early_without_premiere(feed: Feed, show: Entry, episode: Int, minute: Int) {
+  require goes_out_without_premiere(feed, show, episode, minute)
   claim any instant: Int { instant <= minute and is_early(feed, show, episode, instant) }
 
   prove every date: Int {
@@ -36,7 +36,7 @@ proof fn unseen_is_early(feed: Feed, show: Entry, episode: Int, minute: Int) {
     start = show.rule.start_on(show.clock, date)
     if show.rule.repeat_of is some(name)
         and feed.shows.first_where(each => each.rule.name == name) is some(premiere) {
-      repeats.unseen_is_unaired(feed.shows, premiere, episode, start)
+      repeats.unaired_unless_it_goes_out(feed.shows, premiere, episode, start)
     }
 
     prove is_early(feed, show, episode, start)
