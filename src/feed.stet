@@ -6,7 +6,6 @@ import ./calendar
 import ./civil { day }
 import ./clocks { ClockTable }
 import ./lineup { Lineup }
-import ./repeats
 import ./schedule { Kind, Rule, Schedule, is_excepted }
 import ./series { Series, Span }
 import ./slots { Slot }
@@ -29,6 +28,10 @@ pub type Entry {
 
 pub spec fn Entry.is_on(self, minute: Int) -> Bool {
   @period.from <= minute < @period.until and @rule.is_on(@clock, minute)
+}
+
+pub spec fn is_date_of(entry: Entry, episode: Int, date: Int) -> Bool {
+  entry.rule.calendar.falls_on(date) and entry.rule.calendar.episode_on(date) == episode
 }
 
 pub spec fn is_placed(
@@ -238,8 +241,8 @@ pub proof fn live_episode_is_simultaneous(
       }
     }
   } by {
-    repeats.slot_is_as_written(a, our_slot)
-    repeats.slot_is_as_written(b, their_slot)
+    slot_is_as_written(a, our_slot)
+    slot_is_as_written(b, their_slot)
     at = our_slot.episode - 1
     calendar.episode_has_one_date(rule.calendar, a.placement.dates[at], b.placement.dates[at])
   }

@@ -3,9 +3,8 @@ part proofs/losses
 
 import ./airtime { Stretch }
 import ./civil { day }
-import ./feed { Entry, Feed }
+import ./feed { Entry, Feed, slot_is_as_written }
 import ./playout { Booking }
-import ./repeats
 import ./rivals { Rivals, is_displaced, is_lost_slot }
 import ./slots { Slot }
 

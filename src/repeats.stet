@@ -5,7 +5,7 @@ import ./airings { Airings }
 import ./calendar
 import ./civil { day }
 import ./clocks
-import ./feed { Entry, Feed }
+import ./feed { Entry, Feed, episode_has_one_slot, is_date_of, slot_is_as_written }
 import ./losses
 import ./playout { Booking }
 import ./range_set { Range, RangeSet }
@@ -16,10 +16,6 @@ import ./slots { Slot }
 
 // `premiere` is when the episode's premiere starts, or none if it hasn't by the period's end.
 pub data RepeatAhead { episode: Int, instant: Int, premiere: Int? }
-
-spec fn is_date_of(entry: Entry, episode: Int, date: Int) -> Bool {
-  entry.rule.calendar.falls_on(date) and entry.rule.calendar.episode_on(date) == episode
-}
 
 spec fn starts(entry: Entry, episode: Int, instant: Int) -> Bool {
   opaque

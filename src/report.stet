@@ -4,7 +4,7 @@ part problems, proofs/report
 import ./airings { Airings, Edge }
 import ./civil
 import ./clashes
-import ./feed { Entry, Feed }
+import ./feed { Entry, Feed, start_fits }
 import ./gaps
 import ./repeats
 import ./rivals { Rivals }

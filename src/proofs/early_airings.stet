@@ -16,18 +16,6 @@ spec fn has_no_premiere(shows: [Entry], repeat: Booking) -> Bool {
   every premiere: Booking { not is_premiere(shows, repeat, premiere) }
 }
 
-proof fn episode_has_one_slot(entry: Entry) {
-  claim every a: Slot {
-    every b: Slot {
-      if a.is_among(entry.placement.airings)
-          and b.is_among(entry.placement.airings)
-          and a.episode == b.episode {
-        a == b
-      }
-    }
-  }
-}
-
 proof fn slot_is_checked(entry: Entry, slot: Slot) {
   require entry.rule.calendar.from is not none, slot.is_among(entry.placement.airings)
   claim if slot.length > 0 and slot.from < entry.period.until and slot.until() > entry.period.from {

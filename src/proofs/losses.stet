@@ -45,7 +45,7 @@ proof fn absent_is_displaced(feed: Feed, stretches: [Stretch], booking: Booking)
   claim is_absent(stretches, booking) == is_lost_until(feed.shows, booking, feed.period.until)
 
   show = feed.shows[booking.entry]
-  repeats.slot_is_as_written(show, booking.slot)
+  slot_is_as_written(show, booking.slot)
   prove every each in stretches {
     every minute in each.from..each.until {
       if booking.slot.has(minute) {

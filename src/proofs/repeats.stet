@@ -206,17 +206,6 @@ proof fn entry_is_numbered(entry: Entry) {
   }
 }
 
-pub proof fn slot_is_as_written(entry: Entry, slot: Slot) {
-  require slot.is_among(entry.placement.airings)
-  claim 1 <= slot.episode <= entry.placement.dates.size
-  claim entry.placement.dates.get(slot.episode - 1) is some(date)
-    and slot.from == entry.rule.start_on(entry.clock, date)
-    and slot.until() == entry.rule.end_on(entry.clock, date)
-    and (entry.rule.calendar.from is none or is_date_of(entry, slot.episode, date))
-
-  claim every minute in slot.from..slot.until() { entry.rule.is_on(entry.clock, minute) }
-}
-
 proof fn airing_is_a_slot(all: Airings, episode: Int) {
   require holds(all, episode)
   claim starts_at(all, episode) >= all.start
@@ -251,18 +240,6 @@ proof fn unaired_date_has_a_slot(rivals: Rivals, entry: Entry, episode: Int, ins
     slot = Slot { episode, from: starts_at(each, episode), length: each.length }
     slot_is_as_written(entry, slot)
     calendar.episode_has_one_date(entry.rule.calendar, date, entry.placement.dates[episode - 1])
-  }
-}
-
-// An airing that reaches the period was placed, so its start is an instant that code can hold.
-pub proof fn start_fits(entry: Entry, date: Int, minute: Int) {
-  require entry.period.has(minute), entry.rule.is_airing(entry.clock, date, minute)
-  claim entry.rule.start_on(entry.clock, date) >= Int.min_value()
-
-  dates = entry.placement.dates
-  prove dates.has(date)
-  if dates.find(date) is some(at) {
-    airings.some_group_has(entry.placement.airings, entry.rule, entry.clock, dates, at + 1)
   }
 }
 

@@ -32,7 +32,7 @@ proof fn early_without_premiere(feed: Feed, show: Entry, episode: Int, minute: I
       any instant: Int { instant <= minute and is_early(feed, show, episode, instant) }
     }
   } by {
-    repeats.start_fits(show, date, minute)
+    start_fits(show, date, minute)
     start = show.rule.start_on(show.clock, date)
     if show.rule.repeat_of is some(name)
         and feed.shows.first_where(each => each.rule.name == name) is some(premiere) {
