@@ -1,10 +1,12 @@
-// Repeats that go out before their premieres. A rule's nth date is its nth episode.
+// Repeats that go out before their premieres.
 part early_airings, unaired_premieres, proofs/early_airings, proofs/repeats
 
 import ./airings { Airings }
 import ./calendar
-import ./civil { day }
-import ./clocks
+import ./episodes {
+  are_numbered, has_episode, has_start, has_started, holds, start_in_order, start_of, starts,
+  starts_at,
+}
 import ./feed { Entry, Feed, episode_has_one_slot, is_date_of, slot_is_as_written }
 import ./losses
 import ./playout { Booking }
@@ -16,20 +18,6 @@ import ./slots { Slot }
 
 // `premiere` is when the episode's premiere starts, or none if it hasn't by the period's end.
 pub data RepeatAhead { episode: Int, instant: Int, premiere: Int? }
-
-spec fn starts(entry: Entry, episode: Int, instant: Int) -> Bool {
-  opaque
-  any date: Int {
-    is_date_of(entry, episode, date) and entry.rule.start_on(entry.clock, date) == instant
-  }
-}
-
-spec fn has_started(entry: Entry, episode: Int, instant: Int) -> Bool {
-  opaque
-  any date: Int {
-    is_date_of(entry, episode, date) and entry.rule.start_on(entry.clock, date) <= instant
-  }
-}
 
 // Whether this episode starts at this instant, does so in the period or runs into it, and isn't
 // blacked out. It's checked even if none of it goes out, because it's lost or the clock skips it.
@@ -77,7 +65,7 @@ pub fn first_ahead(repeat: Entry, premiere: read Entry?) -> RepeatAhead? {
     }
   }
 
-  proof entry_is_numbered(repeat)
+  proof episodes.entry_is_numbered(repeat)
   prove every episode: Int {
     every instant: Int {
       is_checked(repeat, episode, instant) == has_checked_airing(repeat, episode, instant)
@@ -86,7 +74,7 @@ pub fn first_ahead(repeat: Entry, premiere: read Entry?) -> RepeatAhead? {
     checked_as_written(repeat, episode, instant)
   }
 
-  proof if premiere is some(entry) { entry_is_numbered(entry) }
+  proof if premiere is some(entry) { episodes.entry_is_numbered(entry) }
 
   premieres = if premiere is some(entry) { entry.placement.airings[..] } else { [] }
   first_airing_ahead(repeat.placement.airings, premieres, repeat.period)
@@ -105,33 +93,6 @@ spec fn is_checked_in(all: Airings, episode: Int, period: Span) -> Bool {
     and not all.is_blacked_out
     and start < period.until
     and (start >= period.from or start + all.length > period.from)
-}
-
-spec fn has_start(groups: [Airings], episode: Int, instant: Int) -> Bool {
-  any each in groups { holds(each, episode) and starts_at(each, episode) == instant }
-}
-
-// Whether the groups are in order, and have every episode from the first up to their total.
-spec fn are_numbered(groups: [Airings]) -> Bool {
-  total = groups.sum(each => each.count)
-  airings.are_in_order(groups) and every episode: Int {
-    (any each in groups { holds(each, episode) }) == (1 <= episode <= total)
-  }
-}
-
-// Whether each episode has one start, which isn't after a later episode's.
-spec fn start_in_order(groups: [Airings]) -> Bool {
-  every a in groups {
-    every b in groups {
-      every episode: Int {
-        every later: Int {
-          if holds(a, episode) and holds(b, later) and episode <= later {
-            starts_at(a, episode) <= starts_at(b, later)
-          }
-        }
-      }
-    }
-  }
 }
 
 // Returns the first repeat that airs in the period, and starts before its premiere does.
@@ -163,8 +124,8 @@ fn first_airing_ahead(repeats: [Airings], premieres: [Airings], period: Span) ->
 
   in_period = checked_parts(repeats, period)
   episode = try first_episode_ahead(in_period, premieres)
-  instant = start_among(in_period, episode) else panic("the episode is one of the repeats")
-  premiere = start_among(premieres, episode)
+  instant = episodes.start_among(in_period, episode) else panic("the episode is one of the repeats")
+  premiere = episodes.start_among(premieres, episode)
   RepeatAhead {
     episode,
     instant,
@@ -238,7 +199,7 @@ fn first_ahead_of_all(repeat: Airings, premieres: [Airings], passed: Int, premie
     found = earlier(found, first_ahead_of(repeat, premieres[at]))
   }
 
-  earlier(found, first_episode_after(repeat, premiered))
+  earlier(found, episodes.first_episode_after(repeat, premiered))
 }
 
 // Whether `part` is those of these airings that start in the period or run into it, and aren't
@@ -287,62 +248,10 @@ fn checked_part(all: Airings, period: Span) -> Airings? {
     holds(part, episode) == is_checked_in(all, episode, period)
       and starts_at(part, episode) == starts_at(all, episode)
   } by {
-    positions_shift(all, part, before, episode)
+    episodes.positions_shift(all, part, before, episode)
   }
 
   part
-}
-
-fn first_episode_after(all: Airings, episode: Int) -> Int? {
-  claim if result is some(first) { first > episode and holds(all, first) }
-  claim every later: Int {
-    if later > episode and holds(all, later) { is_by(result, later) }
-  }
-
-  before = max((episode + 1 - all.episode).ceil_div(all.episode_step), 0)
-  if before < all.count { all.episode + before * all.episode_step } else { none }
-}
-
-fn start_among(groups: [Airings], episode: Int) -> Int? {
-  claim if result is some(start) {
-    has_start(groups, episode, start)
-  } else {
-    every each in groups { not holds(each, episode) }
-  }
-
-  start_of(try groups.first_where(each => has_episode(each, episode)), episode)
-}
-
-fn has_episode(all: Airings, episode: Int) -> Bool {
-  claim result == holds(all, episode)
-
-  all.episode <= episode <= all.last_episode() and (episode - all.episode) % all.episode_step == 0
-}
-
-fn start_of(all: Airings, episode: Int) -> Int {
-  claim if holds(all, episode) { result == starts_at(all, episode) }
-
-  all.start + (episode - all.episode) / all.episode_step * all.step
-}
-
-// How many airings come before this episode's.
-spec fn position(all: Airings, episode: Int) -> Int {
-  (episode - all.episode).floor_div(all.episode_step)
-}
-
-spec fn starts_at(all: Airings, episode: Int) -> Int {
-  opaque
-  all.start_at(position(all, episode))
-}
-
-// Whether one of these airings is this episode's.
-spec fn holds(all: Airings, episode: Int) -> Bool {
-  opaque
-
-  claim if result { all.episode <= episode <= all.episode_at(all.count - 1) }
-
-  0 <= position(all, episode) < all.count
-    and episode == all.episode + position(all, episode) * all.episode_step
 }
 
 spec fn is_ahead_of(repeat: Airings, premiere: Airings, episode: Int) -> Bool {

@@ -70,7 +70,7 @@ pub fn first_unaired(repeat: Entry, premiere: Entry, rivals: Rivals) -> UnairedP
     }
   }
 
-  proof entry_is_numbered(repeat)
+  proof episodes.entry_is_numbered(repeat)
   prove every episode: Int {
     every instant: Int {
       is_checked(repeat, episode, instant) == has_checked_airing(repeat, episode, instant)
@@ -93,8 +93,10 @@ pub fn first_unaired(repeat: Entry, premiere: Entry, rivals: Rivals) -> UnairedP
 
   slot = try first_unaired_slot(premiere, premieres, rivals)
   proof slot_is_as_written(premiere, slot)
-  instant = start_among(checked_parts(repeat.placement.airings, repeat.period), slot.episode)
-    else panic("a repeat airs every episode from a group's first to its last")
+  instant = episodes.start_among(
+    checked_parts(repeat.placement.airings, repeat.period),
+    slot.episode,
+  ) else panic("a repeat airs every episode from a group's first to its last")
 
   prove has_checked_airing(repeat, slot.episode, instant)
   missed = UnairedPremiere { episode: slot.episode, instant, premiere: slot.from, lost_to: none }

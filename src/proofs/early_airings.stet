@@ -51,13 +51,13 @@ proof fn started_is_premiere(shows: [Entry], repeat: Booking, entry: Int) {
   claim not has_no_premiere(shows, repeat)
 
   episode = repeat.slot.episode
-  starts_as_written(shows[entry], episode, repeat.slot.from)
+  episodes.starts_as_written(shows[entry], episode, repeat.slot.from)
   prove every all in shows[entry].placement.airings {
     if holds(all, episode) and starts_at(all, episode) <= repeat.slot.from {
       not has_no_premiere(shows, repeat)
     }
   } by {
-    airing_is_a_slot(all, episode)
+    episodes.airing_is_a_slot(all, episode)
     slot = Slot { episode, from: starts_at(all, episode), length: all.length }
     prove is_premiere(shows, repeat, Booking { entry, slot })
   }
