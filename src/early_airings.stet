@@ -1,5 +1,14 @@
 // Every airing of a repeat that's early, where the report only needs the first.
-part of repeats
+part proofs/early_airings
+
+import ./calendar
+import ./episodes { has_started, holds, starts_at }
+import ./feed { Entry, Feed, episode_has_one_slot, is_date_of, slot_is_as_written }
+import ./losses
+import ./playout { Booking }
+import ./repeats { is_checked, is_early, is_unaired_episode }
+import ./rivals { is_unaired_slot }
+import ./slots { Slot }
 
 pub spec fn is_in_period(feed: Feed, booking: Booking) -> Bool {
   booking.is_of(feed.shows)
@@ -9,14 +18,13 @@ pub spec fn is_in_period(feed: Feed, booking: Booking) -> Bool {
 }
 
 // Returns those of these airings of the feed's period that are early repeats, for any reason.
-pub fn early_among(feed: Feed, bookings: [Booking]) -> Set<Booking> {
+pub fn among(feed: Feed, bookings: [Booking]) -> Set<Booking> {
   require feed.shows.all(show => counts_episodes(feed, show))
   proved require feed.has_one_period(), every each in bookings { is_in_period(feed, each) }
 
   // It's the report's own rule.
   claim every each in bookings {
-    result.has(each)
-      == report.is_early(feed, feed.shows[each.entry], each.slot.episode, each.slot.from)
+    result.has(each) == is_early(feed, feed.shows[each.entry], each.slot.episode, each.slot.from)
   }
 
   repeats = bookings.filter(booking => feed.shows[booking.entry].rule.repeat_of is not none)
@@ -29,7 +37,7 @@ pub fn early_among(feed: Feed, bookings: [Booking]) -> Set<Booking> {
   not_missed = premieres.values().filter(premiere => premiere.slot.length > 0)
   lost = losses.lost_among(feed.shows, not_missed, feed.shows)
   prove every each in repeats {
-    report.is_early(feed, feed.shows[each.entry], each.slot.episode, each.slot.from)
+    is_early(feed, feed.shows[each.entry], each.slot.episode, each.slot.from)
       == if premieres.get(each) is some(premiere) {
         premiere.slot.length == 0 or lost.has(premiere)
       } else {

@@ -2,10 +2,10 @@
 import ./airtime { Stretch }
 import ./calendar { Dates }
 import ./civil
+import ./early_airings
 import ./feed { Feed }
 import ./losses { Loss }
 import ./playout { Booking }
-import ./repeats
 import ./report
 import ./schedule { Schedule }
 
@@ -15,7 +15,7 @@ data Line { instant: Int, kind: Str, detail: Text }
 pub fn text(schedule: Schedule, dates: Dates, region: Str) -> Text {
   feed = Feed(Schedule { ..schedule, period: dates }, region)
   stretches = airtime.stretches(feed)
-  early = repeats.early_among(feed, shown(stretches, proof_only(feed)))
+  early = early_airings.among(feed, shown(stretches, proof_only(feed)))
 
   // The sort is stable, so lines that have the same time stay in this order.
   var lines = report.clock_findings_in(feed)
@@ -35,10 +35,10 @@ pub fn text(schedule: Schedule, dates: Dates, region: Str) -> Text {
 // The airings that go out alone.
 fn shown(stretches: [Stretch], feed: ProofOnly<Feed>) -> List<Booking> {
   proved require airtime.fill(stretches, feed.period), airtime.are_right(stretches, feed)
-  claim every each in result { repeats.is_in_period(feed, each) }
+  claim every each in result { early_airings.is_in_period(feed, each) }
 
   prove every stretch in stretches {
-    if stretch.air is :show(booking) { repeats.is_in_period(feed, booking) }
+    if stretch.air is :show(booking) { early_airings.is_in_period(feed, booking) }
   }
 
   stretches.filter_map(stretch => if stretch.air is :show(booking) { booking } else { none })

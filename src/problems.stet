@@ -26,14 +26,6 @@ spec fn is_silent(feed: Feed, minute: Int) -> Bool {
   feed.period.from <= minute < feed.period.until and not feed.accounts_for(minute)
 }
 
-pub spec fn is_early(feed: Feed, show: Entry, episode: Int, instant: Int) -> Bool {
-  name = show.rule.repeat_of else return false
-  premiere = feed.shows.first_where(each => each.rule.name == name)
-  repeats.is_ahead(show, premiere, episode, instant)
-    or premiere is some(entry)
-      and repeats.has_unaired_premiere(feed.shows, show, entry, episode, instant)
-}
-
 // Whether the episode is on in this minute, and nothing outranks it then.
 spec fn episode_goes_out(shows: [Entry], show: Entry, episode: Int, minute: Int) -> Bool {
   not rivals.is_displaced(shows, show.rule, minute) and any date: Int {
@@ -41,7 +33,7 @@ spec fn episode_goes_out(shows: [Entry], show: Entry, episode: Int, minute: Int)
   }
 }
 
-pub spec fn ever_goes_out(shows: [Entry], show: Entry, episode: Int) -> Bool {
+spec fn ever_goes_out(shows: [Entry], show: Entry, episode: Int) -> Bool {
   any date: Int {
     any minute in show.rule.start_on(show.clock, date)..show.rule.end_on(show.clock, date) {
       episode_goes_out(shows, show, episode, minute)

@@ -1,5 +1,5 @@
 // Repeats that go out before their premieres.
-part early_airings, unaired_premieres, proofs/early_airings, proofs/repeats
+part unaired_premieres, proofs/repeats
 
 import ./airings { Airings }
 import ./calendar
@@ -7,11 +7,8 @@ import ./episodes {
   are_numbered, has_episode, has_start, has_started, holds, start_in_order, start_of, starts,
   starts_at,
 }
-import ./feed { Entry, Feed, episode_has_one_slot, is_date_of, slot_is_as_written }
-import ./losses
-import ./playout { Booking }
+import ./feed { Entry, Feed, is_date_of, slot_is_as_written }
 import ./range_set { Range, RangeSet }
-import ./report
 import ./rivals { Rivals, is_displaced, is_lost_slot, is_unaired, is_unaired_slot }
 import ./series { Span, earlier, is_by }
 import ./slots { Slot }
@@ -21,7 +18,7 @@ pub data RepeatAhead { episode: Int, instant: Int, premiere: Int? }
 
 // Whether this episode starts at this instant, does so in the period or runs into it, and isn't
 // blacked out. It's checked even if none of it goes out, because it's lost or the clock skips it.
-spec fn is_checked(entry: Entry, episode: Int, instant: Int) -> Bool {
+pub spec fn is_checked(entry: Entry, episode: Int, instant: Int) -> Bool {
   opaque
 
   claim if result { instant < entry.period.until }
@@ -38,6 +35,13 @@ spec fn is_checked(entry: Entry, episode: Int, instant: Int) -> Bool {
 pub spec fn is_ahead(repeat: Entry, premiere: Entry?, episode: Int, instant: Int) -> Bool {
   is_checked(repeat, episode, instant)
     and not (premiere is some(entry) and has_started(entry, episode, instant))
+}
+
+pub spec fn is_early(feed: Feed, show: Entry, episode: Int, instant: Int) -> Bool {
+  name = show.rule.repeat_of else return false
+  premiere = feed.shows.first_where(each => each.rule.name == name)
+  is_ahead(show, premiere, episode, instant)
+    or premiere is some(entry) and has_unaired_premiere(feed.shows, show, entry, episode, instant)
 }
 
 // Returns the first time that a repeat is ahead. `premiere` is none if the feed doesn't air it.

@@ -4,9 +4,10 @@ part problems, proofs/report
 import ./airings { Airings, Edge }
 import ./civil
 import ./clashes
+import ./episodes
 import ./feed { Entry, Feed, start_fits }
 import ./gaps
-import ./repeats
+import ./repeats { is_early }
 import ./rivals { Rivals }
 import ./schedule { Schedule }
 import ./slots

@@ -19,7 +19,7 @@ spec fn is_missed(entry: Entry, episode: Int) -> Bool {
   }
 }
 
-spec fn is_unaired_episode(shows: [Entry], entry: Entry, episode: Int) -> Bool {
+pub spec fn is_unaired_episode(shows: [Entry], entry: Entry, episode: Int) -> Bool {
   opaque
   any date: Int {
     is_date_of(entry, episode, date) and is_unaired(shows, entry, date)

@@ -1,5 +1,5 @@
 // Why looking up a repeat's premiere settles whether it's early.
-part of repeats
+part of early_airings
 
 // Whether it's the premiere of the repeat's episode, and starts no later than the repeat does.
 spec fn is_premiere(shows: [Entry], repeat: Booking, premiere: Booking) -> Bool {
@@ -75,7 +75,7 @@ proof fn early_by_premiere(feed: Feed, repeat: Booking, found: Booking?) {
     has_no_premiere(feed.shows, repeat)
   }
 
-  claim report.is_early(feed, show, repeat.slot.episode, repeat.slot.from)
+  claim is_early(feed, show, repeat.slot.episode, repeat.slot.from)
     == if found is some(premiere) {
       premiere.slot.length == 0 or losses.is_lost_to(feed.shows, feed.shows, premiere)
     } else {

@@ -103,8 +103,3 @@ proof fn unaired_date_has_a_slot(rivals: Rivals, entry: Entry, episode: Int, ins
     calendar.episode_has_one_date(entry.rule.calendar, date, entry.placement.dates[episode - 1])
   }
 }
-
-pub proof fn unaired_unless_it_goes_out(shows: [Entry], entry: Entry, episode: Int, instant: Int) {
-  require not report.ever_goes_out(shows, entry, episode)
-  claim if has_started(entry, episode, instant) { is_unaired_episode(shows, entry, episode) }
-}

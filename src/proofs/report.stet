@@ -36,9 +36,16 @@ proof fn early_without_premiere(feed: Feed, show: Entry, episode: Int, minute: I
     start = show.rule.start_on(show.clock, date)
     if show.rule.repeat_of is some(name)
         and feed.shows.first_where(each => each.rule.name == name) is some(premiere) {
-      repeats.unaired_unless_it_goes_out(feed.shows, premiere, episode, start)
+      unaired_unless_it_goes_out(feed.shows, premiere, episode, start)
     }
 
     prove is_early(feed, show, episode, start)
+  }
+}
+
+proof fn unaired_unless_it_goes_out(shows: [Entry], entry: Entry, episode: Int, instant: Int) {
+  require not ever_goes_out(shows, entry, episode)
+  claim if episodes.has_started(entry, episode, instant) {
+    repeats.is_unaired_episode(shows, entry, episode)
   }
 }
