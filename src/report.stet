@@ -7,10 +7,12 @@ import ./clashes
 import ./episodes
 import ./feed { Entry, Feed, start_fits }
 import ./gaps
+import ./leads { RepeatAhead }
 import ./repeats { is_early }
 import ./rivals { Rivals }
 import ./schedule { Schedule }
 import ./slots
+import ./unaired_premieres { UnairedPremiere }
 
 pub type Kind = clock | clash | gap | repeat
 
@@ -187,7 +189,11 @@ fn repeat_findings(feed: Feed) -> List<Finding> {
 
 fn repeated_by(feed: Feed, show: Entry) -> List<Airings> {
   name = show.rule.repeat_of else return []
-  if feed.show_named(name) is some(premiere) { repeats.repeated(show, premiere) } else { [] }
+  if feed.show_named(name) is some(premiere) {
+    unaired_premieres.repeated(show, premiere)
+  } else {
+    []
+  }
 }
 
 fn repeat_finding(feed: Feed, show: Entry, rivals: Rivals) -> Finding? {
@@ -207,10 +213,10 @@ fn repeat_finding(feed: Feed, show: Entry, rivals: Rivals) -> Finding? {
 
   name = try show.rule.repeat_of
   premiere = feed.show_named(name)
-  first_ahead = repeats.first_ahead(show, premiere)
+  first_ahead = leads.first_ahead(show, premiere)
   if premiere is some(entry)
-      and repeats.first_unaired(show, entry, rivals) is some(unaired)
-      and unaired.comes_before(first_ahead) {
+      and unaired_premieres.first_unaired(show, entry, rivals) is some(unaired)
+      and comes_before(unaired, first_ahead) {
     when = civil.instant_text(unaired.premiere, feed.clock.offset_at(unaired.premiere))
     fate = if unaired.lost_to is some(winner) { "lost to {winner}" } else { "missed" }
     detail = "{show.rule.name} airs episode {unaired.episode}, which {name} {fate} on {when}"
@@ -229,4 +235,10 @@ fn repeat_finding(feed: Feed, show: Entry, rivals: Rivals) -> Finding? {
     kind: :repeat,
     detail: "{show.rule.name} airs episode {ahead.episode} {problem}",
   }
+}
+
+// An airing that's ahead is reported as that, even if its premiere is unaired too.
+fn comes_before(unaired: UnairedPremiere, first_ahead: RepeatAhead?) -> Bool {
+  ahead = first_ahead else return true
+  (unaired.instant, unaired.episode) < (ahead.instant, ahead.episode)
 }

@@ -1,15 +1,16 @@
 // Repeats of episodes whose premieres were missed, or lost to higher priorities.
-part of repeats
+import ./airings { Airings }
+import ./calendar
+import ./episodes { has_started, holds, starts, starts_at }
+import ./feed { Entry, is_date_of, slot_is_as_written }
+import ./range_set { Range, RangeSet }
+import ./repeats { checked_parts, has_checked_airing, has_unaired_premiere, is_ahead, is_checked }
+import ./rivals { Rivals, is_displaced, is_lost_slot, is_unaired, is_unaired_slot }
+import ./slots { Slot }
 
 // `instant` is when the repeat starts, and `premiere` is when its premiere would have. `lost_to` is
 // none if that was missed.
 pub data UnairedPremiere { episode: Int, instant: Int, premiere: Int, lost_to: Text? }
-
-// An airing that's ahead is reported as that, even if its premiere is unaired too.
-pub fn UnairedPremiere.comes_before(self, first_ahead: RepeatAhead?) -> Bool {
-  ahead = first_ahead else return true
-  (@instant, @episode) < (ahead.instant, ahead.episode)
-}
 
 spec fn is_missed(entry: Entry, episode: Int) -> Bool {
   opaque
@@ -17,25 +18,6 @@ spec fn is_missed(entry: Entry, episode: Int) -> Bool {
     is_date_of(entry, episode, date)
       and entry.rule.start_on(entry.clock, date) == entry.rule.end_on(entry.clock, date)
   }
-}
-
-pub spec fn is_unaired_episode(shows: [Entry], entry: Entry, episode: Int) -> Bool {
-  opaque
-  any date: Int {
-    is_date_of(entry, episode, date) and is_unaired(shows, entry, date)
-  }
-}
-
-// Whether a checked airing of the repeat starts at this instant, and its premiere is missed, or is
-// lost to these shows.
-pub spec fn has_unaired_premiere(
-  shows: [Entry],
-  repeat: Entry,
-  premiere: Entry,
-  episode: Int,
-  instant: Int,
-) -> Bool {
-  is_checked(repeat, episode, instant) and is_unaired_episode(shows, premiere, episode)
 }
 
 // Returns the first time that a repeat airs an episode whose premiere was unaired. A repeat that's
@@ -76,7 +58,7 @@ pub fn first_unaired(repeat: Entry, premiere: Entry, rivals: Rivals) -> UnairedP
       is_checked(repeat, episode, instant) == has_checked_airing(repeat, episode, instant)
     }
   } by {
-    checked_as_written(repeat, episode, instant)
+    repeats.checked_as_written(repeat, episode, instant)
   }
 
   premieres = repeated(repeat, premiere)
@@ -177,4 +159,29 @@ fn first_lost_slot(entry: Entry, groups: [Airings], rivals: Rivals) -> Slot? {
   }
 
   slots.first_covered(groups, displacing)
+}
+
+proof fn unaired_date_has_a_slot(rivals: Rivals, entry: Entry, episode: Int, instant: Int) {
+  require entry.rule.calendar.from is not none
+  require instant <= entry.period.until, has_started(entry, episode, instant)
+  require repeats.is_unaired_episode(rivals.shows, entry, episode)
+
+  claim has_unaired_slot(rivals.shows, entry, entry.placement.airings, episode)
+
+  episodes.starts_as_written(entry, episode, instant)
+  prove every each in entry.placement.airings {
+    every date: Int {
+      if holds(each, episode)
+          and starts_at(each, episode) <= instant
+          and is_date_of(entry, episode, date)
+          and is_unaired(rivals.shows, entry, date) {
+        has_unaired_slot(rivals.shows, entry, entry.placement.airings, episode)
+      }
+    }
+  } by {
+    episodes.airing_is_a_slot(each, episode)
+    slot = Slot { episode, from: starts_at(each, episode), length: each.length }
+    slot_is_as_written(entry, slot)
+    calendar.episode_has_one_date(entry.rule.calendar, date, entry.placement.dates[episode - 1])
+  }
 }
