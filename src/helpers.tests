@@ -1,26 +1,38 @@
+// What the tests of several subjects share. They write a block with semicolons between its lines.
+import ./lines { Mistake }
 import ./parse
 import ./report
+import ./schedule { Schedule }
 
-const regions = """
-  period 2027-01-01 to 2027-12-31
-  region NSW
-    offset +11:00
-    change 2027-04-04 03:00 to +10:00
-    change 2027-10-03 02:00 to +11:00
-  region SA
-    offset +10:30
-    change 2027-04-04 03:00 to +09:30
-    change 2027-10-03 02:00 to +10:30
-  region WA
-    offset +08:00
-  """
+pub const nsw = "region NSW; offset +11:00;"
+  + "change 2027-04-04 03:00 to +10:00; change 2027-10-03 02:00 to +11:00"
+
+const south = "region SA; offset +10:30;"
+  + "change 2027-04-04 03:00 to +09:30; change 2027-10-03 02:00 to +10:30"
+
+pub const west = "region WA; offset +08:00"
+
+pub fn file_of(blocks: [Str]) -> Text { blocks.join(";").replace(";", "\n") }
+
+pub fn schedule_of(blocks: [Str]) -> Schedule { parse.parse(file_of(blocks)) }
+
+// The mistake that `read` finds in the text, after its line number, or else "accepted".
+pub fn refusal<T>(read: fn(Str) -> T fails Mistake, text: Str) -> Text {
+  _ = read(text) catch mistake {
+    return if mistake.line is some(line) { "{line}: {mistake.message}" } else { mistake.message }
+  }
+
+  "accepted"
+}
+
+// The whole report on a schedule.
+pub fn checked(blocks: [Str]) -> Text { report.check(schedule_of(blocks)).text }
 
 // Checks 2027 in three regions, and lists the findings of one kind, each after its region's name.
-// A rule's lines are separated by semicolons.
 pub fn found(kind: Str, rules: [Str]) -> List<Text> {
-  schedule = parse.parse("{regions}\n{rules.join("\n").replace(";", "\n")}")
+  text = checked(["period 2027-01-01 to 2027-12-31", nsw, south, west, file_of(rules)])
   var findings = List<Text>(), region = ""
-  for line in report.check(schedule).text.lines() {
+  for line in text.lines() {
     if not line.starts_with(" ") { region = line.cut(':').0 }
     if line.cut_text("  {kind}: ") is (when, some(detail)) {
       findings.push("{region} {when.trim()} {detail}")

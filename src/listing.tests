@@ -1,12 +1,8 @@
-import ./parse
+import ./helpers { file_of, nsw, schedule_of, west }
 
-const nsw = "region NSW; offset +11:00; change 2027-04-04 03:00 to +10:00;"
-  + "change 2027-10-03 02:00 to +11:00"
-
-// Lists the first region for the whole period, without the heading. Lines are separated by
-// semicolons.
+// Lists the first region for the whole period, without the heading.
 fn listed(period: Str, blocks: [Str]) -> List<Text> {
-  schedule = parse.parse("period {period}; {blocks.join(";")}".replace(";", "\n"))
+  schedule = schedule_of(["period {period}", file_of(blocks)])
   all = text(schedule, schedule.period, schedule.regions.keys()[0])
   all.lines()[1..].map(line => copy line.trim())
 }
@@ -47,7 +43,7 @@ test "a clash is one line for as long as it has the same names, in the file's or
     "show z; daily; at 12:00 for 24h",
     "show a; daily; at 06:00 for 30h",
     "show low; daily; at 00:00 to 24:00; in WA",
-    "region WA; offset +08:00",
+    west,
   ]) == ["Mon 2027-06-07 00:00 +10:00  clash: z, a for 24h"]
 }
 
@@ -130,7 +126,7 @@ test "an airing that starts before the listed time, or that the clock skips, has
 // How a repeat at noon is listed, given the lines of its premiere.
 fn repeat_line(premiere: Str) -> Text {
   repeat = "show again; repeat of drama; daily; from 2027-06-06; at 12:00 for 1h; priority 1"
-  lines = listed(monday, [nsw, "region WA; offset +08:00", repeat, "show drama; {premiere}"])
+  lines = listed(monday, [nsw, west, repeat, "show drama; {premiere}"])
   lines.filter_map(line => line.cut_text("show: again ").1).join("; ")
 }
 

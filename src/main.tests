@@ -1,5 +1,6 @@
 // These tests run the real main on a simulated machine.
 import server/scenarios { CommandResult, run_command, start_command, write_file }
+import ./helpers { file_of, west }
 
 const clean = """
   period 2027-01-01 to 2027-12-31
@@ -49,11 +50,14 @@ test "a schedule that can't be read or understood exits with 2, and has no repor
   })
 }
 
-// A schedule for some of May 2027, which has NSW and no gaps. Lines are separated by semicolons.
+// A schedule for some of May 2027, which has NSW and no gaps.
 fn in_may(first: Str, last: Str, blocks: [Str]) -> Text {
-  period = "period 2027-05-{first} to 2027-05-{last}"
-  common = "region NSW; offset +10:00; closedown rest; daily; at 00:00 to 24:00"
-  "{period}; {common}; {blocks.join(";")}".replace(";", "\n")
+  file_of([
+    "period 2027-05-{first} to 2027-05-{last}",
+    "region NSW; offset +10:00",
+    "closedown rest; daily; at 00:00 to 24:00",
+    file_of(blocks),
+  ])
 }
 
 test "a show named `itself` is refused" with scenarios {
@@ -68,7 +72,6 @@ test "a show named `itself` is refused" with scenarios {
   })
 }
 
-const west = "region WA; offset +08:00"
 const drama = "show drama; weekly on tue; from 2027-05-04; at 20:30 for 1h"
 const encore = "show encore; repeat of drama; weekly on sat; from 2027-05-08; at 14:00 for 1h"
 const budget = "show budget; once on 2027-05-11; at 19:30 for 2h; live from NSW; priority 3"
@@ -724,16 +727,16 @@ test "a `#` in a name is refused with its line" with scenarios {
 
 test "a premiere that the clock wholly skips is missed, unless it keeps a minute" with scenarios {
   with_tool(() => {
-    input = """
-      period 2027-10-04 to 2027-10-31
-      region NSW; offset +10:00; change 2027-10-03 02:00 to +11:00
-      {west}
-      closedown rest; daily; at 00:00 to 24:00
-      show drama; once on 2027-10-03; at 02:00 to 03:00
-      show encore; once on 2027-10-09; at 14:00 for 1h; repeat of drama
-      show talk; once on 2027-10-03; at 02:00 to 03:01
-      show talk-again; once on 2027-10-09; at 16:00 for 1h; repeat of talk
-      """.replace(";", "\n")
+    input = file_of([
+      "period 2027-10-04 to 2027-10-31",
+      "region NSW; offset +10:00; change 2027-10-03 02:00 to +11:00",
+      west,
+      "closedown rest; daily; at 00:00 to 24:00",
+      "show drama; once on 2027-10-03; at 02:00 to 03:00",
+      "show encore; once on 2027-10-09; at 14:00 for 1h; repeat of drama",
+      "show talk; once on 2027-10-03; at 02:00 to 03:01",
+      "show talk-again; once on 2027-10-09; at 16:00 for 1h; repeat of talk",
+    ])
 
     expect run_command("", input: input) == reported("""
       NSW: 1 problem

@@ -1,15 +1,8 @@
+import ./helpers { refusal }
 import ./samples
 import ./spelling
 
 const year = "period 2027-01-01 to 2027-12-31\n"
-
-fn refusal(text: Str) -> Text {
-  _ = parse(text) catch mistake {
-    return if mistake.line is some(line) { "{line}: {mistake.message}" } else { mistake.message }
-  }
-
-  "accepted"
-}
 
 test "regions can share a table, and comments, commas and a byte-order mark are ignored" {
   schedule = parse(
@@ -23,35 +16,38 @@ test "regions can share a table, and comments, commas and a byte-order mark are 
 }
 
 test "a wrong period is refused" {
-  expect refusal("") == "there's no `period` to check"
-  expect refusal("period 2027") == "1: expected `period DATE to DATE`"
-  expect refusal("period 2027-02-29 to 2027-03-01")
+  expect refusal(parse, "") == "there's no `period` to check"
+  expect refusal(parse, "period 2027") == "1: expected `period DATE to DATE`"
+  expect refusal(parse, "period 2027-02-29 to 2027-03-01")
     == "1: `2027-02-29` isn't a date such as 2027-03-31"
-  expect refusal("period 2027-03-02 to 2027-03-01") == "1: 2027-03-01 is before 2027-03-02"
-  expect refusal("{year}{year}") == "2: there's already a period"
-  expect refusal("{year}regoin WA") == "2: a period has no lines of its own"
-  expect refusal("{year}# a\rregion WA") == "2: the line has a control character"
-  expect refusal("\noffset +08:00").starts_with("2: expected `period` or `region`")
+  expect refusal(parse, "period 2027-03-02 to 2027-03-01") == "1: 2027-03-01 is before 2027-03-02"
+  expect refusal(parse, "{year}{year}") == "2: there's already a period"
+  expect refusal(parse, "{year}regoin WA") == "2: a period has no lines of its own"
+  expect refusal(parse, "{year}# a\rregion WA") == "2: the line has a control character"
+  expect refusal(parse, "\noffset +08:00").starts_with("2: expected `period` or `region`")
 }
 
 test "a wrong region is refused" {
   west = "{year}region WA\noffset +08:00\n"
-  expect refusal(year) == "there's no `region` to check"
-  expect refusal("{year}region") == "2: expected `region NAME...`"
-  expect refusal("{year}region WA") == "2: the region has no `offset`"
-  expect refusal("{year}region WA\noffset 8") == "3: `8` isn't an offset such as +09:30"
-  expect refusal("{west}region WA\noffset +08:00") == "4: there's already a region `WA`"
-  expect refusal("{west}offset +09:00") == "4: expected `change DATE HH:MM to +HH:MM`"
-  expect refusal("{west}change 2027-10-03 02:00 to +08:00") == "4: the offset is already +08:00"
-  expect refusal("{west}change 2027-10-03 02:00 to +09:00\nchange 2027-04-04 03:00 to +08:00")
-    == "5: this change isn't clear of the one above it, and has to come later"
+  expect refusal(parse, year) == "there's no `region` to check"
+  expect refusal(parse, "{year}region") == "2: expected `region NAME...`"
+  expect refusal(parse, "{year}region WA") == "2: the region has no `offset`"
+  expect refusal(parse, "{year}region WA\noffset 8") == "3: `8` isn't an offset such as +09:30"
+  expect refusal(parse, "{west}region WA\noffset +08:00") == "4: there's already a region `WA`"
+  expect refusal(parse, "{west}offset +09:00") == "4: expected `change DATE HH:MM to +HH:MM`"
+  expect refusal(parse, "{west}change 2027-10-03 02:00 to +08:00")
+    == "4: the offset is already +08:00"
+  expect refusal(
+    parse,
+    "{west}change 2027-10-03 02:00 to +09:00\nchange 2027-04-04 03:00 to +08:00",
+  ) == "5: this change isn't clear of the one above it, and has to come later"
 }
 
 test "a rule may come before its region, and has a name of its own" {
   news = "show news\ndaily\nat 19:00 for 30m\nin WA\n"
   text = "{news}{year}region WA\noffset +08:00\n"
   expect parse(text).rules.keys() == ["news"]
-  expect refusal("{text}{news}") == "8: there's already a rule `news`"
+  expect refusal(parse, "{text}{news}") == "8: there's already a rule `news`"
 }
 
 test "an exception can be for a region whose name looks like the rest of its line" {
@@ -67,14 +63,14 @@ test "a repeat is of a show that isn't one, and both say where their episodes be
   undated = "daily\nat 19:00 for 30m\n"
   dated = "{undated}from 2027-01-01\n"
   repeat = "{start}show b\nrepeat of a\n"
-  expect refusal("{repeat}{dated}show a\n{dated}") == "accepted"
-  expect refusal("{repeat}{dated}") == "5: `a` isn't a show"
-  expect refusal("{repeat}{dated}closedown a\n{dated}") == "5: `a` isn't a show"
-  expect refusal("{start}show a\nrepeat of a\n{dated}") == "5: `a` is itself a repeat"
-  expect refusal("{start}show a\nrepeat\n{dated}") == "5: expected `repeat of SHOW`"
-  expect refusal("{repeat}{dated}show a\n{undated}")
+  expect refusal(parse, "{repeat}{dated}show a\n{dated}") == "accepted"
+  expect refusal(parse, "{repeat}{dated}") == "5: `a` isn't a show"
+  expect refusal(parse, "{repeat}{dated}closedown a\n{dated}") == "5: `a` isn't a show"
+  expect refusal(parse, "{start}show a\nrepeat of a\n{dated}") == "5: `a` is itself a repeat"
+  expect refusal(parse, "{start}show a\nrepeat\n{dated}") == "5: expected `repeat of SHOW`"
+  expect refusal(parse, "{repeat}{dated}show a\n{undated}")
     == "5: `a` needs a `from` date, to count its episodes from"
-  expect refusal("{repeat}{undated}show a\n{dated}")
+  expect refusal(parse, "{repeat}{undated}show a\n{dated}")
     == "5: `b` needs a `from` date, to count its episodes from"
 }
 
@@ -104,7 +100,7 @@ test "a stray character anywhere in a schedule has it refused" {
     good: List<Text> = spelling.written(sample, seed).lines().map(line => copy line)
     for index, line in good {
       for wrong in spoiled(line) {
-        message = refusal((good[..index] + [wrong] + good[index + 1..]).join("\n"))
+        message = refusal(parse, (good[..index] + [wrong] + good[index + 1..]).join("\n"))
         expect message != "accepted"
 
         // A spoiled heading takes its block away, which another line may miss first.
@@ -125,11 +121,11 @@ test "a `#` anywhere in a schedule takes only whole words away, or has its line 
         marked = (before + ["{line[..at]}#{line[at..]} # and#more"] + after).join("\n")
         cut_short = (before + [copy line[..at]] + after).join("\n")
         if at > 0 and line[at - 1] is not ' ' | ',' {
-          expect refusal(marked).starts_with("{index + 1}: a `#` ")
-        } else if refusal(cut_short) == "accepted" {
+          expect refusal(parse, marked).starts_with("{index + 1}: a `#` ")
+        } else if refusal(parse, cut_short) == "accepted" {
           expect parse(marked) == parse(cut_short)
         } else {
-          expect refusal(marked) == refusal(cut_short)
+          expect refusal(parse, marked) == refusal(parse, cut_short)
         }
       }
     }

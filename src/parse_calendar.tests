@@ -1,11 +1,8 @@
-// The lines are separated by semicolons, and the first is line 2.
-fn read(body: Str) -> Calendar {
-  read_calendar(lines.blocks("show news\n{body.replace(";", "\n")}", ["show"])[0])
-}
+import ./helpers { file_of, refusal }
 
-fn refusal(body: Str) -> Text {
-  _ = read(body) catch mistake { return "{mistake.line else 0}: {mistake.message}" }
-  "accepted"
+// The body begins on line 2.
+fn read(body: Str) -> Calendar {
+  read_calendar(lines.blocks(file_of(["show news", body]), ["show"])[0])
 }
 
 expect read("daily").pattern == :weekly(1, [:mon, :tue, :wed, :thu, :fri, :sat, :sun])
@@ -34,30 +31,33 @@ test "a range of dates, and exceptions on several lines" {
 }
 
 test "a wrong pattern is refused" {
-  expect refusal("") == "1: the show has no `daily`, `weekly`, `every`, `monthly` or `once`"
-  expect refusal("daily;weekly on mon") == "3: line 2 already sets this"
-  expect refusal("daily on mon") == "2: expected `daily` by itself"
-  expect refusal("weekly on") == "2: expected `weekly on WEEKDAY...`"
-  expect refusal("every 2 days") == "2: expected `every N weeks on WEEKDAY...`"
-  expect refusal("monthly") == "2: expected `monthly on DAY...`"
-  expect refusal("once") == "2: expected `once on DATE`"
-  expect refusal("every 0 weeks on mon") == "2: `0` isn't a number from 1 to 9999"
-  expect refusal("every 10000 weeks on mon") == "2: `10000` isn't a number from 1 to 9999"
-  expect refusal("every 2 weeks on mon") == "2: this needs a `from` date, to say which weeks are on"
+  expect refusal(read, "") == "1: the show has no `daily`, `weekly`, `every`, `monthly` or `once`"
+  expect refusal(read, "daily;weekly on mon") == "3: line 2 already sets this"
+  expect refusal(read, "daily on mon") == "2: expected `daily` by itself"
+  expect refusal(read, "weekly on") == "2: expected `weekly on WEEKDAY...`"
+  expect refusal(read, "every 2 days") == "2: expected `every N weeks on WEEKDAY...`"
+  expect refusal(read, "monthly") == "2: expected `monthly on DAY...`"
+  expect refusal(read, "once") == "2: expected `once on DATE`"
+  expect refusal(read, "every 0 weeks on mon") == "2: `0` isn't a number from 1 to 9999"
+  expect refusal(read, "every 10000 weeks on mon") == "2: `10000` isn't a number from 1 to 9999"
+  expect refusal(read, "every 2 weeks on mon")
+    == "2: this needs a `from` date, to say which weeks are on"
   weekday = each("monday", "mon-", "mon-tue-wed")
-  expect refusal("weekly on {weekday}").starts_with("2: `{weekday}` isn't a weekday")
+  expect refusal(read, "weekly on {weekday}").starts_with("2: `{weekday}` isn't a weekday")
   day = each("0", "32", "last", "sixth mon", "first day")
-  expect refusal("monthly on 1, {day}").starts_with("2: `{day}` isn't a day")
+  expect refusal(read, "monthly on 1, {day}").starts_with("2: `{day}` isn't a day")
 }
 
 test "wrong dates are refused" {
-  expect refusal("daily;from") == "3: expected `from DATE`"
-  expect refusal("daily;from 2027-01-02;through 2027-01-01") == "4: `through` is before `from`"
-  expect refusal("once on 2027-01-02;{each("from 2027-01-01", "through 2027-01-03")}")
+  expect refusal(read, "daily;from") == "3: expected `from DATE`"
+  expect refusal(read, "daily;from 2027-01-02;through 2027-01-01")
+    == "4: `through` is before `from`"
+  expect refusal(read, "once on 2027-01-02;{each("from 2027-01-01", "through 2027-01-03")}")
     == "3: a rule that airs once has no `from` or `through`"
-  expect refusal("daily;except") == "3: expected `except DATE...`"
-  expect refusal("daily;except 2027-01-02 to") == "3: `to` isn't a date such as 2027-03-31"
-  expect refusal("daily;except 2027-01-02 to 2027-01-01") == "3: 2027-01-01 is before 2027-01-02"
+  expect refusal(read, "daily;except") == "3: expected `except DATE...`"
+  expect refusal(read, "daily;except 2027-01-02 to") == "3: `to` isn't a date such as 2027-03-31"
+  expect refusal(read, "daily;except 2027-01-02 to 2027-01-01")
+    == "3: 2027-01-01 is before 2027-01-02"
 }
 
 // The dates that a rule falls on in the first 20 weeks of 1970.
@@ -78,7 +78,7 @@ test "a range of weekdays airs as days in a row, and is refused just where it co
   if in_a_row.all(date => one_by_one.has(date)) {
     expect dates_of(read("{rule} {range}")) == one_by_one
   } else {
-    expect refusal("{rule} {each("", "wed, ")}{range}").starts_with("3: `{range}` ")
+    expect refusal(read, "{rule} {each("", "wed, ")}{range}").starts_with("3: `{range}` ")
   }
 }
 

@@ -1,11 +1,7 @@
-// The lines are separated by semicolons.
-fn read(text: Str) -> Rule {
-  read_rule(lines.blocks(text.replace(";", "\n"), ["show", "closedown"])[0], ["NSW", "SA", "WA"])
-}
+import ./helpers { file_of, refusal }
 
-fn refusal(text: Str) -> Text {
-  _ = read(text) catch mistake { return "{mistake.line else 0}: {mistake.message}" }
-  "accepted"
+fn read(text: Str) -> Rule {
+  read_rule(lines.blocks(file_of([text]), ["show", "closedown"])[0], ["NSW", "SA", "WA"])
 }
 
 const news = "show news;daily;at 19:00 for 30m"
@@ -27,27 +23,30 @@ test "an end that's no later than the start is on the next day" {
 }
 
 test "a wrong show is refused" {
-  expect refusal("show late news") == "1: expected `show NAME`, with a name of one word"
-  expect refusal("show a;daily") == "1: the show has no `at`"
-  expect refusal("show a;daily;at 19:00")
+  expect refusal(read, "show late news") == "1: expected `show NAME`, with a name of one word"
+  expect refusal(read, "show a;daily") == "1: the show has no `at`"
+  expect refusal(read, "show a;daily;at 19:00")
     == "3: expected `at HH:MM for LENGTH` or `at HH:MM to HH:MM`"
-  expect refusal("show a;daily;at 24:00 for 1h") == "3: `24:00` isn't a time from 00:00 to 23:59"
-  expect refusal("show a;daily;at 19:00 for 0m")
+  expect refusal(read, "show a;daily;at 24:00 for 1h")
+    == "3: `24:00` isn't a time from 00:00 to 23:59"
+  expect refusal(read, "show a;daily;at 19:00 for 0m")
     == "3: `0m` isn't a length such as 45m, 2h or 1h30m"
-  expect refusal("{news};at 20:00 for 1h") == "4: line 3 already sets this"
-  expect refusal("{news};exept 2027-01-01") == "4: `exept` isn't a line that a show can have"
-  expect refusal("{news};live") == "4: expected `live from REGION`"
-  expect refusal("{news};{each("live from NT", "in SA NT")}") == "4: `NT` isn't a region"
-  expect refusal("{news};in") == "4: expected `in REGION...`"
-  expect refusal("{news};priority") == "4: expected `priority N`"
-  expect refusal("{news};priority 0") == "4: `0` isn't a priority of 1 or more"
+  expect refusal(read, "{news};at 20:00 for 1h") == "4: line 3 already sets this"
+  expect refusal(read, "{news};exept 2027-01-01") == "4: `exept` isn't a line that a show can have"
+  expect refusal(read, "{news};live") == "4: expected `live from REGION`"
+  expect refusal(read, "{news};{each("live from NT", "in SA NT")}") == "4: `NT` isn't a region"
+  expect refusal(read, "{news};in") == "4: expected `in REGION...`"
+  expect refusal(read, "{news};priority") == "4: expected `priority N`"
+  expect refusal(read, "{news};priority 0") == "4: `0` isn't a priority of 1 or more"
 }
 
 test "a closedown has times as a show does, but no priority or premiere" {
   night = "closedown night;daily;at 01:00 to 06:00;in WA"
   expect read(night).kind == :closedown and read(news).kind == :show
-  expect refusal("{night};priority 1") == "5: `priority` isn't a line that a closedown can have"
-  expect refusal("{night};repeat of news") == "5: `repeat` isn't a line that a closedown can have"
+  expect refusal(read, "{night};priority 1")
+    == "5: `priority` isn't a line that a closedown can have"
+  expect refusal(read, "{night};repeat of news")
+    == "5: `repeat` isn't a line that a closedown can have"
 }
 
 fn excepted_in(region: Str, rule: Rule) -> List<(Int, Int)> {
@@ -66,12 +65,15 @@ test "all of a line's dates are excepted in its regions, or everywhere if it nam
 }
 
 test "a wrong exception for some regions is refused" {
-  expect refusal("{news};except {each("2027-05-11 in", "2027-05-11 in , # WA", "in WA", "in")}")
-    == "4: expected `except DATE... in REGION...`"
+  expect refusal(
+    read,
+    "{news};except {each("2027-05-11 in", "2027-05-11 in , # WA", "in WA", "in")}",
+  ) == "4: expected `except DATE... in REGION...`"
   word = each("Perth", "wa", "in", "2027-05-18")
-  expect refusal("{news};except 2027-05-11 in WA, {word}") == "4: `{word}` isn't a region"
-  expect refusal("{news};except 2027-05-11 to in WA") == "4: `to` isn't a date such as 2027-03-31"
-  expect refusal("{news};except 2027-05-11 WA") == "4: `WA` isn't a date such as 2027-03-31"
-  expect refusal("{news};except 2027-01-02 to 2027-01-01 in WA")
+  expect refusal(read, "{news};except 2027-05-11 in WA, {word}") == "4: `{word}` isn't a region"
+  expect refusal(read, "{news};except 2027-05-11 to in WA")
+    == "4: `to` isn't a date such as 2027-03-31"
+  expect refusal(read, "{news};except 2027-05-11 WA") == "4: `WA` isn't a date such as 2027-03-31"
+  expect refusal(read, "{news};except 2027-01-02 to 2027-01-01 in WA")
     == "4: 2027-01-01 is before 2027-01-02"
 }

@@ -1,10 +1,9 @@
 import ./feed { Feed }
-import ./parse
+import ./helpers { schedule_of, west }
 
 // Each step through one day, as the hours that it lasts and what's on.
 fn played(rules: Str) -> List<Text> {
-  text = "period 2027-06-07 to 2027-06-07; region WA; offset +08:00; {rules}"
-  feed = Feed(parse.parse(text.replace(";", "\n")), "WA")
+  feed = Feed(schedule_of(["period 2027-06-07 to 2027-06-07", west, rules]), "WA")
   var playout = Playout(feed.shows, feed.period), now = feed.period.from, steps = List<Text>()
   while now < feed.period.until {
     (playing, until) = playout.advance(now, feed.period.until)

@@ -1,5 +1,4 @@
-import ./helpers { found }
-import ./parse
+import ./helpers { checked, found, nsw, west }
 import ./samples
 import ./spelling
 
@@ -94,8 +93,6 @@ test "a repeat of an episode that a region never gets is early" {
   ]
 }
 
-fn checked(lines: [Str]) -> Text { check(parse.parse(lines.join("\n").replace(";", "\n"))).text }
-
 // The proofs say nothing about a run that overflows, or trips a check.
 test "the most extreme schedules get a report, in which a repeat that ties isn't early" {
   period = each("0000-01-01 to 0000-01-01", "0000-01-01 to 9999-12-31", "9999-12-31 to 9999-12-31")
@@ -152,9 +149,8 @@ test "a time that's skipped at the period's closing midnight is flagged" {
 fn found_in_the_west(period: Str, rules: Str) -> List<Text> {
   text = checked([
     "period {period}",
-    "region NSW; offset +11:00",
-    "change 2027-04-04 03:00 to +10:00; change 2027-10-03 02:00 to +11:00",
-    "region WA; offset +08:00",
+    nsw,
+    west,
     "closedown off; daily; at 00:00 to 24:00",
     "{rules}; in WA",
   ])
