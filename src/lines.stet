@@ -73,6 +73,12 @@ pub fn Line.offset(self, word: Str) -> Int {
   civil.parse_offset(word) else fail @bad_word(word, "an offset such as +09:30")
 }
 
+pub fn Line.check_regions(self, words: [Text], region_names: [Text]) {
+  for word in words {
+    if not region_names.has(word) { fail @bad_word(word, "a region") }
+  }
+}
+
 // Returns the line that begins with one of these keywords, and fails if there's a second.
 pub fn Block.only_line(self, keywords: [Str]) -> Line? {
   found = @body.filter(line => keywords.has(line.keyword()))

@@ -1,4 +1,4 @@
-// Reads the lines of a rule that say which dates it falls on.
+// Reads the lines of a rule that say which dates it falls on, apart from its exceptions.
 import ./calendar { Calendar, Dates, MonthDay, Pattern }
 import ./civil { Weekday }
 import ./lines { Block, Line }
@@ -9,7 +9,7 @@ const ordinals: [Str] = ["first", "second", "third", "fourth", "fifth"]
 
 pub fn is_calendar_line(line: Line) -> Bool {
   keyword = line.keyword()
-  pattern_keywords.has(keyword) or range_keywords.has(keyword) or keyword == "except"
+  pattern_keywords.has(keyword) or range_keywords.has(keyword)
 }
 
 pub fn read_calendar(block: Block) -> Calendar {
@@ -38,12 +38,6 @@ pub fn read_calendar(block: Block) -> Calendar {
 
   if calendar.pattern is :weekly(weeks, _) and weeks > 1 and calendar.from is none {
     fail line.mistake("this needs a `from` date, to say which weeks are on")
-  }
-
-  for each in block.body {
-    if each.keyword() == "except" and cut_at_in(each) is (dates, none) {
-      calendar.exceptions.append(read_exceptions(each, dates))
-    }
   }
 
   calendar
@@ -120,27 +114,4 @@ fn named_month_day(words: [Text]) -> MonthDay? {
     [ordinal, weekday, ..] => :nth(1 + (try ordinals.find(ordinal)), try Weekday.from_name(weekday))
     else => none
   }
-}
-
-// The words of an `except` line's dates, and those of its regions if it has an `in`.
-pub fn cut_at_in(line: Line) -> ([Text], [Text]?) {
-  at = line.words.find("in") else return (line.words[1..], none)
-  (line.words[1..at], line.words[at + 1..])
-}
-
-pub fn read_exceptions(line: Line, words: [Text]) -> List<Dates> {
-  if words.is_empty() { fail line.expected("`except DATE...`") }
-
-  var exceptions = List<Dates>(), at = 0
-  while at < words.size {
-    if words[at..] is [first, "to", last, ..] {
-      exceptions.push(line.dates(first, last))
-      at += 3
-    } else {
-      exceptions.push(line.dates(words[at], words[at]))
-      at += 1
-    }
-  }
-
-  exceptions
 }

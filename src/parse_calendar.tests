@@ -1,8 +1,9 @@
-import ./helpers { file_of, refusal }
+import ./helpers { refusal }
+import ./parse_rule
 
 // The body begins on line 2.
 fn read(body: Str) -> Calendar {
-  read_calendar(lines.blocks(file_of(["show news", body]), ["show"])[0])
+  parse_rule.read("show news;{body};at 19:00 for 30m").calendar
 }
 
 expect read("daily").pattern == :weekly(1, [:mon, :tue, :wed, :thu, :fri, :sat, :sun])
@@ -54,10 +55,6 @@ test "wrong dates are refused" {
     == "4: `through` is before `from`"
   expect refusal(read, "once on 2027-01-02;{each("from 2027-01-01", "through 2027-01-03")}")
     == "3: a rule that airs once has no `from` or `through`"
-  expect refusal(read, "daily;except") == "3: expected `except DATE...`"
-  expect refusal(read, "daily;except 2027-01-02 to") == "3: `to` isn't a date such as 2027-03-31"
-  expect refusal(read, "daily;except 2027-01-02 to 2027-01-01")
-    == "3: 2027-01-01 is before 2027-01-02"
 }
 
 // The dates that a rule falls on in the first 20 weeks of 1970.

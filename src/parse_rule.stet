@@ -2,9 +2,10 @@
 import ./civil { day }
 import ./lines { Block, Line }
 import ./parse_calendar
+import ./parse_exceptions
 import ./schedule { End, Kind, RegionalException, Rule }
 
-const common_keywords: [Str] = ["at", "live", "in"]
+const common_keywords: [Str] = ["at", "except", "live", "in"]
 const show_keywords: [Str] = ["priority", "repeat"]
 
 pub fn read_rule(block: Block, region_names: [Text]) -> Rule {
@@ -24,21 +25,22 @@ pub fn read_rule(block: Block, region_names: [Text]) -> Rule {
     }
   }
 
-  calendar = parse_calendar.read_calendar(block)
-  regional_exceptions = read_regional_exceptions(block, region_names)
+  var calendar = parse_calendar.read_calendar(block)
+  (everywhere, regional_exceptions) = parse_exceptions.read_exceptions(block, region_names)
+  calendar.exceptions = everywhere
   (start, end) = read_times(block.only_line(["at"]) else fail block.lacks("`at`"))
   has_from_line = block.only_line(["from"]) is not none
   var rule = Rule { kind, name, calendar, regional_exceptions, start, end, has_from_line }
 
   if block.only_line(["live"]) is some(line) {
     [_, "from", region] = line.words else fail line.expected("`live from REGION`")
-    check_regions(line, [region], region_names)
+    line.check_regions([region], region_names)
     rule.live_from = region
   }
 
   if block.only_line(["in"]) is some(line) {
     if line.words.size == 1 { fail line.expected("`in REGION...`") }
-    check_regions(line, line.words[1..], region_names)
+    line.check_regions(line.words[1..], region_names)
     rule.regions = copy line.words[1..]
   }
 
@@ -57,23 +59,6 @@ fn can_have(kind: Kind, line: Line) -> Bool {
     or kind == :show and show_keywords.has(line.keyword())
 }
 
-fn read_regional_exceptions(block: Block, region_names: [Text]) -> List<RegionalException> {
-  var exceptions = List<RegionalException>()
-  for line in block.body {
-    if line.keyword() != "except" { continue }
-    (words, some(regions)) = parse_calendar.cut_at_in(line) else continue
-    if words.is_empty() or regions.is_empty() {
-      fail line.expected("`except DATE... in REGION...`")
-    }
-
-    dates = parse_calendar.read_exceptions(line, words)
-    check_regions(line, regions, region_names)
-    exceptions.push(RegionalException { dates, regions })
-  }
-
-  exceptions
-}
-
 fn read_times(line: Line) -> (Int, End) {
   match line.words {
     [_, time, "for", length] => {
@@ -89,12 +74,6 @@ fn read_times(line: Line) -> (Int, End) {
       (start, :at(if end > start { end } else { end + day }))
     }
     else => fail line.expected("`at HH:MM for LENGTH` or `at HH:MM to HH:MM`")
-  }
-}
-
-fn check_regions(line: Line, names: [Text], region_names: [Text]) {
-  for name in names {
-    if not region_names.has(name) { fail line.bad_word(name, "a region") }
   }
 }
 

@@ -1,10 +1,10 @@
 import ./helpers { file_of, refusal }
 
-fn read(text: Str) -> Rule {
+pub fn read(text: Str) -> Rule {
   read_rule(lines.blocks(file_of([text]), ["show", "closedown"])[0], ["NSW", "SA", "WA"])
 }
 
-const news = "show news;daily;at 19:00 for 30m"
+pub const news = "show news;daily;at 19:00 for 30m"
 
 test "a show is local and in every region unless it says otherwise" {
   rule = read(news)
@@ -47,33 +47,4 @@ test "a closedown has times as a show does, but no priority or premiere" {
     == "5: `priority` isn't a line that a closedown can have"
   expect refusal(read, "{night};repeat of news")
     == "5: `repeat` isn't a line that a closedown can have"
-}
-
-fn excepted_in(region: Str, rule: Rule) -> List<(Int, Int)> {
-  rule.for_region(region).calendar.exceptions.map(dates => (dates.first, dates.last))
-}
-
-test "all of a line's dates are excepted in its regions, or everywhere if it names none" {
-  rule = read(
-    "{news};except 1970-01-02, 1970-01-04 to 1970-01-06 in WA, SA, WA;except 1970-01-09;except 1970-01-03 in WA"
-  )
-
-  expect excepted_in("NSW", rule) == [(8, 8)]
-  expect excepted_in("SA", rule) == [(8, 8), (1, 1), (3, 5)]
-  expect excepted_in("WA", rule) == [(8, 8), (1, 1), (3, 5), (2, 2)]
-  expect rule.airs_in("NSW")
-}
-
-test "a wrong exception for some regions is refused" {
-  expect refusal(
-    read,
-    "{news};except {each("2027-05-11 in", "2027-05-11 in , # WA", "in WA", "in")}",
-  ) == "4: expected `except DATE... in REGION...`"
-  word = each("Perth", "wa", "in", "2027-05-18")
-  expect refusal(read, "{news};except 2027-05-11 in WA, {word}") == "4: `{word}` isn't a region"
-  expect refusal(read, "{news};except 2027-05-11 to in WA")
-    == "4: `to` isn't a date such as 2027-03-31"
-  expect refusal(read, "{news};except 2027-05-11 WA") == "4: `WA` isn't a date such as 2027-03-31"
-  expect refusal(read, "{news};except 2027-01-02 to 2027-01-01 in WA")
-    == "4: 2027-01-01 is before 2027-01-02"
 }
