@@ -1,5 +1,5 @@
 // What one region airs during the period.
-part proofs/feed
+part across_regions, proofs/across_regions, proofs/feed
 
 import ./airings { Airings, DoubtfulTime, Placement }
 import ./calendar
@@ -115,6 +115,10 @@ pub spec fn are_fresh(entries: [Entry]) -> Bool {
   every entry in entries { entry == Entry(entry.rule, entry.clock, entry.period) }
 }
 
+spec fn rules_of(schedule: Schedule) -> [Rule] {
+  schedule.rules.entry_list().map(each => each.value)
+}
+
 pub spec fn carried(rules: [Rule], kind: Kind, region: Str) -> [Rule] {
   rules.filter(rule => rule.kind == kind and is_carried(rule, region))
 }
@@ -168,121 +172,6 @@ pub spec fn Feed.has_one_period(self) -> Bool {
 
 pub fn Feed.show_named(self, name: Str) -> read Entry? {
   @shows.first_where(each => each.rule.name == name)
-}
-
-// No region gets a live show at a different instant from another.
-pub proof fn live_is_simultaneous(schedule: Schedule, here: Str, there: Str, minute: Int) {
-  claim if Feed(schedule, here) returns ours and Feed(schedule, there) returns theirs {
-    every a in ours.shows {
-      every b in theirs.shows {
-        if a.rule == b.rule
-            and a.rule.live_from is not none
-            and ours.period.has(minute)
-            and theirs.period.has(minute) {
-          a.lineup.covers(minute) == b.lineup.covers(minute)
-        }
-      }
-    }
-  }
-}
-
-// Nor do exceptions move it: two regions can only differ on a date that's excepted in just one.
-pub proof fn live_is_not_moved(schedule: Schedule, rule: Rule, here: Str, there: Str, minute: Int) {
-  require rule.live_from is not none
-  claim if Feed(schedule, here) returns ours and Feed(schedule, there) returns theirs {
-    every a in ours.shows {
-      every b in theirs.shows {
-        if a.rule == rule.for_region(here)
-            and b.rule == rule.for_region(there)
-            and is_excepted_alike(rule, a.clock, here, there, minute)
-            and ours.period.has(minute)
-            and theirs.period.has(minute) {
-          a.lineup.covers(minute) == b.lineup.covers(minute)
-        }
-      }
-    }
-  }
-
-  is_on_alike(rule, here, there, minute)
-}
-
-// Each episode of a live show starts and ends at the same instants in every region that airs it.
-pub proof fn live_episode_is_simultaneous(
-  schedule: Schedule,
-  rule: Rule,
-  here: Str,
-  there: Str,
-  our_slot: Slot,
-  their_slot: Slot,
-) {
-  require rule.live_from is not none, rule.calendar.from is not none
-  require our_slot.episode == their_slot.episode, our_slot.length > 0, their_slot.length > 0
-  claim if Feed(schedule, here) returns ours and Feed(schedule, there) returns theirs {
-    every a in ours.shows {
-      every b in theirs.shows {
-        if a.rule.is_version_of(rule, here)
-            and b.rule.is_version_of(rule, there)
-            and our_slot.is_among(a.placement.airings)
-            and their_slot.is_among(b.placement.airings) {
-          our_slot == their_slot
-        }
-      }
-    }
-  }
-
-  prove every a: Entry {
-    every b: Entry {
-      if a.rule.is_version_of(rule, here)
-          and b.rule.is_version_of(rule, there)
-          and a.clock == b.clock
-          and our_slot.is_among(a.placement.airings)
-          and their_slot.is_among(b.placement.airings) {
-        our_slot == their_slot
-      }
-    }
-  } by {
-    slot_is_as_written(a, our_slot)
-    slot_is_as_written(b, their_slot)
-    at = our_slot.episode - 1
-    calendar.episode_has_one_date(rule.calendar, a.placement.dates[at], b.placement.dates[at])
-  }
-}
-
-// Whether each airing that has this minute is excepted in both regions or in neither.
-spec fn is_excepted_alike(
-  rule: Rule,
-  clock: ClockTable,
-  here: Str,
-  there: Str,
-  minute: Int,
-) -> Bool {
-  lines = rule.regional_exceptions
-  every date: Int {
-    if rule.is_airing(clock, date, minute) {
-      is_excepted(lines, here, date) == is_excepted(lines, there, date)
-    }
-  }
-}
-
-// An exception for other regions never changes a region's feed, which is all that its findings and
-// its listing are made from.
-pub proof fn other_regions_are_unaffected(a: Schedule, b: Schedule, region: Str) {
-  require a.period == b.period and identical(a.regions, b.regions)
-  require are_alike_in(region, rules_of(a), rules_of(b))
-  claim if Feed(a, region) returns before and Feed(b, region) returns after {
-    identical(before, after)
-  }
-
-  same_rules_are_carried(rules_of(a), rules_of(b), :show, region)
-  same_rules_are_carried(rules_of(a), rules_of(b), :closedown, region)
-}
-
-spec fn rules_of(schedule: Schedule) -> [Rule] {
-  schedule.rules.entry_list().map(each => each.value)
-}
-
-spec fn are_alike_in(region: Str, a: [Rule], b: [Rule]) -> Bool {
-  a.size == b.size and every at in 0..a.size { a[at].is_alike_in(region, b[at]) }
 }
 
 pub spec fn Feed.accounts_for(self, minute: Int) -> Bool {

@@ -1,5 +1,4 @@
-// Why an entry's series and slots are as its rule says, and why one region's exceptions don't reach
-// another's feed.
+// Why an entry's series and slots are as its rule says.
 part of feed
 
 spec fn are_cut_from(series: [Series], groups: [Airings], period: Span, minute: Int) -> Bool {
@@ -66,24 +65,5 @@ pub proof fn start_fits(entry: Entry, date: Int, minute: Int) {
   prove dates.has(date)
   if dates.find(date) is some(at) {
     airings.some_group_has(entry.placement.airings, entry.rule, entry.clock, dates, at + 1)
-  }
-}
-
-proof fn is_on_alike(rule: Rule, here: Str, there: Str, minute: Int) {
-  claim every clock: ClockTable {
-    if is_excepted_alike(rule, clock, here, there, minute) {
-      rule.for_region(here).is_on(clock, minute) == rule.for_region(there).is_on(clock, minute)
-    }
-  }
-}
-
-proof fn same_rules_are_carried(a: [Rule], b: [Rule], kind: Kind, region: Str) {
-  require are_alike_in(region, a, b)
-  decreases a.size
-  claim are_alike_in(region, carried(a, kind, region), carried(b, kind, region))
-
-  if a.size > 0 {
-    last = a.size - 1
-    same_rules_are_carried(a[..last], b[..last], kind, region)
   }
 }
