@@ -4,14 +4,14 @@ part of feed
 
 // Any two regions that air a live show have it in the same minutes, apart from the dates that just
 // one of them excepts. If it numbers its episodes, each is at the same instants wherever it airs.
-pub proof fn live_is_simultaneous(schedule: Schedule, rule: Rule, here: Str, there: Str) {
-  require rule.live_from is not none
+pub proof fn live_is_simultaneous(schedule: Schedule, rule: WrittenRule, here: Str, there: Str) {
+  require rule.base.live_from is not none
   claim if Feed(schedule, here) returns ours and Feed(schedule, there) returns theirs {
     every a in ours.shows {
       every b in theirs.shows {
         if a.rule.is_version_of(rule, here) and b.rule.is_version_of(rule, there) {
           have_same_minutes(a, b, rule, here, there)
-            and (rule.calendar.from is none or have_same_episodes(a, b))
+            and (rule.base.calendar.from is none or have_same_episodes(a, b))
         }
       }
     }
@@ -23,16 +23,16 @@ pub proof fn live_is_simultaneous(schedule: Schedule, rule: Rule, here: Str, the
           and b.rule.is_version_of(rule, there)
           and a.clock == b.clock {
         have_same_minutes(a, b, rule, here, there)
-          and (rule.calendar.from is none or have_same_episodes(a, b))
+          and (rule.base.calendar.from is none or have_same_episodes(a, b))
       }
     }
   } by {
     minutes_agree(a, b, rule, here, there)
-    if rule.calendar.from is not none { episodes_agree(a, b) }
+    if rule.base.calendar.from is not none { episodes_agree(a, b) }
   }
 }
 
-spec fn have_same_minutes(a: Entry, b: Entry, rule: Rule, here: Str, there: Str) -> Bool {
+spec fn have_same_minutes(a: Entry, b: Entry, rule: WrittenRule, here: Str, there: Str) -> Bool {
   every minute: Int {
     if a.period.has(minute)
         and b.period.has(minute)
@@ -44,16 +44,15 @@ spec fn have_same_minutes(a: Entry, b: Entry, rule: Rule, here: Str, there: Str)
 
 // Whether each airing that has this minute is excepted in both regions or in neither.
 spec fn is_excepted_alike(
-  rule: Rule,
+  rule: WrittenRule,
   clock: ClockTable,
   here: Str,
   there: Str,
   minute: Int,
 ) -> Bool {
-  lines = rule.regional_exceptions
   every date: Int {
-    if rule.is_airing(clock, date, minute) {
-      is_excepted(lines, here, date) == is_excepted(lines, there, date)
+    if rule.base.is_airing(clock, date, minute) {
+      rule.is_excepted(here, date) == rule.is_excepted(there, date)
     }
   }
 }
@@ -85,6 +84,6 @@ pub proof fn other_regions_are_unaffected(a: Schedule, b: Schedule, region: Str)
   same_rules_are_carried(rules_of(a), rules_of(b), :closedown, region)
 }
 
-spec fn are_alike_in(region: Str, a: [Rule], b: [Rule]) -> Bool {
+spec fn are_alike_in(region: Str, a: [WrittenRule], b: [WrittenRule]) -> Bool {
   a.size == b.size and every at in 0..a.size { a[at].is_alike_in(region, b[at]) }
 }

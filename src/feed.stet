@@ -6,7 +6,7 @@ import ./calendar
 import ./civil { day }
 import ./clocks { ClockTable }
 import ./lineup { Lineup }
-import ./schedule { Kind, Rule, Schedule, is_excepted }
+import ./schedule { Kind, Rule, Schedule, WrittenRule }
 import ./series { Series, Span }
 import ./slots { Slot }
 
@@ -94,7 +94,7 @@ pub data Feed {
 // Whether the entries are this region's rules of one kind, in order, each on the right clock.
 pub spec fn are_entries_of(
   entries: [Entry],
-  rules: [Rule],
+  rules: [WrittenRule],
   kind: Kind,
   schedule: Schedule,
   region: Str,
@@ -115,15 +115,15 @@ pub spec fn are_fresh(entries: [Entry]) -> Bool {
   every entry in entries { entry == Entry(entry.rule, entry.clock, entry.period) }
 }
 
-spec fn rules_of(schedule: Schedule) -> [Rule] {
+spec fn rules_of(schedule: Schedule) -> [WrittenRule] {
   schedule.rules.entry_list().map(each => each.value)
 }
 
-pub spec fn carried(rules: [Rule], kind: Kind, region: Str) -> [Rule] {
-  rules.filter(rule => rule.kind == kind and is_carried(rule, region))
+pub spec fn carried(rules: [WrittenRule], kind: Kind, region: Str) -> [WrittenRule] {
+  rules.filter(rule => rule.base.kind == kind and is_carried(rule, region))
 }
 
-pub spec fn is_carried(rule: Rule, region: Str) -> Bool {
+pub spec fn is_carried(rule: WrittenRule, region: Str) -> Bool {
   if rule.regions is some(names) {
     any name in names { name == region }
   }
@@ -155,8 +155,8 @@ pub fn Feed.new(schedule: Schedule, region: Str) -> Feed {
     prove rule == rules[done]
     spec done += 1
     if not rule.airs_in(region) { continue }
-    entry = Entry(rule.for_region(region), schedule.clock_of(rule.clock_in(region)), period)
-    match rule.kind {
+    entry = Entry(rule.for_region(region), schedule.clock_of(rule.base.clock_in(region)), period)
+    match rule.base.kind {
       :show => shows.push(entry)
       :closedown => closedowns.push(entry)
     }

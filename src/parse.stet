@@ -4,7 +4,7 @@ import ./civil { day }
 import ./clocks { ClockTable }
 import ./lines { Block, Line, Mistake }
 import ./parse_rule
-import ./schedule { Rule, Schedule }
+import ./schedule { Schedule, WrittenRule }
 
 // Fails with the first mistake that it finds. Blocks may come in any order.
 pub fn parse(text: Str) -> Schedule {
@@ -72,15 +72,16 @@ fn read_clock(block: Block) -> ClockTable {
   clock
 }
 
-fn read_rules(blocks: [Block], region_names: [Text]) -> Map<Text, Rule> {
-  var rules = Map<Text, Rule>()
+fn read_rules(blocks: [Block], region_names: [Text]) -> Map<Text, WrittenRule> {
+  var rules = Map<Text, WrittenRule>()
   for block in blocks {
     rule = parse_rule.read_rule(block, region_names)
-    if rules.has(rule.name) {
-      fail block.heading.mistake("there's already a rule `{rule.name}`")
+    name = block.heading.words[1]
+    if rules.has(name) {
+      fail block.heading.mistake("there's already a rule `{name}`")
     }
 
-    rules[rule.name] = rule
+    rules[name] = rule
   }
 
   for block in blocks {
@@ -92,16 +93,18 @@ fn read_rules(blocks: [Block], region_names: [Text]) -> Map<Text, Rule> {
   rules
 }
 
-fn check_repeat(line: Line, name: Str, rules: Map<Text, Rule>) {
+fn check_repeat(line: Line, name: Str, rules: Map<Text, WrittenRule>) {
   premiere_name = line.words[2]
   premiere = rules.get(premiere_name) else fail line.bad_word(premiere_name, "a show")
-  if premiere.kind != :show { fail line.bad_word(premiere_name, "a show") }
-  if premiere.repeat_of is not none { fail line.mistake("`{premiere_name}` is itself a repeat") }
+  if premiere.base.kind != :show { fail line.bad_word(premiere_name, "a show") }
+  if premiere.base.repeat_of is not none {
+    fail line.mistake("`{premiere_name}` is itself a repeat")
+  }
 
   // Counting from the period's start would pair other episodes whenever the period was changed.
   for rule in [rules[name], premiere] {
-    if rule.calendar.from is none {
-      fail line.mistake("`{rule.name}` needs a `from` date, to count its episodes from")
+    if rule.base.calendar.from is none {
+      fail line.mistake("`{rule.base.name}` needs a `from` date, to count its episodes from")
     }
   }
 }

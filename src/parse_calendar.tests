@@ -3,7 +3,7 @@ import ./parse_rule
 
 // The body begins on line 2.
 fn read(body: Str) -> Calendar {
-  parse_rule.read("show news;{body};at 19:00 for 30m").calendar
+  parse_rule.read("show news;{body};at 19:00 for 30m").base.calendar
 }
 
 expect read("daily").pattern == :weekly(1, [:mon, :tue, :wed, :thu, :fri, :sat, :sun])

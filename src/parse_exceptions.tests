@@ -1,8 +1,8 @@
 import ./helpers { refusal }
 import ./parse_rule { news, read }
-import ./schedule { Rule }
+import ./schedule { WrittenRule }
 
-fn excepted_in(region: Str, rule: Rule) -> List<(Int, Int)> {
+fn excepted_in(region: Str, rule: WrittenRule) -> List<(Int, Int)> {
   rule.for_region(region).calendar.exceptions.map(dates => (dates.first, dates.last))
 }
 

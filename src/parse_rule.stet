@@ -3,12 +3,12 @@ import ./civil { day }
 import ./lines { Block, Line }
 import ./parse_calendar
 import ./parse_exceptions
-import ./schedule { End, Kind, RegionalException, Rule }
+import ./schedule { End, Kind, Rule, WrittenRule }
 
 const common_keywords: [Str] = ["at", "except", "live", "in"]
 const show_keywords: [Str] = ["priority", "repeat"]
 
-pub fn read_rule(block: Block, region_names: [Text]) -> Rule {
+pub fn read_rule(block: Block, region_names: [Text]) -> WrittenRule {
   [heading, name] = block.heading.words
     else fail block.heading.expected("`{block.heading.keyword()} NAME`, with a name of one word")
 
@@ -30,7 +30,7 @@ pub fn read_rule(block: Block, region_names: [Text]) -> Rule {
   calendar.exceptions = everywhere
   (start, end) = read_times(block.only_line(["at"]) else fail block.lacks("`at`"))
   has_from_line = block.only_line(["from"]) is not none
-  var rule = Rule { kind, name, calendar, regional_exceptions, start, end, has_from_line }
+  var rule = Rule { kind, name, calendar, start, end, has_from_line }
 
   if block.only_line(["live"]) is some(line) {
     [_, "from", region] = line.words else fail line.expected("`live from REGION`")
@@ -38,10 +38,11 @@ pub fn read_rule(block: Block, region_names: [Text]) -> Rule {
     rule.live_from = region
   }
 
+  var regions: List<Text>? = none
   if block.only_line(["in"]) is some(line) {
     if line.words.size == 1 { fail line.expected("`in REGION...`") }
     line.check_regions(line.words[1..], region_names)
-    rule.regions = copy line.words[1..]
+    regions = copy line.words[1..]
   }
 
   if block.only_line(["priority"]) is some(line) { rule.priority = read_priority(line) }
@@ -50,7 +51,7 @@ pub fn read_rule(block: Block, region_names: [Text]) -> Rule {
     rule.repeat_of = premiere
   }
 
-  rule
+  WrittenRule { base: rule, regions, regional_exceptions }
 }
 
 fn can_have(kind: Kind, line: Line) -> Bool {

@@ -1,6 +1,6 @@
 import ./helpers { file_of, refusal }
 
-pub fn read(text: Str) -> Rule {
+pub fn read(text: Str) -> WrittenRule {
   read_rule(lines.blocks(file_of([text]), ["show", "closedown"])[0], ["NSW", "SA", "WA"])
 }
 
@@ -8,18 +8,18 @@ pub const news = "show news;daily;at 19:00 for 30m"
 
 test "a show is local and in every region unless it says otherwise" {
   rule = read(news)
-  expect rule.name == "news" and rule.start == 19 * 60 and rule.end == :after(30)
-  expect rule.airs_in("SA") and rule.clock_in("SA") == "SA" and rule.priority is none
+  expect rule.base.name == "news" and rule.base.start == 19 * 60 and rule.base.end == :after(30)
+  expect rule.airs_in("SA") and rule.base.clock_in("SA") == "SA" and rule.base.priority is none
 
   live = read("{news};live from NSW;in NSW, WA;priority 2")
   expect live.airs_in("WA") and not live.airs_in("SA")
-  expect live.clock_in("WA") == "NSW" and live.priority == 2
+  expect live.base.clock_in("WA") == "NSW" and live.base.priority == 2
 }
 
 test "an end that's no later than the start is on the next day" {
-  expect read("show a;daily;at 06:00 to 06:01").end == :at(361)
-  expect read("show a;daily;at 06:00 to 06:00").end == :at(day + 360)
-  expect read("show a;daily;at 00:00 to {each("00:00", "24:00")}").end == :at(day)
+  expect read("show a;daily;at 06:00 to 06:01").base.end == :at(361)
+  expect read("show a;daily;at 06:00 to 06:00").base.end == :at(day + 360)
+  expect read("show a;daily;at 00:00 to {each("00:00", "24:00")}").base.end == :at(day)
 }
 
 test "a wrong show is refused" {
@@ -42,7 +42,7 @@ test "a wrong show is refused" {
 
 test "a closedown has times as a show does, but no priority or premiere" {
   night = "closedown night;daily;at 01:00 to 06:00;in WA"
-  expect read(night).kind == :closedown and read(news).kind == :show
+  expect read(night).base.kind == :closedown and read(news).base.kind == :show
   expect refusal(read, "{night};priority 1")
     == "5: `priority` isn't a line that a closedown can have"
   expect refusal(read, "{night};repeat of news")

@@ -4,21 +4,24 @@ import ./civil { day }
 import ./clocks { ClockTable }
 import ./series { Span }
 
-pub data Schedule { period: Dates, regions: Map<Text, Frozen<ClockTable>>, rules: Map<Text, Rule> }
+pub data Schedule {
+  period: Dates,
+  regions: Map<Text, Frozen<ClockTable>>,
+  rules: Map<Text, WrittenRule>,
+}
 
 // A closedown is time that needs no show, so it fills a gap and clashes with nothing.
 pub type Kind = show | closedown
 
+// A show or a closedown as one region's feed has it.
 pub data Rule {
   kind: Kind = :show,
   name: Text,
-  calendar: Calendar,  // with the exceptions that apply everywhere
-  regional_exceptions: List<RegionalException> = [],
+  calendar: Calendar,
   blackouts: List<Dates> = [],  // dates that use up their episodes and air nothing
   start: Int,                   // minutes after midnight
   end: End,
-  live_from: Text? = none,      // the region whose clock it follows, if not each feed's own
-  regions: List<Text>? = none,  // none for all of them
+  live_from: Text? = none,  // the region whose clock it follows, if not each feed's own
   priority: Int? = none,
   repeat_of: Text? = none,      // the show that premieres its episodes
   has_from_line: Bool = false,  // `once on` also sets the calendar's `from`
@@ -28,18 +31,6 @@ pub data Rule {
       :after(minutes) => minutes > 0
       :at(minutes) => minutes > start
     }
-
-// An `except` line that names its regions.
-pub data RegionalException { dates: List<Dates>, regions: List<Text> }
-
-pub spec fn RegionalException.is_for(self, region: Str) -> Bool {
-  any name in @regions { name == region }
-}
-
-// Whether a line that names this region has this date.
-pub spec fn is_excepted(lines: [RegionalException], region: Str, date: Int) -> Bool {
-  any line in lines { line.is_for(region) and is_among(line.dates, date) }
-}
 
 // An airing lasts a number of real minutes, or until the clock shows a time. That's counted from
 // the midnight before its start, so it's above 24 hours for one that ends on the next day.
@@ -108,63 +99,81 @@ pub fn Rule.widest_span(self, clock: ClockTable, date: Int) -> Span {
   Span { from: clock.resolve(start).instant, until }
 }
 
-pub fn Rule.airs_in(self, region: Str) -> Bool {
+// The region whose clock the rule's dates and times are read on, in this region's feed.
+pub fn Rule.clock_in(self, region: Str) -> Text { @live_from else region }
+
+// A show or a closedown as the file gives it, with what differs from one region to another.
+pub data WrittenRule {
+  base: Rule,            // as a region has it if no `except` line names that region
+  regions: List<Text>?,  // those that air it, or none for all of them
+  regional_exceptions: List<RegionalException>,
+} where base.blackouts.is_empty()
+
+// An `except` line that names its regions.
+pub data RegionalException { dates: List<Dates>, regions: List<Text> }
+
+pub spec fn RegionalException.is_for(self, region: Str) -> Bool {
+  any name in @regions { name == region }
+}
+
+pub fn WrittenRule.airs_in(self, region: Str) -> Bool {
   if @regions is some(names) { names.any(name => name == region) } else { true }
 }
 
-pub spec fn Rule.exceptions_for(self, region: Str) -> [RegionalException] {
+pub spec fn WrittenRule.exceptions_for(self, region: Str) -> [RegionalException] {
   @regional_exceptions.filter(line => line.is_for(region))
+}
+
+// Whether a line that names this region has this date.
+pub spec fn WrittenRule.is_excepted(self, region: Str, date: Int) -> Bool {
+  any line in @regional_exceptions { line.is_for(region) and is_among(line.dates, date) }
 }
 
 // Whether it's that rule with the region's exceptions applied, and no other change. They're
 // blackouts if it's live, and otherwise ordinary exceptions.
-pub spec fn Rule.is_version_of(self, rule: Rule, region: Str) -> Bool {
-  own = rule.exceptions_for(region).flat_map(line => line.dates)
+pub spec fn Rule.is_version_of(self, written: WrittenRule, region: Str) -> Bool {
+  base = written.base
+  own = written.exceptions_for(region).flat_map(line => line.dates)
   exceptions = @calendar.exceptions
-  are_applied = if rule.live_from is none {
-    exceptions == rule.calendar.exceptions + own and @blackouts == rule.blackouts
+  are_applied = if base.live_from is none {
+    exceptions == base.calendar.exceptions + own and @blackouts.is_empty()
   } else {
-    exceptions == rule.calendar.exceptions and @blackouts == rule.blackouts + own
+    exceptions == base.calendar.exceptions and @blackouts == own
   }
 
   are_applied
-    and @calendar == Calendar { ..rule.calendar, exceptions }
-    and self == Rule { ..rule, calendar: @calendar, regional_exceptions: [], blackouts: @blackouts }
+    and @calendar == Calendar { ..base.calendar, exceptions }
+    and self == Rule { ..base, calendar: @calendar, blackouts: @blackouts }
 }
 
-// The rule as this region has it: its own exceptions are applied, and the others' are gone.
-pub fn Rule.for_region(self, region: Str) -> Rule {
+// The rule as this region has it, with its own exceptions applied.
+pub fn WrittenRule.for_region(self, region: Str) -> Rule {
   claim result.is_version_of(self, region)
 
   // It keeps every date but those of the lines that name the region.
   claim every date: Int {
-    result.airs_on(date) == (@airs_on(date) and not is_excepted(@regional_exceptions, region, date))
+    result.airs_on(date) == (@base.airs_on(date) and not @is_excepted(region, date))
   }
 
   own = @regional_exceptions.filter(line => line.regions.any(name => name == region))
   dates = own.flat_map(line => line.dates)
-  prove every date: Int {
-    is_among(dates, date) == is_excepted(@regional_exceptions, region, date)
-  }
+  prove every date: Int { is_among(dates, date) == @is_excepted(region, date) }
 
-  var rule = Rule { ..self, regional_exceptions: [] }
-  if @live_from is none {
+  var rule = @base
+  if rule.live_from is none {
     rule.calendar.exceptions.append(dates)
   } else {
-    rule.blackouts.append(dates)
+    rule.blackouts = dates
   }
 
   rule
 }
 
 // Whether the rules differ only in `except` lines that are for other regions.
-pub spec fn Rule.is_alike_in(self, region: Str, other: Rule) -> Bool {
-  other == Rule { ..self, regional_exceptions: other.regional_exceptions }
+pub spec fn WrittenRule.is_alike_in(self, region: Str, other: WrittenRule) -> Bool {
+  other == WrittenRule { ..self, regional_exceptions: other.regional_exceptions }
     and other.exceptions_for(region) == @exceptions_for(region)
 }
-
-// The region whose clock the rule's dates and times are read on, in this region's feed.
-pub fn Rule.clock_in(self, region: Str) -> Text { @live_from else region }
 
 pub fn Schedule.clock_of(self, region: Str) -> read Frozen<ClockTable> {
   @regions.get(region) else panic("the parser refuses a region that isn't declared")

@@ -2,20 +2,14 @@
 // exceptions change.
 part of feed
 
-proof fn minutes_agree(a: Entry, b: Entry, rule: Rule, here: Str, there: Str) {
-  require rule.live_from is not none, a.clock == b.clock
+proof fn minutes_agree(a: Entry, b: Entry, rule: WrittenRule, here: Str, there: Str) {
+  require rule.base.live_from is not none, a.clock == b.clock
   require a.rule.is_version_of(rule, here), b.rule.is_version_of(rule, there)
   claim have_same_minutes(a, b, rule, here, there)
 
-  prove every date: Int {
-    a.rule.is_blacked_out(date)
-      == (rule.is_blacked_out(date) or is_excepted(rule.regional_exceptions, here, date))
-  }
+  prove every date: Int { a.rule.is_blacked_out(date) == rule.is_excepted(here, date) }
 
-  prove every date: Int {
-    b.rule.is_blacked_out(date)
-      == (rule.is_blacked_out(date) or is_excepted(rule.regional_exceptions, there, date))
-  }
+  prove every date: Int { b.rule.is_blacked_out(date) == rule.is_excepted(there, date) }
 
   prove every minute: Int {
     if is_excepted_alike(rule, a.clock, here, there, minute) {
@@ -43,7 +37,7 @@ proof fn episodes_agree(a: Entry, b: Entry) {
   }
 }
 
-proof fn same_rules_are_carried(a: [Rule], b: [Rule], kind: Kind, region: Str) {
+proof fn same_rules_are_carried(a: [WrittenRule], b: [WrittenRule], kind: Kind, region: Str) {
   require are_alike_in(region, a, b)
   decreases a.size
   claim are_alike_in(region, carried(a, kind, region), carried(b, kind, region))
