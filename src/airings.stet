@@ -1,7 +1,7 @@
 // Places a rule's dates and local times on the timeline, one stretch of constant offset at a time.
 part proofs/airings
 
-import ./calendar { Dates, Run }
+import ./calendar { Run }
 import ./civil { day }
 import ./clocks { ClockTable, Doubt, Resolved }
 import ./range_set { Range, RangeSet }
@@ -155,7 +155,7 @@ pub spec fn are_noted(times: [DoubtfulTime], rule: Rule, clock: ClockTable, date
 }
 
 // The instants that these dates take up on this clock.
-pub fn span_of(dates: Dates, clock: ClockTable) -> Span {
+pub fn span_of(dates: Range, clock: ClockTable) -> Span {
   claim result.from == clock.instant_of(dates.first * day)
   claim result.until == clock.instant_of(dates.last * day + day)
 
@@ -166,13 +166,13 @@ pub fn span_of(dates: Dates, clock: ClockTable) -> Span {
 }
 
 // The dates whose airings could touch `period`.
-fn window_for(rule: Rule, period: Span) -> Dates {
+fn window_for(rule: Rule, period: Span) -> Range {
   // A start is less than a day after its date's midnight, and an offset is less than a day.
   reach = match rule.end {
     :after(minutes) | :at(minutes) => minutes
   }
 
-  Dates { first: (period.from - reach).floor_div(day) - 2, last: period.until.floor_div(day) + 1 }
+  Range { first: (period.from - reach).floor_div(day) - 2, last: period.until.floor_div(day) + 1 }
 }
 
 // Places every airing that touches `period`. Some that are outside it may be included.
@@ -182,7 +182,7 @@ pub fn place(rule: Rule, clock: ClockTable, period: Span) -> Placement {
   window = window_for(rule, period)
   runs = rule.calendar.runs(window)
   spec dates = rule.calendar.dates(window)
-  blackouts = blackouts_of(rule)
+  blackouts = RangeSet(rule.blackouts)
   var placement = Placement { dates: proof_only(dates) }
   for at, run in runs {
     invariant placement.airings.sum(each => each.count) == runs[..at].sum(each => each.count)
@@ -210,12 +210,6 @@ pub fn place(rule: Rule, clock: ClockTable, period: Span) -> Placement {
 
 spec fn are_blackouts_of(blackouts: RangeSet, rule: Rule) -> Bool {
   every date: Int { blackouts.has(date) == rule.is_blacked_out(date) }
-}
-
-fn blackouts_of(rule: Rule) -> RangeSet {
-  claim are_blackouts_of(result, rule)
-
-  RangeSet(rule.blackouts.map(each => Range { first: each.first, last: each.last }))
 }
 
 // Cuts the run wherever its start or its end meets a clock change, and at each end of a blackout.

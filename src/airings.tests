@@ -13,7 +13,7 @@ fn sydney() -> ClockTable {
 
 fn on_sundays(start: Int, end: End) -> Placement {
   calendar = Calendar { pattern: :weekly(1, [:sun]), from: date("2027-01-01") }
-  year = span_of(Dates { first: date("2027-01-01"), last: date("2027-12-31") }, sydney())
+  year = span_of(Range { first: date("2027-01-01"), last: date("2027-12-31") }, sydney())
   place(Rule { name: "show", calendar, start, end }, sydney(), year)
 }
 

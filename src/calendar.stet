@@ -2,9 +2,7 @@
 part proofs/calendar, proofs/weeks
 
 import ./civil { Month, Weekday }
-
-// The dates from `first` through `last`.
-pub data Dates { first: Int, last: Int }
+import ./range_set { Range, is_in, is_left_of }
 
 pub type Count = Int where it >= 1
 
@@ -16,7 +14,7 @@ pub data Calendar {
   pattern: Pattern,
   from: Int? = none,  // weeks and episodes are counted from here
   through: Int? = none,
-  exceptions: List<Dates> = [],
+  exceptions: List<Range> = [],
 }
 
 // `count` dates that are `step` days apart. Their episodes, which number all of a rule's dates in
@@ -99,15 +97,11 @@ spec fn monthly_dates(days: [MonthDay], first: Int, last: Int) -> [Int] {
   dates_where(first, last, date => is_monthly_date(days, date))
 }
 
-pub spec fn is_among(ranges: [Dates], date: Int) -> Bool {
-  any range in ranges { range.first <= date <= range.last }
-}
-
 // What a rule's lines say about one date.
 pub spec fn Calendar.falls_on(self, date: Int) -> Bool {
   opaque
   (@from else date) <= date <= (@through else date)
-    and not is_among(@exceptions, date)
+    and not is_in(@exceptions, date)
     and match @pattern {
       :weekly(weeks, weekdays) => is_weekly_date(weeks, weekdays, @from else date, date)
       :monthly(days) => is_monthly_date(days, date)
@@ -126,7 +120,7 @@ pub spec fn Calendar.numbers(self, dates: [Int]) -> Bool {
 
 // The date of each episode to the end of `window`. They begin at the rule's `from`, or if it has
 // none, with the window.
-pub spec fn Calendar.dates(self, window: Dates) -> [Int] {
+pub spec fn Calendar.dates(self, window: Range) -> [Int] {
   opaque
 
   claim is_rising(result)
@@ -142,13 +136,14 @@ pub spec fn Calendar.dates(self, window: Dates) -> [Int] {
 }
 
 // Returns those dates, each in exactly one run.
-pub fn Calendar.runs(self, window: Dates) -> List<Run> {
+pub fn Calendar.runs(self, window: Range) -> List<Run> {
   require if @pattern is :weekly(weeks, _) { weeks == 1 or @from is not none }
   claim are_runs_of(result, @dates(window), 1)
 
   first = @from else window.first
   last = if @through is some(through) { min(through, window.last) } else { window.last }
-  left = without(Dates { first, last }, @exceptions)
+  if last < first { return [] }
+  left = range_set.without(Range { first, last }, @exceptions)
 
   var runs = List<Run>(), episode = 1
   spec var listed: List<Int> = []
@@ -161,7 +156,7 @@ pub fn Calendar.runs(self, window: Dates) -> List<Run> {
     }
 
     spec added = @pattern.dates(first, dates)
-    proof one_more_range(self, Dates { first, last }, left, at, listed)
+    proof one_more_range(self, Range { first, last }, left, at, listed)
     proof runs_are_joined(runs, more, listed, added)
     spec listed = listed + added
 
@@ -169,52 +164,8 @@ pub fn Calendar.runs(self, window: Dates) -> List<Run> {
     runs.append(more)
   }
 
-  proof all_are_listed(self, window, Dates { first, last }, left, listed)
+  proof all_are_listed(self, window, Range { first, last }, left, listed)
   runs
-}
-
-spec fn is_left_of(left: [Dates], dates: Dates, exceptions: [Dates]) -> Bool {
-  (every each in left { dates.first <= each.first <= each.last <= dates.last })
-    and are_in_order(left)
-    and every date in dates.first..=dates.last {
-      is_among(left, date) != is_among(exceptions, date)
-    }
-}
-
-spec fn are_in_order(ranges: [Dates]) -> Bool {
-  every j in 0..ranges.size {
-    every i in 0..j { ranges[i].last < ranges[j].first }
-  }
-}
-
-// Returns what's left of `dates`, in order. The exceptions may overlap, and be in any order.
-fn without(dates: Dates, exceptions: [Dates]) -> List<Dates> {
-  require exceptions.all(each => each.first <= each.last)
-  claim is_left_of(result, dates, exceptions)
-
-  sorted = exceptions.sorted_by(each => each.first)
-  var left = List<Dates>(), first = dates.first
-  for at, exception in sorted {
-    invariant first >= dates.first and are_in_order(left)
-    invariant every each in left {
-      dates.first <= each.first and each.last <= dates.last and each.last < first
-    }
-
-    invariant every i in 0..at { sorted[i].last < first }
-    invariant every each in left {
-      every other in sorted { other.last < each.first or each.last < other.first }
-    }
-
-    invariant every date in dates.first..min(first, dates.last + 1) {
-      is_among(left, date) or is_among(sorted, date)
-    }
-
-    left.push(Dates { first, last: min(exception.first - 1, dates.last) })
-    first = max(first, exception.last + 1)
-  }
-
-  left.push(Dates { first, last: dates.last })
-  left.filter(each => each.first <= each.last)
 }
 
 // One run for each weekday. The Monday-to-Sunday week that holds `anchor` is one that's on.
@@ -222,7 +173,7 @@ fn weekly_runs(
   weeks: Count,
   weekdays: [Weekday],
   anchor: Int,
-  dates: Dates,
+  dates: Range,
   episode: Int,
 ) -> List<Run> {
   spec listed =
@@ -255,7 +206,7 @@ fn weekly_runs(
 }
 
 // Months have no short period, so each date is a run of its own.
-fn monthly_runs(days: [MonthDay], dates: Dates, episode: Int) -> List<Run> {
+fn monthly_runs(days: [MonthDay], dates: Range, episode: Int) -> List<Run> {
   require dates.first <= dates.last
   claim are_runs_of(result, monthly_dates(days, dates.first, dates.last), episode)
 
@@ -305,7 +256,7 @@ fn on_or_after(date: Int, weekday: Weekday) -> Int {
 }
 
 // A date that a rule names in two ways, as the 31st and as the last day, is still one date.
-fn in_order(candidates: [Int], dates: Dates) -> List<Int> {
+fn in_order(candidates: [Int], dates: Range) -> List<Int> {
   claim is_rising(result)
   claim every date in result { dates.first <= date <= dates.last and candidates.has(date) }
   claim every date in candidates {

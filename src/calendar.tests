@@ -1,6 +1,6 @@
 fn date(text: Str) -> Int { civil.parse_date(text) else panic("that's a date") }
 
-fn between(first: Str, last: Str) -> Dates { Dates { first: date(first), last: date(last) } }
+fn between(first: Str, last: Str) -> Range { Range { first: date(first), last: date(last) } }
 
 // Lists the dates of January to April 2027 as MM-DD, and checks that episodes number them in order.
 fn listed(calendar: Calendar) -> Text {

@@ -1,6 +1,6 @@
 // The layout of a schedule file: blocks of lines, each of which is a list of words.
-import ./calendar { Dates }
 import ./civil
+import ./range_set { Range }
 
 // Why a schedule is refused. It has no line if it's about the whole file.
 pub data Mistake { line: Int?, message: Text }
@@ -59,10 +59,10 @@ pub fn Line.date(self, word: Str) -> Int {
   civil.parse_date(word) else fail @bad_word(word, "a date such as 2027-03-31")
 }
 
-pub fn Line.dates(self, first: Str, last: Str) -> Dates {
-  dates = Dates { first: @date(first), last: @date(last) }
-  if dates.last < dates.first { fail @mistake("{last} is before {first}") }
-  dates
+pub fn Line.dates(self, first: Str, last: Str) -> Range {
+  (first_date, last_date) = (@date(first), @date(last))
+  if last_date < first_date { fail @mistake("{last} is before {first}") }
+  Range { first: first_date, last: last_date }
 }
 
 pub fn Line.time(self, word: Str) -> Int {

@@ -1,18 +1,18 @@
 // Words a region's running order.
 import ./airtime { Stretch }
-import ./calendar { Dates }
 import ./civil
 import ./early_airings
 import ./feed { Feed }
 import ./losses { Loss }
 import ./playout { Booking }
+import ./range_set { Range }
 import ./report
 import ./schedule { Schedule }
 
 data Line { instant: Int, kind: Str, detail: Text }
 
 // The region's heading, and its lines for these dates.
-pub fn text(schedule: Schedule, dates: Dates, region: Str) -> Text {
+pub fn text(schedule: Schedule, dates: Range, region: Str) -> Text {
   feed = Feed(Schedule { ..schedule, period: dates }, region)
   stretches = airtime.stretches(feed)
   early = early_airings.among(feed, shown(stretches, proof_only(feed)))

@@ -1,10 +1,10 @@
 // A slow and obvious listing, written from NOTES.md. It takes its airings from the slow checker,
 // and asks of each moment which of them go out.
 import random
-import ./calendar { Dates }
 import ./listing
 import ./model { Model }
 import ./parse
+import ./range_set { Range }
 import ./samples { Rule, Sample, day, length_text }
 import ./spelling
 
@@ -86,7 +86,7 @@ fn Lister.airtime_lines(self, from: Int, until: Int) -> List<Line> {
   lines
 }
 
-fn expected_listing(sample: Sample, dates: Dates, index: Int) -> Text {
+fn expected_listing(sample: Sample, dates: Range, index: Int) -> Text {
   region = sample.regions[index]
   from = model.look_up(region, dates.first * day, sample.tick).instant
   until = model.look_up(region, (dates.last + 1) * day, sample.tick).instant
@@ -125,10 +125,10 @@ fn expected_listing(sample: Sample, dates: Dates, index: Int) -> Text {
 }
 
 // Up to `most_days` of the sample's period.
-fn some_dates(sample: Sample, seed: Int, most_days: Int) -> Dates {
+fn some_dates(sample: Sample, seed: Int, most_days: Int) -> Range {
   var rng = random.new(seed)
   first = rng.between(sample.first, sample.last)
-  Dates { first, last: min(first + rng.below(most_days), sample.last) }
+  Range { first, last: min(first + rng.below(most_days), sample.last) }
 }
 
 fn compare(sample: Sample, seed: Int, most_days: Int) {
@@ -173,7 +173,7 @@ test "exceptions for other regions change nothing in a region's listing" {
   set_time_limit(120s)
   for seed in 6000..6200 {
     sample = samples.regional(seed, 30, 60)
-    dates = Dates { first: sample.first, last: sample.last }
+    dates = Range { first: sample.first, last: sample.last }
     before = parse.parse(spelling.written(sample, seed))
     after = parse.parse(spelling.written(sample.with_exceptions_in([0, 2], seed + 1), seed))
     expect listing.text(after, dates, "B") == listing.text(before, dates, "B")

@@ -1,9 +1,9 @@
 // Reads a schedule file. README.md describes the format.
-import ./calendar { Dates }
 import ./civil { day }
 import ./clocks { ClockTable }
 import ./lines { Block, Line, Mistake }
 import ./parse_rule
+import ./range_set { Range }
 import ./schedule { Schedule, WrittenRule }
 
 // Fails with the first mistake that it finds. Blocks may come in any order.
@@ -19,7 +19,7 @@ fn headed(blocks: [Block], keywords: [Str]) -> List<Block> {
   blocks.filter(block => keywords.has(block.heading.keyword()))
 }
 
-fn read_period(blocks: [Block]) -> Dates {
+fn read_period(blocks: [Block]) -> Range {
   block = blocks.first() else fail Mistake { line: none, message: "there's no `period` to check" }
   if blocks.get(1) is some(second) { fail second.heading.mistake("there's already a period") }
   if block.body.first() is some(line) { fail line.mistake("a period has no lines of its own") }

@@ -9,7 +9,7 @@ test "regions can share a table, and comments, commas and a byte-order mark are 
     "\u{feff}region NSW, VIC # east\r\n\toffset +11:00\r\n\r\nchange 1970-01-02 03:00 to +10:00\n{year}"
   )
 
-  expect schedule.period == Dates { first: 20_819, last: 21_183 }
+  expect schedule.period == Range { first: 20_819, last: 21_183 }
   expect schedule.regions.keys() == ["NSW", "VIC"]
   clock = schedule.regions.get(each("NSW", "VIC")) else panic("it's declared")
   expect (clock.offset_at(959), clock.offset_at(960)) == (660, 600)
@@ -54,7 +54,7 @@ test "an exception can be for a region whose name looks like the rest of its lin
   name = each("in", "to", "2027-05-18")
   news = "show news\ndaily\nat 19:00 for 30m\nexcept 1970-01-02 in {name} WA\n"
   rule = parse("{news}{year}region WA, SA, {name}\noffset +08:00").rules["news"]
-  expect rule.for_region(name).calendar.exceptions == [Dates { first: 1, last: 1 }]
+  expect rule.for_region(name).calendar.exceptions == [Range { first: 1, last: 1 }]
   expect rule.for_region("SA").calendar.exceptions == []
 }
 

@@ -1,5 +1,5 @@
 // Reads the lines of a rule that say which dates it falls on, apart from its exceptions.
-import ./calendar { Calendar, Dates, MonthDay, Pattern }
+import ./calendar { Calendar, MonthDay, Pattern }
 import ./civil { Weekday }
 import ./lines { Block, Line }
 

@@ -1,5 +1,6 @@
 import ./helpers { refusal }
 import ./parse_rule
+import ./range_set { Range }
 
 // The body begins on line 2.
 fn read(body: Str) -> Calendar {
@@ -21,9 +22,9 @@ test "a range of dates, and exceptions on several lines" {
       from: 1,
       through: 31,
       exceptions: [
-        Dates { first: 8, last: 8 },
-        Dates { first: 2, last: 4 },
-        Dates { first: 6, last: 6 },
+        Range { first: 8, last: 8 },
+        Range { first: 2, last: 4 },
+        Range { first: 6, last: 6 },
       ],
     }
 
@@ -59,7 +60,7 @@ test "wrong dates are refused" {
 
 // The dates that a rule falls on in the first 20 weeks of 1970.
 fn dates_of(calendar: Calendar) -> List<Int> {
-  calendar.runs(Dates { first: 0, last: 140 })
+  calendar.runs(Range { first: 0, last: 140 })
     .flat_map(run => List.filled_by(run.count, index => run.first + index * run.step))
 }
 

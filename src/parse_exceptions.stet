@@ -1,14 +1,14 @@
 // Reads a rule's `except` lines.
-import ./calendar { Dates }
 import ./lines { Block, Line }
+import ./range_set { Range }
 import ./schedule { RegionalException }
 
 // Returns the dates that are excepted everywhere, and the lines that name their regions.
 pub fn read_exceptions(
   block: Block,
   region_names: [Text],
-) -> (List<Dates>, List<RegionalException>) {
-  var everywhere = List<Dates>(), regional = List<RegionalLine>()
+) -> (List<Range>, List<RegionalException>) {
+  var everywhere = List<Range>(), regional = List<RegionalLine>()
   for line in block.body {
     if line.keyword() != "except" { continue }
     match line.words.find("in") {
@@ -38,10 +38,10 @@ fn RegionalLine.read(self, region_names: [Text]) -> RegionalException {
   RegionalException { dates, regions: @regions }
 }
 
-fn read_dates(line: Line, words: [Text]) -> List<Dates> {
+fn read_dates(line: Line, words: [Text]) -> List<Range> {
   if words.is_empty() { fail line.expected("`except DATE...`") }
 
-  var dates = List<Dates>(), at = 0
+  var dates = List<Range>(), at = 0
   while at < words.size {
     if words[at..] is [first, "to", last, ..] {
       dates.push(line.dates(first, last))

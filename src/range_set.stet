@@ -1,4 +1,4 @@
-// A set of dates or episodes, which is quick to search however many ranges it was made from.
+// Ranges of dates or episodes, and a set that's quick to search however many it was made from.
 
 // The numbers from `first` through `last`.
 pub data Range { first: Int, last: Int } where first <= last
@@ -64,7 +64,39 @@ pub fn RangeSet.look_up(self, number: Int) -> (Bool, Int) {
 pub fn RangeSet.near(self, first: Int, last: Int) -> [Range] {
   require first <= last
   claim every number in first..=last { is_in(result, number) == @has(number) }
+  claim are_apart(result) and every each in result { first <= each.last and each.first <= last }
 
   from = @ranges.partition_point(range => range.last < first)
   @ranges[from..@ranges.partition_point(range => range.first <= last)]
+}
+
+pub spec fn is_left_of(left: [Range], all: Range, taken: [Range]) -> Bool {
+  (every each in left { all.first <= each.first and each.last <= all.last })
+    and are_apart(left)
+    and every number in all.first..=all.last { is_in(left, number) != is_in(taken, number) }
+}
+
+// Returns what's left of `all`, in order. The ranges that are taken may overlap, and be in any
+// order.
+pub fn without(all: Range, taken: [Range]) -> List<Range> {
+  claim is_left_of(result, all, taken)
+
+  set = RangeSet(taken)
+  near = set.near(all.first, all.last)
+  var left = List<Range>(), first = all.first
+  for at, range in near {
+    invariant first == if at == 0 { all.first } else { near[at - 1].last + 1 }
+    invariant are_apart(left)
+    invariant every each in left {
+      all.first <= each.first and each.last <= all.last and each.last < first
+    }
+
+    invariant every number in all.first..first { is_in(left, number) != is_in(near, number) }
+
+    if first < range.first { left.push(Range { first, last: range.first - 1 }) }
+    first = range.last + 1
+  }
+
+  if first <= all.last { left.push(Range { first, last: all.last }) }
+  left
 }

@@ -1,9 +1,9 @@
 // What the command line asks to have listed.
-import ./calendar { Dates }
 import ./civil
+import ./range_set { Range }
 import ./schedule { Schedule }
 
-pub data Request { dates: Dates, region: Text? }
+pub data Request { dates: Range, region: Text? }
 
 pub data Refusal { message: Text }
 
@@ -17,12 +17,12 @@ pub fn read(list: Text?, through: Text?, region: Text?) -> Request? {
   }
 
   last = through else first
-  dates = Dates { first: read_date("--list", first), last: read_date("--through", last) }
-  if dates.last < dates.first {
+  (first_date, last_date) = (read_date("--list", first), read_date("--through", last))
+  if last_date < first_date {
     fail Refusal { message: "--through {last} is before --list {first}" }
   }
 
-  Request { dates, region }
+  Request { dates: Range { first: first_date, last: last_date }, region }
 }
 
 fn read_date(option: Str, word: Str) -> Int {

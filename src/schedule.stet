@@ -1,11 +1,12 @@
 // What a schedule file says.
-import ./calendar { Calendar, Dates, is_among }
+import ./calendar { Calendar }
 import ./civil { day }
 import ./clocks { ClockTable }
+import ./range_set { Range, is_in }
 import ./series { Span }
 
 pub data Schedule {
-  period: Dates,
+  period: Range,
   regions: Map<Text, Frozen<ClockTable>>,
   rules: Map<Text, WrittenRule>,
 }
@@ -18,7 +19,7 @@ pub data Rule {
   kind: Kind = :show,
   name: Text,
   calendar: Calendar,
-  blackouts: List<Dates> = [],  // dates that use up their episodes and air nothing
+  blackouts: List<Range> = [],  // dates that use up their episodes and air nothing
   start: Int,                   // minutes after midnight
   end: End,
   live_from: Text? = none,  // the region whose clock it follows, if not each feed's own
@@ -38,7 +39,7 @@ pub type End = after(Int) | at(Int)
 
 pub spec fn Rule.is_blacked_out(self, date: Int) -> Bool {
   opaque
-  is_among(@blackouts, date)
+  is_in(@blackouts, date)
 }
 
 spec fn Rule.airs_on(self, date: Int) -> Bool {
@@ -110,7 +111,7 @@ pub data WrittenRule {
 } where base.blackouts.is_empty()
 
 // An `except` line that names its regions.
-pub data RegionalException { dates: List<Dates>, regions: List<Text> }
+pub data RegionalException { dates: List<Range>, regions: List<Text> }
 
 pub spec fn RegionalException.is_for(self, region: Str) -> Bool {
   any name in @regions { name == region }
@@ -126,7 +127,7 @@ pub spec fn WrittenRule.exceptions_for(self, region: Str) -> [RegionalException]
 
 // Whether a line that names this region has this date.
 pub spec fn WrittenRule.is_excepted(self, region: Str, date: Int) -> Bool {
-  any line in @regional_exceptions { line.is_for(region) and is_among(line.dates, date) }
+  any line in @regional_exceptions { line.is_for(region) and is_in(line.dates, date) }
 }
 
 // Whether it's that rule with the region's exceptions applied, and no other change. They're
@@ -157,7 +158,7 @@ pub fn WrittenRule.for_region(self, region: Str) -> Rule {
 
   own = @regional_exceptions.filter(line => line.regions.any(name => name == region))
   dates = own.flat_map(line => line.dates)
-  prove every date: Int { is_among(dates, date) == @is_excepted(region, date) }
+  prove every date: Int { is_in(dates, date) == @is_excepted(region, date) }
 
   var rule = @base
   if rule.live_from is none {

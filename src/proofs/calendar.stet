@@ -23,7 +23,7 @@ proof fn single_runs_are_runs(runs: [Run], dates: [Int], first: Int) {
   }
 }
 
-proof fn one_more_month(days: [MonthDay], dates: Dates, month: Month, firsts: [Int]) {
+proof fn one_more_month(days: [MonthDay], dates: Range, month: Month, firsts: [Int]) {
   spec first = max(month.first, dates.first)
   spec last = min(month.last, dates.last)
 
@@ -47,7 +47,7 @@ proof fn months_are_adjacent(month: Month, next: Month) {
   claim next.first == month.last + 1
 }
 
-spec fn Pattern.dates(self, anchor: Int, dates: Dates) -> [Int] {
+spec fn Pattern.dates(self, anchor: Int, dates: Range) -> [Int] {
   match self {
     :weekly(weeks, weekdays) =>
       dates_where(dates.first, dates.last, date => is_weekly_date(weeks, weekdays, anchor, date))
@@ -56,9 +56,9 @@ spec fn Pattern.dates(self, anchor: Int, dates: Dates) -> [Int] {
 }
 
 // Whether `listed` is the rule's dates within these ranges.
-spec fn Calendar.has_dates(self, ranges: [Dates], listed: [Int]) -> Bool {
+spec fn Calendar.has_dates(self, ranges: [Range], listed: [Int]) -> Bool {
   is_rising(listed)
-    and (every date in listed { @falls_on(date) and is_among(ranges, date) })
+    and (every date in listed { @falls_on(date) and is_in(ranges, date) })
     and every range in ranges {
       every date in range.first..=range.last {
         if @falls_on(date) { listed.has(date) }
@@ -66,7 +66,7 @@ spec fn Calendar.has_dates(self, ranges: [Dates], listed: [Int]) -> Bool {
     }
 }
 
-proof fn one_more_range(calendar: Calendar, all: Dates, left: [Dates], at: Int, listed: [Int]) {
+proof fn one_more_range(calendar: Calendar, all: Range, left: [Range], at: Int, listed: [Int]) {
   require is_left_of(left, all, calendar.exceptions), 0 <= at < left.size
   require calendar.has_dates(left[..at], listed)
   require all.first == (calendar.from else all.first), all.last <= (calendar.through else all.last)
@@ -76,9 +76,9 @@ proof fn one_more_range(calendar: Calendar, all: Dates, left: [Dates], at: Int, 
 
 proof fn all_are_listed(
   calendar: Calendar,
-  window: Dates,
-  all: Dates,
-  left: [Dates],
+  window: Range,
+  all: Range,
+  left: [Range],
   listed: [Int],
 ) {
   require is_left_of(left, all, calendar.exceptions), calendar.has_dates(left, listed)
@@ -98,7 +98,7 @@ proof fn runs_are_joined(runs: [Run], more: [Run], listed: [Int], added: [Int]) 
   }
 }
 
-pub proof fn dates_are_numbered(calendar: Calendar, window: Dates) {
+pub proof fn dates_are_numbered(calendar: Calendar, window: Range) {
   claim calendar.numbers(calendar.dates(window))
 }
 

@@ -1,7 +1,7 @@
 // Why one run for each weekday has all of a weekly rule's dates, and numbers them in order.
 part of calendar
 
-spec fn in_first_cycle(dates: Dates, step: Int, date: Int) -> Int {
+spec fn in_first_cycle(dates: Range, step: Int, date: Int) -> Int {
   require step > 0
 
   dates.first + (date - dates.first).floor_mod(step)
@@ -12,7 +12,7 @@ proof fn weekday_recurs(
   weekday: Weekday,
   anchor: Int,
   monday: Int,
-  dates: Dates,
+  dates: Range,
   date: Int,
 ) {
   require monday == 7 * week_of(anchor) - 3
@@ -40,7 +40,7 @@ proof fn weeks_recur(
   weekdays: [Weekday],
   anchor: Int,
   monday: Int,
-  dates: Dates,
+  dates: Range,
   firsts: [Int],
   date: Int,
 ) {
@@ -69,7 +69,7 @@ proof fn weeks_recur(
 }
 
 // `listed` is the dates within `dates` that are a whole number of steps after one of `firsts`.
-spec data Cycles { firsts: List<Int>, step: Int, dates: Dates, listed: List<Int> }
+spec data Cycles { firsts: List<Int>, step: Int, dates: Range, listed: List<Int> }
 
 spec fn Cycles.is_valid(self) -> Bool {
   @step > 0
