@@ -68,7 +68,7 @@ spec fn have_same_episodes(a: Entry, b: Entry) -> Bool {
 }
 
 spec fn has_unmissed(entry: Entry, slot: Slot) -> Bool {
-  slot.is_among(entry.placement.airings) and slot.length > 0
+  slot.is_among(entry.placement.airings) and not slot.is_missed()
 }
 
 // An exception for other regions never changes a region's feed, which is all that its findings and

@@ -8,7 +8,7 @@ import ./range_set { Range, RangeSet }
 import ./schedule { Rule }
 import ./series { Series, Span }
 
-// `count` airings that start `step` minutes apart. The length is 0 if they're missed.
+// `count` airings that start `step` minutes apart.
 pub data Airings {
   start: Int,
   step: Int,
@@ -24,6 +24,9 @@ pub spec fn Airings.start_at(self, index: Int) -> Int { @start + index * @step }
 pub spec fn Airings.episode_at(self, index: Int) -> Int { @episode + index * @episode_step }
 
 pub fn Airings.last_episode(self) -> Int { @episode + (@count - 1) * @episode_step }
+
+// A missed airing is kept as one of no minutes, so that it holds its episode.
+pub fn Airings.are_missed(self) -> Bool { @length == 0 }
 
 // The `count` airings that follow the first `before`.
 pub fn Airings.part(self, before: Int, count: Int) -> Airings {
@@ -335,6 +338,6 @@ pub fn Airings.within(self, period: Span) -> Series? {
 
   from = max(@start, period.from)
   until = min(@start + (@count - 1) * @step + @length, period.until)
-  if @length == 0 or from >= until { return none }
+  if @are_missed() or from >= until { return none }
   Series { from, until, start: @start, step: @step, length: @length }
 }

@@ -12,7 +12,7 @@ import ./slots { Slot }
 
 pub spec fn is_in_period(feed: Feed, booking: Booking) -> Bool {
   booking.is_of(feed.shows)
-    and booking.slot.length > 0
+    and not booking.slot.is_missed()
     and booking.slot.from < feed.period.until
     and booking.slot.until() > feed.period.from
 }
@@ -34,12 +34,12 @@ pub fn among(feed: Feed, bookings: [Booking]) -> Set<Booking> {
   }
 
   // Missed premieres can't be lost, and would slow the search among very long ones.
-  not_missed = premieres.values().filter(premiere => premiere.slot.length > 0)
+  not_missed = premieres.values().filter(premiere => not premiere.slot.is_missed())
   lost = losses.lost_among(feed.shows, not_missed, feed.shows)
   prove every each in repeats {
     is_early(feed, feed.shows[each.entry], each.slot.episode, each.slot.from)
       == if premieres.get(each) is some(premiere) {
-        premiere.slot.length == 0 or lost.has(premiere)
+        premiere.slot.is_missed() or lost.has(premiere)
       } else {
         true
       }
@@ -48,7 +48,7 @@ pub fn among(feed: Feed, bookings: [Booking]) -> Set<Booking> {
   }
 
   Set.of(repeats.filter(repeat => if premieres.get(repeat) is some(premiere) {
-    premiere.slot.length == 0 or lost.has(premiere)
+    premiere.slot.is_missed() or lost.has(premiere)
   } else {
     true
   }))

@@ -122,7 +122,7 @@ fn is_absent_from(stretches: [Stretch], booking: Booking) -> Bool {
     if stretch.air.has_show(booking.entry) { return false }
   }
 
-  booking.slot.length > 0
+  not booking.slot.is_missed()
 }
 
 fn first_show_at(stretches: [Stretch], minute: Int) -> Int {

@@ -218,7 +218,11 @@ fn repeat_finding(feed: Feed, show: Entry, rivals: Rivals) -> Finding? {
       and unaired_premieres.first_unaired(show, entry, rivals) is some(unaired)
       and comes_before(unaired, first_ahead) {
     when = civil.instant_text(unaired.premiere, feed.clock.offset_at(unaired.premiere))
-    fate = if unaired.lost_to is some(winner) { "lost to {winner}" } else { "missed" }
+    fate = match unaired.fate {
+      :missed => "missed"
+      :lost_to(winner) => "lost to {winner}"
+    }
+
     detail = "{show.rule.name} airs episode {unaired.episode}, which {name} {fate} on {when}"
     return Finding { instant: unaired.instant, kind: :repeat, detail }
   }

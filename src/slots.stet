@@ -6,7 +6,7 @@ import ./range_set { RangeSet }
 import ./series { Series, Span }
 
 // The airing of one episode.
-pub data Slot { episode: Int, from: Int, length: Int }
+pub data Slot { episode: Int, from: Int, length: Int } where length >= 0
 
 pub spec fn Slot.until(self) -> Int { @from + @length }
 
@@ -17,6 +17,12 @@ pub fn Slot.end(self) -> Int {
 }
 
 pub spec fn Slot.has(self, minute: Int) -> Bool { @from <= minute < @until() }
+
+pub fn Slot.is_missed(self) -> Bool {
+  claim result == (@until() == @from)
+
+  @length == 0
+}
 
 pub spec fn Slot.is_at(self, all: Airings, index: Int) -> Bool {
   0 <= index < all.count
@@ -179,7 +185,9 @@ pub fn all_covered(slots: [Slot], lineup: Lineup) -> List<Slot> {
   span = span_of(slots) else return []
   near = lineup.near(span)
   if near.series.is_empty() { return [] }
-  if gaps.first_silent_minute(near, span) is none { return slots.filter(slot => slot.length > 0) }
+  if gaps.first_silent_minute(near, span) is none {
+    return slots.filter(slot => not slot.is_missed())
+  }
 
   // That settles a slot that's alone, and very long ones that halving would leave as slow.
   if have_a_free_minute_in_common(slots, near) { return [] }
@@ -198,17 +206,17 @@ fn have_a_free_minute_in_common(slots: [Slot], lineup: Lineup) -> Bool {
   gaps.first_silent_minute(lineup, Span { from, until }) is not none
 }
 
-// Returns the first episode whose airing has no minutes.
+// Returns the first episode whose airing is missed.
 pub fn first_missed(groups: [Airings]) -> Slot? {
-  claim if result is some(slot) { slot.is_among(groups) and slot.length == 0 }
+  claim if result is some(slot) { slot.is_among(groups) and slot.is_missed() }
   claim every slot: Slot {
-    if slot.is_among(groups) and slot.length == 0 {
+    if slot.is_among(groups) and slot.is_missed() {
       result is some(first) and first.episode <= slot.episode
     }
   }
 
-  all = try groups.filter(each => each.length == 0).min_by(each => each.episode)
-  Slot { episode: all.episode, from: all.start, length: 0 }
+  all = try groups.filter(each => each.are_missed()).min_by(each => each.episode)
+  Slot { episode: all.episode, from: all.start, length: all.length }
 }
 
 // Returns the first episode whose whole airing the lineup covers.
@@ -256,7 +264,7 @@ fn first_in_group(all: Airings, lineup: Lineup) -> Slot? {
     }
   }
 
-  if all.length == 0 { return none }
+  if all.are_missed() { return none }
   opening = Slot { episode: all.episode, from: all.start, length: all.length }
   free = gaps.first_silent_minute(lineup, Span { from: all.start, until: all.start + all.length })
     else return opening

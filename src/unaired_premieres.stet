@@ -8,9 +8,10 @@ import ./repeats { checked_parts, has_checked_airing, has_unaired_premiere, is_a
 import ./rivals { Rivals, is_displaced, is_lost_slot, is_unaired, is_unaired_slot }
 import ./slots { Slot }
 
-// `instant` is when the repeat starts, and `premiere` is when its premiere would have. `lost_to` is
-// none if that was missed.
-pub data UnairedPremiere { episode: Int, instant: Int, premiere: Int, lost_to: Text? }
+// `instant` is when the repeat starts, and `premiere` is when its premiere would have.
+pub data UnairedPremiere { episode: Int, instant: Int, premiere: Int, fate: Fate }
+
+pub type Fate = missed | lost_to(Text)
 
 spec fn is_missed(entry: Entry, episode: Int) -> Bool {
   opaque
@@ -32,10 +33,10 @@ pub fn first_unaired(repeat: Entry, premiere: Entry, rivals: Rivals) -> UnairedP
       and starts(premiere, found.episode, found.premiere)
   }
 
-  claim if result is some(found) and found.lost_to is none { is_missed(premiere, found.episode) }
+  claim if result is some(found) and found.fate is :missed { is_missed(premiere, found.episode) }
 
   // The show that's named is on in the lost airing's first minute, and nothing outranks it then.
-  claim if result is some(found) and found.lost_to is some(name) {
+  claim if result is some(found) and found.fate is :lost_to(name) {
     any show in rivals.shows {
       show.rule.name == name
         and show.rule.is_on(show.clock, found.premiere)
@@ -81,11 +82,14 @@ pub fn first_unaired(repeat: Entry, premiere: Entry, rivals: Rivals) -> UnairedP
   ) else panic("a repeat airs every episode from a group's first to its last")
 
   prove has_checked_airing(repeat, slot.episode, instant)
-  missed = UnairedPremiere { episode: slot.episode, instant, premiere: slot.from, lost_to: none }
-  if slot.length == 0 { return missed }
+  fate: Fate = if slot.is_missed() {
+    :missed
+  } else {
+    winner = rivals.highest_at(slot.from) else panic("a rival is on all through a lost airing")
+    :lost_to(winner.name)
+  }
 
-  winner = rivals.highest_at(slot.from) else panic("a rival is on all through a lost airing")
-  UnairedPremiere { ..missed, lost_to: winner.name }
+  UnairedPremiere { episode: slot.episode, instant, premiere: slot.from, fate }
 }
 
 // The premiere's airings of the episodes that the repeat airs in the period.
@@ -130,7 +134,7 @@ fn first_unaired_slot(entry: Entry, groups: [Airings], rivals: Rivals) -> Slot? 
     }
   }
 
-  lost = first_lost_slot(entry, groups.filter(each => each.length > 0), rivals)
+  lost = first_lost_slot(entry, groups.filter(each => not each.are_missed()), rivals)
   missed = slots.first_missed(groups) else return lost
   if lost is some(slot) and slot.episode < missed.episode { slot } else { missed }
 }

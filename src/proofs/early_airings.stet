@@ -18,7 +18,9 @@ spec fn has_no_premiere(shows: [Entry], repeat: Booking) -> Bool {
 
 proof fn slot_is_checked(entry: Entry, slot: Slot) {
   require entry.rule.calendar.from is not none, slot.is_among(entry.placement.airings)
-  claim if slot.length > 0 and slot.from < entry.period.until and slot.until() > entry.period.from {
+  claim if not slot.is_missed()
+      and slot.from < entry.period.until
+      and slot.until() > entry.period.from {
     is_checked(entry, slot.episode, slot.from)
   }
 
@@ -77,7 +79,7 @@ proof fn early_by_premiere(feed: Feed, repeat: Booking, found: Booking?) {
 
   claim is_early(feed, show, repeat.slot.episode, repeat.slot.from)
     == if found is some(premiere) {
-      premiere.slot.length == 0 or losses.is_lost_to(feed.shows, feed.shows, premiere)
+      premiere.slot.is_missed() or losses.is_lost_to(feed.shows, feed.shows, premiere)
     } else {
       true
     }

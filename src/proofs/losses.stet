@@ -23,7 +23,7 @@ pub spec fn are_lost_of(
 
 spec fn is_lost_until(shows: [Entry], booking: Booking, horizon: Int) -> Bool {
   0 <= booking.entry < shows.size
-    and booking.slot.length > 0
+    and not booking.slot.is_missed()
     and every minute in booking.slot.from..min(booking.slot.until(), horizon) {
       is_displaced(shows, shows[booking.entry].rule, minute)
     }
@@ -31,7 +31,7 @@ spec fn is_lost_until(shows: [Entry], booking: Booking, horizon: Int) -> Bool {
 
 spec fn is_absent(stretches: [Stretch], booking: Booking) -> Bool {
   opaque
-  booking.slot.length > 0 and every each in stretches {
+  not booking.slot.is_missed() and every each in stretches {
     if each.from < booking.slot.until() and each.until > booking.slot.from {
       not each.air.names(booking.entry)
     }
@@ -55,7 +55,7 @@ proof fn absent_is_displaced(feed: Feed, stretches: [Stretch], booking: Booking)
   }
 
   prove every each in stretches {
-    if booking.slot.length > 0
+    if not booking.slot.is_missed()
         and each.from < booking.slot.until()
         and each.until > booking.slot.from {
       each.air.names(booking.entry)
