@@ -23,6 +23,8 @@ pub spec fn Airings.start_at(self, index: Int) -> Int { @start + index * @step }
 
 pub spec fn Airings.episode_at(self, index: Int) -> Int { @episode + index * @episode_step }
 
+pub fn Airings.last_start(self) -> Int { @start + (@count - 1) * @step }
+
 pub fn Airings.last_episode(self) -> Int { @episode + (@count - 1) * @episode_step }
 
 // A missed airing is kept as one of no minutes, so that it holds its episode.
@@ -337,7 +339,7 @@ pub fn Airings.within(self, period: Span) -> Series? {
   }
 
   from = max(@start, period.from)
-  until = min(@start + (@count - 1) * @step + @length, period.until)
+  until = min(@last_start() + @length, period.until)
   if @are_missed() or from >= until { return none }
   Series { from, until, start: @start, step: @step, length: @length }
 }

@@ -1,7 +1,7 @@
 // Airtime that nothing covers.
 import ./lineup { Lineup }
 import ./modular
-import ./series { Series, Span, is_by }
+import ./series { Series, Span, intersection, is_by }
 
 // Returns the first minute of `period` that no series covers.
 //
@@ -77,6 +77,18 @@ pub fn first_gap(lineup: Lineup, period: Span) -> Span? {
   from = try first_silent_minute(lineup, period)
   afterward = Series { from, until: period.until, start: from, step: 1, length: 1 }
   Span { from, until: lineup.first_overlap(Lineup([afterward])) else period.until }
+}
+
+// Whether a minute that's in all of the spans is one that no series covers.
+pub fn share_a_silent_minute(lineup: Lineup, spans: [Span]) -> Bool {
+  claim if result {
+    any minute: Int {
+      not lineup.covers(minute) and every each in spans { each.has(minute) }
+    }
+  }
+
+  common = intersection(spans) else return false
+  first_silent_minute(lineup, common) is not none
 }
 
 spec fn is_part_of(part: Series, lineup: Lineup) -> Bool {

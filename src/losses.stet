@@ -6,6 +6,7 @@ import ./civil { day }
 import ./feed { Entry, Feed, slot_is_as_written }
 import ./playout { Booking }
 import ./rivals { Rivals, is_displaced, is_lost_slot }
+import ./series { extent }
 import ./slots { Slot }
 
 // `lost_to` is the position of the show that goes out as the airing would have started.
@@ -97,7 +98,12 @@ fn starting_in(feed: Feed) -> List<Booking> {
     }
 
     own = show.placement.airings.flat_map(all => slots.starting_in(all, feed.period))
-    bookings.append(own.map(slot => Booking { entry, slot }))
+    more = own.map(slot => Booking { entry, slot })
+    prove every booking: Booking {
+      more.has(booking) == (booking.entry == entry and own.has(booking.slot))
+    }
+
+    bookings.append(more)
   }
 
   bookings
@@ -181,7 +187,7 @@ pub fn lost_among(shows: [Entry], bookings: [Booking], others: [Entry]) -> Set<B
   proved require every each in bookings { is_scheduled(shows, each) }
   claim are_lost_of(result, bookings, shows, others)
 
-  rivals = Rivals(others, slots.span_of(bookings.map(booking => booking.slot)))
+  rivals = Rivals(others, extent(bookings.map(booking => booking.slot.span())))
   var lost = Set<Booking>()
   by_entry = bookings.group_by(booking => booking.entry)
   for entry, own in by_entry {
@@ -204,7 +210,7 @@ fn lost_of_one(shows: [Entry], entry: Int, own: [Booking], rivals: Rivals) -> Li
 
   own_slots = own.map(booking => booking.slot)
   prove every slot: Slot { own_slots.has(slot) == own.has(Booking { entry, slot }) }
-  whole = shows[entry].over(slots.span_of(own_slots) else return [])
+  whole = shows[entry].over(extent(own_slots.map(slot => slot.span())) else return [])
   displacing = rivals.against(whole)
   prove every slot in own_slots {
     slot.is_covered(displacing) == is_lost_slot(rivals.shows, shows[entry], slot)

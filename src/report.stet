@@ -11,6 +11,7 @@ import ./leads { RepeatAhead }
 import ./repeats { is_early }
 import ./rivals { Rivals }
 import ./schedule { Schedule }
+import ./series { extent }
 import ./slots
 import ./unaired_premieres { UnairedPremiere }
 
@@ -183,7 +184,8 @@ fn repeat_findings(feed: Feed) -> List<Finding> {
 
   claim every show in feed.shows { has_early_repeat(result, feed, show) }
 
-  rivals = Rivals(feed.shows, slots.extent(feed.shows.flat_map(show => repeated_by(feed, show))))
+  premieres = feed.shows.flat_map(show => repeated_by(feed, show))
+  rivals = Rivals(feed.shows, extent(premieres.map(each => slots.whole_span(each))))
   feed.shows.filter_map(show => repeat_finding(feed, show, rivals))
 }
 

@@ -7,6 +7,35 @@ pub data Span { from: Int, until: Int }
 
 pub fn Span.has(self, minute: Int) -> Bool { @from <= minute < @until }
 
+// From the first start to the last end, or none if there are no spans.
+pub fn extent(spans: [Span]) -> Span? {
+  claim (result is none) == spans.is_empty()
+  claim every each in spans {
+    result is some(whole) and whole.from <= each.from and each.until <= whole.until
+  }
+
+  var whole = try spans.first()
+  for each in spans {
+    whole = Span { from: min(whole.from, each.from), until: max(whole.until, each.until) }
+  }
+
+  whole
+}
+
+// The minutes that are in all of the spans, or none if there are no spans.
+pub fn intersection(spans: [Span]) -> Span? {
+  claim every each in spans {
+    result is some(common) and each.from <= common.from and common.until <= each.until
+  }
+
+  var common = try spans.first()
+  for each in spans {
+    common = Span { from: max(common.from, each.from), until: min(common.until, each.until) }
+  }
+
+  common
+}
+
 // Airings of `length` minutes that start every `step` minutes, one of them at `start`. Only the
 // minutes from `from` up to `until` count, so the first and last airings may be cut short.
 pub data Series { from: Int, until: Int, start: Int, step: Int, length: Int }

@@ -1,9 +1,9 @@
-// Single airings among groups of them, and the first one that a lineup wholly covers.
+// Single airings among groups of them, and those that a lineup wholly covers.
 import ./airings { Airings }
 import ./gaps
 import ./lineup { Lineup }
 import ./range_set { RangeSet }
-import ./series { Series, Span }
+import ./series { Series, Span, extent }
 
 // The airing of one episode.
 pub data Slot { episode: Int, from: Int, length: Int } where length >= 0
@@ -15,6 +15,8 @@ pub fn Slot.end(self) -> Int {
 
   @from + @length
 }
+
+pub fn Slot.span(self) -> Span { Span { from: @from, until: @end() } }
 
 pub spec fn Slot.has(self, minute: Int) -> Bool { @from <= minute < @until() }
 
@@ -52,19 +54,22 @@ pub spec fn Slot.is_covered(self, lineup: Lineup) -> Bool {
   @from < @until() and every minute in @from..@until() { lineup.covers(minute) }
 }
 
-// From the first start to the last end, or none if there are no airings.
-pub fn extent(groups: [Airings]) -> Span? {
-  claim (result is none) == groups.is_empty()
+// From the group's first start to its last end.
+pub fn whole_span(all: Airings) -> Span {
   claim every slot: Slot {
-    if slot.is_among(groups) {
-      result is some(span) and span.from <= slot.from and slot.until() <= span.until
-    }
+    if slot.is_in(all) { result.from <= slot.from and slot.until() <= result.until }
   }
 
-  Span {
-    from: try groups.map(each => each.start).min(),
-    until: try groups.map(each => each.start + (each.count - 1) * each.step + each.length).max(),
+  Span { from: all.start, until: all.last_start() + all.length }
+}
+
+// The minutes in which all of the group's airings are on, if there are any.
+fn common_span(all: Airings) -> Span {
+  claim every slot: Slot {
+    if slot.is_in(all) { slot.from <= result.from and result.until <= slot.until() }
   }
+
+  Span { from: all.last_start(), until: all.start + all.length }
 }
 
 // The airings of the episodes from `first` through `last`.
@@ -163,26 +168,15 @@ pub fn starting_in(all: Airings, span: Span) -> List<Slot> {
   in_range(all, count_before(all, span.from), count_before(all, span.until))
 }
 
-// From the first start to the last end, or none if there are no slots.
-pub fn span_of(slots: [Slot]) -> Span? {
-  claim (result is none) == slots.is_empty()
-  claim every slot in slots {
-    result is some(span) and span.from <= slot.from and slot.until() <= span.until
-  }
-
-  Span {
-    from: try slots.map(slot => slot.from).min(),
-    until: try slots.map(slot => slot.end()).max(),
-  }
-}
-
-// Returns each slot that the lineup wholly covers. It halves them, as `first_covered` does.
+// Returns each slot that the lineup wholly covers, for a listing, which has its airings one by one.
+// It halves them as `first_covered` does, but takes a whole half at once if all of it is covered.
 pub fn all_covered(slots: [Slot], lineup: Lineup) -> List<Slot> {
   claim every slot: Slot {
     result.has(slot) == (slots.has(slot) and slot.is_covered(lineup))
   }
 
-  span = span_of(slots) else return []
+  spans = slots.map(slot => slot.span())
+  span = extent(spans) else return []
   near = lineup.near(span)
   if near.series.is_empty() { return [] }
   if gaps.first_silent_minute(near, span) is none {
@@ -190,20 +184,10 @@ pub fn all_covered(slots: [Slot], lineup: Lineup) -> List<Slot> {
   }
 
   // That settles a slot that's alone, and very long ones that halving would leave as slow.
-  if have_a_free_minute_in_common(slots, near) { return [] }
+  if gaps.share_a_silent_minute(near, spans) { return [] }
 
   middle = slots.size / 2
   all_covered(slots[..middle], near) + all_covered(slots[middle..], near)
-}
-
-fn have_a_free_minute_in_common(slots: [Slot], lineup: Lineup) -> Bool {
-  claim every slot in slots {
-    if result { not slot.is_covered(lineup) }
-  }
-
-  from = slots.map(slot => slot.from).max() else return false
-  until = slots.map(slot => slot.end()).min() else return false
-  gaps.first_silent_minute(lineup, Span { from, until }) is not none
 }
 
 // Returns the first episode whose airing is missed.
@@ -219,7 +203,8 @@ pub fn first_missed(groups: [Airings]) -> Slot? {
   Slot { episode: all.episode, from: all.start, length: all.length }
 }
 
-// Returns the first episode whose whole airing the lineup covers.
+// Returns the first episode whose whole airing the lineup covers, for the report. Its groups can
+// have millions of airings, so listing them for `all_covered` would be far slower.
 //
 // It halves the groups, so that each is only compared with the series that are near it.
 pub fn first_covered(groups: [Airings], lineup: Lineup) -> Slot? {
@@ -230,9 +215,11 @@ pub fn first_covered(groups: [Airings], lineup: Lineup) -> Slot? {
     }
   }
 
-  near = lineup.near(try extent(groups))
+  near = lineup.near(try extent(groups.map(each => whole_span(each))))
+  if near.series.is_empty() { return none }
 
-  if near.series.is_empty() or share_a_free_minute(groups, near) { return none }
+  // Very long airings overlap each other, so halving would leave the same series near each half.
+  if gaps.share_a_silent_minute(near, groups.map(each => common_span(each))) { return none }
   if groups is [only] { return first_in_group(only, near) }
 
   middle = groups.size / 2
@@ -242,18 +229,6 @@ pub fn first_covered(groups: [Airings], lineup: Lineup) -> Slot? {
   sooner = groups[middle..].filter(each => each.episode < found.episode)
   other = first_covered(sooner, near) else return found
   if other.episode < found.episode { other } else { found }
-}
-
-// Very long airings overlap each other, and halving them would leave the same series near each
-// half.
-fn share_a_free_minute(groups: [Airings], lineup: Lineup) -> Bool {
-  claim every slot: Slot {
-    if result and slot.is_among(groups) { not slot.is_covered(lineup) }
-  }
-
-  from = groups.map(each => each.start + (each.count - 1) * each.step).max() else return false
-  until = groups.map(each => each.start + each.length).min() else return false
-  gaps.first_silent_minute(lineup, Span { from, until }) is not none
 }
 
 fn first_in_group(all: Airings, lineup: Lineup) -> Slot? {

@@ -6,6 +6,7 @@ import ./feed { Entry, is_date_of, slot_is_as_written }
 import ./range_set { Range, RangeSet }
 import ./repeats { checked_parts, has_checked_airing, has_unaired_premiere, is_ahead, is_checked }
 import ./rivals { Rivals, is_displaced, is_lost_slot, is_unaired, is_unaired_slot }
+import ./series { extent }
 import ./slots { Slot }
 
 // `instant` is when the repeat starts, and `premiere` is when its premiere would have.
@@ -152,7 +153,7 @@ fn first_lost_slot(entry: Entry, groups: [Airings], rivals: Rivals) -> Slot? {
     }
   }
 
-  whole = entry.over(try slots.extent(groups))
+  whole = entry.over(try extent(groups.map(each => slots.whole_span(each))))
   displacing = rivals.against(whole)
   prove every slot: Slot {
     if slot.is_among(groups) {
