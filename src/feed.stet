@@ -34,6 +34,10 @@ pub spec fn is_date_of(entry: Entry, episode: Int, date: Int) -> Bool {
   entry.rule.calendar.falls_on(date) and entry.rule.calendar.episode_on(date) == episode
 }
 
+pub spec fn is_on_all_through(entry: Entry, slot: Slot) -> Bool {
+  every minute in slot.from..slot.until() { entry.rule.is_on(entry.clock, minute) }
+}
+
 pub spec fn is_placed(
   rule: Rule,
   clock: ClockTable,

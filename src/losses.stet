@@ -3,7 +3,7 @@ part proofs/losses
 
 import ./airtime { Stretch }
 import ./civil { day }
-import ./feed { Entry, Feed, slot_is_as_written }
+import ./feed { Entry, Feed, is_on_all_through, slot_is_as_written }
 import ./playout { Booking }
 import ./rivals { Rivals, is_displaced, is_lost_slot }
 import ./series { extent }
@@ -210,11 +210,6 @@ fn lost_of_one(shows: [Entry], entry: Int, own: [Booking], rivals: Rivals) -> Li
 
   own_slots = own.map(booking => booking.slot)
   prove every slot: Slot { own_slots.has(slot) == own.has(Booking { entry, slot }) }
-  whole = shows[entry].over(extent(own_slots.map(slot => slot.span())) else return [])
-  displacing = rivals.against(whole)
-  prove every slot in own_slots {
-    slot.is_covered(displacing) == is_lost_slot(rivals.shows, shows[entry], slot)
-  }
-
+  displacing = rivals.against(shows[entry], own_slots.map(slot => slot.span())) else return []
   slots.all_covered(own_slots, displacing).map(slot => Booking { entry, slot })
 }

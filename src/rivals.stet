@@ -1,8 +1,8 @@
 // The shows that can take another's airtime.
-import ./feed { Entry }
+import ./feed { Entry, is_on_all_through }
 import ./lineup { Lineup }
 import ./schedule { Rule }
-import ./series { Series, Span }
+import ./series { Series, Span, extent }
 import ./slots { Slot }
 
 pub spec fn outranks(rival: Rule, rule: Rule) -> Bool {
@@ -66,18 +66,31 @@ pub fn is_above(rival: Rule, rule: Rule) -> Bool {
   }
 }
 
-// What takes the place of this entry, in the minutes that it would be on.
-pub fn Rivals.against(self, entry: Entry) -> Lineup {
-  require @span is some(span)
-    and span.from <= entry.period.from
-    and entry.period.until <= span.until
-  claim every minute: Int {
-    if entry.is_on(minute) {
-      result.covers(minute) == is_displaced(@shows, entry.rule, minute)
+// What takes the entry's place in these spans, or none if there are no spans.
+pub fn Rivals.against(self, entry: Entry, spans: [Span]) -> Lineup? {
+  require spans.all(
+    each => @span is some(span) and span.from <= each.from and each.until <= span.until
+  )
+  claim (result is none) == spans.is_empty()
+  claim every each in spans {
+    every minute in each.from..each.until {
+      if result is some(lineup) and entry.rule.is_on(entry.clock, minute) {
+        lineup.covers(minute) == is_displaced(@shows, entry.rule, minute)
+      }
     }
   }
 
-  Lineup(@entries.flat_map(rival => series_against(rival, entry)))
+  // So an airing that's within one of the spans is lost exactly when the result covers it.
+  claim every each in spans {
+    every slot: Slot {
+      if each.from <= slot.from and slot.until() <= each.until and is_on_all_through(entry, slot) {
+        result is some(lineup) and slot.is_covered(lineup) == is_lost_slot(@shows, entry, slot)
+      }
+    }
+  }
+
+  placed = entry.over(try extent(spans))
+  Lineup(@entries.flat_map(rival => series_against(rival, placed)))
 }
 
 // Most shows never meet the entry, and are left out so that its search stays short.

@@ -6,7 +6,6 @@ import ./feed { Entry, is_date_of, slot_is_as_written }
 import ./range_set { Range, RangeSet }
 import ./repeats { checked_parts, has_checked_airing, has_unaired_premiere, is_ahead, is_checked }
 import ./rivals { Rivals, is_displaced, is_lost_slot, is_unaired, is_unaired_slot }
-import ./series { extent }
 import ./slots { Slot }
 
 // `instant` is when the repeat starts, and `premiere` is when its premiere would have.
@@ -153,8 +152,7 @@ fn first_lost_slot(entry: Entry, groups: [Airings], rivals: Rivals) -> Slot? {
     }
   }
 
-  whole = entry.over(try extent(groups.map(each => slots.whole_span(each))))
-  displacing = rivals.against(whole)
+  displacing = try rivals.against(entry, groups.map(each => slots.whole_span(each)))
   prove every slot: Slot {
     if slot.is_among(groups) {
       slot.is_covered(displacing) == is_lost_slot(rivals.shows, entry, slot)

@@ -1,10 +1,6 @@
 // Why an airing that's in no stretch is lost for as long as the period lasts.
 part of losses
 
-spec fn is_on_all_through(show: Entry, slot: Slot) -> Bool {
-  every minute in slot.from..slot.until() { show.rule.is_on(show.clock, minute) }
-}
-
 // Whether it's an airing of one of the shows, or a part of one. It may be lost.
 pub spec fn is_scheduled(shows: [Entry], booking: Booking) -> Bool {
   0 <= booking.entry < shows.size and is_on_all_through(shows[booking.entry], booking.slot)
