@@ -30,13 +30,30 @@ pub fn Airings.last_episode(self) -> Int { @episode + (@count - 1) * @episode_st
 // A missed airing is kept as one of no minutes, so that it holds its episode.
 pub fn Airings.are_missed(self) -> Bool { @length == 0 }
 
-// The `count` airings that follow the first `before`.
-pub fn Airings.part(self, before: Int, count: Int) -> Airings {
+// How many of the airings start before this minute.
+pub fn Airings.count_before(self, minute: Int) -> Int {
+  claim 0 <= result <= @count
+  claim every index in 0..@count { (index < result) == (@start_at(index) < minute) }
+
+  (minute - @start).ceil_div(@step).clamp(0, @count)
+}
+
+// How many of the airings are of episodes before this one.
+pub fn Airings.count_before_episode(self, episode: Int) -> Int {
+  claim 0 <= result <= @count
+  claim every index in 0..@count { (index < result) == (@episode_at(index) < episode) }
+
+  (episode - @episode).ceil_div(@episode_step).clamp(0, @count)
+}
+
+// The airings from index `first` up to `until`, if there are any.
+pub fn Airings.part(self, first: Int, until: Int) -> Airings? {
+  if until <= first { return none }
   Airings {
     ..self,
-    start: @start + before * @step,
-    count,
-    episode: @episode + before * @episode_step,
+    start: @start + first * @step,
+    count: until - first,
+    episode: @episode + first * @episode_step,
   }
 }
 

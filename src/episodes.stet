@@ -97,6 +97,6 @@ pub fn first_episode_after(all: Airings, episode: Int) -> Int? {
     if later > episode and holds(all, later) { is_by(result, later) }
   }
 
-  before = max((episode + 1 - all.episode).ceil_div(all.episode_step), 0)
+  before = all.count_before_episode(episode + 1)
   if before < all.count { all.episode + before * all.episode_step } else { none }
 }

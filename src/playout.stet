@@ -105,8 +105,8 @@ fn bookings_for(entry: Int, all: Airings, period: Span) -> List<Booking> {
   claim every each in result { each.entry == entry and each.slot.is_in(all) }
   claim has_group(result, entry, all, period)
 
-  first = max(slots.count_before(all, period.from) - 2, 0)
-  until = slots.count_before(all, period.until)
+  first = max(all.count_before(period.from) - 2, 0)
+  until = all.count_before(period.until)
   near = slots.in_range(all, first, until)
   kept =
     near.filter_map(slot => if slot.end() > period.from { Booking { entry, slot } } else { none })

@@ -103,14 +103,8 @@ fn checked_part(all: Airings, period: Span) -> Airings? {
 
   if all.is_blacked_out { return none }
   earliest_start = period.from - max(all.length - 1, 0)
-  before = max((earliest_start - all.start).ceil_div(all.step), 0)
-  count = min((period.until - all.start).ceil_div(all.step), all.count) - before
-  prove every index in 0..all.count {
-    (earliest_start <= all.start_at(index) < period.until) == (before <= index < before + count)
-  }
-
-  if count <= 0 { return none }
-  part = all.part(before, count)
+  before = all.count_before(earliest_start)
+  part = try all.part(before, all.count_before(period.until))
   prove every episode: Int {
     holds(part, episode) == is_checked_in(all, episode, period)
       and starts_at(part, episode) == starts_at(all, episode)

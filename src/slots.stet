@@ -95,8 +95,13 @@ fn parts_of(all: Airings, episodes: RangeSet) -> List<Airings> {
     slot.is_among(result) == (slot.is_in(all) and episodes.has(slot.episode))
   }
 
-  episodes.near(all.episode, all.last_episode())
-    .filter_map(range => part_between(all, range.first, range.last))
+  near = episodes.near(all.episode, all.last_episode())
+  parts = near.filter_map(range => part_between(all, range.first, range.last))
+  prove every slot: Slot {
+    slot.is_among(parts) == (slot.is_in(all) and range_set.is_in(near, slot.episode))
+  }
+
+  parts
 }
 
 fn part_between(all: Airings, first: Int, last: Int) -> Airings? {
@@ -105,18 +110,14 @@ fn part_between(all: Airings, first: Int, last: Int) -> Airings? {
       == (slot.is_in(all) and first <= slot.episode <= last)
   }
 
-  before = max((first - all.episode).ceil_div(all.episode_step), 0)
-  count = min((last + 1 - all.episode).ceil_div(all.episode_step), all.count) - before
-  prove every index in 0..all.count {
-    (first <= all.episode_at(index) <= last) == (before <= index < before + count)
-  }
-
-  if count <= 0 { return none }
-  part = all.part(before, count)
+  (before, until) = (all.count_before_episode(first), all.count_before_episode(last + 1))
+  part = try all.part(before, until)
   prove every slot: Slot {
     slot.is_in(part) == (slot.is_in(all) and first <= slot.episode <= last)
   } by {
-    prove every index in 0..count { slot.is_at(part, index) == slot.is_at(all, before + index) }
+    prove every index in 0..part.count {
+      slot.is_at(part, index) == slot.is_at(all, before + index)
+    }
   }
 
   part
@@ -152,20 +153,12 @@ pub fn one_by_one(groups: [Airings]) -> List<Slot> {
   groups.flat_map(all => in_range(all, 0, all.count))
 }
 
-// How many of the airings start before this minute.
-pub fn count_before(all: Airings, minute: Int) -> Int {
-  claim 0 <= result <= all.count
-  claim every index in 0..all.count { (index < result) == (all.start_at(index) < minute) }
-
-  (minute - all.start).ceil_div(all.step).clamp(0, all.count)
-}
-
 pub fn starting_in(all: Airings, span: Span) -> List<Slot> {
   claim every slot: Slot {
     result.has(slot) == (slot.is_in(all) and span.has(slot.from))
   }
 
-  in_range(all, count_before(all, span.from), count_before(all, span.until))
+  in_range(all, all.count_before(span.from), all.count_before(span.until))
 }
 
 // Returns each slot that the lineup wholly covers, for a listing, which has its airings one by one.
