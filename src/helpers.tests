@@ -16,6 +16,16 @@ pub fn file_of(blocks: [Str]) -> Text { blocks.join(";").replace(";", "\n") }
 
 pub fn schedule_of(blocks: [Str]) -> Schedule { parse.parse(file_of(blocks)) }
 
+// A schedule for some of May 2027, which has NSW and no gaps.
+pub fn in_may(first: Str, last: Str, blocks: [Str]) -> Text {
+  file_of([
+    "period 2027-05-{first} to 2027-05-{last}",
+    "region NSW; offset +10:00",
+    "closedown rest; daily; at 00:00 to 24:00",
+    file_of(blocks),
+  ])
+}
+
 // The mistake that `read` finds in the text, after its line number, or else "accepted".
 pub fn refusal<T>(read: fn(Str) -> T fails Mistake, text: Str) -> Text {
   _ = read(text) catch mistake {

@@ -1,8 +1,9 @@
-// These tests run the real main on a simulated machine.
+// Runs the real main on a simulated machine. The exit codes and README.md's examples are tested
+// here, and the tests of other subjects use these helpers.
 import server/scenarios { CommandResult, run_command, start_command, write_file }
-import ./helpers { file_of, west }
+import ./helpers { file_of, in_may, west }
 
-const clean = """
+pub const clean = """
   period 2027-01-01 to 2027-12-31
   region QLD
     offset +10:00
@@ -13,14 +14,23 @@ const clean = """
     at 00:00 to 24:00
   """
 
-fn with_tool(scene: fn()) {
+pub fn with_tool(scene: fn()) {
   scenarios.run(main, autostart: false, files: [("clean", clean)], scene)
+}
+
+// The three ways in which a run ends: with a clean report or a listing, with problems, or refused.
+pub fn printed(lines: Str) -> CommandResult { CommandResult { stdout: "{lines}\n" } }
+
+pub fn reported(lines: Str) -> CommandResult { CommandResult { exit_code: 1, stdout: "{lines}\n" } }
+
+pub fn refused(message: Str) -> CommandResult {
+  CommandResult { exit_code: 2, stderr: "feedcheck: {message}\n" }
 }
 
 test "a clean schedule exits with 0, from a file or standard input" with scenarios {
   with_tool(() => {
-    expect run_command("clean") == CommandResult { stdout: "QLD: ok\nWA: ok\n" }
-    expect run_command("", input: clean) == CommandResult { stdout: "QLD: ok\nWA: ok\n" }
+    expect run_command("clean") == printed("QLD: ok\nWA: ok")
+    expect run_command("", input: clean) == printed("QLD: ok\nWA: ok")
     expect run_command("--help").stdout.contains("usage")
   })
 }
@@ -28,47 +38,9 @@ test "a clean schedule exits with 0, from a file or standard input" with scenari
 test "a problem in any region exits with 1" with scenarios {
   with_tool(() => {
     input = "{clean}\nshow news\nweekly on mon\nat 19:00 for 30m\nin QLD"
-    expect run_command("", input: input) == CommandResult {
-      exit_code: 1,
-      stdout: "QLD: 1 problem\n  Mon 2027-01-04 19:00 +10:00  clash: music overlaps news\nWA: ok\n",
-    }
-  })
-}
-
-fn refused(message: Str) -> CommandResult {
-  CommandResult { exit_code: 2, stderr: "feedcheck: {message}\n" }
-}
-
-test "a schedule that can't be read or understood exits with 2, and has no report" with scenarios {
-  with_tool(() => {
-    expect run_command("missing") == refused("\"missing\": no such file or folder")
-    expect run_command("", input: "") == refused("standard input: there's no `period` to check")
-    write_file("typo", "{clean}\n  prority 2")
-    expect run_command("typo") == refused("typo:9: `prority` isn't a line that a show can have")
-    write_file("binary", [u8(0xff)])
-    expect run_command("binary") == refused("binary: the schedule isn't UTF-8 text")
-  })
-}
-
-// A schedule for some of May 2027, which has NSW and no gaps.
-fn in_may(first: Str, last: Str, blocks: [Str]) -> Text {
-  file_of([
-    "period 2027-05-{first} to 2027-05-{last}",
-    "region NSW; offset +10:00",
-    "closedown rest; daily; at 00:00 to 24:00",
-    file_of(blocks),
-  ])
-}
-
-test "a show named `itself` is refused" with scenarios {
-  with_tool(() => {
-    input = in_may("01", "31", [
-      "show news; daily; at 19:00 for 30m",
-      "show itself; once on 2027-05-11; at 19:00 for 1h",
-    ])
-
-    expect run_command("", input: input)
-      == refused("standard input:10: a show can't be named `itself`")
+    expect run_command("", input: input) == reported(
+      "QLD: 1 problem\n  Mon 2027-01-04 19:00 +10:00  clash: music overlaps news\nWA: ok"
+    )
   })
 }
 
@@ -78,13 +50,13 @@ const budget = "show budget; once on 2027-05-11; at 19:30 for 2h; live from NSW;
 
 fn lost_to(name: Str) -> Text {
   "  Sat 2027-05-15 14:00 +10:00  repeat: encore airs episode 2, "
-    + "which drama lost to {name} on Tue 2027-05-11 20:30 +10:00\n"
+    + "which drama lost to {name} on Tue 2027-05-11 20:30 +10:00"
 }
 
 test "a repeat is reported in the region where its premiere was lost" with scenarios {
   with_tool(() => {
     expect run_command("", input: in_may("01", "31", [west, drama, encore, budget]))
-      == CommandResult { exit_code: 1, stdout: "NSW: 1 problem\n{lost_to("budget")}WA: ok\n" }
+      == reported("NSW: 1 problem\n{lost_to("budget")}\nWA: ok")
   })
 }
 
@@ -100,8 +72,7 @@ test "several shows can take a premiere between them, unless they leave a minute
       "show speech; once on 2027-05-11; at 20:30 for 30m; priority 3",
     ])
 
-    expect run_command("", input: input)
-      == CommandResult { exit_code: 1, stdout: "NSW: 1 problem\n{lost_to("speech")}WA: ok\n" }
+    expect run_command("", input: input) == reported("NSW: 1 problem\n{lost_to("speech")}\nWA: ok")
   })
 }
 
@@ -109,9 +80,8 @@ test "a premiere lost before the period counts if its repeat is in the period" w
   with_tool(() => {
     council = "show council; monthly on second tue; at 20:00 to 22:00; priority 1"
     expect run_command("", input: in_may("15", "16", [drama, encore, council]))
-      == CommandResult { exit_code: 1, stdout: "NSW: 1 problem\n{lost_to("council")}" }
-    expect run_command("", input: in_may("16", "31", [drama, encore, budget]))
-      == CommandResult { stdout: "NSW: ok\n" }
+      == reported("NSW: 1 problem\n{lost_to("council")}")
+    expect run_command("", input: in_may("16", "31", [drama, encore, budget])) == printed("NSW: ok")
   })
 }
 
@@ -124,15 +94,15 @@ test "an episode that's put off, or a lost one that's never repeated, is fine" w
       "show quiz; weekly on tue; at 20:00 for 30m",
     ])
 
-    expect run_command("", input: input) == CommandResult { stdout: "NSW: ok\n" }
+    expect run_command("", input: input) == printed("NSW: ok")
   })
 }
 
 test "a premiere clashes with its equal, and isn't lost to it" with scenarios {
   with_tool(() => {
-    clash = "  Tue 2027-05-11 20:30 +10:00  clash: drama overlaps budget\n"
+    clash = "  Tue 2027-05-11 20:30 +10:00  clash: drama overlaps budget"
     expect run_command("", input: in_may("01", "31", ["{drama}; priority 3", encore, budget]))
-      == CommandResult { exit_code: 1, stdout: "NSW: 1 problem\n{clash}" }
+      == reported("NSW: 1 problem\n{clash}")
   })
 }
 
@@ -146,9 +116,9 @@ test "a repeat before a lost slot gives its lead, and a lost repeat is still ear
       "show final; once on 2027-05-15; at 13:00 for 3h; priority 2",
     ])
 
-    sneak = "  Tue 2027-05-11 10:00 +10:00  repeat: sneak airs episode 2 10h30m before drama does\n"
+    sneak = "  Tue 2027-05-11 10:00 +10:00  repeat: sneak airs episode 2 10h30m before drama does"
     expect run_command("", input: input)
-      == CommandResult { exit_code: 1, stdout: "NSW: 2 problems\n{sneak}{lost_to("budget")}" }
+      == reported("NSW: 2 problems\n{sneak}\n{lost_to("budget")}")
   })
 }
 
@@ -178,12 +148,11 @@ const network_report = """
 test "the example in README.md" with scenarios {
   with_tool(() => {
     write_file("network.txt", network)
-    expect run_command("network.txt")
-      == CommandResult { exit_code: 1, stdout: "{network_report}\n" }
+    expect run_command("network.txt") == reported("{network_report}")
   })
 }
 
-const budget_night = """
+pub const budget_night = """
   period 2027-05-01 to 2027-05-31
   region NSW
     offset +10:00
@@ -211,52 +180,15 @@ const budget_night = """
     priority 3
   """
 
-fn listed(lines: Str) -> CommandResult { CommandResult { stdout: "{lines}\n" } }
-
 test "a listing has each region, and exits with 0 whatever it shows" with scenarios {
   with_tool(() => {
     input = "{clean}\nshow news\ndaily\nat 00:00 to 24:00\nin WA"
-    expect run_command("--list 2027-12-31", input: input) == listed("""
+    expect run_command("--list 2027-12-31", input: input) == printed("""
       QLD:
         Fri 2027-12-31 00:00 +10:00  show: music for 24h
       WA:
         Fri 2027-12-31 00:00 +08:00  clash: music, news for 24h
       """)
-  })
-}
-
-test "a listing that can't be given is refused, with what was wrong" with scenarios {
-  with_tool(() => {
-    outside = "is outside the period, 2027-05-01 to 2027-05-31"
-    (options, message) = each(
-      ("--list 2027-05-30 --through 2027-06-01", "2027-06-01 {outside}"),
-      ("--list 2027-04-30 --through 2027-05-01", "2027-04-30 {outside}"),
-      ("--list 2027-06-01", "2027-06-01 {outside}"),
-      ("--list 2027-05-11 --region TAS", "`TAS` isn't a region"),
-      ("--list 2027-02-30", "--list: `2027-02-30` isn't a date such as 2027-03-31"),
-      (
-        "--list 2027-05-11 --through 2027-5-12",
-        "--through: `2027-5-12` isn't a date such as 2027-03-31",
-      ),
-      (
-        "--list 2027-05-11 --through 2027-05-10",
-        "--through 2027-05-10 is before --list 2027-05-11",
-      ),
-      ("--through 2027-05-11", "--through needs --list"),
-      ("--region SA", "--region needs --list"),
-      ("--region SA --through 2027-05-11", "--through and --region need --list"),
-    )
-
-    write_file("may", budget_night)
-    expect run_command("{options} may") == refused(message)
-  })
-}
-
-test "a schedule with a mistake isn't listed" with scenarios {
-  with_tool(() => {
-    write_file("typo", "{clean}\n  prority 2")
-    expect run_command("--list 2027-01-01 typo")
-      == refused("typo:9: `prority` isn't a line that a show can have")
   })
 }
 
@@ -285,7 +217,7 @@ test "the first closedown that's on is named, and a show can clash alone" with s
 
     write_file("schedule.txt", input)
     expect run_command("--list 2027-06-07 --through 2027-06-09 --region WA schedule.txt")
-      == listed("""
+      == printed("""
         WA:
           Mon 2027-06-07 00:00 +08:00  closedown: night for 2h
           Mon 2027-06-07 02:00 +08:00  closedown: works for 2h
@@ -321,7 +253,7 @@ const two_clocks = """
 
 test "a listing flags a time that occurs twice, in each region that airs it" with scenarios {
   with_tool(() => {
-    expect run_command("--list 2027-04-04", input: two_clocks) == listed("""
+    expect run_command("--list 2027-04-04", input: two_clocks) == printed("""
       NSW:
         Sun 2027-04-04 00:00 +11:00  show: overnight for 2h30m, 3h30m left
         Sun 2027-04-04 02:30 +11:00  clock: sky starts at 2027-04-04 02:30, which occurs twice in NSW
@@ -342,7 +274,7 @@ test "a listing flags a time that occurs twice, in each region that airs it" wit
 test "a listing flags a skipped time, in just the region that's named" with scenarios {
   with_tool(() => {
     expect run_command("--list 2027-10-03 --through 2027-10-03 --region NSW", input: two_clocks)
-      == listed("""
+      == printed("""
         NSW:
           Sun 2027-10-03 00:00 +10:00  show: overnight for 2h, 4h left
           Sun 2027-10-03 03:00 +11:00  clock: sky starts at 2027-10-03 02:30, which is skipped in NSW
@@ -357,7 +289,7 @@ test "a listing flags a skipped time, in just the region that's named" with scen
 test "a listing shows what each region loses on budget night" with scenarios {
   with_tool(() => {
     write_file("schedule.txt", budget_night)
-    expect run_command("--list 2027-05-11 schedule.txt") == listed("""
+    expect run_command("--list 2027-05-11 schedule.txt") == printed("""
       NSW:
         Tue 2027-05-11 00:00 +10:00  closedown: night for 6h
         Tue 2027-05-11 06:00 +10:00  show: magazine for 13h, 5h left
@@ -411,7 +343,7 @@ test "an airing that keeps a minute after the period isn't lost" with scenarios 
         priority 3
       """
 
-    expect run_command("--list 2027-06-01", input: input) == listed("""
+    expect run_command("--list 2027-06-01", input: input) == printed("""
       WA:
         Tue 2027-06-01 00:00 +08:00  show: film for 1h1m, 1h in
         Tue 2027-06-01 01:01 +08:00  show: music for 3h59m, 20h1m in
@@ -455,7 +387,7 @@ test "every line of an early repeat is marked, whatever makes it early" with sce
         priority 1
       """
 
-    expect run_command("--list 2027-05-10 --through 2027-05-13", input: input) == listed("""
+    expect run_command("--list 2027-05-10 --through 2027-05-13", input: input) == printed("""
       NSW:
         Mon 2027-05-10 00:00 +10:00  closedown: rest for 12h
         Mon 2027-05-10 12:00 +10:00  show: catch-up episode 5 for 30m, early
@@ -481,7 +413,7 @@ test "every line of an early repeat is marked, whatever makes it early" with sce
 test "the listing in README.md" with scenarios {
   with_tool(() => {
     write_file("network.txt", network)
-    expect run_command("--list 2027-05-11 --region SA network.txt") == listed("""
+    expect run_command("--list 2027-05-11 --region SA network.txt") == printed("""
       SA:
         Tue 2027-05-11 00:00 +09:30  closedown: transmitter-rest for 6h
         Tue 2027-05-11 06:00 +09:30  show: magazine for 13h, 5h left
@@ -491,8 +423,6 @@ test "the listing in README.md" with scenarios {
       """)
   })
 }
-
-fn reported(lines: Str) -> CommandResult { CommandResult { exit_code: 1, stdout: "{lines}\n" } }
 
 // The repeat's block is last, so that a line can be added to it.
 fn drama_put_off_in(regions: Str) -> Text {
@@ -528,8 +458,8 @@ fn drama_put_off_in(regions: Str) -> Text {
 test "regions that put off an episode and its repeat run one behind" with scenarios {
   with_tool(() => {
     input = drama_put_off_in("NSW, VIC") + "\n  except 2027-05-15 in NSW, VIC"
-    expect run_command("", input: input) == CommandResult { stdout: "NSW: ok\nVIC: ok\nWA: ok\n" }
-    expect run_command("--list 2027-05-18", input: input) == listed("""
+    expect run_command("", input: input) == printed("NSW: ok\nVIC: ok\nWA: ok")
+    expect run_command("--list 2027-05-18", input: input) == printed("""
       NSW:
         Tue 2027-05-18 00:00 +10:00  show: magazine for 20h30m, 3h30m left
         Tue 2027-05-18 20:30 +10:00  show: drama episode 2 for 1h
@@ -638,32 +568,12 @@ test "a date that's excepted twice in a region puts off one episode" with scenar
         at 00:00 to 24:00
       """
 
-    expect run_command("--list 2027-05-10", input: input) == listed("""
+    expect run_command("--list 2027-05-10", input: input) == printed("""
       QLD:
         Mon 2027-05-10 00:00 +10:00  show: forum episode 7 for 24h
       WA:
         Mon 2027-05-10 00:00 +08:00  show: forum episode 5 for 24h
       """)
-  })
-}
-
-test "an exception for an unknown region, or for none, is refused with its line" with scenarios {
-  with_tool(() => {
-    unfinished = """
-      period 2027-05-01 to 2027-05-31
-      region WA
-        offset +08:00
-      show magazine
-        daily
-        at 00:00 to 24:00
-        except 2027-05-11 in
-      """
-
-    write_file("schedule.txt", "{unfinished} WA, Perth\n")
-    expect run_command("schedule.txt") == refused("schedule.txt:7: `Perth` isn't a region")
-    write_file("schedule.txt", "{unfinished}\n")
-    expect run_command("schedule.txt")
-      == refused("schedule.txt:7: expected `except DATE... in REGION...`")
   })
 }
 
@@ -675,7 +585,7 @@ test "a live show is excepted by its own dates, and stays on in the other region
       "except 2027-05-11 in WA; except 2027-05-12 in NSW",
     ])
 
-    expect run_command("--list 2027-05-10 --through 2027-05-11", input: input) == listed("""
+    expect run_command("--list 2027-05-10 --through 2027-05-11", input: input) == printed("""
       NSW:
         Mon 2027-05-10 00:00 +10:00  closedown: rest for 25h
         Tue 2027-05-11 01:00 +10:00  show: match episode 1 for 30m
@@ -685,43 +595,6 @@ test "a live show is excepted by its own dates, and stays on in the other region
         Tue 2027-05-11 23:00 +08:00  show: match episode 2 for 30m
         Tue 2027-05-11 23:30 +08:00  closedown: rest for 30m
       """)
-  })
-}
-
-test "an option that's given twice is refused by name, and nothing is listed" with scenarios {
-  with_tool(() => {
-    (name, options) = each(
-      ("--region", "--list 2027-05-02 --region NSW --region WA"),
-      ("--region", "--region=WA --list 2027-05-02 --region WA"),
-      ("--list", "--list 2027-05-02 --list 2027-05-03"),
-      ("--through", "--through 2027-05-04 --list 2027-05-02 --through=2027-05-03"),
-    )
-
-    ran = run_command(options, input: in_may("01", "31", [west]))
-    expect ran.exit_code == 2 and ran.stdout == ""
-    expect ran.stderr.starts_with("feedcheck: {name} was given twice")
-  })
-}
-
-test "a long weekend in every second week is refused" with scenarios {
-  with_tool(() => {
-    festival = "show festival; every 2 weeks on fri-mon; from 2027-05-07; at 10:00 for 1h"
-    expect run_command("", input: in_may("01", "31", [west, festival])) == refused(
-      "standard input:10: `fri-mon` runs past Sunday, but weeks run from Monday to Sunday"
-    )
-  })
-}
-
-test "a `#` in a name is refused with its line" with scenarios {
-  with_tool(() => {
-    write_file("schedule.txt", in_may("01", "31", [
-      west,
-      "show drama#1; once on 2027-05-04; at 20:30 for 1h",
-      "show encore; once on 2027-05-08; at 14:00 for 1h; repeat of drama#2",
-    ]))
-
-    message = "a `#` can't be part of a word, and a comment needs a space or a comma before it"
-    expect run_command("schedule.txt") == refused("schedule.txt:9: {message}")
   })
 }
 
@@ -756,7 +629,7 @@ const forum_encore = "show encore; repeat of forum; weekly on sat; from 2027-05-
 test "a region misses a live show's episode on a date that's excepted there" with scenarios {
   with_tool(() => {
     input = in_may("01", "31", [west, "{forum}; except 2027-05-10 in WA", forum_encore])
-    expect run_command("--list 2027-05-17 --through 2027-05-22", input: input) == listed("""
+    expect run_command("--list 2027-05-17 --through 2027-05-22", input: input) == printed("""
       NSW:
         Mon 2027-05-17 00:00 +10:00  closedown: rest for 20h30m
         Mon 2027-05-17 20:30 +10:00  show: forum episode 3 for 1h
