@@ -51,3 +51,16 @@ pub fn found(kind: Str, rules: [Str]) -> List<Text> {
 
   findings
 }
+
+// The findings for a show that only WA airs, with nothing else wrong in the period.
+pub fn found_in_the_west(period: Str, rules: Str) -> List<Text> {
+  text = checked([
+    "period {period}",
+    nsw,
+    west,
+    "closedown off; daily; at 00:00 to 24:00",
+    "{rules}; in WA",
+  ])
+
+  text.lines().filter(line => line.starts_with(" ")).map(line => copy line.trim())
+}

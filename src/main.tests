@@ -1,7 +1,6 @@
 // Runs the real main on a simulated machine. The exit codes and README.md's examples are tested
 // here, and the tests of other subjects use these helpers.
 import server/scenarios { CommandResult, run_command, start_command, write_file }
-import ./helpers { file_of, in_may, west }
 
 pub const clean = """
   period 2027-01-01 to 2027-12-31
@@ -41,84 +40,6 @@ test "a problem in any region exits with 1" with scenarios {
     expect run_command("", input: input) == reported(
       "QLD: 1 problem\n  Mon 2027-01-04 19:00 +10:00  clash: music overlaps news\nWA: ok"
     )
-  })
-}
-
-const drama = "show drama; weekly on tue; from 2027-05-04; at 20:30 for 1h"
-const encore = "show encore; repeat of drama; weekly on sat; from 2027-05-08; at 14:00 for 1h"
-const budget = "show budget; once on 2027-05-11; at 19:30 for 2h; live from NSW; priority 3"
-
-fn lost_to(name: Str) -> Text {
-  "  Sat 2027-05-15 14:00 +10:00  repeat: encore airs episode 2, "
-    + "which drama lost to {name} on Tue 2027-05-11 20:30 +10:00"
-}
-
-test "a repeat is reported in the region where its premiere was lost" with scenarios {
-  with_tool(() => {
-    expect run_command("", input: in_may("01", "31", [west, drama, encore, budget]))
-      == reported("NSW: 1 problem\n{lost_to("budget")}\nWA: ok")
-  })
-}
-
-test "several shows can take a premiere between them, unless they leave a minute" with scenarios {
-  with_tool(() => {
-    input = in_may("01", "31", [
-      west,
-      "{drama}; priority 1",
-      encore,
-      "show reply; once on 2027-05-11; at 21:00 for 30m; in NSW; priority 5",
-      "show reply-west; once on 2027-05-11; at 21:00 for 29m; in WA; priority 5",
-      "show preview; once on 2027-05-11; at 20:00 for 45m; priority 2",
-      "show speech; once on 2027-05-11; at 20:30 for 30m; priority 3",
-    ])
-
-    expect run_command("", input: input) == reported("NSW: 1 problem\n{lost_to("speech")}\nWA: ok")
-  })
-}
-
-test "a premiere lost before the period counts if its repeat is in the period" with scenarios {
-  with_tool(() => {
-    council = "show council; monthly on second tue; at 20:00 to 22:00; priority 1"
-    expect run_command("", input: in_may("15", "16", [drama, encore, council]))
-      == reported("NSW: 1 problem\n{lost_to("council")}")
-    expect run_command("", input: in_may("16", "31", [drama, encore, budget])) == printed("NSW: ok")
-  })
-}
-
-test "an episode that's put off, or a lost one that's never repeated, is fine" with scenarios {
-  with_tool(() => {
-    input = in_may("01", "31", [
-      "{drama}; except 2027-05-11",
-      "{encore}; except 2027-05-15",
-      budget,
-      "show quiz; weekly on tue; at 20:00 for 30m",
-    ])
-
-    expect run_command("", input: input) == printed("NSW: ok")
-  })
-}
-
-test "a premiere clashes with its equal, and isn't lost to it" with scenarios {
-  with_tool(() => {
-    clash = "  Tue 2027-05-11 20:30 +10:00  clash: drama overlaps budget"
-    expect run_command("", input: in_may("01", "31", ["{drama}; priority 3", encore, budget]))
-      == reported("NSW: 1 problem\n{clash}")
-  })
-}
-
-test "a repeat before a lost slot gives its lead, and a lost repeat is still early" with scenarios {
-  with_tool(() => {
-    input = in_may("10", "31", [
-      drama,
-      encore,
-      budget,
-      "show sneak; repeat of drama; weekly on tue; from 2027-05-04; at 10:00 for 1h",
-      "show final; once on 2027-05-15; at 13:00 for 3h; priority 2",
-    ])
-
-    sneak = "  Tue 2027-05-11 10:00 +10:00  repeat: sneak airs episode 2 10h30m before drama does"
-    expect run_command("", input: input)
-      == reported("NSW: 2 problems\n{sneak}\n{lost_to("budget")}")
   })
 }
 
@@ -421,30 +342,5 @@ test "the listing in README.md" with scenarios {
         Tue 2027-05-11 19:00 +09:30  lost: news to budget-night
         Tue 2027-05-11 21:00 +09:30  show: magazine for 3h, 15h in
       """)
-  })
-}
-
-test "a premiere that the clock wholly skips is missed, unless it keeps a minute" with scenarios {
-  with_tool(() => {
-    input = file_of([
-      "period 2027-10-04 to 2027-10-31",
-      "region NSW; offset +10:00; change 2027-10-03 02:00 to +11:00",
-      west,
-      "closedown rest; daily; at 00:00 to 24:00",
-      "show drama; once on 2027-10-03; at 02:00 to 03:00",
-      "show encore; once on 2027-10-09; at 14:00 for 1h; repeat of drama",
-      "show talk; once on 2027-10-03; at 02:00 to 03:01",
-      "show talk-again; once on 2027-10-09; at 16:00 for 1h; repeat of talk",
-    ])
-
-    expect run_command("", input: input) == reported("""
-      NSW: 1 problem
-        Sat 2027-10-09 14:00 +11:00  repeat: encore airs episode 1, which drama missed on Sun 2027-10-03 03:00 +11:00
-      WA: ok
-      """)
-
-    lines = run_command("--list 2027-10-09", input: input).stdout
-    expect lines.lines().filter(line => line.ends_with("early"))
-      == ["  Sat 2027-10-09 14:00 +11:00  show: encore episode 1 for 1h, early"]
   })
 }
