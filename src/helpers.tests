@@ -1,5 +1,6 @@
 // What the tests of several subjects share. They write a block with semicolons between its lines.
 import ./lines { Mistake }
+import ./listing
 import ./parse
 import ./report
 import ./schedule { Schedule }
@@ -11,6 +12,36 @@ const south = "region SA; offset +10:30;"
   + "change 2027-04-04 03:00 to +09:30; change 2027-10-03 02:00 to +10:30"
 
 pub const west = "region WA; offset +08:00"
+
+pub const monday = "2027-06-07 to 2027-06-07"
+
+pub const budget_night = """
+  period 2027-05-01 to 2027-05-31
+  region NSW
+    offset +10:00
+  region SA
+    offset +09:30
+  closedown night
+    daily
+    at 00:00 to 06:00
+  show magazine
+    daily
+    at 06:00 to 24:00
+  show news
+    weekly on mon-fri
+    at 19:00 for 30m
+    priority 2
+  show drama
+    weekly on tue
+    from 2027-05-04
+    at 20:30 for 1h
+    priority 1
+  show budget
+    once on 2027-05-11
+    at 19:30 for 2h
+    live from NSW
+    priority 3
+  """
 
 pub fn file_of(blocks: [Str]) -> Text { blocks.join(";").replace(";", "\n") }
 
@@ -63,4 +94,11 @@ pub fn found_in_the_west(period: Str, rules: Str) -> List<Text> {
   ])
 
   text.lines().filter(line => line.starts_with(" ")).map(line => copy line.trim())
+}
+
+// Lists the first region for the whole period, without the heading.
+pub fn listed(period: Str, blocks: [Str]) -> List<Text> {
+  schedule = schedule_of(["period {period}", file_of(blocks)])
+  all = listing.text(schedule, schedule.period, schedule.regions.keys()[0])
+  all.lines()[1..].map(line => copy line.trim())
 }

@@ -1,13 +1,7 @@
-import ./helpers { file_of, nsw, schedule_of, west }
-
-// Lists the first region for the whole period, without the heading.
-fn listed(period: Str, blocks: [Str]) -> List<Text> {
-  schedule = schedule_of(["period {period}", file_of(blocks)])
-  all = text(schedule, schedule.period, schedule.regions.keys()[0])
-  all.lines()[1..].map(line => copy line.trim())
-}
-
-const monday = "2027-06-07 to 2027-06-07"
+// A listing's lines of airtime, and then its `clock:` lines.
+import server/scenarios { run_command, write_file }
+import ./helpers { listed, monday, nsw, west }
+import ./main { printed, with_tool }
 
 test "a show says how much of its airing is before and after each line" {
   expect listed(monday, [
@@ -60,6 +54,100 @@ test "a date that the clock skips altogether has no airtime" {
     .is_empty()
 }
 
+test "the first closedown that's on is named, and a show can clash alone" with scenarios {
+  with_tool(() => {
+    input = """
+      period 2027-06-01 to 2027-06-30
+      region WA
+        offset +08:00
+      closedown works
+        once on 2027-06-07
+        at 02:00 to 04:00
+      closedown night
+        daily
+        at 00:00 to 06:00
+      show telethon
+        weekly on mon, tue
+        at 05:00 for 25h
+      show kids
+        once on 2027-06-07
+        at 07:00 for 1h
+        in NT
+      region NT
+        offset +09:30
+      """
+
+    write_file("schedule.txt", input)
+    expect run_command("--list 2027-06-07 --through 2027-06-09 --region WA schedule.txt")
+      == printed("""
+        WA:
+          Mon 2027-06-07 00:00 +08:00  closedown: night for 2h
+          Mon 2027-06-07 02:00 +08:00  closedown: works for 2h
+          Mon 2027-06-07 04:00 +08:00  closedown: night for 1h
+          Mon 2027-06-07 05:00 +08:00  show: telethon for 24h, 1h left
+          Tue 2027-06-08 05:00 +08:00  clash: telethon for 1h
+          Tue 2027-06-08 06:00 +08:00  show: telethon for 24h, 1h in
+          Wed 2027-06-09 06:00 +08:00  gap: nothing is on for 18h
+        """)
+  })
+}
+
+const two_clocks = """
+  period 2027-01-01 to 2027-12-31
+  region NSW
+    offset +11:00
+    change 2027-04-04 03:00 to +10:00
+    change 2027-10-03 02:00 to +11:00
+  region QLD
+    offset +10:00
+  show overnight
+    daily
+    at 00:00 for 6h
+  show magazine
+    daily
+    at 06:00 to 24:00
+  show sky
+    monthly on first sun
+    at 02:30 for 1h
+    live from NSW
+    priority 1
+  """
+
+test "a listing flags a time that occurs twice, in each region that airs it" with scenarios {
+  with_tool(() => {
+    expect run_command("--list 2027-04-04", input: two_clocks) == printed("""
+      NSW:
+        Sun 2027-04-04 00:00 +11:00  show: overnight for 2h30m, 3h30m left
+        Sun 2027-04-04 02:30 +11:00  clock: sky starts at 2027-04-04 02:30, which occurs twice in NSW
+        Sun 2027-04-04 02:30 +11:00  show: sky for 1h
+        Sun 2027-04-04 02:30 +10:00  show: overnight for 2h30m, 3h30m in
+        Sun 2027-04-04 05:00 +10:00  gap: nothing is on for 1h
+        Sun 2027-04-04 06:00 +10:00  show: magazine for 18h
+      QLD:
+        Sun 2027-04-04 00:00 +10:00  show: overnight for 1h30m, 4h30m left
+        Sun 2027-04-04 01:30 +10:00  clock: sky starts at 2027-04-04 02:30, which occurs twice in NSW
+        Sun 2027-04-04 01:30 +10:00  show: sky for 1h
+        Sun 2027-04-04 02:30 +10:00  show: overnight for 3h30m, 2h30m in
+        Sun 2027-04-04 06:00 +10:00  show: magazine for 18h
+      """)
+  })
+}
+
+test "a listing flags a skipped time, in just the region that's named" with scenarios {
+  with_tool(() => {
+    expect run_command("--list 2027-10-03 --through 2027-10-03 --region NSW", input: two_clocks)
+      == printed("""
+        NSW:
+          Sun 2027-10-03 00:00 +10:00  show: overnight for 2h, 4h left
+          Sun 2027-10-03 03:00 +11:00  clock: sky starts at 2027-10-03 02:30, which is skipped in NSW
+          Sun 2027-10-03 03:00 +11:00  show: sky for 1h
+          Sun 2027-10-03 04:00 +11:00  show: overnight for 2h, 3h in, 1h left
+          Sun 2027-10-03 06:00 +11:00  clash: overnight, magazine for 1h
+          Sun 2027-10-03 07:00 +11:00  show: magazine for 17h, 1h in
+        """)
+  })
+}
+
 test "a clock line can be outside the listed time, and ties are in the report's order" {
   expect listed("2027-10-02 to 2027-10-02", [
     nsw,
@@ -74,93 +162,4 @@ test "a clock line can be outside the listed time, and ties are in the report's 
       "Sun 2027-10-03 03:00 +11:00  clock: early ends at 2027-10-03 02:45, which is skipped in NSW",
       "Sun 2027-10-03 03:00 +11:00  clock: late ends at 2027-10-03 02:30, which is skipped in NSW",
     ]
-}
-
-fn lost(period: Str, blocks: [Str]) -> List<Text> {
-  listed(period, blocks).filter(line => line.contains("lost: "))
-}
-
-test "lost lines follow the airtime's in the file's order, and name the first of equals" {
-  expect listed(monday, [
-    nsw,
-    "show z; daily; from 2027-06-01; at 00:00 for 1h",
-    "show a; daily; at 00:00 for 2h; priority 1",
-    "show second-on; daily; at 00:00 to 24:00; priority 2",
-    "show first-on; daily; at 12:00 to 12:00; priority 2",
-  ])
-    == [
-      "Mon 2027-06-07 00:00 +10:00  clash: second-on, first-on for 24h",
-      "Mon 2027-06-07 00:00 +10:00  lost: z episode 7 to second-on",
-      "Mon 2027-06-07 00:00 +10:00  lost: a to second-on",
-    ]
-}
-
-test "an airing is judged to its end, however far past the period that is" {
-  final = "show final; once on 2027-06-07; at 23:00 for 241h"
-  marathon = "show marathon; daily; at 00:00 to 24:00; priority 1"
-  expect lost(monday, [nsw, final, "{marathon}; through 2027-06-17"])
-    == ["Mon 2027-06-07 23:00 +10:00  lost: final to marathon"]
-  expect lost(monday, [nsw, final, "{marathon}; through 2027-06-16"]).is_empty()
-}
-
-test "weekly and monthly shows can take an airing between them, past the period" {
-  rules: [Str] = [
-    nsw,
-    "show final; once on 2027-06-07; at 23:00 for 2000h",
-    "show marathon; daily; except 2027-08-01; at 00:00 to 24:00; priority 1",
-  ]
-
-  special = "show special; monthly on 1; priority 1; at 00:00 to"
-  expect lost(monday, [rules.join(";"), "{special} 24:00"])
-    == ["Mon 2027-06-07 23:00 +10:00  lost: final to marathon"]
-  expect lost(monday, [rules.join(";"), "{special} 23:59"]).is_empty()
-}
-
-test "an airing that starts before the listed time, or that the clock skips, has no lost line" {
-  vigil = "show vigil; daily; at 00:00 to 24:00; priority 1"
-  expect lost(monday, [nsw, vigil, "show late; once on 2027-06-06; at 23:59 for 1h"]).is_empty()
-  expect lost("2027-10-03 to 2027-10-03", [nsw, vigil, "show owl; daily; at 02:10 to 02:50"])
-    .is_empty()
-}
-
-// How a repeat at noon is listed, given the lines of its premiere.
-fn repeat_line(premiere: Str) -> Text {
-  repeat = "show again; repeat of drama; daily; from 2027-06-06; at 12:00 for 1h; priority 1"
-  lines = listed(monday, [nsw, west, repeat, "show drama; {premiere}"])
-  lines.filter_map(line => line.cut_text("show: again ").1).join("; ")
-}
-
-test "a repeat is early until its premiere starts, or if the region never has it" {
-  expect repeat_line("daily; from 2027-06-06; at 12:00 for 2h") == "episode 2 for 1h"
-  premiere = each(
-    "daily; from 2027-06-06; at 12:01 for 2h",
-    "daily; from 2027-06-07; at 10:00 for 1h",
-    "daily; from 2027-06-01; at 10:00 for 1h; in WA",
-    "once on 2027-06-01; at 10:00 for 1h",
-  )
-
-  expect repeat_line(premiere) == "episode 2 for 1h, early"
-}
-
-test "a repeat is early if its premiere is lost, a century before or to the repeat itself" {
-  old_drama = "daily; from 1927-06-06; at 20:00 for 1h"
-  special = "show special; once on 1927-06-07; priority 1; at 20:00 for"
-  expect repeat_line("{old_drama}; {special} 59m") == "episode 2 for 1h"
-  expect repeat_line("{old_drama}; {special} 1h") == "episode 2 for 1h, early"
-  expect repeat_line("daily; from 2027-06-06; at 12:00 for 1h") == "episode 2 for 1h, early"
-}
-
-// The proofs say nothing about a run that overflows, or trips a check.
-test "the most extreme airings are listed as lost to a show that has the same times" {
-  date = each("0000-01-01", "9999-12-31")
-  (before, after) = each(("+23:59", "-23:59"), ("-23:59", "+23:59"))
-  dates = each("daily; from 0000-01-01", "daily", "once on {date}")
-  times = each("00:00 for 1m", "23:59 for 87658200h", "23:59 to 23:59")
-  lines = lost("{date} to {date}", [
-    "region A; offset {before}; change 5000-01-01 00:00 to {after}",
-    "show first; {dates}; at {times}; priority 9223372036854775806",
-    "show rival; {dates}; at {times}; priority 9223372036854775807",
-  ])
-
-  expect lines is [only] and only.contains("lost: first ") and only.ends_with(" to rival")
 }

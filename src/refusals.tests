@@ -1,8 +1,8 @@
 // What the command says of a schedule or an option that it refuses. The parser's own tests have
 // each kind of mistake.
 import server/scenarios { run_command, write_file }
-import ./helpers { in_may, west }
-import ./main { budget_night, clean, refused, with_tool }
+import ./helpers { budget_night, in_may, west }
+import ./main { clean, refused, with_tool }
 
 test "a schedule that can't be read or understood exits with 2, and has no report" with scenarios {
   with_tool(() => {
