@@ -81,7 +81,7 @@ const network_report = """
 test "the example in README.md" with scenarios {
   with_tool(() => {
     write_file("network.txt", network)
-    expect run_command("network.txt") == reported("{network_report}")
+    expect run_command("network.txt") == reported(network_report)
   })
 }
 
