@@ -1,6 +1,6 @@
 // What an `except ... in` line does, first to a local show and then to a live one.
 import server/scenarios { run_command }
-import ./helpers { in_may, west }
+import ./helpers { file_of, in_may, nsw, west }
 import ./main { printed, reported, with_tool }
 
 // The repeat's block is last, so that a line can be added to it.
@@ -176,6 +176,26 @@ test "a live show is excepted by its own dates, and stays on in the other region
         Mon 2027-05-10 00:00 +08:00  closedown: rest for 47h
         Tue 2027-05-11 23:00 +08:00  show: match episode 2 for 30m
         Tue 2027-05-11 23:30 +08:00  closedown: rest for 30m
+      """)
+  })
+}
+
+test "a live show's skipped or doubled time is flagged only where that date airs" with scenarios {
+  with_tool(() => {
+    input = file_of([
+      "period 2027-01-01 to 2027-12-31",
+      nsw,
+      west,
+      "closedown rest; daily; at 00:00 to 24:00",
+      "show sky; monthly on first sun; at 02:30 for 15m; live from NSW",
+      "except 2027-04-04 in NSW; except 2027-10-03 in WA",
+    ])
+
+    expect run_command("", input: input) == reported("""
+      NSW: 1 problem
+        Sun 2027-10-03 03:00 +11:00  clock: sky starts at 2027-10-03 02:30, which is skipped in NSW
+      WA: 1 problem
+        Sat 2027-04-03 23:30 +08:00  clock: sky starts at 2027-04-04 02:30, which occurs twice in NSW
       """)
   })
 }

@@ -1,6 +1,6 @@
 // A listing's lines of airtime, and then its `clock:` lines.
 import server/scenarios { run_command, write_file }
-import ./helpers { listed, monday, nsw, west }
+import ./helpers { file_of, listed, monday, nsw, west }
 import ./main { printed, with_tool }
 
 test "a show says how much of its airing is before and after each line" {
@@ -29,6 +29,27 @@ test "a `from` line numbers a show's episodes, and `once on` doesn't" {
       "Mon 2027-06-07 12:00 +10:00  show: b episode 1 for 6h",
       "Mon 2027-06-07 18:00 +10:00  show: c episode 1 for 6h",
     ]
+}
+
+test "a Monday that's written after a weekend is in that weekend's own week" with scenarios {
+  with_tool(() => {
+    input = file_of([
+      "period 2027-05-01 to 2027-05-31",
+      west,
+      "closedown rest; daily; at 00:00 to 24:00",
+      "show festival; every 2 weeks on fri-sun, mon  # not day#4 of the weekend",
+      "from 2027-05-07; at 00:00 to 24:00",
+    ])
+
+    expect run_command("--list 2027-05-07 --through 2027-05-17", input: input) == printed("""
+      WA:
+        Fri 2027-05-07 00:00 +08:00  show: festival episode 1 for 24h
+        Sat 2027-05-08 00:00 +08:00  show: festival episode 2 for 24h
+        Sun 2027-05-09 00:00 +08:00  show: festival episode 3 for 24h
+        Mon 2027-05-10 00:00 +08:00  closedown: rest for 168h
+        Mon 2027-05-17 00:00 +08:00  show: festival episode 4 for 24h
+      """)
+  })
 }
 
 test "a clash is one line for as long as it has the same names, in the file's order" {

@@ -1,6 +1,6 @@
 // A listing's `lost:` lines.
 import server/scenarios { run_command, write_file }
-import ./helpers { budget_night, listed, monday, nsw }
+import ./helpers { budget_night, file_of, listed, monday, nsw }
 import ./main { printed, with_tool }
 
 fn lost_lines(period: Str, blocks: [Str]) -> List<Text> {
@@ -50,6 +50,27 @@ test "an airing that starts before the listed time, or that the clock skips, has
     .is_empty()
   expect lost_lines("2027-10-03 to 2027-10-03", [nsw, vigil, "show owl; daily; at 02:10 to 02:50"])
     .is_empty()
+}
+
+test "a missed airing is only flagged, and one with a length runs from the change" with scenarios {
+  with_tool(() => {
+    input = file_of([
+      "period 2027-10-01 to 2027-10-31",
+      nsw,
+      "closedown rest; daily; at 00:00 to 24:00",
+      "show owl; daily; at 02:00 to 03:00",
+      "show vigil; once on 2027-10-03; at 02:00 for 1h; priority 1",
+    ])
+
+    expect run_command("--list 2027-10-03", input: input) == printed("""
+      NSW:
+        Sun 2027-10-03 00:00 +10:00  closedown: rest for 2h
+        Sun 2027-10-03 03:00 +11:00  clock: owl starts at 2027-10-03 02:00, which is skipped in NSW
+        Sun 2027-10-03 03:00 +11:00  clock: vigil starts at 2027-10-03 02:00, which is skipped in NSW
+        Sun 2027-10-03 03:00 +11:00  show: vigil for 1h
+        Sun 2027-10-03 04:00 +11:00  closedown: rest for 20h
+      """)
+  })
 }
 
 test "an airing that keeps a minute after the period isn't lost" with scenarios {

@@ -1,7 +1,7 @@
 // What the command says of a schedule or an option that it refuses. The parser's own tests have
 // each kind of mistake.
 import server/scenarios { run_command, write_file }
-import ./helpers { budget_night, in_may, west }
+import ./helpers { budget_night, file_of, in_may, west }
 import ./main { clean, refused, with_tool }
 
 test "a schedule that can't be read or understood exits with 2, and has no report" with scenarios {
@@ -54,6 +54,20 @@ test "a long weekend in every second week is refused" with scenarios {
     expect run_command("", input: in_may("01", "31", [west, festival])) == refused(
       "standard input:10: `fri-mon` runs past Sunday, but weeks run from Monday to Sunday"
     )
+  })
+}
+
+test "a repeat of a show that has no `from` is refused" with scenarios {
+  with_tool(() => {
+    input = file_of([
+      "period 2027-05-01 to 2027-05-31",
+      west,
+      "show drama; weekly on tue; at 20:30 for 1h",
+      "show encore; repeat of drama; weekly on sat; from 2027-05-08; at 14:00 for 1h",
+    ])
+
+    expect run_command("", input: input)
+      == refused("standard input:8: `drama` needs a `from` date, to count its episodes from")
   })
 }
 

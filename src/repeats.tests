@@ -1,5 +1,7 @@
 // Repeats that are ahead of their premieres, and which airing of a repeat is reported.
-import ./helpers { found, found_in_the_west }
+import server/scenarios { run_command }
+import ./helpers { file_of, found, found_in_the_west, nsw, west }
+import ./main { reported, with_tool }
 
 pub const live_drama = "show drama; weekly on tue; from 2027-01-05; at 21:30 for 1h; live from NSW"
 pub const drama_repeat = "show encore; repeat of drama; from 2027-01-05"
@@ -34,6 +36,27 @@ test "a repeat of an episode that a region never gets is early" {
   ]
 }
 
+test "a repeat is ahead of a season whose last date is excepted" with scenarios {
+  with_tool(() => {
+    input = file_of([
+      "period 2027-05-01 to 2027-05-31",
+      nsw,
+      west,
+      "closedown rest; daily; at 00:00 to 24:00",
+      "show drama; weekly on tue; from 2027-05-04; through 2027-05-18; except 2027-05-18",
+      "at 20:30 for 1h; in NSW",
+      "show encore; repeat of drama; weekly on sat; from 2027-05-08; at 14:00 for 1h",
+    ])
+
+    expect run_command("", input: input) == reported("""
+      NSW: 1 problem
+        Sat 2027-05-22 14:00 +10:00  repeat: encore airs episode 3 before drama, which doesn't reach it in the period
+      WA: 1 problem
+        Sat 2027-05-08 14:00 +08:00  repeat: encore airs episode 1 here, where drama isn't on
+      """)
+  })
+}
+
 test "an early repeat is reported if it's still on when the period begins" {
   period = "2027-01-04 to 2027-01-10"
   premiere = "show final; once on 2027-01-04; at 20:00 for 1h"
@@ -49,6 +72,25 @@ test "an early repeat gives its lead, even if the premiere also began before the
     "show final; once on 2027-01-03; at 23:30 for 2h; priority 1;"
       + "show replay; repeat of final; once on 2027-01-03; at 23:00 for 2h",
   ) == ["Sun 2027-01-03 23:00 +08:00  repeat: replay airs episode 1 30m before final does"]
+}
+
+test "a repeat that the clock wholly skips is still checked" with scenarios {
+  with_tool(() => {
+    input = file_of([
+      "period 2027-10-01 to 2027-10-31",
+      nsw,
+      "closedown rest; daily; at 00:00 to 24:00",
+      "show drama; once on 2027-10-03; at 20:00 for 1h",
+      "show encore; repeat of drama; once on 2027-10-03; at 02:10 to 02:50",
+    ])
+
+    expect run_command("", input: input) == reported("""
+      NSW: 3 problems
+        Sun 2027-10-03 03:00 +11:00  clock: encore ends at 2027-10-03 02:50, which is skipped in NSW
+        Sun 2027-10-03 03:00 +11:00  clock: encore starts at 2027-10-03 02:10, which is skipped in NSW
+        Sun 2027-10-03 03:00 +11:00  repeat: encore airs episode 1 17h before drama does
+      """)
+  })
 }
 
 test "a repeat is reported once, for whichever reason comes first" {
