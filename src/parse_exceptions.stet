@@ -1,5 +1,5 @@
 // Reads a rule's `except` lines.
-import ./lines { Block, Line }
+import ./lines { Block, Line, Mistake }
 import ./range_set { Range }
 import ./schedule { RegionalException }
 
@@ -8,34 +8,36 @@ pub fn read_exceptions(
   block: Block,
   region_names: [Text],
 ) -> (List<Range>, List<RegionalException>) {
-  var everywhere = List<Range>(), regional = List<RegionalLine>()
+  var everywhere = List<Range>(), regional = List<RegionalException>()
+
+  // This waits until the end, since a mistake in a line with no `in` is named before it.
+  var regional_mistake: Mistake? = none
   for line in block.body {
     if line.keyword() != "except" { continue }
-    match line.words.find("in") {
-      some(at) => regional.push(RegionalLine {
-        line,
-        dates: line.words[1..at],
-        regions: line.words[at + 1..],
-      })
-      none => everywhere.append(read_dates(line, line.words[1..]))
+    if line.words.find("in") is some(at) {
+      exception = read_regional(line, at, region_names) catch mistake {
+        regional_mistake = regional_mistake else mistake
+        continue
+      }
+
+      regional.push(exception)
+    } else {
+      everywhere.append(read_dates(line, line.words[1..]))
     }
   }
 
-  // These are read last, so that a mistake in a line with no `in` is the one that's named.
-  (everywhere, regional.map(each => each.read(region_names)))
+  if regional_mistake is some(mistake) { fail mistake }
+  (everywhere, regional)
 }
 
-// An `except` line, with its words before and after the first `in`.
-data RegionalLine { line: read Line, dates: [Text], regions: [Text] }
+// `at` is the position of the line's first `in`.
+fn read_regional(line: Line, at: Int, region_names: [Text]) -> RegionalException {
+  (words, regions) = (line.words[1..at], line.words[at + 1..])
+  if words.is_empty() or regions.is_empty() { fail line.expected("`except DATE... in REGION...`") }
 
-fn RegionalLine.read(self, region_names: [Text]) -> RegionalException {
-  if @dates.is_empty() or @regions.is_empty() {
-    fail @line.expected("`except DATE... in REGION...`")
-  }
-
-  dates = read_dates(@line, @dates)
-  @line.check_regions(@regions, region_names)
-  RegionalException { dates, regions: @regions }
+  dates = read_dates(line, words)
+  line.check_regions(regions, region_names)
+  RegionalException { dates, regions }
 }
 
 fn read_dates(line: Line, words: [Text]) -> List<Range> {
