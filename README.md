@@ -1,39 +1,84 @@
 # feedcheck
 
-Checks a broadcaster's recurring schedule. For each region's feed, it gives the first time that each
-pair of shows collides, the first silent gap, the first time that each repeat is ahead of its
-premiere or follows one that was missed or lost to a higher priority, and every start or end that a
-clock change skips or doubles. It can also list what really goes to air.
+feedcheck checks a broadcaster's recurring schedule before it goes to air. Some shows are live
+everywhere at once, others are on at the same local time in each region, and not all regions change
+their clocks together. So a schedule that works in January can go wrong in April. feedcheck tells you
+where and when that first happens.
+
+## Checking a schedule
+
+This schedule is in examples/two-regions.txt. Music fills the day, the news interrupts it at 19:00
+local time, and a weekly quiz is live from New South Wales.
+
+    period 2027-01-01 to 2027-12-31
+
+    region NSW
+      offset +11:00
+      change 2027-04-04 03:00 to +10:00
+      change 2027-10-03 02:00 to +11:00
+    region WA
+      offset +08:00
+
+    show music
+      daily
+      at 00:00 to 24:00
+    show news
+      daily
+      at 19:00 for 30m
+      priority 1
+    show quiz
+      weekly on mon
+      at 20:30 for 1h
+      live from NSW
+      priority 1
+
+Build the program, and give it the file. With no file, it reads standard input.
 
     stet build
-    tmp/main examples/network.txt
+    tmp/main examples/two-regions.txt
 
-prints
+It prints a report on each region, with times on that region's own clock:
 
-    NSW: 2 problems
-      Sun 2027-04-04 05:00 +10:00  gap: nothing is on for 1h
-      Sun 2027-10-03 06:00 +11:00  clash: overnight overlaps magazine
-    SA: 3 problems
-      Sat 2027-04-03 14:00 +10:30  repeat: forum-encore airs episode 3 104h before forum does
-      Sun 2027-04-04 02:30 +10:30  clock: night-sky starts at 2027-04-04 02:30, which occurs twice in SA
-      Sun 2027-10-03 03:00 +10:30  clock: night-sky starts at 2027-10-03 02:30, which is skipped in SA
-    QLD: ok
+    NSW: ok
     WA: 1 problem
-      Mon 2027-04-12 19:00 +08:00  clash: news overlaps question-time
+      Mon 2027-04-05 19:00 +08:00  clash: news overlaps quiz
 
-Times are on each region's own clock. With no file, it reads standard input. It exits with 0 for a
-clean schedule, 1 if there are problems, 2 if the schedule can't be read or understood, and 3 if the
-report couldn't be written. A closed pipe, as after `| head`, ends it with 141.
+When daylight saving ends in NSW, the quiz moves from 17:30 to 18:30 in WA, and runs into the news.
+
+There are four kinds of problem, and examples/network.txt has them all.
+
+| Kind | What's reported in each region |
+|-|-|
+| `clash` | The first time that each pair of shows overlap, with no priority to settle it. |
+| `gap` | The first time that nothing is on, outside the closedowns that the schedule declares. |
+| `clock` | Every start or end at a local time that a clock change skips or shows twice. |
+| `repeat` | The first time that each repeat is early, which is explained next. |
+
+An *airing* is one occasion of a show, and it *goes out* in the minutes when no show with a higher
+priority is on. It's *lost* if higher priorities take all its minutes. It's *missed* if a clock change
+skips all of it, or if it's live and its date is excepted in that region by name. Either way, it's
+*unaired*.
+
+A repeat airs the episodes of another show, whose own airing of each is its *premiere*. The repeat is
+*early* if it's *ahead* of the premiere, which hasn't started yet, or if the premiere is unaired.
+
+| Exit code | Meaning |
+|-|-|
+| 0 | The schedule is clean. |
+| 1 | The schedule has problems. |
+| 2 | The schedule or an option can't be read or understood. |
+| 3 | The output couldn't be written. |
+| 141 | The output's pipe was closed, as it is after `head`. |
 
 ## Listing what goes to air
 
-    feedcheck --list DATE [--through DATE] [--region NAME] [FILE]
+    tmp/main --list DATE [--through DATE] [--region NAME] [FILE]
 
-gives each region's running order for those dates, with priorities applied. So
+This gives each region's running order for those dates, with priorities applied. For example:
 
     tmp/main --list 2027-05-11 --region SA examples/network.txt
 
-prints
+That prints one day in South Australia:
 
     SA:
       Tue 2027-05-11 00:00 +09:30  closedown: transmitter-rest for 6h
@@ -54,6 +99,8 @@ A listing is no verdict, and exits with 0 whatever it shows. The other exit code
 Dates have to be in the period, and a wrong date or region gets 2. So does an option given twice.
 
 ## Writing a schedule
+
+A schedule has a period, its regions, and a rule for each show or closedown.
 
     period 2027-01-01 to 2027-12-31       # the dates to check, including both
 
@@ -94,7 +141,7 @@ an `at` line. The rest are optional.
 | `except DATE, DATE to DATE in NSW, VIC` | The same, but all of that line's dates are excepted only in these regions. A rule can have lines of both kinds. |
 | `live from NSW` | Its dates and times are NSW's, and it's on at the same instant everywhere. Otherwise they're each region's own. |
 | `in SA, WA` | Only these regions air it. Otherwise all do. |
-| `priority 2` | Shows only. Two shows may overlap if their priorities differ, or only one has one. The larger goes out, and any priority outranks none. An airing is lost if higher ones take all its minutes. |
+| `priority 2` | Shows only. Two shows may overlap if their priorities differ, or only one has one. The larger goes out, and any priority outranks none. |
 | `repeat of NAME` | Shows only. Its nth airing repeats that show's nth, so both need a `from` or a `once`. |
 
 Unless a show is live, an excepted date uses up no episode. So this puts the drama off for a week in
@@ -112,9 +159,8 @@ nothing, and nor does excepting a date twice. A region that isn't declared is a 
 an `in` with no date before it or no region after it.
 
 A live show, or a live repeat, has the same episode everywhere. So a date in its `except ... in` line
-uses up the episode, and the regions named miss it, while a line with no `in` puts it off everywhere.
-An airing of any show is also missed if the clock wholly skips it. A repeat is early where its
-episode was missed:
+uses up the episode, and the regions named miss it, while a line with no `in` puts it off everywhere,
+even if both lines have the date. A repeat of a missed episode is reported like this:
 
     repeat: encore airs episode 2, which forum missed on Mon 2027-05-10 18:30 +08:00
 
@@ -136,36 +182,10 @@ NOTES.md has the finer rules.
 - A line can't be wrapped. An `in` on the line under an `except` says which regions air the show.
 - Monthly rules make a period of thousands of years slow: minutes and gigabytes for a full schedule.
 
-## How it works
-
-Each region's feed takes a rule with just the exceptions that apply there (src/schedule.stet).
-A rule's dates become arithmetic progressions (src/calendar.stet), which are cut at exceptions and
-clock changes into series of evenly spaced airings (src/airings.stet). Monthly dates are listed one
-by one, and a missed airing is kept as one of no minutes, so that it holds its episode.
-Two series are intersected by a form of Euclid's algorithm (src/modular.stet), a repeat's
-lead over its premiere is solved as a linear inequality (src/repeats.stet), and the search for a gap
-skips ahead once one whole cycle is covered (src/gaps.stet). To find a lost premiere, the shows
-that have a priority are placed again, over the time of the premieres that are repeated
-(src/rivals.stet). A series of premieres is passed over at once if the same minute is free in each,
-and is otherwise halved (src/slots.stet).
-
-Ten years of 500 shows in eight regions take under a second if each is on once a week, and about
-20 s if they're all daily. The time grows with the number of clock changes, exceptions and monthly
-dates, and with the square of the number of shows and of their weekdays. The search for a gap
-follows every airing of one cycle. So a feed that relies on rotations of 5, 7, 8, 9, 11 and 13 weeks,
-which take 6,900 years to come round together, takes about 3 s for each century of the period.
-
-Ten years of a half-hourly weekly grid in eight regions, with 50 repeats and 60 monthly specials,
-take under half a second. Premieres outside the period cost as much as a period that reached them,
-so one from the year 0001 takes that to about 7 s. Premieres that lose a different part from one
-airing to the next are judged one by one, at about a million a second.
-
-A listing steps from each start or end to the next (src/playout.stet, src/airtime.stet). An airing
-is lost if it's in no line, and one that runs past the listed time is followed until a minute of it
-goes out (src/losses.stet). A day of that grid takes about 10 ms, a year 0.1 s and a century 15 s.
-One region's lines are held at a time, at about 200 bytes each. A lost airing that runs on for
-centuries is judged to its end, which can take longer than checking a short period: up to what a
-period that reached its end would cost, if it needs monthly shows to take it all.
+Ten years of a half-hourly weekly grid in eight regions take under a second to check, and ten years
+of 500 daily shows take about 20 seconds. The time grows with the number of clock changes, exceptions
+and monthly dates, and with the square of the number of shows. Premieres from centuries before the
+period, airings that last for centuries and rotations that seldom come round together are slow too.
 
 ## What's proved, and what's tested
 
@@ -185,7 +205,8 @@ Proved of when a show or a closedown is on:
   each region's own clock, on both sides of every change. A local time happens when the clock first
   shows it or jumps past it.
 
-Proved of the problems that are found in each region (src/problems.stet defines them exactly):
+Proved of the problems that are found in each region (src/problems.stet and src/repeats.stet define
+them exactly):
 
 - Every start or end that the clock skips or shows twice is found, if it or its airing is in the
   period. A doubled time counts if either reading of it puts the airing in the period.
@@ -194,7 +215,7 @@ Proved of the problems that are found in each region (src/problems.stet defines 
   never found to clash.
 - The first minute with no show and no closedown is found, and how long that gap lasts.
 - Each repeat's first early airing is found, with its episode, among those that start in the period
-  or run into it. It's early if its premiere hasn't started, is lost, or is missed.
+  or run into it.
 - If a repeat goes out in the period, and no minute of its episode's premiere goes out in that region,
   for whatever reason, that repeat has a finding by then.
 - A premiere is only found to be lost or missed if no minute of it went out. It's lost to a show that
@@ -239,3 +260,27 @@ fails. No number may overflow, and no index be out of range. The schedule has to
 example, an offset is under a day, and a repeat has a `from`. To judge whether an airing is lost,
 the other shows' times have to have been worked out for the whole of it. And a premiere that's found
 to be lost or missed has to be of an episode that its repeat airs in the period.
+
+## How it works
+
+The program works with whole series of airings, so it seldom has to step through them. Each of these
+stages in src/ rests only on those above it.
+
+1. **Reading.** parse.stet reads the file into the types of schedule.stet. A `WrittenRule` gives each
+   region a `Rule` with just the exceptions that apply there. The dates that a region misses of a
+   live show are called its *blackouts*.
+2. **Placing.** A rule's dates become arithmetic progressions (calendar.stet), which are cut at
+   blackouts and clock changes into groups of evenly spaced airings (airings.stet). Monthly dates are
+   listed one by one. A region's `Feed` has an `Entry` for each rule that it airs (feed.stet).
+3. **Clashes and gaps.** Two series are intersected by a form of Euclid's algorithm (clashes.stet,
+   modular.stet). The search for a gap skips ahead once one whole cycle is covered (gaps.stet).
+4. **Priorities.** An airing is lost if the shows that outrank it (rivals.stet) cover it
+   (slots.stet). A listing steps from each start or end to the next (playout.stet, airtime.stet),
+   and then looks for the airings that it left out (losses.stet).
+5. **Repeats.** repeats.stet says what makes one early. The report needs only the first that's ahead
+   (leads.stet) and the first whose premiere is unaired (unaired_premieres.stet), while a listing
+   marks them all (early_airings.stet).
+6. **Writing.** report.stet and listing.stet put the results into words, and main.stet prints them.
+
+The tests are beside the code, in a .tests file for each subject, and the longer proofs are in
+src/proofs/. Run them with `stet test --thorough --scripts` and `stet prove --thorough`.

@@ -63,6 +63,19 @@ test "a reader that goes away ends the tool with 141" with scenarios {
   })
 }
 
+const two_regions: [u8] = embed "../examples/two-regions.txt"
+
+test "the report in README.md" with scenarios {
+  with_tool(() => {
+    write_file("two-regions.txt", two_regions)
+    expect run_command("two-regions.txt") == reported("""
+      NSW: ok
+      WA: 1 problem
+        Mon 2027-04-05 19:00 +08:00  clash: news overlaps quiz
+      """)
+  })
+}
+
 const network: [u8] = embed "../examples/network.txt"
 
 const network_report = """
@@ -78,7 +91,7 @@ const network_report = """
     Mon 2027-04-12 19:00 +08:00  clash: news overlaps question-time
   """
 
-test "the example in README.md" with scenarios {
+test "the larger example has every kind of problem" with scenarios {
   with_tool(() => {
     write_file("network.txt", network)
     expect run_command("network.txt") == reported(network_report)
