@@ -154,6 +154,13 @@ fn still_on(latest: Map<Int, Latest>, now: Int, limit: Int) -> (List<Playing>, I
 
   var playing = List<Playing>(), until = limit
   for entry, each in latest {
+    invariant now < until <= limit
+    invariant every done in playing {
+      latest.get(done.booking.entry) is some(own)
+        and own.last == done.booking.slot
+        and until <= own.last.until()
+    }
+
     is_twice = each.others_until > now
     playing.push(Playing { booking: Booking { entry, slot: each.last }, is_twice })
     until = min(until, each.last.end())
