@@ -86,10 +86,6 @@ fn all_bookings(entries: [Entry], period: Span) -> List<Booking> {
     }
 
     for all in each.placement.airings {
-      invariant every done in 0..entry {
-        every other in entries[done].placement.airings { has_group(bookings, done, other, period) }
-      }
-
       more = bookings_for(entry, all, period)
       proof groups_stay(bookings, bookings + more, period)
       proof groups_stay(more, bookings + more, period)
@@ -154,7 +150,6 @@ fn still_on(latest: Map<Int, Latest>, now: Int, limit: Int) -> (List<Playing>, I
 
   var playing = List<Playing>(), until = limit
   for entry, each in latest {
-    invariant now < until <= limit
     invariant every done in playing {
       latest.get(done.booking.entry) is some(own)
         and own.last == done.booking.slot

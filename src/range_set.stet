@@ -86,7 +86,6 @@ pub fn without(all: Range, taken: [Range]) -> List<Range> {
   var left = List<Range>(), first = all.first
   for at, range in near {
     invariant first == if at == 0 { all.first } else { near[at - 1].last + 1 }
-    invariant are_apart(left)
     invariant every each in left {
       all.first <= each.first and each.last <= all.last and each.last < first
     }

@@ -109,6 +109,7 @@ fn checked_part(all: Airings, period: Span) -> Airings? {
     holds(part, episode) == is_checked_in(all, episode, period)
       and starts_at(part, episode) == starts_at(all, episode)
   } by {
+    // Each episode comes `before` airings sooner in the part, and starts at the same time.
     episodes.positions_shift(all, part, before, episode)
   }
 

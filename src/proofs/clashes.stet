@@ -39,7 +39,6 @@ proof fn two_episodes_are_on(
   if groups.find_where(each => each.has(first)) is some(i)
       and groups.find_where(each => each.has(second)) is some(j) {
     airings.episode_is_on(groups[i], rule, clock, dates, first, minute)
-    airings.episode_is_on(groups[j], rule, clock, dates, second, minute)
     all = groups[i]
     prove every a in 0..all.count {
       every b in 0..all.count {

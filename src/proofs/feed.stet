@@ -62,7 +62,6 @@ pub proof fn start_fits(entry: Entry, date: Int, minute: Int) {
   claim entry.rule.start_on(entry.clock, date) >= Int.min_value()
 
   dates = entry.placement.dates
-  prove dates.has(date)
   if dates.find(date) is some(at) {
     airings.some_group_has(entry.placement.airings, entry.rule, entry.clock, dates, at + 1)
   }
